@@ -1,0 +1,11 @@
+// The safety officer's records.
+import json { Json }
+import server/store
+import ./optics { Rating }
+
+// One actual pair.
+pub data Goggles is Json { rating: Rating, in_service: Bool }
+
+// Each table's key is a Name.
+pub data Lab { goggles: store.Table<Text, Goggles> = store.Table() }
+pub Lab is store.Tables

@@ -1,0 +1,27 @@
+// The stored data, and the rules that every change to it has to follow.
+import server/saved_state { Tx }
+import server/store
+import ./lab { Lab }
+
+pub const officer_role = 1
+
+pub type State { pub lab: Lab = Lab {} }
+pub State is store.Tables
+
+pub const database = saved_state.Database<State>.new()
+
+pub State is saved_state.Stored {
+  keeps_members = true
+
+  fn rules(before: State, after: State, edit tx: Tx) {
+    // A new table won't compile until it's listed here.
+    State { lab } = after
+    Lab { goggles } = lab
+
+    records_are_unchanged = goggles.all_changes(before.lab.goggles, (_, _, _) => false)
+    tx.guard_rule(
+      "only the safety officer changes the records",
+      tx.role >= officer_role or records_are_unchanged,
+    )
+  }
+}
