@@ -1,5 +1,6 @@
 // These tests run the real server on a simulated network, disk and clock. It starts on Monday
 // 2027-03-01, just after 09:00 UTC.
+import json
 import server/scenarios { Reply, TestClient, anonymous, as_user, kill, start, wait }
 
 with scenarios
@@ -13,13 +14,49 @@ fn log_in(name: Str) -> TestClient {
     .with_login(anonymous().post("/login", "name={name}&password={name}+password", :form))
 }
 
+fn add_researcher(officer: TestClient, name: Str) -> TestClient {
+  password = json.object().put("password", "{name} password").finish()
+  expect officer.put("/accounts/{name}", password).status() == 204
+  log_in(name)
+}
+
+// ## Accounts
+
+test "only the officer opens and closes accounts" {
+  with_server(() => {
+    officer = log_in("olga")
+    ann = add_researcher(officer, "ann")
+    expect ann.put("/accounts/bo", `{"password":"bo password"}`).status() == 403
+    expect ann.delete("/accounts/olga").status() == 403
+    expect officer.delete("/accounts/olga").status() == 403
+    expect officer.delete("/accounts/bo").status() == 404
+
+    expect officer.delete("/accounts/ann").status() == 204
+    expect ann.post("/logout", "").status() == 401
+    expect anonymous().post("/login", "name=ann&password=ann+password", :form).status() == 403
+    expect add_researcher(officer, "ann").post("/logout", "").status() == 204
+  })
+}
+
+test "a researcher replaces the password that the officer chose" {
+  with_server(() => {
+    ann = add_researcher(log_in("olga"), "ann")
+    change = `{"old_password":"ann password","new_password":"only ann knows"}`
+    expect ann.post("/password", change).status() == 200
+    expect anonymous().post("/login", "name=ann&password=ann+password", :form).status() == 401
+    expect anonymous().post("/login", "name=ann&password=only+ann+knows", :form).status() == 200
+  })
+}
+
 // ## The officer's records
 
 const infrared_pair = `{"rating":[{"from_nm":900,"to_nm":1100,"od":6}],"in_service":true}`
 
-test "the officer enters goggles, and a stranger can't" {
+test "the officer enters goggles, and nobody else can" {
   with_server(() => {
-    expect log_in("olga").put("/goggles/ir-1", infrared_pair).status() == 204
+    officer = log_in("olga")
+    expect officer.put("/goggles/ir-1", infrared_pair).status() == 204
+    expect add_researcher(officer, "ann").put("/goggles/ir-1", infrared_pair).status() == 403
     expect anonymous().put("/goggles/ir-1", infrared_pair).status() == 401
   })
 }
