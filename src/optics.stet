@@ -12,3 +12,28 @@ pub data Band { from_nm: Nanometers, to_nm: Nanometers, od: OpticalDensity }
 pub Band is Json
 
 pub type Rating = List<Band> where it.size <= 32, "can have up to 32 bands"
+
+// At every wavelength of the beam, one of the bands has at least the beam's optical density.
+pub spec fn meets(rating: [Band], beam: Band) -> Bool {
+  every wavelength in beam.from_nm.units..=beam.to_nm.units {
+    any band in rating {
+      band.from_nm.units <= wavelength <= band.to_nm.units and band.od >= beam.od
+    }
+  }
+}
+
+// A tunable beam may take several bands to cover, so this sweeps up from its shortest wavelength.
+pub fn covers(rating: [Band], beam: Band) -> Bool {
+  claim result == meets(rating, beam)
+
+  var next = beam.from_nm.units
+  while next <= beam.to_nm.units {
+    band = rating.first_where(each_band => {
+      each_band.from_nm.units <= next <= each_band.to_nm.units and each_band.od >= beam.od
+    }) else return false
+
+    next = band.to_nm.units + 1
+  }
+
+  true
+}

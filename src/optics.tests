@@ -1,0 +1,22 @@
+fn band(from_nm: Nanometers, to_nm: Nanometers, od: OpticalDensity) -> Band {
+  Band { from_nm, to_nm, od }
+}
+
+test "a band covers its own ends, at up to its own density" {
+  rating = [band(500, 540, 5)]
+  expect covers(rating, band(500, 500, 5)) and covers(rating, band(540, 540, 5))
+  expect not covers(rating, band(499.9, 499.9, 1)) and not covers(rating, band(540.1, 540.1, 1))
+  expect not covers(rating, band(532, 532, 5.01))
+  expect not covers([], band(532, 532, 0.01))
+}
+
+test "a tunable beam has to be covered all the way, by bands in any order" {
+  beam = band(700, 900, 5)
+  expect covers([band(800, 950, 7), band(650, 800, 5)], beam)
+  expect not covers([band(801, 950, 7), band(650, 800, 5)], beam)
+  expect not covers([band(650, 750, 7), band(750, 850, 4), band(850, 950, 7)], beam)
+}
+
+test "overlapping bands don't add up" {
+  expect not covers([band(500, 540, 3), band(500, 540, 3)], band(532, 532, 5))
+}
