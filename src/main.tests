@@ -78,3 +78,15 @@ test "a figure that makes no sense is refused, and never rounded" {
     expect officer.put("/goggles/IR-1", infrared_pair).status() == 400
   })
 }
+
+// The curtain around "east" stops green, but not infrared.
+const optics_room = `{"benches":["east","middle","west"],"curtains":[{"encloses":["east"],"rating":[{"from_nm":400,"to_nm":700,"od":6}]}]}`
+
+test "a room's benches have to differ, and its curtains have to enclose them" {
+  with_server(() => {
+    officer = log_in("olga")
+    expect officer.put("/rooms/optics", optics_room).status() == 204
+    expect officer.put("/rooms/optics", optics_room.replace("west", "middle")).status() == 400
+    expect officer.put("/rooms/optics", optics_room.replace(`["east"]`, `["est"]`)).status() == 400
+  })
+}

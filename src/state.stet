@@ -16,9 +16,10 @@ pub State is saved_state.Stored {
   fn rules(before: State, after: State, edit tx: Tx) {
     // A new table won't compile until it's listed here.
     State { lab } = after
-    Lab { goggles } = lab
+    Lab { rooms, goggles } = lab
 
-    records_are_unchanged = goggles.all_changes(before.lab.goggles, (_, _, _) => false)
+    records_are_unchanged = rooms.all_changes(before.lab.rooms, (_, _, _) => false)
+      and goggles.all_changes(before.lab.goggles, (_, _, _) => false)
     tx.guard_rule(
       "only the safety officer changes the records",
       tx.role >= officer_role or records_are_unchanged,

@@ -1,0 +1,53 @@
+// Rooms, and which of their benches a beam can reach.
+import json { Json }
+import ./names { Name, all_differ }
+import ./optics { Band, Rating, covers, meets }
+
+pub type Benches = List<Name>
+  where 1 <= it.size <= 100 and all_differ(it), "must be 1 to 100 different names"
+
+// A curtain closes off some benches from the rest of their room. Benches share exposure unless a
+// curtain says otherwise, so one that the officer forgets can only make the service more careful.
+pub data Curtain { encloses: Benches, rating: Rating }
+
+pub type Curtains = List<Curtain> where it.size <= 100, "can have up to 100 curtains"
+
+pub data Room is Json { benches: Benches, curtains: Curtains }
+
+// A curtain that's rated for the beam hangs between the two benches. A bench that the room no
+// longer has could be anywhere in it.
+pub spec fn Room.is_shielded(self, beam: Band, source: Name, target: Name) -> Bool {
+  @benches.has(source) and @benches.has(target) and any curtain in @curtains {
+    curtain.encloses.has(source) != curtain.encloses.has(target) and meets(curtain.rating, beam)
+  }
+}
+
+pub fn Room.reaches(self, beam: Band, source: Name, target: Name) -> Bool {
+  claim result == not @is_shielded(beam, source, target)
+
+  // A beam always reaches the people at its own bench.
+  claim if source == target { result }
+
+  if not (@benches.has(source) and @benches.has(target)) { return true }
+  not @curtains.any(curtain => {
+    curtain.encloses.has(source) != curtain.encloses.has(target) and covers(curtain.rating, beam)
+  })
+}
+
+// Returns the groups of benches that share exposure to this beam.
+pub fn Room.areas(self, beam: Band) -> List<List<Name>> {
+  var areas = List<List<Name>>()
+  for bench in @benches {
+    match areas.find_where(area => @reaches(beam, area[0], bench)) {
+      some(at) => areas[at].push(bench)
+      none => areas.push([bench])
+    }
+  }
+
+  areas
+}
+
+// Such a bench is likely to be a typing mistake, which would put the real one on the wrong side.
+pub fn Room.encloses_unknown_bench(self) -> Bool {
+  @curtains.any(curtain => curtain.encloses.any(bench => not @benches.has(bench)))
+}
