@@ -1,16 +1,32 @@
 // The safety officer's records.
 import json { Json }
 import server/store
-import ./optics { Rating }
+import ./names { Name }
+import ./optics { Band, Rating }
 import ./rooms { Room }
+
+pub type Beams = List<Band> where 1 <= it.size <= 16, "must have 1 to 16 beams"
+pub type Courses = List<Name> where 1 <= it.size <= 16, "must have 1 to 16 courses"
+
+// A laser can be set up on any bench of its room. Anyone whom one of its beams can reach needs all
+// of its courses.
+pub data Laser is Json { room: Name, beams: Beams, courses: Courses, in_service: Bool }
 
 // One actual pair.
 pub data Goggles is Json { rating: Rating, in_service: Bool }
 
-// Each table's key is a Name.
+pub data Certificate { course: Name, valid_until: Moment }
+pub type Training = List<Certificate> where it.size <= 200, "can have up to 200 certificates"
+
+// Someone who can be booked into a room. They don't need an account.
+pub data Person is Json { training: Training }
+
+// Each table's key is a Name. Records are never removed, since bookings refer to them.
 pub data Lab {
   rooms: store.Table<Text, Room> = store.Table(),
+  lasers: store.Table<Text, Laser> = store.Table(),
   goggles: store.Table<Text, Goggles> = store.Table(),
+  people: store.Table<Text, Person> = store.Table(),
 }
 
 pub Lab is store.Tables

@@ -2,6 +2,7 @@
 // 2027-03-01, just after 09:00 UTC.
 import json
 import server/scenarios { Reply, TestClient, anonymous, as_user, kill, start, wait }
+import ./sample_lab { at, sample_lab }
 
 with scenarios
 
@@ -18,6 +19,17 @@ fn add_researcher(officer: TestClient, name: Str) -> TestClient {
   password = json.object().put("password", "{name} password").finish()
   expect officer.put("/accounts/{name}", password).status() == 204
   log_in(name)
+}
+
+// Enters the sample laboratory, and returns the officer.
+fn set_up_lab() -> TestClient {
+  (officer, lab) = (log_in("olga"), sample_lab())
+  records = lab.rooms.all().map(row => ("/rooms/{row.key()}", json.encode(row.value())))
+    + lab.lasers.all().map(row => ("/lasers/{row.key()}", json.encode(row.value())))
+    + lab.goggles.all().map(row => ("/goggles/{row.key()}", json.encode(row.value())))
+    + lab.people.all().map(row => ("/people/{row.key()}", json.encode(row.value())))
+  for (path, record) in records { expect officer.put(path, record).status() == 204 }
+  officer
 }
 
 // ## Accounts
@@ -88,5 +100,32 @@ test "a room's benches have to differ, and its curtains have to enclose them" {
     expect officer.put("/rooms/optics", optics_room).status() == 204
     expect officer.put("/rooms/optics", optics_room.replace("west", "middle")).status() == 400
     expect officer.put("/rooms/optics", optics_room.replace(`["east"]`, `["est"]`)).status() == 400
+  })
+}
+
+test "a laser needs a room that's on record, a beam and a course" {
+  with_server(() => {
+    officer = set_up_lab()
+    laser = officer.get("/lasers").json_at("yag")
+    expect officer.put("/lasers/spare", laser).status() == 204
+    expect officer.put("/lasers/spare", laser.replace("optics", "attic")).status() == 400
+    expect officer.put("/lasers/spare", laser.replace(`"class-4"`, "")).status() == 400
+
+    no_beams = `{"room":"optics","beams":[],"courses":["visible"],"in_service":true}`
+    expect officer.put("/lasers/spare", no_beams).status() == 400
+  })
+}
+
+test "a researcher reads the records after a crash, and which areas share a laser's beams" {
+  with_server(() => {
+    ann = add_researcher(set_up_lab(), "ann")
+    kill()
+    start([])
+    expect ann.get("/rooms").text_at("annex.benches.0") == "table"
+    expect ann.get("/goggles").text_at("ir-1.in_service") == "true"
+    expect ann.get("/people").text_at("eve.training.0.course") == "visible"
+    expect ann.get("/lasers/green/areas").json_at("0.areas") == `[["east"],["middle","west"]]`
+    expect ann.get("/lasers/yag/areas").json_at("0.areas") == `[["east","middle","west"]]`
+    expect anonymous().get("/people").status() == 401
   })
 }

@@ -1,6 +1,4 @@
-fn band(from_nm: Nanometers, to_nm: Nanometers, od: OpticalDensity) -> Band {
-  Band { from_nm, to_nm, od }
-}
+import ./sample_lab { band }
 
 test "a band covers its own ends, at up to its own density" {
   rating = [band(500, 540, 5)]

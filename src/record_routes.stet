@@ -1,19 +1,63 @@
-// The routes by which the safety officer keeps the records.
+// The routes for the safety officer's records. Anyone who is signed in may read them.
 import error
-import server/http { Request, Response, Staff }
+import json { Json }
+import server/http { Request, Response, SignedIn, Staff }
 import server/verbs { Verbs }
-import ./lab { Goggles }
+import ./lab { Goggles, Lab, Laser, Person }
 import ./names { Name }
+import ./optics { Band }
 import ./rooms { Room }
 import ./state { database }
 
 pub fn add_routes(edit router: http.Router<Text>) {
+  router.read("GET /rooms", list_rooms)
+  router.read("GET /lasers", list_lasers)
+  router.read("GET /goggles", list_goggles)
+  router.read("GET /people", list_people)
+  router.read("GET /lasers/:name/areas", show_areas)
+
   // allow(mass-assignment): the officer sets every field of a record.
   router.write("PUT /rooms/:name", put_room)
 
-  // allow(mass-assignment): the officer sets every field of a record.
+  // allow(mass-assignment): the same.
+  router.write("PUT /lasers/:name", put_laser)
+
+  // allow(mass-assignment): the same.
   router.write("PUT /goggles/:name", put_goggles)
+
+  // allow(mass-assignment): the same.
+  router.write("PUT /people/:name", put_person)
 }
+
+// ## Reading
+
+fn list_rooms(_: SignedIn<Text>, request: Request) -> Map<Text, Room> {
+  database.read(request, state => state.lab.rooms.all().to_map())
+}
+
+fn list_lasers(_: SignedIn<Text>, request: Request) -> Map<Text, Laser> {
+  database.read(request, state => state.lab.lasers.all().to_map())
+}
+
+fn list_goggles(_: SignedIn<Text>, request: Request) -> Map<Text, Goggles> {
+  database.read(request, state => state.lab.goggles.all().to_map())
+}
+
+fn list_people(_: SignedIn<Text>, request: Request) -> Map<Text, Person> {
+  database.read(request, state => state.lab.people.all().to_map())
+}
+
+data BeamAreas is Json { beam: Band, areas: List<List<Name>> }
+
+fn show_areas(_: SignedIn<Text>, request: Request, name: Str) -> List<BeamAreas> {
+  database.read(request, state => {
+    laser = error.found(state.lab.lasers.get(name))
+    room = state.lab.rooms.get(laser.room) else panic("a laser's room is on record")
+    laser.beams.map(beam => BeamAreas { beam, areas: room.areas(beam) })
+  })
+}
+
+// ## Writing
 
 fn put_room(officer: Staff<Text>, request: Request, name: Str, room: Room) -> Response {
   key = checked_name(name)
@@ -27,10 +71,27 @@ fn put_room(officer: Staff<Text>, request: Request, name: Str, room: Room) -> Re
   })
 }
 
+fn put_laser(officer: Staff<Text>, request: Request, name: Str, laser: Laser) -> Response {
+  key = checked_name(name)
+  database.write(request, officer, (state, _) => {
+    error.check(state.lab.rooms.has(laser.room), "the laser's room isn't on record")
+    state.lab.lasers.put(key, laser)
+    http.empty(204)
+  })
+}
+
 fn put_goggles(officer: Staff<Text>, request: Request, name: Str, pair: Goggles) -> Response {
   key = checked_name(name)
   database.write(request, officer, (state, _) => {
     state.lab.goggles.put(key, pair)
+    http.empty(204)
+  })
+}
+
+fn put_person(officer: Staff<Text>, request: Request, name: Str, person: Person) -> Response {
+  key = checked_name(name)
+  database.write(request, officer, (state, _) => {
+    state.lab.people.put(key, person)
     http.empty(204)
   })
 }
