@@ -1,5 +1,6 @@
 // A small laboratory that the tests share.
 import time
+import ./booking { Attendee, Attendees, Booking, LaserNames, Period }
 import ./lab { Certificate, Goggles, Lab, Laser, Person }
 import ./names { Name }
 import ./optics { Band, Nanometers, OpticalDensity }
@@ -50,4 +51,22 @@ pub fn sample_lab() -> Lab {
   lab.people.put("dee", trained([], next_year))
   lab.people.put("eve", trained(["visible"], next_year))
   lab
+}
+
+// A booking in the optics room. Each person comes with their pair, or with "" if they have none.
+pub fn booking_at(
+  bench: Name,
+  from: Int,
+  to: Int,
+  lasers: [Name],
+  people: [(Str, Str)],
+) -> Booking {
+  attendees = people.map(((name, pair)) => Attendee { name: Name(name), goggles: Name.of(pair) })
+  Booking {
+    room: "optics",
+    bench,
+    period: Period { start: at(from), end: at(to) },
+    lasers: LaserNames(copy lasers),
+    people: Attendees(attendees),
+  }
 }

@@ -1,0 +1,65 @@
+// What a booking is, and what two bookings can't share.
+import json { Json }
+import ./names { Name, all_differ }
+
+pub const longest_booking = 168h
+
+// It includes its start but not its end, so one booking can start as another ends.
+pub data Period { start: Moment, end: Moment } where start < end <= start + longest_booking
+
+pub fn Period.overlaps(self, other: Period) -> Bool {
+  claim result == (max(@start, other.start) < min(@end, other.end))
+
+  @start < other.end and other.start < @end
+}
+
+// A person keeps one pair for the whole booking, since changing goggles beside a beam isn't safe.
+pub data Attendee { name: Name, goggles: Name? }
+pub Attendee is Json { writes_null = true }
+
+pub type Attendees = List<Attendee>
+  where every i in 0..it.size {
+    every j in 0..i {
+      it[i].name != it[j].name and (it[i].goggles is none or it[i].goggles != it[j].goggles)
+    }
+  }
+
+pub type LaserNames = List<Name>
+  where it.size <= 16 and all_differ(it), "must be up to 16 different names"
+
+pub data Booking { room: Name, bench: Name, period: Period, lasers: LaserNames, people: Attendees }
+
+pub type Clash = bench_taken(Name) | laser_taken(Name) | person_busy(Name) | goggles_taken(Name)
+
+pub spec fn Booking.shares_nothing_with(self, other: Booking) -> Bool {
+  if @period.overlaps(other.period) {
+    (@room != other.room or @bench != other.bench)
+      and every laser in @lasers { not other.lasers.has(laser) }
+      and every ours in @people {
+        every theirs in other.people {
+          ours.name != theirs.name and (ours.goggles is none or ours.goggles != theirs.goggles)
+        }
+      }
+  }
+}
+
+pub fn Booking.clash_with(self, other: Booking) -> Clash? {
+  claim (result is none) == @shares_nothing_with(other)
+
+  if not @period.overlaps(other.period) { return none }
+  if @room == other.room and @bench == other.bench { return :bench_taken(@bench) }
+  for laser in @lasers {
+    if other.lasers.has(laser) { return :laser_taken(laser) }
+  }
+
+  for ours in @people {
+    for theirs in other.people {
+      if ours.name == theirs.name { return :person_busy(ours.name) }
+      if ours.goggles is some(pair) and ours.goggles == theirs.goggles {
+        return :goggles_taken(pair)
+      }
+    }
+  }
+
+  none
+}
