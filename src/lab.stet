@@ -30,3 +30,18 @@ pub data Lab {
 }
 
 pub Lab is store.Tables
+
+// These look up a name that's known to be on record, such as one in a saved booking.
+pub fn Lab.room(self, name: Str) -> Room { @rooms.get(name) else panic("the room is on record") }
+
+pub fn Lab.laser(self, name: Str) -> Laser {
+  @lasers.get(name) else panic("the laser is on record")
+}
+
+pub fn Lab.pair(self, name: Str) -> Goggles {
+  @goggles.get(name) else panic("the pair is on record")
+}
+
+pub fn Lab.person(self, name: Str) -> Person {
+  @people.get(name) else panic("the person is on record")
+}

@@ -52,7 +52,7 @@ data BeamAreas is Json { beam: Band, areas: List<List<Name>> }
 fn show_areas(_: SignedIn<Text>, request: Request, name: Str) -> List<BeamAreas> {
   database.read(request, state => {
     laser = error.found(state.lab.lasers.get(name))
-    room = state.lab.rooms.get(laser.room) else panic("a laser's room is on record")
+    room = state.lab.room(laser.room)
     laser.beams.map(beam => BeamAreas { beam, areas: room.areas(beam) })
   })
 }
