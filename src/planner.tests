@@ -1,0 +1,43 @@
+import ./sample_lab { booking_at, sample_lab }
+
+// Returns the pairs that the booking gets, with "-" for a person who needs none.
+fn pairs_for(wanted: Booking, others: [Booking]) -> Text {
+  :ready(booking) = plan(sample_lab(), wanted, others) else return "blocked"
+  booking.people.map(attendee => "{attendee.goggles else "-"}").join(" ")
+}
+
+test "pairs that would let a neighbor in go first" {
+  wanted = booking_at("west", 10, 12, ["yag"], [("ann", ""), ("bo", ""), ("cy", "")])
+  expect pairs_for(wanted, []) == "dual-1 dual-2 ir-1"
+}
+
+test "where no other beam can come, the narrowest pair goes first" {
+  wanted = Booking { ..booking_at("table", 10, 12, ["annex-green"], [("ann", "")]), room: "annex" }
+  expect pairs_for(wanted, []) == "green-1"
+}
+
+test "only people whom a beam reaches get goggles" {
+  green = booking_at("west", 10, 12, ["green"], [("ann", "dual-1")])
+  expect pairs_for(booking_at("east", 10, 12, [], [("bo", "")]), [green]) == "-"
+  expect pairs_for(booking_at("middle", 10, 12, [], [("bo", "")]), [green]) == "dual-2"
+}
+
+test "one pair covers two neighbors who come at different times" {
+  others = [
+    booking_at("west", 10, 11, ["green"], [("ann", "green-1")]),
+    booking_at("west", 11, 12, ["yag"], [("ann", "dual-1")]),
+  ]
+
+  expect pairs_for(booking_at("middle", 10, 12, [], [("bo", "")]), others) == "dual-2"
+  expect pairs_for(booking_at("middle", 10, 12, [], [("bo", ""), ("cy", "")]), others) == "blocked"
+}
+
+test "a pair that's in another room is taken until that booking ends" {
+  annex = Booking {
+    ..booking_at("table", 10, 12, ["annex-green"], [("ann", "dual-1")]),
+    room: "annex",
+  }
+
+  expect pairs_for(booking_at("west", 11, 13, ["yag"], [("bo", "")]), [annex]) == "dual-2"
+  expect pairs_for(booking_at("west", 12, 13, ["yag"], [("bo", "")]), [annex]) == "dual-1"
+}
