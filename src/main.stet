@@ -10,11 +10,13 @@ import server/http
 import server/members
 import server/saved_state
 import ./accounts
+import ./booking_routes
 import ./record_routes
 import ./state { database, officer_role }
 
 fn add_routes(edit router: http.Router<Text>) {
   accounts.add_routes(edit router)
+  booking_routes.add_routes(edit router)
   record_routes.add_routes(edit router)
   router.health("/healthz", () => true)
 }

@@ -1,6 +1,7 @@
 // These tests run the real server on a simulated network, disk and clock. It starts on Monday
 // 2027-03-01, just after 09:00 UTC.
 import json
+import tasks
 import server/scenarios { Reply, TestClient, anonymous, as_user, kill, start, wait }
 import ./sample_lab { at, sample_lab }
 
@@ -127,5 +128,100 @@ test "a researcher reads the records after a crash, and which areas share a lase
     expect ann.get("/lasers/green/areas").json_at("0.areas") == `[["east"],["middle","west"]]`
     expect ann.get("/lasers/yag/areas").json_at("0.areas") == `[["east","middle","west"]]`
     expect anonymous().get("/people").status() == 401
+  })
+}
+
+// ## Booking
+
+fn wanted(bench: Str, from: Int, to: Int, lasers: [Str], people: [Str]) -> Text {
+  json.object()
+    .put("room", if bench == "table" { "annex" } else { "optics" })
+    .put("bench", bench)
+    .put("start", at(from))
+    .put("end", at(to))
+    .put("lasers", lasers)
+    .put("people", people)
+    .finish()
+}
+
+fn ask(client: TestClient, bench: Str, from: Int, to: Int, lasers: [Str], people: [Str]) -> Reply {
+  client.post("/bookings", wanted(bench, from, to, lasers, people))
+}
+
+test "a confirmation names each person's pair, and outlasts a crash" {
+  with_server(() => {
+    ann = add_researcher(set_up_lab(), "ann")
+    confirmation = ask(ann, "west", 10, 12, ["yag"], ["ann", "bo"])
+    pairs = `[{"name":"ann","goggles":"dual-1"},{"name":"bo","goggles":"dual-2"}]`
+    expect confirmation.status() == 201 and confirmation.json_at("people") == pairs
+
+    kill()
+    start([])
+    expect ann.get("/bookings/{confirmation.text_at("id")}").json_at("people") == pairs
+    expect ask(ann, "west", 11, 13, [], ["cy"]).text_at("error") == "bench_taken"
+  })
+}
+
+test "a later booking is refused if its beam would reach someone unprotected" {
+  with_server(() => {
+    ann = add_researcher(set_up_lab(), "ann")
+    expect ask(ann, "east", 10, 12, [], ["eve"]).json_at("people.0.goggles") == "null"
+    expect ask(ann, "west", 10, 12, ["green"], ["ann"]).status() == 201
+
+    refusal = ask(ann, "middle", 11, 13, ["yag"], ["bo"])
+    expect refusal.status() == 409
+    expect refusal.text_at("message")
+      == "laser yag can reach eve, who has no class-4 training for that time"
+  })
+}
+
+test "a week-long booking is noticed from its first minute to its last" {
+  with_server(() => {
+    ann = add_researcher(set_up_lab(), "ann")
+    expect ask(ann, "west", 11, 179, [], ["ann"]).status() == 201
+    early = wanted("west", 10, 11, [], ["bo"]).replace("T11:00", "T11:01")
+    late = wanted("west", 179, 180, [], ["bo"]).replace("T11:00", "T10:59")
+    for body in [early, late] {
+      expect ann.post("/bookings", body).text_at("error") == "bench_taken"
+    }
+  })
+}
+
+test "a request that makes no sense gets 400" {
+  with_server(() => {
+    ann = add_researcher(set_up_lab(), "ann")
+    for body in [
+      wanted("west", 8, 10, [], ["ann"]),
+      wanted("west", 10, 10, [], ["ann"]),
+      wanted("west", 11, 10, [], ["ann"]),
+      wanted("west", 10, 179, [], ["ann"]),
+      wanted("west", 90_000, 90_001, [], ["ann"]),
+      wanted("west", 10, 11, [], ["ann"]).replace("T10:00:00", "T10:00:01"),
+      wanted("west", 10, 11, ["yag"], []),
+      wanted("west", 10, 11, ["yag"], ["ann", "ann"]),
+      wanted("west", 10, 11, ["yag", "yag"], ["ann"]),
+    ] {
+      expect ann.post("/bookings", body).status() == 400
+    }
+
+    // The current minute hasn't passed.
+    expect ask(ann, "west", 9, 10, [], ["ann"]).status() == 201
+  })
+}
+
+test "when two rooms want the last pair at once, only one gets it" {
+  with_server(() => {
+    ann = add_researcher(set_up_lab(), "ann")
+    spare = ann.get("/lasers").json_at("green")
+    expect log_in("olga").put("/lasers/spare", spare).status() == 204
+    expect ask(ann, "east", 10, 12, ["spare"], ["ann", "eve"]).status() == 201
+    bodies = [
+      wanted("table", 10, 12, ["annex-green"], ["bo"]),
+      wanted("west", 10, 12, ["green"], ["cy"]),
+    ]
+
+    statuses =
+      simulate(only: [], () => tasks.map_index(2, i => ann.post("/bookings", bodies[i]).status()))
+    expect statuses.has(201) and statuses.has(409)
   })
 }

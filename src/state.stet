@@ -1,11 +1,14 @@
 // The stored data, and the rules that every change to it has to follow.
 import server/saved_state { Tx }
 import server/store
+import ./calendar { Calendar }
 import ./lab { Lab }
+import ./safety { obstacle }
 
 pub const officer_role = 1
+const max_unfinished_bookings = 2_000
 
-pub type State { pub lab: Lab = Lab {} }
+pub type State { pub lab: Lab = Lab {}, pub calendar: Calendar = Calendar {} }
 pub State is store.Tables
 
 pub const database = saved_state.Database<State>.new()
@@ -15,7 +18,8 @@ pub State is saved_state.Stored {
 
   fn rules(before: State, after: State, edit tx: Tx) {
     // A new table won't compile until it's listed here.
-    State { lab } = after
+    State { lab, calendar } = after
+    Calendar { entries } = calendar
     Lab { rooms, lasers, goggles, people } = lab
 
     records_are_unchanged = rooms.all_changes(before.lab.rooms, (_, _, _) => false)
@@ -32,5 +36,27 @@ pub State is saved_state.Stored {
       and goggles.all_changes(before.lab.goggles, (_, _, pair) => pair is not none)
       and people.all_changes(before.lab.people, (_, _, person) => person is not none)
     tx.guard_rule("a record is never removed", records_remain)
+
+    new_ones_are_safe = entries.all_changes(before.calendar.entries, (id, old_entry, new_entry) => {
+      (none, some(entry)) = (old_entry, new_entry) else return true
+      others = calendar.others(entry.booking.period, except: id)
+      entry.booked_by == tx.user_id and obstacle(lab, entry.booking, others) is none
+    })
+
+    tx.guard_rule("a new booking is safe, and belongs to whoever made it", new_ones_are_safe)
+
+    none_is_altered = entries.all_old_rows(before.calendar.entries, _ => false)
+    tx.guard_rule("a booking is never altered", none_is_altered)
+
+    within_quota = entries.all_new_values(
+      before.calendar.entries,
+      entry => entry.booked_by,
+      account_id => calendar.unfinished_count(account_id, tx.now) <= max_unfinished_bookings,
+    )
+    tx.guard_rule(
+      "an account has at most 2,000 unfinished bookings",
+      within_quota,
+      message: "You have too many bookings.",
+    )
   }
 }

@@ -1,6 +1,8 @@
 // These tests break each rule in `State.rules` on purpose. The routes never do, so nothing else
 // would notice if a rule were weakened or removed.
-import ./sample_lab { at, band, sample_lab }
+import ./booking { Booking }
+import ./calendar { Entry }
+import ./sample_lab { at, band, booking_at, sample_lab }
 
 // Returns the name of the rule that this edit breaks, or "". It's made at 09:00.
 fn broken_rule(before: State, user_id: Str, make_edit: fn(edit State)) -> Text {
@@ -37,4 +39,50 @@ test "a record is never removed" {
   })
 
   expect rule == "a record is never removed"
+}
+
+fn save(edit state: State, id: Str, booked_by: Str, booking: Booking) {
+  state.calendar.entries.put(id, Entry { booked_by, booking })
+}
+
+// Ann is on the west bench, with goggles for infrared alone.
+fn state_with_booking(from: Int, to: Int) -> State {
+  var state = State { lab: sample_lab() }
+  save(edit state, "first", "ann", booking_at("west", from, to, ["yag"], [("ann", "ir-1")]))
+  state
+}
+
+test "a new booking is safe, and belongs to whoever made it" {
+  (before, rule) =
+    (state_with_booking(10, 12), "a new booking is safe, and belongs to whoever made it")
+  safe = booking_at("east", 10, 12, ["green"], [("bo", "dual-1")])
+  expect broken_rule(before, "bo", state => save(edit state, "second", "bo", safe)) == ""
+  expect broken_rule(before, "cy", state => save(edit state, "second", "bo", safe)) == rule
+
+  unsafe = Booking { ..safe, bench: "middle" }
+  expect broken_rule(before, "bo", state => save(edit state, "second", "bo", unsafe)) == rule
+}
+
+test "nobody can change a booking's goggles" {
+  swapped = booking_at("west", 10, 12, ["yag"], [("ann", "dual-1")])
+  rule = broken_rule(state_with_booking(10, 12), each("ann", "bo", "olga"), state => {
+    save(edit state, "first", "ann", swapped)
+  })
+
+  expect rule == "a booking is never altered"
+}
+
+test "an account has at most 2,000 unfinished bookings" {
+  var before = state_with_booking(7, 8)
+  one_more = booking_at("west", 10, 11, [], [("ann", "")])
+  for i in 11..2_010 {
+    save(edit before, "{i}", "ann", booking_at("west", i, i + 1, [], []))
+  }
+
+  expect broken_rule(before, "ann", state => save(edit state, "last", "ann", one_more)) == ""
+
+  save(edit before, "2010", "ann", booking_at("west", 2_010, 2_011, [], []))
+  expect broken_rule(before, "ann", state => save(edit state, "last", "ann", one_more))
+    == "You have too many bookings."
+  expect broken_rule(before, "bo", state => save(edit state, "last", "bo", one_more)) == ""
 }

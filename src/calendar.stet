@@ -1,0 +1,82 @@
+// The saved bookings.
+import server/store
+import ./booking { Booking, Period, longest_booking }
+import ./lab { Lab }
+import ./planner { Plan, differs_only_in_goggles, plan }
+import ./safety { can_coexist, is_safe }
+
+// `booked_by` is an account's id.
+pub data Entry { booked_by: Text, booking: Booking }
+
+pub data EntryIndexes { end: store.Index<Moment>, account: store.Index<(Text, Moment)> }
+
+pub EntryIndexes is store.Indexes<Text, Entry> {
+  fn add_keys(edit self, _id: Text, entry: Entry) {
+    @end.add(entry.booking.period.end)
+    @account.add((entry.booked_by, entry.booking.period.end))
+  }
+}
+
+pub data Calendar {
+  entries: store.Table<Text, Entry, store.InMemory, EntryIndexes> = store.Table(),  // by id
+}
+
+pub Calendar is store.Tables
+
+// Returns the bookings, in any room, that overlap the period, with their ids.
+pub fn Calendar.during(self, period: Period) -> List<(Text, Booking)> {
+  // The index misses none.
+  claim every id: Text {
+    if @entries.row(id) is some(entry) and entry.booking.period.overlaps(period) {
+      result.has((id, entry.booking))
+    }
+  }
+
+  @entries
+    .all_by(it => it.end)
+    .after(period.start)
+    .through(period.end + longest_booking)
+    .to_list()
+    .filter(((_, entry)) => entry.booking.period.overlaps(period))
+    .map(((id, entry)) => (id, entry.booking))
+}
+
+// The same, apart from the booking with this id.
+pub fn Calendar.others(self, period: Period, except: Str) -> List<Booking> {
+  claim every id: Text {
+    if id != except and @entries.row(id) is some(entry) and entry.booking.period.overlaps(period) {
+      result.has(entry.booking)
+    }
+  }
+
+  @during(period).filter(((id, _)) => id != except).map(((_, booking)) => booking)
+}
+
+// The booking with this id is safe by itself, and beside every other one that's saved.
+pub spec fn Calendar.is_safe(self, lab: Lab, id: Str, booking: Booking) -> Bool {
+  is_safe(lab, booking, []) and every other_id: Text {
+    if other_id != id and @entries.row(other_id) is some(other) {
+      can_coexist(lab, booking, other.booking)
+    }
+  }
+}
+
+// Saves the booking under a new id, if it's safe.
+pub fn Calendar.book(edit self, lab: Lab, id: Str, booked_by: Str, wanted: Booking) -> Plan {
+  claim match result {
+    :ready(booking) => @entries.row(id) == Entry { booked_by, booking }
+      and differs_only_in_goggles(booking, wanted)
+      and @is_safe(lab, id, booking)
+    :blocked(_) => identical(self, old self)
+  }
+
+  claim @entries.differs_only_at(old @entries, id)
+
+  planned = plan(lab, wanted, @others(wanted.period, except: id))
+  if planned is :ready(booking) { @entries.insert(id, Entry { booked_by, booking }) }
+  planned
+}
+
+pub fn Calendar.unfinished_count(self, account_id: Str, now: Moment) -> Size {
+  @entries.all_by(it => it.account).under(account_id).after((account_id, now)).count()
+}
