@@ -5,8 +5,10 @@ import server/http { Request, Response, SignedIn }
 import server/verbs { Verbs }
 import ./booking { Attendee, Attendees, Booking, LaserNames, Period, longest_booking }
 import ./names { Name, all_differ }
-import ./reasons { explain }
-import ./state { database }
+import ./planner { plan }
+import ./reasons { Reason, explain }
+import ./search { first_opening }
+import ./state { State, database }
 
 const furthest_ahead = 24h * 3_650
 
@@ -60,19 +62,43 @@ fn view(id: Str, booking: Booking) -> BookingView {
   BookingView { id, room, bench, start: period.start, end: period.end, lasers, people }
 }
 
-data Refusal is Json { error: Text, message: Text }
-
 fn book(caller: SignedIn<Text>, request: Request, new: NewBooking) -> Response {
   database.write(request, caller, (state, tx) => {
     id = tx.new_id()
-    match state.calendar.book(state.lab, id, tx.user_id, new.wanted(tx.now)) {
-      :ready(booking) => http.json_of(201, view(id, booking))
-      :blocked(obstacle) => {
-        reason = explain(obstacle)
-        http.json(409, json.encode(Refusal { error: reason.code, message: reason.message }))
-      }
-    }
-  })
+    :ready(booking) = state.calendar.book(state.lab, id, tx.user_id, new.wanted(tx.now))
+      else fail error.conflict(code: "blocked")
+    http.json_of(201, view(id, booking))
+  }) catch e {
+    if e.client_code() != "blocked" { fail e }
+
+    // The search can be long, so it's made outside the change, where it holds up no other writer.
+    now = Clock.now()
+    refusal = database.read(request, state => refuse(state, new.wanted(now), now))
+    http.json(409, json.encode(refusal))
+  }
+}
+
+data Alternative { start: Moment, end: Moment }
+data Refusal { error: Text, message: Text, alternative: Alternative? }
+Refusal is Json { writes_null = true }
+
+fn refuse(state: State, wanted: Booking, now: Moment) -> Refusal {
+  // What would stop it even in an empty laboratory is the reason that matters, and waiting won't
+  // help.
+  if plan(state.lab, wanted, []) is :blocked(obstacle) {
+    reason = explain(obstacle)
+    return Refusal { error: reason.code, message: reason.message, alternative: none }
+  }
+
+  reason = match plan(state.lab, wanted, state.calendar.others(wanted.period)) {
+    :blocked(obstacle) => explain(obstacle)
+    :ready(_) => Reason { code: "try_again", message: "that time has only just become free" }
+  }
+
+  opening = first_opening(state.lab, state.calendar, wanted, now + furthest_ahead)
+  alternative =
+    opening.map(booking => Alternative { start: booking.period.start, end: booking.period.end })
+  Refusal { error: reason.code, message: reason.message, alternative }
 }
 
 fn show(_: SignedIn<Text>, request: Request, id: Str) -> BookingView {

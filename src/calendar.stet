@@ -42,7 +42,7 @@ pub fn Calendar.during(self, period: Period) -> List<(Text, Booking)> {
 }
 
 // The same, apart from the booking with this id.
-pub fn Calendar.others(self, period: Period, except: Str) -> List<Booking> {
+pub fn Calendar.others(self, period: Period, except: Str? = none) -> List<Booking> {
   claim every id: Text {
     if id != except and @entries.row(id) is some(entry) and entry.booking.period.overlaps(period) {
       result.has(entry.booking)
@@ -52,8 +52,9 @@ pub fn Calendar.others(self, period: Period, except: Str) -> List<Booking> {
   @during(period).filter(((id, _)) => id != except).map(((_, booking)) => booking)
 }
 
-// The booking with this id is safe by itself, and beside every other one that's saved.
-pub spec fn Calendar.is_safe(self, lab: Lab, id: Str, booking: Booking) -> Bool {
+// The booking is safe by itself, and beside every other one that's saved. It has an id if it's
+// saved too.
+pub spec fn Calendar.is_safe(self, lab: Lab, id: Str?, booking: Booking) -> Bool {
   is_safe(lab, booking, []) and every other_id: Text {
     if other_id != id and @entries.row(other_id) is some(other) {
       can_coexist(lab, booking, other.booking)

@@ -3,7 +3,7 @@
 import json
 import tasks
 import server/scenarios { Reply, TestClient, anonymous, as_user, kill, start, wait }
-import ./sample_lab { at, sample_lab }
+import ./sample_lab { at, sample_lab, trained }
 
 with scenarios
 
@@ -223,5 +223,41 @@ test "when two rooms want the last pair at once, only one gets it" {
     statuses =
       simulate(only: [], () => tasks.map_index(2, i => ann.post("/bookings", bodies[i]).status()))
     expect statuses.has(201) and statuses.has(409)
+  })
+}
+
+// ## Another time
+
+test "a refusal offers the first time that works, and that time can be booked" {
+  with_server(() => {
+    ann = add_researcher(set_up_lab(), "ann")
+    expect ask(ann, "west", 10, 12, [], ["ann"]).status() == 201
+    expect ask(ann, "east", 13, 15, [], ["dee"]).status() == 201
+
+    // The bench is free from 12:00, but infrared would then reach Dee.
+    refusal = ask(ann, "west", 11, 13, ["yag"], ["bo"])
+    expect refusal.text_at("error") == "bench_taken"
+    expect refusal.text_at("alternative.start") == "2027-03-01T15:00:00.000Z"
+    expect refusal.text_at("alternative.end") == "2027-03-01T17:00:00.000Z"
+    expect ask(ann, "west", 15, 17, ["yag"], ["bo"]).status() == 201
+  })
+}
+
+test "no time is offered if waiting wouldn't help" {
+  with_server(() => {
+    officer = set_up_lab()
+    expect ask(officer, "west", 10, 12, [], ["ann"]).status() == 201
+
+    untrained = ask(officer, "west", 10, 12, ["yag"], ["eve"])
+    expect untrained.text_at("error") == "no_training"
+      and untrained.json_at("alternative") == "null"
+
+    too_many = ask(officer, "west", 10, 12, ["yag", "green"], ["ann", "bo", "cy"])
+    expect too_many.text_at("error") == "no_eyewear" and too_many.json_at("alternative") == "null"
+
+    // Bo's training runs out before the bench is free for long enough.
+    expect officer.put("/people/bo", json.encode(trained(["class-4"], at(13)))).status() == 204
+    expiring = ask(officer, "west", 10, 12, ["yag"], ["bo"])
+    expect expiring.text_at("error") == "bench_taken" and expiring.json_at("alternative") == "null"
   })
 }
