@@ -63,3 +63,11 @@ pub fn Booking.clash_with(self, other: Booking) -> Clash? {
 
   none
 }
+
+// Returns what's left of a booking that's canceled now. One that has begun ends with the current
+// minute, so that there's still a record of who was exposed.
+pub fn Booking.after_cancel(self, now: Moment) -> Booking? {
+  end = min(now.round_up(1m), @period.end)
+  if end <= @period.start { return none }
+  Booking { ..self, period: Period { start: @period.start, end } }
+}

@@ -8,13 +8,15 @@ import ./names { Name, all_differ }
 import ./planner { plan }
 import ./reasons { Reason, explain }
 import ./search { first_opening }
-import ./state { State, database }
+import ./state { State, database, officer_role }
 
 const furthest_ahead = 24h * 3_650
 
 pub fn add_routes(edit router: http.Router<Text>) {
   router.write("POST /bookings", book)
   router.read("GET /bookings/:id", show)
+  router.read("GET /bookings", list)
+  router.write("DELETE /bookings/:id", cancel)
 }
 
 type PeopleNames = List<Name>
@@ -103,4 +105,34 @@ fn refuse(state: State, wanted: Booking, now: Moment) -> Refusal {
 
 fn show(_: SignedIn<Text>, request: Request, id: Str) -> BookingView {
   database.read(request, state => view(id, error.found(state.calendar.entries.get(id)).booking))
+}
+
+type PageSize = Int where 1 <= it <= 200
+data Listing is http.Query { ending_after: Moment?, cursor: Text = "", limit: PageSize = 50 }
+data BookingPage { bookings: List<BookingView>, next: Text? }
+BookingPage is Json { writes_null = true }
+
+// Lists bookings in the order that they end.
+fn list(_: SignedIn<Text>, request: Request, listing: Listing) -> BookingPage {
+  now = Clock.now()
+  database.read(request, state => {
+    page = state.calendar.entries
+      .all_by(it => it.end)
+      .after(listing.ending_after else now)
+      .page(listing.cursor, listing.limit, (id, entry) => view(id, entry.booking))
+    BookingPage { bookings: page.items, next: page.next }
+  })
+}
+
+fn cancel(caller: SignedIn<Text>, request: Request, id: Str) -> Response {
+  database.write(request, caller, (state, tx) => {
+    entry = error.found(state.calendar.entries.get(id))
+    if entry.booked_by != tx.user_id and tx.role < officer_role {
+      fail error.forbidden("only whoever made a booking, or the safety officer, can cancel it")
+    }
+
+    if entry.booking.period.end <= tx.now { fail error.conflict("it has ended", code: "ended") }
+    state.calendar.cancel(id, entry, tx.now)
+    http.empty(204)
+  })
 }

@@ -78,6 +78,13 @@ pub fn Calendar.book(edit self, lab: Lab, id: Str, booked_by: Str, wanted: Booki
   planned
 }
 
+pub fn Calendar.cancel(edit self, id: Str, entry: Entry, now: Moment) {
+  match entry.booking.after_cancel(now) {
+    some(booking) => @entries.put(id, Entry { ..entry, booking })
+    none => @entries.remove(id)
+  }
+}
+
 pub fn Calendar.unfinished_count(self, account_id: Str, now: Moment) -> Size {
   @entries.all_by(it => it.account).under(account_id).after((account_id, now)).count()
 }

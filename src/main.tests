@@ -261,3 +261,49 @@ test "no time is offered if waiting wouldn't help" {
     expect expiring.text_at("error") == "bench_taken" and expiring.json_at("alternative") == "null"
   })
 }
+
+// ## Listing and canceling
+
+test "the list has unfinished bookings, in pages, unless earlier ones are asked for" {
+  with_server(() => {
+    ann = add_researcher(set_up_lab(), "ann")
+    ids = [14, 9, 12].map(hour => ask(ann, "west", hour, hour + 1, [], ["ann"]).text_at("id"))
+    wait(2h)
+    first = ann.get("/bookings?limit=1")
+    expect first.int_at("bookings.size") == 1 and first.text_at("bookings.0.id") == ids[2]
+
+    rest = ann.get("/bookings?cursor={first.text_at("next")}")
+    expect rest.text_at("bookings.0.id") == ids[0] and rest.json_at("next") == "null"
+    expect ann.get("/bookings?ending_after={at(0)}").int_at("bookings.size") == 3
+  })
+}
+
+test "its owner or the officer cancels a booking, which frees its bench and goggles" {
+  with_server(() => {
+    officer = set_up_lab()
+    (ann, bo) = (add_researcher(officer, "ann"), add_researcher(officer, "bo"))
+    for canceler in [ann, officer] {
+      confirmation = ask(ann, "west", 10, 12, ["yag"], ["ann"])
+      expect confirmation.text_at("people.0.goggles") == "dual-1"
+
+      path = "/bookings/{confirmation.text_at("id")}"
+      expect bo.delete(path).status() == 403
+      expect canceler.delete(path).status() == 204
+      expect ann.get(path).status() == 404
+    }
+  })
+}
+
+test "a booking that's canceled while it runs ends with that minute" {
+  with_server(() => {
+    ann = add_researcher(set_up_lab(), "ann")
+    path = "/bookings/{ask(ann, "west", 9, 12, ["yag"], ["ann"]).text_at("id")}"
+    wait(30m)
+    expect ann.delete(path).status() == 204
+    expect ann.get(path).text_at("end") == "2027-03-01T09:31:00.000Z"
+    expect ask(ann, "west", 10, 12, ["yag"], ["ann"]).status() == 201
+
+    wait(1m)
+    expect ann.delete(path).text_at("error") == "ended"
+  })
+}

@@ -1,7 +1,7 @@
 // The stored data, and the rules that every change to it has to follow.
 import server/saved_state { Tx }
 import server/store
-import ./calendar { Calendar }
+import ./calendar { Calendar, Entry }
 import ./lab { Lab }
 import ./safety { obstacle }
 
@@ -45,8 +45,19 @@ pub State is saved_state.Stored {
 
     tx.guard_rule("a new booking is safe, and belongs to whoever made it", new_ones_are_safe)
 
-    none_is_altered = entries.all_old_rows(before.calendar.entries, _ => false)
-    tx.guard_rule("a booking is never altered", none_is_altered)
+    only_canceled = entries.all_changes(before.calendar.entries, (_, old_entry, new_entry) => {
+      entry = old_entry else return true
+      new_entry == entry.booking.after_cancel(tx.now).map(booking => Entry { ..entry, booking })
+    })
+
+    tx.guard_rule("a booking only changes by being canceled", only_canceled)
+
+    by_its_owner =
+      entries.all_old_rows(before.calendar.entries, entry => entry.booked_by == tx.user_id)
+    tx.guard_rule(
+      "only its owner or the officer cancels a booking",
+      by_its_owner or tx.role >= officer_role,
+    )
 
     within_quota = entries.all_new_values(
       before.calendar.entries,

@@ -69,7 +69,23 @@ test "nobody can change a booking's goggles" {
     save(edit state, "first", "ann", swapped)
   })
 
-  expect rule == "a booking is never altered"
+  expect rule == "a booking only changes by being canceled"
+}
+
+test "a booking that has begun stays on record" {
+  expect broken_rule(
+    state_with_booking(8, 12),
+    "olga",
+    state => state.calendar.entries.remove("first"),
+  ) == "a booking only changes by being canceled"
+}
+
+test "only its owner or the officer cancels a booking" {
+  before = state_with_booking(10, 12)
+  expect broken_rule(before, each("ann", "olga"), state => state.calendar.entries.remove("first"))
+    == ""
+  expect broken_rule(before, "bo", state => state.calendar.entries.remove("first"))
+    == "only its owner or the officer cancels a booking"
 }
 
 test "an account has at most 2,000 unfinished bookings" {
