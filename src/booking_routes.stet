@@ -9,6 +9,7 @@ import ./planner { plan }
 import ./reasons { Reason, explain }
 import ./search { first_opening }
 import ./state { State, database, officer_role }
+import ./views { BookingView, Suspensions, suspensions, view }
 
 const furthest_ahead = 24h * 3_650
 
@@ -16,6 +17,7 @@ pub fn add_routes(edit router: http.Router<Text>) {
   router.write("POST /bookings", book)
   router.read("GET /bookings/:id", show)
   router.read("GET /bookings", list)
+  router.read("GET /suspended", list_suspended)
   router.write("DELETE /bookings/:id", cancel)
 }
 
@@ -49,27 +51,12 @@ fn NewBooking.wanted(self, now: Moment) -> Booking {
   }
 }
 
-data BookingView is Json {
-  id: Text,
-  room: Text,
-  bench: Text,
-  start: Moment,
-  end: Moment,
-  lasers: List<Name>,
-  people: List<Attendee>,
-}
-
-fn view(id: Str, booking: Booking) -> BookingView {
-  Booking { room, bench, period, lasers, people } = booking
-  BookingView { id, room, bench, start: period.start, end: period.end, lasers, people }
-}
-
 fn book(caller: SignedIn<Text>, request: Request, new: NewBooking) -> Response {
   database.write(request, caller, (state, tx) => {
     id = tx.new_id()
     :ready(booking) = state.calendar.book(state.lab, id, tx.user_id, new.wanted(tx.now))
       else fail error.conflict(code: "blocked")
-    http.json_of(201, view(id, booking))
+    http.json_of(201, view(state, id, booking, tx.now))
   }) catch e {
     if e.client_code() != "blocked" { fail e }
 
@@ -104,7 +91,10 @@ fn refuse(state: State, wanted: Booking, now: Moment) -> Refusal {
 }
 
 fn show(_: SignedIn<Text>, request: Request, id: Str) -> BookingView {
-  database.read(request, state => view(id, error.found(state.calendar.entries.get(id)).booking))
+  now = Clock.now()
+  database.read(request, state => {
+    view(state, id, error.found(state.calendar.entries.get(id)).booking, now)
+  })
 }
 
 type PageSize = Int where 1 <= it <= 200
@@ -119,9 +109,14 @@ fn list(_: SignedIn<Text>, request: Request, listing: Listing) -> BookingPage {
     page = state.calendar.entries
       .all_by(it => it.end)
       .after(listing.ending_after else now)
-      .page(listing.cursor, listing.limit, (id, entry) => view(id, entry.booking))
+      .page(listing.cursor, listing.limit, (id, entry) => view(state, id, entry.booking, now))
     BookingPage { bookings: page.items, next: page.next }
   })
+}
+
+fn list_suspended(_: SignedIn<Text>, request: Request) -> Suspensions {
+  now = Clock.now()
+  database.read(request, state => suspensions(state, now))
 }
 
 fn cancel(caller: SignedIn<Text>, request: Request, id: Str) -> Response {

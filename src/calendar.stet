@@ -32,6 +32,8 @@ pub fn Calendar.during(self, period: Period) -> List<(Text, Booking)> {
     }
   }
 
+  claim every found in result { @entries.row(found.0)?.booking == found.1 }
+
   @entries
     .all_by(it => it.end)
     .after(period.start)
@@ -47,6 +49,10 @@ pub fn Calendar.others(self, period: Period, except: Str? = none) -> List<Bookin
     if id != except and @entries.row(id) is some(entry) and entry.booking.period.overlaps(period) {
       result.has(entry.booking)
     }
+  }
+
+  claim every found in result {
+    any id: Text { id != except and @entries.row(id)?.booking == found }
   }
 
   @during(period).filter(((id, _)) => id != except).map(((_, booking)) => booking)

@@ -29,7 +29,7 @@ fn set_up_lab() -> TestClient {
     + lab.lasers.all().map(row => ("/lasers/{row.key()}", json.encode(row.value())))
     + lab.goggles.all().map(row => ("/goggles/{row.key()}", json.encode(row.value())))
     + lab.people.all().map(row => ("/people/{row.key()}", json.encode(row.value())))
-  for (path, record) in records { expect officer.put(path, record).status() == 204 }
+  for (path, record) in records { expect officer.put(path, record).status() == 200 }
   officer
 }
 
@@ -68,7 +68,7 @@ const infrared_pair = `{"rating":[{"from_nm":900,"to_nm":1100,"od":6}],"in_servi
 test "the officer enters goggles, and nobody else can" {
   with_server(() => {
     officer = log_in("olga")
-    expect officer.put("/goggles/ir-1", infrared_pair).status() == 204
+    expect officer.put("/goggles/ir-1", infrared_pair).status() == 200
     expect add_researcher(officer, "ann").put("/goggles/ir-1", infrared_pair).status() == 403
     expect anonymous().put("/goggles/ir-1", infrared_pair).status() == 401
   })
@@ -98,7 +98,7 @@ const optics_room = `{"benches":["east","middle","west"],"curtains":[{"encloses"
 test "a room's benches have to differ, and its curtains have to enclose them" {
   with_server(() => {
     officer = log_in("olga")
-    expect officer.put("/rooms/optics", optics_room).status() == 204
+    expect officer.put("/rooms/optics", optics_room).status() == 200
     expect officer.put("/rooms/optics", optics_room.replace("west", "middle")).status() == 400
     expect officer.put("/rooms/optics", optics_room.replace(`["east"]`, `["est"]`)).status() == 400
   })
@@ -108,7 +108,7 @@ test "a laser needs a room that's on record, a beam and a course" {
   with_server(() => {
     officer = set_up_lab()
     laser = officer.get("/lasers").json_at("yag")
-    expect officer.put("/lasers/spare", laser).status() == 204
+    expect officer.put("/lasers/spare", laser).status() == 200
     expect officer.put("/lasers/spare", laser.replace("optics", "attic")).status() == 400
     expect officer.put("/lasers/spare", laser.replace(`"class-4"`, "")).status() == 400
 
@@ -213,7 +213,7 @@ test "when two rooms want the last pair at once, only one gets it" {
   with_server(() => {
     ann = add_researcher(set_up_lab(), "ann")
     spare = ann.get("/lasers").json_at("green")
-    expect log_in("olga").put("/lasers/spare", spare).status() == 204
+    expect log_in("olga").put("/lasers/spare", spare).status() == 200
     expect ask(ann, "east", 10, 12, ["spare"], ["ann", "eve"]).status() == 201
     bodies = [
       wanted("table", 10, 12, ["annex-green"], ["bo"]),
@@ -256,7 +256,7 @@ test "no time is offered if waiting wouldn't help" {
     expect too_many.text_at("error") == "no_eyewear" and too_many.json_at("alternative") == "null"
 
     // Bo's training runs out before the bench is free for long enough.
-    expect officer.put("/people/bo", json.encode(trained(["class-4"], at(13)))).status() == 204
+    expect officer.put("/people/bo", json.encode(trained(["class-4"], at(13)))).status() == 200
     expiring = ask(officer, "west", 10, 12, ["yag"], ["bo"])
     expect expiring.text_at("error") == "bench_taken" and expiring.json_at("alternative") == "null"
   })
@@ -305,5 +305,66 @@ test "a booking that's canceled while it runs ends with that minute" {
 
     wait(1m)
     expect ann.delete(path).text_at("error") == "ended"
+  })
+}
+
+// ## When the records change
+
+test "a booking is suspended for as long as the records make it unsafe" {
+  with_server(() => {
+    officer = set_up_lab()
+    id = ask(officer, "west", 10, 12, ["yag"], ["ann"]).text_at("id")
+    (table, name, good, bad, code) = each(
+      ("goggles", "dual-1", "true", "false", "no_eyewear"),
+      ("lasers", "yag", `"od":5`, `"od":7`, "no_eyewear"),
+      ("lasers", "yag", "true", "false", "laser_unavailable"),
+      ("lasers", "yag", "optics", "annex", "laser_unavailable"),
+      ("people", "ann", "class-4", "class-3", "no_training"),
+      ("rooms", "optics", "west", "south", "unknown_bench"),
+    )
+
+    record = officer.get("/{table}").json_at(name)
+    changed = officer.put("/{table}/{name}", record.replace(good, bad))
+    expect changed.text_at("suspended.0.id") == id
+    expect changed.text_at("suspended.0.reason.code") == code
+    expect officer.get("/bookings/{id}").text_at("status") == "suspended"
+    expect officer.get("/suspended").int_at("suspended.size") == 1
+    expect ask(officer, "east", 10, 12, [], ["ann"]).text_at("error") == "person_busy"
+
+    expect officer.put("/{table}/{name}", record).int_at("suspended.size") == 0
+    expect officer.get("/bookings/{id}").text_at("status") == "confirmed"
+  })
+}
+
+const room_without_curtains = `{"benches":["east","middle","west"],"curtains":[]}`
+
+test "taking a curtain down suspends both sides, until one is canceled or has ended" {
+  with_server(() => {
+    officer = set_up_lab()
+    visitor = "/bookings/{ask(officer, "east", 10, 14, [], ["dee"]).text_at("id")}"
+    green = "/bookings/{ask(officer, "west", 10, 12, ["green"], ["ann"]).text_at("id")}"
+    expect officer.put("/rooms/optics", room_without_curtains).int_at("suspended.size") == 2
+
+    if each(true, false) {
+      expect officer.delete(green).status() == 204
+    } else {
+      wait(3h)
+      expect officer.get(green).text_at("status") == "ended"
+    }
+
+    expect officer.get(visitor).text_at("status") == "confirmed"
+  })
+}
+
+test "a booking that races with the officer's change is refused or reported" {
+  with_server(() => {
+    officer = set_up_lab()
+    ann = add_researcher(officer, "ann")
+    replies = simulate(only: [], () => tasks.map_index(2, i => {
+      if i == 0 { return ask(ann, "west", 10, 12, ["yag"], ["ann"]) }
+      officer.put("/people/ann", `{"training":[]}`)
+    }))
+
+    expect (replies[0].status(), replies[1].int_at("suspended.size")) is (201, 1) | (409, 0)
   })
 }

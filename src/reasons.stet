@@ -1,7 +1,8 @@
 // How an obstacle is explained to a researcher.
+import json { Json }
 import ./safety { Obstacle }
 
-pub data Reason { code: Text, message: Text }
+pub data Reason is Json { code: Text, message: Text }
 
 pub fn explain(obstacle: Obstacle) -> Reason {
   match obstacle {

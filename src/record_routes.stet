@@ -1,13 +1,14 @@
 // The routes for the safety officer's records. Anyone who is signed in may read them.
 import error
 import json { Json }
-import server/http { Request, Response, SignedIn, Staff }
+import server/http { Request, SignedIn, Staff }
 import server/verbs { Verbs }
 import ./lab { Goggles, Lab, Laser, Person }
 import ./names { Name }
 import ./optics { Band }
 import ./rooms { Room }
 import ./state { database }
+import ./views { Suspensions, suspensions }
 
 pub fn add_routes(edit router: http.Router<Text>) {
   router.read("GET /rooms", list_rooms)
@@ -59,41 +60,56 @@ fn show_areas(_: SignedIn<Text>, request: Request, name: Str) -> List<BeamAreas>
 
 // ## Writing
 
-fn put_room(officer: Staff<Text>, request: Request, name: Str, room: Room) -> Response {
+fn put_room(officer: Staff<Text>, request: Request, name: Str, room: Room) -> Suspensions {
   key = checked_name(name)
   error.check(
     not room.encloses_unknown_bench(),
     "a curtain encloses a bench that isn't in the room",
   )
-  database.write(request, officer, (state, _) => {
+  _ = database.write(request, officer, (state, _) => {
     state.lab.rooms.put(key, room)
     http.empty(204)
   })
+
+  now_suspended(request)
 }
 
-fn put_laser(officer: Staff<Text>, request: Request, name: Str, laser: Laser) -> Response {
+fn put_laser(officer: Staff<Text>, request: Request, name: Str, laser: Laser) -> Suspensions {
   key = checked_name(name)
-  database.write(request, officer, (state, _) => {
+  _ = database.write(request, officer, (state, _) => {
     error.check(state.lab.rooms.has(laser.room), "the laser's room isn't on record")
     state.lab.lasers.put(key, laser)
     http.empty(204)
   })
+
+  now_suspended(request)
 }
 
-fn put_goggles(officer: Staff<Text>, request: Request, name: Str, pair: Goggles) -> Response {
+fn put_goggles(officer: Staff<Text>, request: Request, name: Str, pair: Goggles) -> Suspensions {
   key = checked_name(name)
-  database.write(request, officer, (state, _) => {
+  _ = database.write(request, officer, (state, _) => {
     state.lab.goggles.put(key, pair)
     http.empty(204)
   })
+
+  now_suspended(request)
 }
 
-fn put_person(officer: Staff<Text>, request: Request, name: Str, person: Person) -> Response {
+fn put_person(officer: Staff<Text>, request: Request, name: Str, person: Person) -> Suspensions {
   key = checked_name(name)
-  database.write(request, officer, (state, _) => {
+  _ = database.write(request, officer, (state, _) => {
     state.lab.people.put(key, person)
     http.empty(204)
   })
+
+  now_suspended(request)
+}
+
+// A record states a fact, so a change is saved even if it makes bookings unsafe. The reply lists
+// those, so that the officer can tell their people.
+fn now_suspended(request: Request) -> Suspensions {
+  now = Clock.now()
+  database.read(request, state => suspensions(state, now))
 }
 
 fn checked_name(text: Str) -> Name {
