@@ -1,6 +1,9 @@
 // The routes for bookings. Anyone who is signed in may read them all, since they share the rooms.
 import error
+import format
 import json { Json }
+import settings
+import zone { Zone }
 import server/http { Request, Response, SignedIn }
 import server/verbs { Verbs }
 import ./booking { Attendee, Attendees, Booking, LaserNames, Period, longest_booking }
@@ -8,6 +11,7 @@ import ./names { Name, all_differ }
 import ./planner { plan }
 import ./reasons { Reason, explain }
 import ./search { first_opening }
+import ./sign { door_sign }
 import ./state { State, database, officer_role }
 import ./views { BookingView, Suspensions, suspensions, view }
 
@@ -19,6 +23,7 @@ pub fn add_routes(edit router: http.Router<Text>) {
   router.read("GET /bookings", list)
   router.read("GET /suspended", list_suspended)
   router.write("DELETE /bookings/:id", cancel)
+  router.read("GET /rooms/:name/sign", show_sign)
 }
 
 type PeopleNames = List<Name>
@@ -51,27 +56,34 @@ fn NewBooking.wanted(self, now: Moment) -> Booking {
   }
 }
 
+data Confirmation is Json { booking: format.Flat<BookingView>, door_sign: Text }
+
 fn book(caller: SignedIn<Text>, request: Request, new: NewBooking) -> Response {
+  local = settings.Given<Zone>.get()
   database.write(request, caller, (state, tx) => {
     id = tx.new_id()
     :ready(booking) = state.calendar.book(state.lab, id, tx.user_id, new.wanted(tx.now))
       else fail error.conflict(code: "blocked")
-    http.json_of(201, view(state, id, booking, tx.now))
+    http.json_of(201, Confirmation {
+      booking: format.Flat(view(state, id, booking, tx.now)),
+      door_sign: door_sign(state, booking.room, booking.period, tx.now, local),
+    })
   }) catch e {
     if e.client_code() != "blocked" { fail e }
 
     // The search can be long, so it's made outside the change, where it holds up no other writer.
     now = Clock.now()
-    refusal = database.read(request, state => refuse(state, new.wanted(now), now))
+    refusal = database.read(request, state => refuse(state, new.wanted(now), now, local))
     http.json(409, json.encode(refusal))
   }
 }
 
-data Alternative { start: Moment, end: Moment }
+// Nothing is held for it. The sign is what the door would say if it were booked.
+data Alternative { start: Moment, end: Moment, door_sign: Text }
 data Refusal { error: Text, message: Text, alternative: Alternative? }
 Refusal is Json { writes_null = true }
 
-fn refuse(state: State, wanted: Booking, now: Moment) -> Refusal {
+fn refuse(state: State, wanted: Booking, now: Moment, local: Zone) -> Refusal {
   // What would stop it even in an empty laboratory is the reason that matters, and waiting won't
   // help.
   if plan(state.lab, wanted, []) is :blocked(obstacle) {
@@ -85,8 +97,12 @@ fn refuse(state: State, wanted: Booking, now: Moment) -> Refusal {
   }
 
   opening = first_opening(state.lab, state.calendar, wanted, now + furthest_ahead)
-  alternative =
-    opening.map(booking => Alternative { start: booking.period.start, end: booking.period.end })
+  alternative = opening.map(booking => Alternative {
+    start: booking.period.start,
+    end: booking.period.end,
+    door_sign: door_sign(state, booking.room, booking.period, now, local, proposed: booking),
+  })
+
   Refusal { error: reason.code, message: reason.message, alternative }
 }
 
@@ -130,4 +146,23 @@ fn cancel(caller: SignedIn<Text>, request: Request, id: Str) -> Response {
     state.calendar.cancel(id, entry, tx.now)
     http.empty(204)
   })
+}
+
+type Hours = Int where 1 <= it <= 168
+data SignTimes is http.Query { from: Moment?, hours: Hours = 24 }
+
+fn show_sign(_: SignedIn<Text>, request: Request, name: Name, times: SignTimes) -> Response {
+  (now, local) = (Clock.now(), settings.Given<Zone>.get())
+  start = (times.from else now).round_down(1m)
+  error.check(
+    now - furthest_ahead <= start <= now + furthest_ahead,
+    "from is more than ten years away",
+  )
+  period = Period { start, end: start + 1h * times.hours }
+  sign = database.read(request, state => {
+    _ = error.found(state.lab.rooms.get(name))
+    door_sign(state, name, period, now, local)
+  })
+
+  http.text(200, sign)
 }

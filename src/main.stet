@@ -4,6 +4,8 @@
 import cores
 import settings
 import system
+import tzdata
+import zone { Zone }
 import server/auth
 import server/config
 import server/http
@@ -25,6 +27,13 @@ fn sign_in(request: http.SignInRequest) -> auth.SignIn<Text> {
   members.identify_caller(request, database.members())
 }
 
+// The zone in which door signs give times.
+fn time_zone() -> Zone {
+  name = settings.text("TIME_ZONE") else return Zone.new_utc()
+  tzdata.load("{name}")
+    else fail config.invalid("TIME_ZONE", "set it to a name such as Europe/Berlin")
+}
+
 fn main() {
   system.private_file_modes()  // so that this machine's other users can't read what it saves
   host = settings.host("HOST") else "127.0.0.1"
@@ -37,7 +46,8 @@ fn main() {
 
   // Check the settings first, since opening the data may upgrade it, and that can't be undone.
   http_config.validate(host)
-  with saved_state.Store = database.open() {
+  local = time_zone()
+  with settings.Given = settings.give(local), saved_state.Store = database.open() {
     members.add_admin_from_env("OFFICER_NAME", "OFFICER_PASSWORD", database, officer_role)
     cores.each(config.core_count(port), _ => {
       http.serve(

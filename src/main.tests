@@ -7,9 +7,9 @@ import ./sample_lab { at, sample_lab, trained }
 
 with scenarios
 
-fn with_server(scene: fn()) {
-  scenarios.run(main, settings: ["OFFICER_NAME=olga", "OFFICER_PASSWORD=olga password"], scene)
-}
+const first_officer: List<Text> = ["OFFICER_NAME=olga", "OFFICER_PASSWORD=olga password"]
+
+fn with_server(scene: fn()) { scenarios.run(main, settings: first_officer, scene) }
 
 fn log_in(name: Str) -> TestClient {
   as_user(name)
@@ -366,5 +366,33 @@ test "a booking that races with the officer's change is refused or reported" {
     }))
 
     expect (replies[0].status(), replies[1].int_at("suspended.size")) is (201, 1) | (409, 0)
+  })
+}
+
+// ## The door sign
+
+test "a confirmation, an alternative and the room each have a door sign" {
+  with_server(() => {
+    ann = add_researcher(set_up_lab(), "ann")
+    first = ask(ann, "west", 10, 12, ["yag"], ["ann"]).text_at("door_sign")
+    expect first.contains("1064 nm") and first.contains("ann wears dual-1")
+
+    second = ask(ann, "east", 10, 12, ["green"], ["bo"]).text_at("door_sign")
+    expect second.contains("1064 nm") and second.contains("532 nm")
+    expect ann.get("/rooms/optics/sign?from={at(10)}&hours=2").body == second
+
+    offered = ask(ann, "west", 10, 12, ["yag"], ["cy"]).text_at("alternative.door_sign")
+    expect offered == ask(ann, "west", 12, 14, ["yag"], ["cy"]).text_at("door_sign")
+
+    expect ann.get("/rooms/optics/sign").body.count("Bench ") == 3
+    expect ann.get("/rooms/attic/sign").status() == 404
+    expect ann.get("/rooms/optics/sign?from=9999-12-31T23:00:00Z").status() == 400
+  })
+}
+
+test "the sign gives local times" {
+  scenarios.run(main, settings: first_officer + ["TIME_ZONE=Europe/Berlin"], () => {
+    sign = ask(set_up_lab(), "west", 10, 12, ["yag"], ["ann"]).text_at("door_sign")
+    expect sign.contains("Bench west, 2027-03-01 11:00 CET to 2027-03-01 13:00 CET")
   })
 }

@@ -1,0 +1,57 @@
+import ./calendar { Entry }
+import ./sample_lab { at, band, booking_at, sample_lab }
+
+fn sign_for(take lab: Lab, bookings: [Booking]) -> Text {
+  var state = State { lab }
+  for i, booking in bookings {
+    state.calendar.entries.put("{i}", Entry { booked_by: "", booking })
+  }
+
+  door_sign(state, "optics", Period { start: at(10), end: at(12) }, at(9), Zone.new_utc())
+}
+
+test "the sign names each beam, where it reaches, and each person's pair" {
+  sign = sign_for(sample_lab(), [
+    booking_at("east", 11, 12, [], [("dee", "")]),
+    booking_at("west", 9, 13, ["green"], [("ann", "dual-1"), ("bo", "green-1")]),
+  ])
+
+  expect sign == """
+    DANGER: LASER RADIATION
+    Room optics, 2027-03-01 10:00 UTC to 2027-03-01 12:00 UTC
+    Enter only if you are named below, and wear the goggles listed.
+
+    Bench west, 2027-03-01 09:00 UTC to 2027-03-01 13:00 UTC
+      Laser green (training: visible)
+        532 nm, OD 4 or more, reaches middle, west
+      ann wears dual-1
+      bo wears green-1
+
+    Bench east, 2027-03-01 11:00 UTC to 2027-03-01 12:00 UTC
+      dee needs no goggles while at this bench
+
+    Correct at 2027-03-01 09:00 UTC. Later bookings can change this sign.
+
+    """
+}
+
+test "the sign leaves out other rooms and other times" {
+  sign = sign_for(sample_lab(), [
+    booking_at("west", 12, 13, ["yag"], [("ann", "ir-1")]),
+    Booking { ..booking_at("table", 10, 12, ["annex-green"], [("bo", "dual-1")]), room: "annex" },
+  ])
+
+  expect sign.starts_with("NO LASERS BOOKED\n") and not sign.contains("Bench")
+}
+
+test "a suspended booking's beams stay on the sign, and its goggles don't" {
+  var lab = sample_lab()
+  _ = lab.lasers.update("yag", laser => laser.beams = [
+    band(1_000, 1_100, 10),
+    band(632.8, 632.8, 2.5),
+  ])
+  sign = sign_for(lab, [booking_at("west", 10, 12, ["yag"], [("ann", "ir-1")])])
+  expect sign.contains("STOP. This booking is suspended: laser yag can reach ann")
+  expect sign.contains("1000-1100 nm, OD 10 or more") and sign.contains("632.8 nm, OD 2.5 or more")
+  expect sign.contains("ann must stay out") and not sign.contains("ir-1")
+}
