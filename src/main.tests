@@ -2,6 +2,8 @@
 // 2027-03-01, just after 09:00 UTC.
 import json
 import tasks
+import server/access_test { Customer }
+import server/request_search
 import server/scenarios { Reply, TestClient, anonymous, as_user, kill, start, wait }
 import ./sample_lab { at, sample_lab, trained }
 
@@ -395,4 +397,60 @@ test "the sign gives local times" {
     sign = ask(set_up_lab(), "west", 10, 12, ["yag"], ["ann"]).text_at("door_sign")
     expect sign.contains("Bench west, 2027-03-01 11:00 CET to 2027-03-01 13:00 CET")
   })
+}
+
+// ## Faults, and requests that nobody planned
+
+fn book_with_key(client: TestClient, hour: Int) -> Reply {
+  ask(client.with_header("idempotency-key", "key-{hour}"), "west", hour, hour + 1, ["yag"], ["ann"])
+}
+
+// This runs many times, each with a crash, a power loss, a full disk or a failed sync somewhere
+// else.
+test "whatever fails, a confirmed booking is kept, and a retry doesn't clash with itself" {
+  with_server(() => {
+    ann = add_researcher(set_up_lab(), "ann")
+    replies = simulate(() => tasks.map_index(3, i => book_with_key(ann, 20 + i)))
+    saved = ann.get("/bookings")
+    for reply in replies {
+      if reply.end is :status(201) { expect saved.contains(reply.text_at("id")) }
+    }
+
+    retries = tasks.map_index(3, i => book_with_key(ann, 20 + i))
+    expect retries.all(reply => reply.status() == 201)
+    expect ann.get("/bookings").int_at("bookings.size") == 3
+  })
+}
+
+// Everyone shares the laboratory, so a customer is just a researcher with a booking.
+fn set_up_customer(name: Str) -> Customer {
+  officer = set_up_lab()
+  wide_curtain = optics_room.replace(`["east"]`, `["middle","west"]`)
+  expect officer.put("/rooms/optics", wide_curtain).status() == 200
+
+  change = json.object().put("old_password", "{name} password").put("new_password", "{name} secret")
+  researcher =
+    as_user(name).with_login(add_researcher(officer, name).post("/password", change.finish()))
+  hour = 30 + officer.get("/bookings").int_at("bookings.size")
+  expect ask(researcher, "west", hour, hour + 1, ["yag"], ["ann"]).status() == 201
+  expect researcher.get("/rooms/optics/sign").status() == 200
+  expect researcher.get("/lasers/yag/areas").status() == 200
+
+  leaver = add_researcher(officer, "{name}-leaver")
+  expect leaver.get("/bookings").status() == 200
+  Customer {
+    people: [officer, researcher],
+    refused: [(researcher, "PUT /*"), (researcher, "DELETE /accounts/*")],
+    leavers: [(leaver, officer.new_request("DELETE", "/accounts/{name}-leaver", ""))],
+  }
+}
+
+test "each route refuses strangers, and the officer's routes refuse researchers" {
+  set_time_limit(5m)
+  access_test.run(with_server, set_up_customer, [:shared("/*")])
+}
+
+test "no sequence of requests breaks a rule or causes a panic" (seed: request_search.Seed) {
+  set_time_limit(5m)
+  request_search.run(with_server, seed, set_up_customer)
 }
