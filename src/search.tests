@@ -7,7 +7,7 @@ import ./lab { Goggles, Laser }
 import ./names { Name }
 import ./optics { Band }
 import ./rooms { Curtain, Room }
-import ./sample_lab { at, band, trained }
+import ./sample_lab { at, band, booking_at, sample_lab, trained }
 import ./status { status_of }
 
 const last_hour = 12  // The latest start. A visit takes up to 3 hours.
@@ -181,4 +181,15 @@ test "the service books, refuses and offers times as the model does" (seed: u64)
   })
 
   expect all_confirmed == changed.is_safe(visits)
+}
+
+// Random worlds seldom have this shape.
+test "the search doesn't wait for a neighbor who isn't in the way" {
+  var calendar = Calendar {}
+  lab = sample_lab()
+  _ = calendar.book(lab, "short", "", booking_at("middle", 10, 11, [], [("dee", "")]))
+  _ = calendar.book(lab, "long", "", booking_at("east", 10, 20, [], [("eve", "")]))
+  wanted = booking_at("west", 10, 12, ["green"], [("ann", "")])
+  expect first_opening(lab, calendar, wanted, at(11))?.period.start == at(11)
+  expect first_opening(lab, calendar, wanted, at(10)) is none
 }
