@@ -18,7 +18,8 @@ import ./views { BookingView, Suspensions, suspensions, view }
 const furthest_ahead = 24h * 3_650
 
 pub fn add_routes(edit router: http.Router<Text>) {
-  router.write("POST /bookings", book)
+  // The largest bookings take half a second beside a few others, which is too near the usual limit.
+  router.with(http.Options { cpu: 5s }, group => group.write("POST /bookings", book))
   router.read("GET /bookings/:id", show)
   router.read("GET /bookings", list)
   router.read("GET /suspended", list_suspended)

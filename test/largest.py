@@ -1,0 +1,150 @@
+#!/usr/bin/env python3
+"""Runs the built server with a busy year of bookings and with the largest records that it accepts,
+and checks that what it confirmed outlasts a kill."""
+import http.client
+import json
+import os
+import subprocess
+import time
+from datetime import datetime, timedelta, timezone
+
+TOMORROW = datetime.now(timezone.utc).replace(minute=0, second=0, microsecond=0) + timedelta(days=1)
+PASSWORD = "a long password"
+
+
+def start_server():
+    settings = dict(os.environ, OFFICER_NAME="olga", OFFICER_PASSWORD=PASSWORD)
+    with open("server.log", "a") as log:
+        server = subprocess.Popen([os.environ["PROGRAM"]], env=settings, stdout=subprocess.PIPE, stderr=log)
+    assert server.stdout.readline(), "the server didn't start"
+    return server
+
+
+class Client:
+    def __init__(self, name):
+        self.connection = http.client.HTTPConnection("127.0.0.1", int(os.environ["PORT"]), timeout=60)
+        self.headers = {"content-type": "application/json"}
+        token = self.call("POST", "/login", {"name": name, "password": PASSWORD})["token"]
+        self.headers["authorization"] = f"Bearer {token}"
+
+    def call(self, method, path, body=None, status=200):
+        self.connection.request(method, path, body and json.dumps(body), self.headers)
+        reply = self.connection.getresponse()
+        text = reply.read().decode()
+        assert reply.status == status, f"{method} {path}: {reply.status} {text[:300]}"
+        return json.loads(text) if "json" in reply.getheader("content-type", "") else text
+
+    def book(self, room, bench, hour, hours, lasers, people, status=201):
+        start = TOMORROW + timedelta(hours=hour)
+        times = {"start": start.isoformat(), "end": (start + timedelta(hours=hours)).isoformat()}
+        wanted = {"room": room, "bench": bench, "lasers": lasers, "people": people, **times}
+        return self.call("POST", "/bookings", wanted, status)
+
+
+def timed(label, action):
+    began = time.monotonic()
+    result = action()
+    print(f"{label}: {time.monotonic() - began:.2f} s", flush=True)
+    return result
+
+
+def band(from_nm, to_nm, od):
+    return {"from_nm": from_nm, "to_nm": to_nm, "od": od}
+
+
+def add_people(officer, names, courses, rating):
+    training = [{"course": course, "valid_until": "2999-01-01T00:00:00Z"} for course in courses]
+    for name in names:
+        officer.call("PUT", f"/people/{name}", {"training": training})
+        officer.call("PUT", f"/goggles/{name}", {"rating": rating, "in_service": True})
+
+
+def largest_records(officer):
+    """Every list is at its limit, and each beam takes all 32 bands of a rating to cover. Returns four
+    teams, each with its lasers and its people."""
+    benches = [f"b{i}" for i in range(100)]
+    courses = [f"c{i}" for i in range(200)]
+    rating = [band(400 + 10 * i, 410 + 10 * i, 7) for i in reversed(range(32))]
+    curtains = [{"encloses": [bench], "rating": rating[1:8]} for bench in benches]
+    officer.call("PUT", "/rooms/hall", {"benches": benches, "curtains": curtains})
+
+    beams = [band(400 + i, 720, 5) for i in range(16)]
+    laser = {"room": "hall", "beams": beams, "courses": courses[-16:], "in_service": True}
+    teams = [([f"l{n}-{i}" for i in range(16)], [f"p{n}-{i}" for i in range(50)]) for n in range(4)]
+    for lasers, people in teams:
+        for name in lasers:
+            officer.call("PUT", f"/lasers/{name}", laser)
+        add_people(officer, people, courses, rating)
+    return teams
+
+
+def small_teams(officer):
+    """Returns a team for each of the hall's benches, whose beam reaches all the others."""
+    laser = {"room": "hall", "beams": [band(1064, 1064, 5)], "courses": ["basic"], "in_service": True}
+    teams = [([f"h{n}"], [f"h{n}-0", f"h{n}-1"]) for n in range(100)]
+    for lasers, people in teams:
+        officer.call("PUT", f"/lasers/{lasers[0]}", laser)
+        add_people(officer, people, ["basic"], [band(1000, 1100, 6)])
+    return teams
+
+
+def book_hall(officer, hour, teams):
+    for bench, (lasers, people) in enumerate(teams):
+        officer.book("hall", f"b{bench}", hour, 168, lasers, people)
+
+
+def busy_year(officer):
+    """Ten benches are each booked three times a day. Returns the last confirmation."""
+    benches = [f"s{i}" for i in range(10)]
+    officer.call("PUT", "/rooms/shared", {"benches": benches + ["spare"], "curtains": []})
+    add_people(officer, benches + ["guest"], ["basic"], [band(1000, 1100, 6)])
+    laser = {"room": "shared", "beams": [band(1064, 1064, 5)], "courses": ["basic"], "in_service": True}
+    for bench in benches:
+        officer.call("PUT", f"/lasers/{bench}", laser)
+        officer.call("PUT", f"/accounts/{bench}", {"password": PASSWORD}, 204)
+
+    clients = {bench: Client(bench) for bench in benches}
+    for hour in range(0, 365 * 24, 8):
+        for bench, client in clients.items():
+            last = client.book("shared", bench, hour, 8, [bench], [bench])
+    return last
+
+
+def main():
+    server = start_server()
+    try:
+        officer = Client("olga")
+        largest, small = largest_records(officer), small_teams(officer)
+        last = timed("10,950 bookings", lambda: busy_year(officer))
+
+        officer = Client("olga")
+        refusal = timed("a year's search", lambda: officer.book("shared", "s0", 0, 168, [], ["guest"], 409))
+        assert refusal["alternative"]["start"] == last["end"]
+        timed("a week beside 210 others", lambda: officer.book("shared", "spare", 0, 168, [], ["guest"]))
+        timed("a week's sign", lambda: officer.call("GET", "/rooms/shared/sign?hours=168"))
+
+        officer.call("PUT", "/people/visitor", {"training": []})
+        refusal = timed("a search past each booking", lambda: officer.book("shared", "spare", 168, 168, [], ["visitor"], 409))
+        assert refusal["alternative"]["start"] == last["end"]
+
+        timed("the four largest bookings", lambda: book_hall(officer, 9000, largest))
+        timed("100 benches at once", lambda: book_hall(officer, 9500, small))
+        timed("the largest laser's areas", lambda: officer.call("GET", "/lasers/l0-0/areas"))
+        timed("the longest list", lambda: officer.call("GET", "/bookings?limit=200&ending_after=" + last["end"]))
+
+        change = timed("suspending them all", lambda: officer.call("PUT", "/people/s0", {"training": []}))
+        assert len(change["suspended"]) == 10_950
+
+        server.kill()
+        server.wait()
+        server = start_server()
+        saved = Client("olga").call("GET", f"/bookings/{last['id']}")
+        assert saved["people"] == last["people"] and saved["status"] == "suspended"
+
+        server.terminate()
+        assert server.wait(30) == 0
+    finally:
+        server.kill()
+
+
+main()
