@@ -18,7 +18,7 @@ import ./views { BookingView, Suspensions, suspensions, view }
 const furthest_ahead = 24h * 3_650
 
 pub fn add_routes(edit router: http.Router<Text>) {
-  // The largest bookings take half a second beside a few others, which is too near the usual limit.
+  // Checking one of the largest bookings against several others could pass the usual limit.
   router.with(http.Options { cpu: 5s }, group => group.write("POST /bookings", book))
   router.read("GET /bookings/:id", show)
   router.read("GET /bookings", list)
@@ -57,25 +57,35 @@ fn NewBooking.wanted(self, now: Moment) -> Booking {
   }
 }
 
-data Confirmation is Json { booking: format.Flat<BookingView>, door_sign: Text }
-
+// The change only saves the booking, and the reply is worked out afterward. That way a long search
+// holds up no other writer, and a repeated request is never told "confirmed" if that's out of date.
 fn book(caller: SignedIn<Text>, request: Request, new: NewBooking) -> Response {
   local = settings.Given<Zone>.get()
-  database.write(request, caller, (state, tx) => {
+  saved = database.write(request, caller, (state, tx) => {
     id = tx.new_id()
-    :ready(booking) = state.calendar.book(state.lab, id, tx.user_id, new.wanted(tx.now))
-      else fail error.conflict(code: "blocked")
-    http.json_of(201, Confirmation {
-      booking: format.Flat(view(state, id, booking, tx.now)),
-      door_sign: door_sign(state, booking.room, booking.period, tx.now, local),
-    })
+    planned = state.calendar.book(state.lab, id, tx.user_id, new.wanted(tx.now))
+    if planned is :blocked(_) { fail error.conflict(code: "blocked") }
+    http.text(201, id)
   }) catch e {
     if e.client_code() != "blocked" { fail e }
-
-    // The search can be long, so it's made outside the change, where it holds up no other writer.
     now = Clock.now()
     refusal = database.read(request, state => refuse(state, new.wanted(now), now, local))
-    http.json(409, json.encode(refusal))
+    return http.json(409, json.encode(refusal))
+  }
+
+  id = saved.bytes()?.utf8() else panic("the change replies with an id")
+  now = Clock.now()
+  http.json_of(201, database.read(request, state => confirm(state, id, now, local)))
+}
+
+data Confirmation is Json { booking: format.Flat<BookingView>, door_sign: Text }
+
+fn confirm(state: State, id: Str, now: Moment, local: Zone) -> Confirmation {
+  entry = state.calendar.entries.get(id)
+    else fail error.conflict("that booking has since been canceled", code: "canceled")
+  Confirmation {
+    booking: format.Flat(view(state, id, entry.booking, now)),
+    door_sign: door_sign(state, entry.booking.room, entry.booking.period, now, local),
   }
 }
 

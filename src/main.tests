@@ -405,6 +405,19 @@ fn book_with_key(client: TestClient, hour: Int) -> Reply {
   ask(client.with_header("idempotency-key", "key-{hour}"), "west", hour, hour + 1, ["yag"], ["ann"])
 }
 
+test "a repeated request shows the booking as it is now" {
+  with_server(() => {
+    officer = set_up_lab()
+    id = book_with_key(officer, 20).text_at("id")
+    expect officer.put("/people/ann", `{"training":[]}`).status() == 200
+
+    repeat = book_with_key(officer, 20)
+    expect repeat.text_at("id") == id and repeat.text_at("status") == "suspended"
+    expect officer.delete("/bookings/{id}").status() == 204
+    expect book_with_key(officer, 20).text_at("error") == "canceled"
+  })
+}
+
 // This runs many times, each with a crash, a power loss, a full disk or a failed sync somewhere
 // else.
 test "whatever fails, a confirmed booking is kept, and a retry doesn't clash with itself" {
