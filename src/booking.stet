@@ -67,6 +67,14 @@ pub fn Booking.clash_with(self, other: Booking) -> Clash? {
 // Returns what's left of a booking that's canceled now. One that has begun ends with the current
 // minute, so that there's still a record of who was exposed.
 pub fn Booking.after_cancel(self, now: Moment) -> Booking? {
+  // The rule on stored bookings calls this too, so only these claims would notice a mistake in it.
+  claim if now > @period.start { result is not none }
+  claim if result is some(left) {
+    left == Booking { ..self, period: left.period }
+      and left.period.start == @period.start
+      and min(now, @period.end) <= left.period.end <= @period.end
+  }
+
   end = min(now.round_up(1m), @period.end)
   if end <= @period.start { return none }
   Booking { ..self, period: Period { start: @period.start, end } }

@@ -25,6 +25,7 @@ fn rest_of(booking: Booking, now: Moment) -> Booking {
   require now < booking.period.end
   claim result.period.start == max(booking.period.start, now)
   claim result.period.end == booking.period.end
+  claim result == Booking { ..booking, period: result.period }
 
   Booking { ..booking, period: Period { ..booking.period, start: max(booking.period.start, now) } }
 }
