@@ -17,3 +17,21 @@ The spec leaves these open. Each has the answer that the program gives today.
 5. My booking is never shown as confirmed once the officer's records say that it's unsafe.
 6. Only the safety officer changes the records, and only the officer or I can cancel my booking.
 7. The door sign names every beam that's booked in the room for the time that it covers.
+
+## Other rules
+- A name is 1 to 64 lower-case letters, digits, hyphens or underscores.
+- Wavelengths are in steps of 0.1 nm and densities in steps of 0.01. A finer figure is refused. A band includes both ends, so one that ends at 800 and one that starts at 800.1 leave no gap.
+- A beam never leaves its room. A tunable beam passes a curtain unless that one curtain stops its whole range.
+- A laser belongs to one room, and can be set up on any bench there. All of its beams count whenever it's booked.
+- Records are never removed. Lasers and goggles are taken out of service, and a person's training is emptied.
+- People and accounts are separate. Any account can book anyone who's on record, and can read all records and bookings. Research groups aren't recorded.
+- Closing an account leaves its bookings in place. One officer can't close or reset another's account.
+- Times are whole minutes. A booking may start in the current minute, and may start as another ends, with no gap for handing over goggles.
+- Only people whom a beam reaches get goggles. They get the free pairs that cover most of the beams that could come from the room's other benches, and then the narrowest.
+- A refusal gives one reason. Its alternative is the first later time for the same bench, lasers, people and length, and isn't held.
+- A suspended booking keeps its bench, lasers, people and goggles, and its beams still count. It's confirmed again once the cause is gone. To get other goggles, cancel it and book again.
+- Canceling removes a booking that hasn't begun. One that has begun ends with the current minute, and one that has ended can't be canceled.
+- A repeated request shows its booking as it is now, or gets 409 `canceled`.
+- A door sign uses today's records, even for a time in the past.
+- A booking lasts up to a week, starts within ten years, and has 1 to 50 people and up to 16 lasers. An account has up to 2,000 unfinished bookings.
+- A room has up to 100 benches and 100 curtains, a laser 1 to 16 beams and 1 to 16 courses, a rating up to 32 bands, and a person up to 200 certificates. A request's body is at most 64 KiB.
