@@ -64,6 +64,16 @@ pub fn Booking.clash_with(self, other: Booking) -> Clash? {
   none
 }
 
+// Returns the part of the booking that's still to come.
+pub fn Booking.rest(self, now: Moment) -> Booking {
+  require now < @period.end
+  claim result.period.start == max(@period.start, now)
+  claim result.period.end == @period.end
+  claim result == Booking { ..self, period: result.period }
+
+  Booking { ..self, period: Period { ..@period, start: max(@period.start, now) } }
+}
+
 // Returns what's left of a booking that's canceled now. One that has begun ends with the current
 // minute, so that there's still a record of who was exposed.
 pub fn Booking.after_cancel(self, now: Moment) -> Booking? {
@@ -74,6 +84,10 @@ pub fn Booking.after_cancel(self, now: Moment) -> Booking? {
       and left.period.start == @period.start
       and min(now, @period.end) <= left.period.end <= @period.end
   }
+
+  // It frees the bench, within a minute if it has begun.
+  claim if @period.start - now >= 1m { result is none }
+  claim if result is some(left) { left.period.end - now < 1m }
 
   end = min(now.round_up(1m), @period.end)
   if end <= @period.start { return none }

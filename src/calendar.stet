@@ -68,6 +68,13 @@ pub spec fn Calendar.is_safe(self, lab: Lab, id: Str?, booking: Booking) -> Bool
   }
 }
 
+// A booking with this id is saved, and what's left of it is safe.
+pub spec fn Calendar.is_confirmed(self, lab: Lab, id: Str, now: Moment) -> Bool {
+  @entries.row(id) is some(entry)
+    and now < entry.booking.period.end
+    and @is_safe(lab, id, entry.booking.rest(now))
+}
+
 // Saves the booking under a new id, if it's safe.
 pub fn Calendar.book(edit self, lab: Lab, id: Str, booked_by: Str, wanted: Booking) -> Plan {
   claim match result {
@@ -79,12 +86,36 @@ pub fn Calendar.book(edit self, lab: Lab, id: Str, booked_by: Str, wanted: Booki
 
   claim @entries.differs_only_at(old @entries, id)
 
+  // It never replaces a saved booking, or costs one its confirmation.
+  claim if result is :ready(_) { (old @entries).row(id) is none }
+  claim every other_id: Text {
+    every now: Moment {
+      if (old self).is_confirmed(lab, other_id, now) { @is_confirmed(lab, other_id, now) }
+    }
+  }
+
   planned = plan(lab, wanted, @others(wanted.period, except: id))
   if planned is :ready(booking) { @entries.insert(id, Entry { booked_by, booking }) }
   planned
 }
 
 pub fn Calendar.cancel(edit self, id: Str, entry: Entry, now: Moment) {
+  proved require @entries.row(id) == entry
+  claim @entries.row(id)
+    == entry.booking.after_cancel(now).map(booking => Entry { ..entry, booking })
+  claim @entries.differs_only_at(old @entries, id)
+
+  // It costs no other booking its confirmation, then or later.
+  claim every other_id: Text {
+    every lab: Lab {
+      every later: Moment {
+        if other_id != id and (old self).is_confirmed(lab, other_id, later) {
+          @is_confirmed(lab, other_id, later)
+        }
+      }
+    }
+  }
+
   match entry.booking.after_cancel(now) {
     some(booking) => @entries.put(id, Entry { ..entry, booking })
     none => @entries.remove(id)
