@@ -26,16 +26,18 @@ pub State is saved_state.Stored {
       and lasers.all_changes(before.lab.lasers, (_, _, _) => false)
       and goggles.all_changes(before.lab.goggles, (_, _, _) => false)
       and people.all_changes(before.lab.people, (_, _, _) => false)
-    tx.guard_rule(
+    kept_officer = tx.keeps_rule(
       "only the safety officer changes the records",
       tx.role >= officer_role or records_are_unchanged,
     )
+    proved require kept_officer
 
     records_remain = rooms.all_changes(before.lab.rooms, (_, _, room) => room is not none)
       and lasers.all_changes(before.lab.lasers, (_, _, laser) => laser is not none)
       and goggles.all_changes(before.lab.goggles, (_, _, pair) => pair is not none)
       and people.all_changes(before.lab.people, (_, _, person) => person is not none)
-    tx.guard_rule("a record is never removed", records_remain)
+    kept_records_remain = tx.keeps_rule("a record is never removed", records_remain)
+    proved require kept_records_remain
 
     new_ones_are_safe = entries.all_changes(before.calendar.entries, (id, old_entry, new_entry) => {
       (none, some(entry)) = (old_entry, new_entry) else return true
@@ -43,21 +45,25 @@ pub State is saved_state.Stored {
       entry.booked_by == tx.user_id and obstacle(lab, entry.booking, others) is none
     })
 
-    tx.guard_rule("a new booking is safe, and belongs to whoever made it", new_ones_are_safe)
+    kept_new_ones_are_safe =
+      tx.keeps_rule("a new booking is safe, and belongs to whoever made it", new_ones_are_safe)
+    proved require kept_new_ones_are_safe
 
     only_canceled = entries.all_changes(before.calendar.entries, (_, old_entry, new_entry) => {
       entry = old_entry else return true
       new_entry == entry.booking.after_cancel(tx.now).map(booking => Entry { ..entry, booking })
     })
 
-    tx.guard_rule("a booking only changes by being canceled", only_canceled)
+    kept_only_canceled = tx.keeps_rule("a booking only changes by being canceled", only_canceled)
+    proved require kept_only_canceled
 
     by_its_owner =
       entries.all_old_rows(before.calendar.entries, entry => entry.booked_by == tx.user_id)
-    tx.guard_rule(
+    kept_owner = tx.keeps_rule(
       "only its owner or the officer cancels a booking",
       by_its_owner or tx.role >= officer_role,
     )
+    proved require kept_owner
 
     within_quota = entries.all_new_values(
       before.calendar.entries,
