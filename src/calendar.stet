@@ -75,6 +75,35 @@ pub spec fn Calendar.is_confirmed(self, lab: Lab, id: Str, now: Moment) -> Bool 
     and @is_safe(lab, id, entry.booking.rest(now))
 }
 
+// Nobody has another's bench, laser or pair, or is in two places at once. This covers suspended and
+// ended bookings too, and doesn't depend on the officer's records.
+pub spec fn Calendar.has_no_double_booking(self) -> Bool {
+  every id: Text {
+    every other_id: Text {
+      if id != other_id
+          and @entries.row(id) is some(one)
+          and @entries.row(other_id) is some(other) {
+        one.booking.shares_nothing_with(other.booking)
+      }
+    }
+  }
+}
+
+// Take any pair that two people have at the same moment. They're one person, in one booking.
+pub proof fn no_pair_is_on_two_people(calendar: Calendar, id: Str, other_id: Str, now: Moment) {
+  require calendar.has_no_double_booking()
+  claim if calendar.entries.row(id) is some(one)
+      and calendar.entries.row(other_id) is some(other)
+      and one.booking.period.start <= now < one.booking.period.end
+      and other.booking.period.start <= now < other.booking.period.end {
+    every i, ours in one.booking.people {
+      every j, theirs in other.booking.people {
+        if ours.goggles is not none and ours.goggles == theirs.goggles { id == other_id and i == j }
+      }
+    }
+  }
+}
+
 // Saves the booking under a new id, if it's safe.
 pub fn Calendar.book(edit self, lab: Lab, id: Str, booked_by: Str, wanted: Booking) -> Plan {
   claim match result {

@@ -75,5 +75,39 @@ pub State is saved_state.Stored {
       within_quota,
       message: "You have too many bookings.",
     )
+
+    // These are about every saved booking, so they're proved and never run.
+    if not tx.skips_proof {
+      proved require if before.calendar.has_no_double_booking() { calendar.has_no_double_booking() }
+      proved require keeps_goggles(before.calendar, calendar)
+
+      // Only a change to the records can suspend a booking.
+      proved require identical(calendar, before.calendar) or keeps_confirmations(before, after)
+    }
+  }
+}
+
+pub proof fn a_new_laboratory_has_no_double_booking() {
+  claim State {}.calendar.has_no_double_booking()
+}
+
+spec fn keeps_goggles(before: Calendar, after: Calendar) -> Bool {
+  every id: Text {
+    if before.entries.row(id) is some(was) and after.entries.row(id) is some(entry) {
+      entry.booking.people == was.booking.people
+    }
+  }
+}
+
+// Whatever is left of a confirmed booking is still confirmed, at any moment.
+spec fn keeps_confirmations(before: State, after: State) -> Bool {
+  every id: Text {
+    every now: Moment {
+      if before.calendar.is_confirmed(before.lab, id, now)
+          and after.calendar.entries.row(id) is some(entry)
+          and now < entry.booking.period.end {
+        after.calendar.is_confirmed(after.lab, id, now)
+      }
+    }
   }
 }
