@@ -81,11 +81,16 @@ fn book(caller: SignedIn<Text>, request: Request, new: NewBooking) -> Response {
 data Confirmation is Json { booking: format.Flat<BookingView>, door_sign: Text }
 
 fn confirm(state: State, id: Str, now: Moment, local: Zone) -> Confirmation {
-  entry = state.calendar.entries.get(id)
+  claim if succeeds {
+    result.booking.value.id == id and result.booking.value.is_true(state, now)
+  }
+
+  shown = view(state, id, now)
     else fail error.conflict("that booking has since been canceled", code: "canceled")
+  period = Period { start: shown.start, end: shown.end }
   Confirmation {
-    booking: format.Flat(view(state, id, entry.booking, now)),
-    door_sign: door_sign(state, entry.booking.room, entry.booking.period, now, local),
+    booking: format.Flat(shown),
+    door_sign: door_sign(state, shown.room, period, now, local),
   }
 }
 
@@ -119,9 +124,7 @@ fn refuse(state: State, wanted: Booking, now: Moment, local: Zone) -> Refusal {
 
 fn show(_: SignedIn<Text>, request: Request, id: Str) -> BookingView {
   now = Clock.now()
-  database.read(request, state => {
-    view(state, id, error.found(state.calendar.entries.get(id)).booking, now)
-  })
+  database.read(request, state => error.found(view(state, id, now)))
 }
 
 type PageSize = Int where 1 <= it <= 200
@@ -136,7 +139,7 @@ fn list(_: SignedIn<Text>, request: Request, listing: Listing) -> BookingPage {
     page = state.calendar.entries
       .all_by(it => it.end)
       .after(listing.ending_after else now)
-      .page(listing.cursor, listing.limit, (id, entry) => view(state, id, entry.booking, now))
+      .page(listing.cursor, listing.limit, (id, _) => view(state, id, now))
     BookingPage { bookings: page.items, next: page.next }
   })
 }

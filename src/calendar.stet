@@ -75,6 +75,12 @@ pub spec fn Calendar.is_confirmed(self, lab: Lab, id: Str, now: Moment) -> Bool 
     and @is_safe(lab, id, entry.booking.rest(now))
 }
 
+pub spec fn Calendar.is_suspended(self, lab: Lab, id: Str, now: Moment) -> Bool {
+  @entries.row(id) is some(entry)
+    and now < entry.booking.period.end
+    and not @is_confirmed(lab, id, now)
+}
+
 // Nobody has another's bench, laser or pair, or is in two places at once. This covers suspended and
 // ended bookings too, and doesn't depend on the officer's records.
 pub spec fn Calendar.has_no_double_booking(self) -> Bool {

@@ -10,15 +10,34 @@ pub data BookingView is Json {
   id: Text,
   status: Text,
   reason: Reason?,  // why it's suspended
-  room: Text,
-  bench: Text,
+  room: Name,
+  bench: Name,
   start: Moment,
   end: Moment,
   lasers: List<Name>,
   people: List<Attendee>,
 }
 
-pub fn view(state: State, id: Str, booking: Booking, now: Moment) -> BookingView {
+// It's the booking that's saved under its id, with the status that it has now.
+pub spec fn BookingView.is_true(self, state: State, now: Moment) -> Bool {
+  state.calendar.entries.row(@id) is some(entry)
+    and @room == entry.booking.room
+    and @bench == entry.booking.bench
+    and @start == entry.booking.period.start
+    and @end == entry.booking.period.end
+    and @lasers == entry.booking.lasers
+    and @people == entry.booking.people
+    and (@status == "confirmed") == state.calendar.is_confirmed(state.lab, @id, now)
+    and (@status == "suspended") == state.calendar.is_suspended(state.lab, @id, now)
+    and (@status == "ended") == (@end <= now)
+    and (@reason is not none) == (@status == "suspended")
+}
+
+pub fn view(state: State, id: Str, now: Moment) -> BookingView? {
+  claim (result is none) == (state.calendar.entries.row(id) is none)
+  claim if result is some(shown) { shown.id == id and shown.is_true(state, now) }
+
+  booking = (try state.calendar.entries.get(id)).booking
   status = status_of(state.lab, state.calendar, id, booking, now)
   Booking { room, bench, period, lasers, people } = booking
   BookingView {
@@ -45,10 +64,20 @@ fn word_for(status: Status) -> Text {
 pub data Suspensions is Json { suspended: List<BookingView> }
 
 pub fn suspensions(state: State, now: Moment) -> Suspensions {
+  claim every id: Text {
+    if state.calendar.is_suspended(state.lab, id, now) {
+      any shown in result.suspended { shown.id == id }
+    }
+  }
+
+  claim every shown in result.suspended {
+    shown.status == "suspended" and shown.is_true(state, now)
+  }
+
+  unfinished = state.calendar.entries.all_by(it => it.end).after(now).keys()
   var suspended = List<BookingView>()
-  for row in state.calendar.entries.all_by(it => it.end).after(now) {
-    shown = view(state, row.key(), row.value().booking, now)
-    if shown.reason is not none { suspended.push(shown) }
+  for id in unfinished {
+    if view(state, id, now) is some(shown) and shown.reason is not none { suspended.push(shown) }
   }
 
   Suspensions { suspended }
