@@ -29,6 +29,10 @@ pub type LaserNames = List<Name>
 
 pub data Booking { room: Name, bench: Name, period: Period, lasers: LaserNames, people: Attendees }
 
+pub spec fn Booking.has_no_goggles(self) -> Bool {
+  every attendee in @people { attendee.goggles is none }
+}
+
 pub type Clash = bench_taken(Name) | laser_taken(Name) | person_busy(Name) | goggles_taken(Name)
 
 pub spec fn Booking.shares_nothing_with(self, other: Booking) -> Bool {

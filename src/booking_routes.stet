@@ -7,6 +7,7 @@ import zone { Zone }
 import server/http { Request, Response, SignedIn }
 import server/verbs { Verbs }
 import ./booking { Attendee, Attendees, Booking, LaserNames, Period, longest_booking }
+import ./calendar { Calendar }
 import ./names { Name, all_differ }
 import ./planner { plan }
 import ./reasons { Reason, explain }
@@ -39,8 +40,33 @@ data NewBooking is Json {
   people: PeopleNames,
 }
 
+// The booking has this bench and time, and these lasers and people and no others.
+spec fn NewBooking.asks_for(self, booking: Booking) -> Bool {
+  booking.room == @room
+    and booking.bench == @bench
+    and booking.period.start == @start
+    and booking.period.end == @end
+    and booking.lasers == @lasers
+    and booking.people.size == @people.size
+    and every i in 0..@people.size { booking.people[i].name == @people[i] }
+}
+
+spec fn is_whole_minute(moment: Moment) -> Bool { moment.micros() % 60_000_000 == 0 }
+
 // Returns the booking that's wanted, in which nobody has goggles yet.
 fn NewBooking.wanted(self, now: Moment) -> Booking {
+  claim if succeeds { @asks_for(result) and result.has_no_goggles() }
+
+  // Only the times can be wrong. The limits are those in NOTES.md. Rounding stops at the earliest
+  // Moment, which is why the clock has to be past 1970.
+  claim if now >= Moment.epoch() {
+    succeeds
+      == (is_whole_minute(@start)
+        and is_whole_minute(@end)
+        and -1m < @start - now <= 24h * 3_650
+        and 0s < @end - @start <= 24h * 7)
+  }
+
   error.check(
     @start == @start.round_down(1m) and @end == @end.round_down(1m),
     "start and end must be whole minutes",
@@ -60,6 +86,9 @@ fn NewBooking.wanted(self, now: Moment) -> Booking {
 // The change only saves the booking, and the reply is worked out afterward. That way a long search
 // holds up no other writer, and a repeated request is never told "confirmed" if that's out of date.
 fn book(caller: SignedIn<Text>, request: Request, new: NewBooking) -> Response {
+  claim before Calendar.book(_, _, _, _, wanted) { new.asks_for(wanted) }
+  claim before refuse(_, wanted, _, _) { new.asks_for(wanted) }
+
   local = settings.Given<Zone>.get()
   saved = database.write(request, caller, (state, tx) => {
     id = tx.new_id()
