@@ -121,6 +121,13 @@ pub fn Calendar.book(edit self, lab: Lab, id: Str, booked_by: Str, wanted: Booki
 
   claim @entries.differs_only_at(old @entries, id)
 
+  // It refuses only if no way of handing out goggles would be safe.
+  claim every booking: Booking {
+    if differs_only_in_goggles(booking, wanted) and (old self).is_safe(lab, id, booking) {
+      result is :ready(_)
+    }
+  }
+
   // It never replaces a saved booking, or costs one its confirmation.
   claim if result is :ready(_) { (old @entries).row(id) is none }
   claim every other_id: Text {

@@ -1,8 +1,10 @@
 // Chooses goggles for a booking. This only proposes, and safety.stet decides.
+part planner_proofs
+
 import ./booking { Attendee, Attendees, Booking }
 import ./lab { Lab }
 import ./names { Name }
-import ./optics { Band, covers }
+import ./optics { Band, covers, meets }
 import ./safety { Obstacle, is_safe, obstacle, unavailable }
 
 pub type Plan = ready(Booking) | blocked(Obstacle)
@@ -13,6 +15,9 @@ pub fn plan(lab: Lab, wanted: Booking, others: [Booking]) -> Plan {
     is_safe(lab, booking, others) and differs_only_in_goggles(booking, wanted)
   }
 
+  // It refuses only if no way of handing out goggles would be safe.
+  claim if result is :blocked(_) { not can_be_safe(lab, wanted, others) }
+
   if unavailable(lab, wanted) is some(found) { return :blocked(found) }
 
   // Everyone at a bench faces the same beams, so any of these pairs suits any of them.
@@ -22,7 +27,22 @@ pub fn plan(lab: Lab, wanted: Booking, others: [Booking]) -> Plan {
   })
 
   booking = Booking { ..wanted, people: Attendees(people) }
+  prove every safe_way: Booking {
+    if differs_only_in_goggles(safe_way, wanted) and is_safe(lab, safe_way, others) {
+      is_safe(lab, booking, others)
+    }
+  } by {
+    there_are_enough_pairs(lab, wanted, others, safe_way, pairs)
+    any_suitable_pairs_will_do(lab, wanted, others, safe_way, booking)
+  }
+
   if obstacle(lab, booking, others) is some(found) { :blocked(found) } else { :ready(booking) }
+}
+
+pub spec fn can_be_safe(lab: Lab, wanted: Booking, others: [Booking]) -> Bool {
+  any booking: Booking {
+    differs_only_in_goggles(booking, wanted) and is_safe(lab, booking, others)
+  }
 }
 
 pub spec fn differs_only_in_goggles(booking: Booking, wanted: Booking) -> Bool {
@@ -37,17 +57,29 @@ pub spec fn differs_only_in_goggles(booking: Booking, wanted: Booking) -> Bool {
 // Returns the free pairs that cover every beam that reaches the bench, best first. If no beam
 // does, nobody needs a pair.
 fn suitable_pairs(lab: Lab, wanted: Booking, others: [Booking]) -> List<Name> {
-  var beams = beams_reaching(lab, wanted, source: wanted), taken = Set<Name>()
-  for other in others {
-    if not other.period.overlaps(wanted.period) { continue }
-    beams.append(beams_reaching(lab, wanted, source: other))
-    taken.extend(other.people.filter_map(attendee => attendee.goggles))
+  claim every name in result { suits(lab, wanted, others, name) }
+  claim if is_exposed(lab, wanted, others) {
+    every name: Name {
+      if suits(lab, wanted, others, name) { result.has(name) }
+    }
+  } else {
+    result.is_empty()
   }
 
+  beams = beams_faced(lab, wanted, others)
   if beams.is_empty() { return [] }
+  prove faces(lab, wanted, others, beams[0])
+  taken = pairs_taken(wanted, others)
   var suitable = lab.goggles.all().to_list().filter(((name, pair)) => {
     pair.in_service and not taken.has(Name(name)) and beams.all(beam => covers(pair.rating, beam))
   })
+
+  prove every beam in beams { faces(lab, wanted, others, beam) }
+  prove every name: Name {
+    if suits(lab, wanted, others, name) {
+      any row in suitable { row.0 == name }
+    }
+  }
 
   // A confirmed pair never changes, so one that covers more of the beams that could come later
   // lets more neighbors in. After that, the narrowest leaves the broad ones for other rooms.
@@ -56,10 +88,46 @@ fn suitable_pairs(lab: Lab, wanted: Booking, others: [Booking]) -> List<Name> {
     (-possible.count(beam => covers(pair.rating, beam)), width(pair.rating))
   })
 
+  prove every name: Name {
+    if suits(lab, wanted, others, name) {
+      any row in suitable { row.0 == name }
+    }
+  }
+
   suitable.map(((name, _)) => Name(name))
 }
 
+fn pairs_taken(wanted: Booking, others: [Booking]) -> Set<Name> {
+  claim every name: Name { result.has(name) == is_taken(wanted, others, name) }
+
+  var taken = Set<Name>()
+  for at, other in others {
+    invariant every name: Name { taken.has(name) == is_taken(wanted, others[..at], name) }
+
+    if not other.period.overlaps(wanted.period) { continue }
+    taken.extend(other.people.filter_map(attendee => attendee.goggles))
+  }
+
+  taken
+}
+
+fn beams_faced(lab: Lab, wanted: Booking, others: [Booking]) -> List<Band> {
+  claim every beam: Band { result.has(beam) == faces(lab, wanted, others, beam) }
+
+  var beams = beams_reaching(lab, wanted, source: wanted)
+  for at, other in others {
+    invariant every beam: Band { beams.has(beam) == faces(lab, wanted, others[..at], beam) }
+
+    if not other.period.overlaps(wanted.period) { continue }
+    beams.append(beams_reaching(lab, wanted, source: other))
+  }
+
+  beams
+}
+
 fn beams_reaching(lab: Lab, target: Booking, source: Booking) -> List<Band> {
+  claim every beam: Band { result.has(beam) == shines_on(lab, target, source, beam) }
+
   if source.room != target.room { return [] }
   room = lab.room(source.room)
   source.lasers
