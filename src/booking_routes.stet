@@ -11,7 +11,7 @@ import ./calendar { Calendar }
 import ./names { Name, all_differ }
 import ./planner { plan }
 import ./reasons { Reason, explain }
-import ./search { first_opening }
+import ./search { first_opening, is_opening, nothing_works_sooner }
 import ./sign { door_sign }
 import ./state { State, database, officer_role }
 import ./views { BookingView, Suspensions, suspensions, view }
@@ -129,9 +129,32 @@ data Refusal { error: Text, message: Text, alternative: Alternative? }
 Refusal is Json { writes_null = true }
 
 fn refuse(state: State, wanted: Booking, now: Moment, local: Zone) -> Refusal {
+  proved require wanted.has_no_goggles()
+
+  // The time that's offered works, no earlier one does, and none is offered only if none works.
+  claim if result.alternative is some(offer) {
+    any booking: Booking {
+      is_opening(state.lab, state.calendar, booking, wanted, now + furthest_ahead)
+        and booking.period.start == offer.start
+        and booking.period.end == offer.end
+    }
+  }
+
+  claim every booking: Booking {
+    if is_opening(state.lab, state.calendar, booking, wanted, now + furthest_ahead) {
+      result.alternative is some(offer) and offer.start <= booking.period.start
+    }
+  }
+
   // What would stop it even in an empty laboratory is the reason that matters, and waiting won't
   // help.
   if plan(state.lab, wanted, []) is :blocked(obstacle) {
+    prove every booking: Booking {
+      if is_opening(state.lab, state.calendar, booking, wanted, now + furthest_ahead) { false }
+    } by {
+      nothing_works_sooner(state.lab, wanted, [], booking)
+    }
+
     reason = explain(obstacle)
     return Refusal { error: reason.code, message: reason.message, alternative: none }
   }

@@ -33,6 +33,7 @@ pub fn Calendar.during(self, period: Period) -> List<(Text, Booking)> {
   }
 
   claim every found in result { @entries.row(found.0)?.booking == found.1 }
+  claim every found in result { found.1.period.overlaps(period) }
 
   @entries
     .all_by(it => it.end)
@@ -54,6 +55,8 @@ pub fn Calendar.others(self, period: Period, except: Str? = none) -> List<Bookin
   claim every found in result {
     any id: Text { id != except and @entries.row(id)?.booking == found }
   }
+
+  claim every found in result { found.period.overlaps(period) }
 
   @during(period).filter(((id, _)) => id != except).map(((_, booking)) => booking)
 }

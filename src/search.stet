@@ -2,7 +2,8 @@
 import ./booking { Booking, Period }
 import ./calendar { Calendar }
 import ./lab { Lab }
-import ./planner { plan }
+import ./safety { can_coexist, is_safe }
+import ./planner { can_be_safe, differs_only_in_goggles, plan }
 
 // Returns the booking as it would be confirmed at the first time that works, from the time that's
 // wanted up to `latest_start`. It keeps its length.
@@ -12,23 +13,93 @@ pub fn first_opening(
   wanted: Booking,
   latest_start: Moment,
 ) -> Booking? {
-  claim if result is some(booking) { calendar.is_safe(lab, none, booking) }
+  proved require wanted.has_no_goggles()
+  claim if result is some(booking) { is_opening(lab, calendar, booking, wanted, latest_start) }
+
+  // It passes over no time that would work, however the goggles were handed out.
+  claim every option: Booking {
+    if is_opening(lab, calendar, option, wanted, latest_start) {
+      result is some(booking) and booking.period.start <= option.period.start
+    }
+  }
 
   length = wanted.period.end - wanted.period.start
   var start = wanted.period.start
   while start <= latest_start {
+    invariant wanted.period.start <= start
+    invariant every option: Booking {
+      if is_opening(lab, calendar, option, wanted, latest_start) { start <= option.period.start }
+    }
+
     moved = Booking { ..wanted, period: Period { start, end: start + length } }
     others = calendar.others(moved.period)
     if plan(lab, moved, others) is :ready(booking) { return booking }
-    start = try next_chance(moved, others)
+    chance = next_chance(moved, others)
+    prove every option: Booking {
+      if is_opening(lab, calendar, option, wanted, latest_start) {
+        chance is some(next) and next <= option.period.start
+      }
+    } by {
+      prove every other in others { can_coexist(lab, option, other) }
+      nothing_works_sooner(lab, moved, others, option)
+    }
+
+    start = try chance
   }
 
   none
 }
 
+// It's the wanted booking, with any goggles, at the wanted time or a later one, and it's safe.
+pub spec fn is_opening(
+  lab: Lab,
+  calendar: Calendar,
+  booking: Booking,
+  wanted: Booking,
+  latest_start: Moment,
+) -> Bool {
+  differs_only_in_goggles(booking, Booking { ..wanted, period: booking.period })
+    and wanted.period.start <= booking.period.start <= latest_start
+    and booking.period.end == booking.period.start + (wanted.period.end - wanted.period.start)
+    and calendar.is_safe(lab, none, booking)
+}
+
 // Moving later only helps once one of the others has ended, and not before each one that has the
 // bench, a laser or a person has. If there are no others, no later time is any better.
 fn next_chance(refused: Booking, others: [Booking]) -> Moment? {
+  claim (result is none) == others.is_empty()
+  claim if result is some(next) {
+    any other in others { other.period.end == next }
+  }
+
+  claim if result is some(next) { stays_blocked(refused, others, next) }
+
   clashing = others.filter(other => refused.clash_with(other) is not none)
   clashing.map(other => other.period.end).max() else others.map(other => other.period.end).min()
+}
+
+// Until then, all of the others are still there, or one that clashes is.
+spec fn stays_blocked(refused: Booking, others: [Booking], until: Moment) -> Bool {
+  (every other in others { until <= other.period.end }) or any other in others {
+    until <= other.period.end and not refused.shares_nothing_with(other)
+  }
+}
+
+// If a later time works, one of the others has ended by then, and so has each that clashes.
+pub proof fn nothing_works_sooner(lab: Lab, refused: Booking, others: [Booking], later: Booking) {
+  require refused.has_no_goggles(), not can_be_safe(lab, refused, others)
+  require every other in others { other.period.overlaps(refused.period) }
+  require differs_only_in_goggles(later, Booking { ..refused, period: later.period })
+  require refused.period.start <= later.period.start, refused.period.end <= later.period.end
+  require is_safe(lab, later, others)
+  claim any other in others { other.period.end <= later.period.start }
+  claim every other in others {
+    if later.period.start < other.period.end { refused.shares_nothing_with(other) }
+  }
+
+  if every other in others { later.period.start < other.period.end } {
+    sooner = Booking { ..later, period: refused.period }
+    prove differs_only_in_goggles(sooner, refused)
+    prove is_safe(lab, sooner, others)
+  }
 }
