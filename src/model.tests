@@ -1,0 +1,105 @@
+// A slow model of the laboratory, written from SPEC.md and NOTES.md. It goes minute by minute,
+// tries every way of handing out goggles, and calls none of the service's code.
+
+// Everything is numbered, and so are minutes. There are three colors, in order of wavelength.
+pub type Densities = [Int; 3]  // 0 is no protection
+
+pub data Ray { first_color: Int, last_color: Int, density: Int }
+pub data Screen { encloses: List<Int>, rating: Densities }
+pub data Hall { benches: List<Int>, screens: List<Screen> }
+pub data Source { room: Int, rays: List<Ray>, courses: List<Int>, in_service: Bool }
+pub data Pair { rating: Densities, in_service: Bool }
+pub data Pass { course: Int, until: Int }
+
+pub data World {
+  rooms: List<Hall>,
+  lasers: List<Source>,
+  pairs: List<Pair>,
+  training: List<List<Pass>>,  // for each person
+}
+
+pub data Visit {
+  room: Int,
+  bench: Int,
+  from: Int,
+  to: Int,
+  lasers: List<Int>,
+  people: List<Int>,
+  pairs: List<Int?>,
+}
+
+fn stops(rating: Densities, ray: Ray) -> Bool {
+  every color in ray.first_color..=ray.last_color { rating[color] >= ray.density }
+}
+
+pub fn Hall.lets_through(self, ray: Ray, from: Int, to: Int) -> Bool {
+  if not @benches.has(from) or not @benches.has(to) { return true }
+  between = @screens.filter(screen => [from, to].count(bench => screen.encloses.has(bench)) == 1)
+  not between.any(screen => stops(screen.rating, ray))
+}
+
+fn World.spares(self, source: Visit, target: Visit, minute: Int) -> Bool {
+  if source.room != target.room { return true }
+  for number in source.lasers {
+    laser = @lasers[number]
+    for ray in laser.rays {
+      if not @rooms[source.room].lets_through(ray, source.bench, target.bench) { continue }
+      for i, person in target.people {
+        pair = @pairs[target.pairs[i] else return false]
+        if not pair.in_service or not stops(pair.rating, ray) { return false }
+        held = @training[person].filter(pass => minute < pass.until).map(pass => pass.course)
+        if not laser.courses.all(course => held.has(course)) { return false }
+      }
+    }
+  }
+
+  true
+}
+
+fn Visit.uses(self) -> List<Text> {
+  ["bench {@room} {@bench}"]
+    + @lasers.map(laser => "laser {laser}")
+    + @people.map(person => "person {person}")
+    + @pairs.filter_map(pair => pair).map(pair => "pair {pair}")
+}
+
+// The others may be unsafe among themselves, if the records have changed.
+pub fn World.allows(self, visit: Visit, others: [Visit]) -> Bool {
+  if not @rooms[visit.room].benches.has(visit.bench) { return false }
+  if visit.lasers.any(n => not @lasers[n].in_service or @lasers[n].room != visit.room) {
+    return false
+  }
+
+  for minute in visit.from..visit.to {
+    if not @spares(visit, visit, minute) { return false }
+    present = others.filter(other => other.from <= minute < other.to)
+    if not present.all(other => @spares(visit, other, minute) and @spares(other, visit, minute)) {
+      return false
+    }
+
+    in_use = visit.uses() + present.flat_map(other => other.uses())
+    if Set.of(in_use).size != in_use.size { return false }
+  }
+
+  true
+}
+
+// Tries each pair, and none, for each person who has yet to be given one.
+fn World.can_add(self, visit: Visit, others: [Visit]) -> Bool {
+  if visit.pairs.size == visit.people.size { return @allows(visit, others) }
+  var choices: List<Int?> = [none]
+  for pair in 0..@pairs.size { choices.push(pair) }
+  choices.any(pair => @can_add(Visit { ..visit, pairs: visit.pairs + [pair] }, others))
+}
+
+pub const last_start = 20  // Every visit that the tests ask for has ended by then.
+
+// Returns the visit at the first time that works.
+pub fn World.first_fit(self, visit: Visit, others: [Visit]) -> Visit? {
+  for from in visit.from..=last_start {
+    moved = Visit { ..visit, from, to: from + visit.to - visit.from }
+    if @can_add(moved, others) { return moved }
+  }
+
+  none
+}
