@@ -1,37 +1,55 @@
 // The proofs compare the code with the spec functions in safety.stet. This compares it with a model
 // that shares nothing with those, so it would notice a mistake that's in both.
 import random
-import ./calendar { Calendar }
-import ./model { Visit, last_start }
-import ./random_lab { booking_for, lab_for, minute, random_visit, random_world }
+import ./model { Diary, Visit, last_start }
+import ./random_lab { booking_for, lab_for, minute, random_step, random_world }
 import ./search { first_opening }
-import ./status { status_of }
+import ./state { State }
+import ./views { suspensions, view }
 
-test "the service books, refuses and offers times as the model does" (seed: u64) {
-  var rng = random.new(seed), calendar = Calendar {}, visits = List<Visit>()
-  world = random_world(edit rng)
-  lab = lab_for(world)
-  for _ in 0..12 {
-    visit = random_visit(edit rng, 0)
-    fit = world.first_fit(visit, visits)
-    expect first_opening(lab, calendar, booking_for(visit), minute(last_start))?.period
-      == fit.map(booking_for)?.period
+fn time_in(diary: Diary) -> Moment { minute(diary.now) + 30s }
 
-    planned = calendar.book(lab, "{visits.size}", "ann", booking_for(visit))
-    expect (planned is :ready(_)) == (fit == visit)
-    if planned is :ready(booking) {
-      booked = Visit { ..visit, pairs: booking.people.map(person => person.goggles?.to_int()) }
-      expect world.allows(booked, visits)
-      visits.push(booked)
-    }
+fn book_in_both(edit state: State, edit diary: Diary, id: Str, visit: Visit) {
+  (wanted, fit) = (booking_for(visit), diary.first_fit(visit))
+  opening = first_opening(state.lab, state.calendar, wanted, minute(last_start))
+  expect opening?.period == fit.map(booking_for)?.period
+
+  planned = state.calendar.book(state.lab, id, "ann", wanted)
+  expect (planned is :ready(_)) == (fit == visit)
+  if planned is :ready(booking) {
+    diary.add(id, visit, booking.people.map(person => person.goggles?.to_int()))
+  }
+}
+
+fn expect_same_bookings(state: State, diary: Diary) {
+  expect state.calendar.entries.size() == diary.visits.size
+  for id, visit in diary.visits {
+    expect state.calendar.entries.get(id)?.booking == booking_for(visit)
+    expect view(state, id, time_in(diary))?.status == diary.status(id)
   }
 
-  // After the officer changes every record, just the bookings that the model objects to are
-  // suspended.
-  changed = random_world(edit rng)
-  changed_lab = lab_for(changed)
-  for id, visit in visits {
-    status = status_of(changed_lab, calendar, "{id}", booking_for(visit), minute(0))
-    expect (status is :confirmed) == changed.allows(visit, copy visits[..id] + visits[id + 1..])
+  listed = suspensions(state, time_in(diary)).suspended
+  expect listed.map(shown => shown.id).sorted() == diary.suspended()
+}
+
+test "the service books, refuses, offers times and suspends as the model does" (seed: u64) {
+  var rng = random.new(seed)
+  var diary = Diary { world: random_world(edit rng) }
+  var state = State { lab: lab_for(diary.world) }
+  for number in 0..30 {
+    match random_step(edit rng, diary) {
+      :book(visit) => book_in_both(edit state, edit diary, "{number}", visit)
+      :cancel(which) => if diary.pick(which) is some(id) and diary.cancel(id) {
+        entry = state.calendar.entries.get(id) else panic("the service has it too")
+        state.calendar.cancel(id, entry, time_in(diary))
+      }
+      :change_records(world) => {
+        state.lab = lab_for(world)
+        diary.world = world
+      }
+      :next_minute => diary.now += 1
+    }
+
+    expect_same_bookings(state, diary)
   }
 }

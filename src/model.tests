@@ -103,3 +103,50 @@ pub fn World.first_fit(self, visit: Visit, others: [Visit]) -> Visit? {
 
   none
 }
+
+// ## As time passes
+
+pub type Step = book(Visit) | cancel(Int) | change_records(World) | next_minute
+
+// `now` is the minute that has begun and not ended.
+pub data Diary { world: World, visits: Map<Text, Visit> = Map(), now: Int = 0 }
+
+pub fn Diary.first_fit(self, visit: Visit) -> Visit? { @world.first_fit(visit, @visits.values()) }
+
+// The service may choose the pairs, if they're safe and nobody gets one for nothing.
+pub fn Diary.add(edit self, id: Str, visit: Visit, pairs: [Int?]) {
+  booked = Visit { ..visit, pairs }
+  expect @world.allows(booked, @visits.values()) and not @visits.has(id)
+
+  bare_eyed = Visit { ..visit, pairs: List.filled_by<Int?>(pairs.size, _ => none) }
+  if @world.allows(bare_eyed, @visits.values()) { expect booked == bare_eyed }
+  @visits[id] = booked
+}
+
+// Returns the id that a `cancel` step's number stands for.
+pub fn Diary.pick(self, number: Int) -> Text? { @visits.keys().get(number % max(@visits.size, 1)) }
+
+// Returns false if it's too late.
+pub fn Diary.cancel(edit self, id: Str) -> Bool {
+  visit = copy @visits[id]
+  if visit.to <= @now { return false }
+  if @now < visit.from {
+    _ = @visits.swap_remove(id)
+  } else {
+    @visits[id] = Visit { ..visit, to: @now + 1 }
+  }
+
+  true
+}
+
+pub fn Diary.status(self, id: Str) -> Text {
+  visit = @visits[id]
+  if visit.to <= @now { return "ended" }
+  others = @visits.keys().filter(other => other != id).map(other => @visits[other])
+  is_safe = @world.allows(Visit { ..visit, from: max(visit.from, @now) }, others)
+  if is_safe { "confirmed" } else { "suspended" }
+}
+
+pub fn Diary.suspended(self) -> List<Text> {
+  @visits.keys().filter(id => @status(id) == "suspended").sorted()
+}

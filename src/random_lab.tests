@@ -2,7 +2,7 @@
 import random { Rng }
 import ./booking { Attendee, Attendees, Booking, LaserNames, Period }
 import ./lab { Certificate, Goggles, Lab, Laser, Person }
-import ./model { Densities, Hall, Pair, Pass, Ray, Screen, Source, Visit, World }
+import ./model { Densities, Diary, Hall, Pair, Pass, Ray, Screen, Source, Step, Visit, World }
 import ./names { Name }
 import ./optics { Band, Nanometers, OpticalDensity }
 import ./rooms { Curtain, Room }
@@ -75,12 +75,33 @@ pub fn random_world(edit rng: Rng) -> World {
   }
 }
 
-pub fn random_visit(edit rng: Rng, now: Int) -> Visit {
+fn random_visit(edit rng: Rng, now: Int) -> Visit {
   (room, bench) = if rng.below(4) == 0 { (1, rng.below(2)) } else { (0, rng.below(4)) }
   (from, people_count) = (now + rng.below(4), 1 + rng.below(2))
   lasers = [0, 1, 2, 3, 4].filter(laser => laser / 3 == room and rng.below(3) == 0)
   people = some_of(edit rng, List.filled_by(10, n => Int(n)), people_count)
   Visit { room, bench, from, to: from + 1 + rng.below(3), lasers, people, pairs: [] }
+}
+
+// The officer replaces one kind of record, or all of them.
+fn random_change(edit rng: Rng, world: World) -> World {
+  fresh = random_world(edit rng)
+  match rng.below(5) {
+    0 => World { ..world, rooms: fresh.rooms }
+    1 => World { ..world, lasers: fresh.lasers }
+    2 => World { ..world, pairs: fresh.pairs }
+    3 => World { ..world, training: fresh.training }
+    else => fresh
+  }
+}
+
+pub fn random_step(edit rng: Rng, diary: Diary) -> Step {
+  match rng.below(10) {
+    0 => :cancel(rng.below(60))
+    1 => :change_records(random_change(edit rng, diary.world))
+    2 if diary.now < 10 => :next_minute
+    else => :book(random_visit(edit rng, diary.now))
+  }
 }
 
 // ## Telling the service
