@@ -1,9 +1,12 @@
 // The proofs compare the code with the spec functions in safety.stet. This compares it with a model
 // that shares nothing with those, so it would notice a mistake that's in both.
 import random
+import zone { Zone }
+import ./booking { Period }
 import ./model { Diary, Visit, last_start }
-import ./random_lab { booking_for, lab_for, minute, random_step, random_world }
+import ./random_lab { booking_for, lab_for, minute, name, random_step, random_world }
 import ./search { first_opening }
+import ./sign { door_sign }
 import ./state { State }
 import ./views { suspensions, view }
 
@@ -32,7 +35,17 @@ fn expect_same_bookings(state: State, diary: Diary) {
   expect listed.map(shown => shown.id).sorted() == diary.suspended()
 }
 
-test "the service books, refuses, offers times and suspends as the model does" (seed: u64) {
+fn expect_same_signs(state: State, diary: Diary, from: Int, to: Int) {
+  period = Period { start: minute(from), end: minute(to) }
+  for room in 0..diary.world.rooms.size {
+    sign = door_sign(state, name(room), period, time_in(diary), Zone.new_utc())
+    diary.expect_sign(sign, room, from, to)
+  }
+}
+
+test "the service books, refuses, offers times, suspends and writes signs as the model does" (
+  seed: u64,
+) {
   var rng = random.new(seed)
   var diary = Diary { world: random_world(edit rng) }
   var state = State { lab: lab_for(diary.world) }
@@ -51,5 +64,7 @@ test "the service books, refuses, offers times and suspends as the model does" (
     }
 
     expect_same_bookings(state, diary)
+    from = rng.below(diary.now + 5)
+    expect_same_signs(state, diary, from, from + 1 + rng.below(6))
   }
 }

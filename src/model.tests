@@ -150,3 +150,64 @@ pub fn Diary.status(self, id: Str) -> Text {
 pub fn Diary.suspended(self) -> List<Text> {
   @visits.keys().filter(id => @status(id) == "suspended").sorted()
 }
+
+// ## The door sign
+
+fn clock(minute: Int) -> Text {
+  "2027-03-01 {10 + minute / 60}:{(minute % 60).zero_pad(2)} UTC"
+}
+
+fn listed(numbers: [Int]) -> Text { numbers.map(number => "{number}").join(", ") }
+
+fn Ray.label(self) -> Text {
+  wavelengths = ["532", "632.8", "800"]
+  upper_end = if @first_color == @last_color { "" } else { "-{wavelengths[@last_color]}" }
+  "{wavelengths[@first_color]}{upper_end} nm, OD {if @density == 1 { "2.5" } else { "10" }} or more"
+}
+
+fn World.notice(self, visit: Visit, must_stop: Bool) -> Text {
+  var text = "Bench {visit.bench}, {clock(visit.from)} to {clock(visit.to)}\n"
+  if must_stop { text.add("  STOP. This booking is suspended\n") }
+  hall = @rooms[visit.room]
+  for laser in visit.lasers {
+    text.add("  Laser {laser} (training: {listed(@lasers[laser].courses)})\n")
+    for ray in @lasers[laser].rays {
+      reached = hall.benches.filter(bench => hall.lets_through(ray, visit.bench, bench))
+      text.add("    {ray.label()}, reaches {listed(reached)}\n")
+    }
+  }
+
+  for i, person in visit.people {
+    text.add(match visit.pairs[i] {
+      _ if must_stop => "  {person} must stay out\n"
+      some(pair) => "  {person} wears {pair}\n"
+      none => "  {person} needs no goggles while at this bench\n"
+    })
+  }
+
+  text
+}
+
+// Expects the whole text, apart from which reason a STOP line gives.
+pub fn Diary.expect_sign(self, sign: Str, room: Int, from: Int, to: Int) {
+  var notices = "", has_lasers = false
+  for id in @visits.keys().sorted_by(id => (@visits[id].from, @visits[id].bench)) {
+    visit = @visits[id]
+    if visit.room != room or visit.to <= from or to <= visit.from { continue }
+    notices.add("\n" + @world.notice(visit, must_stop: @status(id) == "suspended"))
+    if not visit.lasers.is_empty() { has_lasers = true }
+  }
+
+  heading = "Room {room}, {clock(from)} to {clock(to)}\n"
+  warning = "Enter only if you are named below, and wear the goggles listed.\n"
+  top = if has_lasers {
+    "DANGER: LASER RADIATION\n{heading}{warning}"
+  } else {
+    "NO LASERS BOOKED\n{heading}"
+  }
+
+  bottom = "\nCorrect at {clock(@now)}. Later bookings can change this sign.\n"
+  lines =
+    sign.split('\n').map(line => if line.starts_with("  STOP") { line.cut(':').0 } else { line })
+  expect lines.join("\n") == top + notices + bottom
+}
