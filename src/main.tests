@@ -1,10 +1,14 @@
 // These tests run the real server on a simulated network, disk and clock. It starts on Monday
 // 2027-03-01, just after 09:00 UTC.
 import json
+import random
 import tasks
 import server/access_test { Customer }
 import server/request_search
 import server/scenarios { Reply, TestClient, anonymous, as_user, kill, start, wait }
+import ./lab { Lab }
+import ./model { Diary, Visit }
+import ./random_lab { booking_for, lab_for, minute, random_step, random_world }
 import ./sample_lab { at, sample_lab, trained }
 
 with scenarios
@@ -24,14 +28,21 @@ fn add_researcher(officer: TestClient, name: Str) -> TestClient {
   log_in(name)
 }
 
-// Enters the sample laboratory, and returns the officer.
-fn set_up_lab() -> TestClient {
-  (officer, lab) = (log_in("olga"), sample_lab())
+// Returns the reply to the last record.
+fn enter_records(officer: TestClient, lab: Lab) -> Reply {
   records = lab.rooms.all().map(row => ("/rooms/{row.key()}", json.encode(row.value())))
     + lab.lasers.all().map(row => ("/lasers/{row.key()}", json.encode(row.value())))
     + lab.goggles.all().map(row => ("/goggles/{row.key()}", json.encode(row.value())))
     + lab.people.all().map(row => ("/people/{row.key()}", json.encode(row.value())))
-  for (path, record) in records { expect officer.put(path, record).status() == 200 }
+  replies = records.map(((path, record)) => officer.put(path, record))
+  expect replies.all(reply => reply.status() == 200)
+  replies[replies.size - 1]
+}
+
+// Enters the sample laboratory, and returns the officer.
+fn set_up_lab() -> TestClient {
+  officer = log_in("olga")
+  _ = enter_records(officer, sample_lab())
   officer
 }
 
@@ -396,6 +407,107 @@ test "the sign gives local times" {
   scenarios.run(main, settings: first_officer + ["TIME_ZONE=Europe/Berlin"], () => {
     sign = ask(set_up_lab(), "west", 10, 12, ["yag"], ["ann"]).text_at("door_sign")
     expect sign.contains("Bench west, 2027-03-01 11:00 CET to 2027-03-01 13:00 CET")
+  })
+}
+
+// ## Against the model
+
+fn request_for(visit: Visit) -> Text {
+  json.object()
+    .put("room", "{visit.room}")
+    .put("bench", "{visit.bench}")
+    .put("start", minute(visit.from))
+    .put("end", minute(visit.to))
+    .put("lasers", visit.lasers.map(laser => "{laser}"))
+    .put("people", visit.people.map(person => "{person}"))
+    .finish()
+}
+
+// `path` leads to a booking in the reply, and is "" or ends with a dot.
+fn expect_booking(reply: Reply, path: Str, diary: Diary) {
+  id = reply.text_at("{path}id")
+  expected = booking_for(diary.visits[id])
+  expect reply.text_at("{path}status") == diary.status(id)
+  expect reply.text_at("{path}room") == expected.room
+  expect reply.text_at("{path}bench") == expected.bench
+  expect reply.json_at("{path}start") == json.encode(expected.period.start)
+  expect reply.json_at("{path}end") == json.encode(expected.period.end)
+  expect reply.json_at("{path}lasers") == json.encode(expected.lasers)
+  expect reply.json_at("{path}people") == json.encode(expected.people)
+}
+
+fn expect_bookings(reply: Reply, field: Str, diary: Diary, ids: [Text]) {
+  paths = List.filled_by(reply.int_at("{field}.size"), i => "{field}.{i}.")
+  expect paths.map(path => reply.text_at("{path}id")).sorted() == ids.sorted()
+  for path in paths { expect_booking(reply, path, diary) }
+}
+
+fn book_in_both(client: TestClient, edit diary: Diary, visit: Visit) {
+  (reply, fit) = (client.post("/bookings", request_for(visit)), diary.first_fit(visit))
+  expect reply.status() == if fit == visit { 201 } else { 409 }
+  if fit == visit {
+    pairs = List.filled_by(
+      visit.people.size,
+      i => reply.json_at("people.{i}.goggles").trim_chars(`"`).to_int(),
+    )
+    diary.add(reply.text_at("id"), visit, pairs)
+    expect_booking(reply, "", diary)
+    diary.expect_sign(reply.text_at("door_sign"), visit.room, visit.from, visit.to)
+  } else if fit is some(later) {
+    expect reply.json_at("alternative.start") == json.encode(minute(later.from))
+    expect reply.json_at("alternative.end") == json.encode(minute(later.to))
+
+    // Its sign is the one that booking it gives. It hasn't begun, so canceling removes it.
+    trial = client.post("/bookings", request_for(later))
+    expect trial.text_at("door_sign") == reply.text_at("alternative.door_sign")
+    expect client.delete("/bookings/{trial.text_at("id")}").status() == 204
+  } else {
+    expect reply.json_at("alternative") == "null"
+  }
+}
+
+fn expect_same_lab(client: TestClient, diary: Diary) {
+  ids = diary.visits.keys()
+  for id in ids { expect_booking(client.get("/bookings/{id}"), "", diary) }
+  unfinished = ids.filter(id => diary.status(id) != "ended")
+  expect_bookings(client.get("/bookings"), "bookings", diary, unfinished)
+  expect_bookings(client.get("/suspended"), "suspended", diary, diary.suspended())
+  for room in 0..diary.world.rooms.size {
+    sign = client.get("/rooms/{room}/sign?hours=1").body
+    diary.expect_sign(sign, room, diary.now, diary.now + 60)
+  }
+}
+
+// The proofs stop short of JSON, and of which result a route sends.
+test "the server's replies agree with the model" (seed: u64) {
+  set_time_limit(5m)
+  with_server(() => {
+    var rng = random.new(seed)
+    var diary = Diary { world: random_world(edit rng) }
+    officer = log_in("olga")
+    ann = add_researcher(officer, "ann")
+    _ = enter_records(officer, lab_for(diary.world))
+    wait(minute(0) + 10s - Clock.now())
+    for _ in 0..20 {
+      match random_step(edit rng, diary) {
+        :book(visit) => book_in_both(ann, edit diary, visit)
+        :cancel(which) => if diary.pick(which) is some(id) {
+          status = ann.delete("/bookings/{id}").status()
+          expect status == if diary.cancel(id) { 204 } else { 409 }
+        }
+        :change_records(world) => {
+          diary.world = world
+          reply = enter_records(officer, lab_for(world))
+          expect_bookings(reply, "suspended", diary, diary.suspended())
+        }
+        :next_minute => {
+          diary.now += 1
+          wait(1m)
+        }
+      }
+
+      expect_same_lab(ann, diary)
+    }
   })
 }
 
