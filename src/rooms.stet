@@ -34,6 +34,14 @@ pub fn Room.reaches(self, beam: Band, source: Name, target: Name) -> Bool {
   })
 }
 
+pub fn Room.benches_reached(self, beam: Band, source: Name) -> List<Name> {
+  claim every bench: Name {
+    result.has(bench) == (@benches.has(bench) and not @is_shielded(beam, source, bench))
+  }
+
+  @benches.filter(bench => @reaches(beam, source, bench))
+}
+
 // Returns the groups of benches that share exposure to this beam.
 pub fn Room.areas(self, beam: Band) -> List<List<Name>> {
   var areas = List<List<Name>>()

@@ -1,14 +1,18 @@
 // The text for a room's door.
 import zone { Zone }
-import ./booking { Booking, Period }
+import ./booking { Attendee, Booking, Period }
 import ./lab { Lab }
 import ./names { Name }
 import ./optics { Band }
 import ./reasons { explain }
+import ./rooms { Room }
 import ./state { State }
 import ./status { Status, status_of }
 
 data Notice { booking: Booking, status: Status }
+
+const danger = "DANGER: LASER RADIATION"
+const stop = "  STOP. This booking is suspended: "
 
 // `proposed` is a booking that isn't saved, which is shown as if it were.
 pub fn door_sign(
@@ -19,6 +23,58 @@ pub fn door_sign(
   local: Zone,
   proposed: Booking? = none,
 ) -> Text {
+  claim any lines: List<Text> {
+    result == lines.join("\n") + "\n"
+      and leave_nothing_out(lines, state, room, period, now, proposed)
+  }
+
+  notices = notices_for(state, room, period, now, proposed)
+  has_beams = notices.any(notice => not notice.booking.lasers.is_empty())
+  var lines: List<Text> = [
+    if has_beams { danger } else { "NO LASERS BOOKED" },
+    "Room {room}, {describe_period(period, local)}",
+  ]
+
+  if has_beams {
+    lines.push("Enter only if you are named below, and wear the goggles listed.")
+  }
+
+  for at, notice in notices {
+    invariant every done in notices[..at] {
+      tell_of(lines, state.lab, done.booking, done.status is :suspended(_))
+    }
+
+    invariant lines.size > 0 and (lines[0] == danger) == has_beams
+
+    lines.push("")
+    lines.append(notice_lines(state.lab, notice, local))
+  }
+
+  lines.push("")
+  lines.push("Correct at {describe_time(now, local)}. Later bookings can change this sign.")
+  prove leave_nothing_out(lines, state, room, period, now, proposed)
+  lines.join("\n") + "\n"
+}
+
+fn notices_for(
+  state: State,
+  room: Name,
+  period: Period,
+  now: Moment,
+  proposed: Booking?,
+) -> List<Notice> {
+  claim every id: Text {
+    if state.calendar.entries.row(id) is some(entry) and is_due(entry.booking, room, period) {
+      any notice in result { notice.is_for(state, id, now) }
+    }
+  }
+
+  claim if proposed is some(booking) { result.has(Notice { booking, status: :confirmed }) }
+  claim every notice in result {
+    proposed == notice.booking
+      or (is_due(notice.booking, room, period) and any id: Text { notice.is_for(state, id, now) })
+  }
+
   var notices = List<Notice>()
   for (id, booking) in state.calendar.during(period) {
     if booking.room != room { continue }
@@ -27,54 +83,54 @@ pub fn door_sign(
 
   if proposed is some(booking) { notices.push(Notice { booking, status: :confirmed }) }
   notices.sort_by(notice => (notice.booking.period.start, notice.booking.bench[..]))
-
-  has_beams = notices.any(notice => not notice.booking.lasers.is_empty())
-  var lines: List<Text> = [
-    if has_beams { "DANGER: LASER RADIATION" } else { "NO LASERS BOOKED" },
-    "Room {room}, {describe_period(period, local)}",
-  ]
-
-  if has_beams {
-    lines.push("Enter only if you are named below, and wear the goggles listed.")
-  }
-
-  for notice in notices {
-    lines.push("")
-    lines.append(notice_lines(state.lab, notice, local))
-  }
-
-  lines.push("")
-  lines.push("Correct at {describe_time(now, local)}. Later bookings can change this sign.")
-  lines.join("\n") + "\n"
+  notices
 }
 
 fn notice_lines(lab: Lab, notice: Notice, local: Zone) -> List<Text> {
+  claim tell_of(result, lab, notice.booking, notice.status is :suspended(_))
+
   booking = notice.booking
   var lines: List<Text> = ["Bench {booking.bench}, {describe_period(booking.period, local)}"]
-  if notice.status is :suspended(obstacle) {
-    lines.push("  STOP. This booking is suspended: {explain(obstacle).message}.")
-  }
+  if notice.status is :suspended(obstacle) { lines.push("{stop}{explain(obstacle).message}.") }
 
   room = lab.room(booking.room)
   for name in booking.lasers {
     laser = lab.laser(name)
     lines.push("  Laser {name} (training: {laser.courses.join(", ")})")
-    for beam in laser.beams {
-      reached = room.benches.filter(bench => room.reaches(beam, booking.bench, bench))
-      lines.push("    {describe_beam(beam)}, reaches {reached.join(", ")}")
-    }
+    for beam in laser.beams { lines.push(beam_line(room, booking.bench, beam)) }
   }
 
   for attendee in booking.people {
-    lines.push(match (notice.status, attendee.goggles) {
-      // Their pair may be the very thing that's wrong, so the sign mustn't tell them to rely on it.
-      (:suspended(_), _) => "  {attendee.name} must stay out"
-      (_, some(pair)) => "  {attendee.name} wears {pair}"
-      (_, none) => "  {attendee.name} needs no goggles while at this bench"
-    })
+    lines.push(person_line(attendee, notice.status is :suspended(_)))
   }
 
   lines
+}
+
+// The sign's claim calls these two, so only their own claims would notice a mistake in them.
+fn beam_line(room: Room, bench: Name, beam: Band) -> Text {
+  claim result
+    == "    {describe_beam(beam)}, reaches {room.benches_reached(beam, bench).join(", ")}"
+
+  "    {describe_beam(beam)}, reaches {room.benches_reached(beam, bench).join(", ")}"
+}
+
+fn person_line(attendee: Attendee, is_suspended: Bool) -> Text {
+  claim if is_suspended { result == "  {attendee.name} must stay out" }
+  claim if not is_suspended and attendee.goggles is some(pair) {
+    result == "  {attendee.name} wears {pair}"
+  }
+
+  claim if not is_suspended and attendee.goggles is none {
+    result == "  {attendee.name} needs no goggles while at this bench"
+  }
+
+  match (is_suspended, attendee.goggles) {
+    // Their pair may be the very thing that's wrong, so the sign mustn't tell them to rely on it.
+    (true, _) => "  {attendee.name} must stay out"
+    (false, some(pair)) => "  {attendee.name} wears {pair}"
+    (false, none) => "  {attendee.name} needs no goggles while at this bench"
+  }
 }
 
 fn describe_beam(beam: Band) -> Text {
@@ -89,3 +145,56 @@ fn describe_period(period: Period, local: Zone) -> Text {
 }
 
 fn describe_time(moment: Moment, local: Zone) -> Text { local.format("%F %H:%M %Z", moment) }
+
+// ## What the sign is proved to say
+
+// The lines tell of every booking in the room at that time, and the first says DANGER exactly when
+// one of those has a laser.
+spec fn leave_nothing_out(
+  lines: [Text],
+  state: State,
+  room: Name,
+  period: Period,
+  now: Moment,
+  proposed: Booking?,
+) -> Bool {
+  (every id: Text {
+    if state.calendar.entries.row(id) is some(entry) and is_due(entry.booking, room, period) {
+      tell_of(lines, state.lab, entry.booking, state.calendar.is_suspended(state.lab, id, now))
+    }
+  })
+    and (if proposed is some(booking) { tell_of(lines, state.lab, booking, is_suspended: false) })
+    and (lines.first() == danger)
+      == ((proposed is some(booking) and booking.lasers.size > 0)
+        or has_lasers(state, room, period))
+}
+
+spec fn has_lasers(state: State, room: Name, period: Period) -> Bool {
+  any id: Text {
+    state.calendar.entries.row(id) is some(entry)
+      and is_due(entry.booking, room, period)
+      and entry.booking.lasers.size > 0
+  }
+}
+
+// The lines have each of the booking's beams and people, and say STOP if it's suspended.
+spec fn tell_of(lines: [Text], lab: Lab, booking: Booking, is_suspended: Bool) -> Bool {
+  lab.rooms.row(booking.room) is some(room)
+    and every name in booking.lasers {
+      lab.lasers.row(name) is some(laser)
+        and every beam in laser.beams { lines.has(beam_line(room, booking.bench, beam)) }
+    }
+    and every attendee in booking.people { lines.has(person_line(attendee, is_suspended)) }
+    and if is_suspended {
+      any line in lines { line.starts_with(stop) }
+    }
+}
+
+spec fn is_due(booking: Booking, room: Name, period: Period) -> Bool {
+  booking.room == room and booking.period.overlaps(period)
+}
+
+spec fn Notice.is_for(self, state: State, id: Str, now: Moment) -> Bool {
+  state.calendar.entries.row(id)?.booking == @booking
+    and (@status is :suspended(_)) == state.calendar.is_suspended(state.lab, id, now)
+}

@@ -55,3 +55,17 @@ test "a suspended booking's beams stay on the sign, and its goggles don't" {
   expect sign.contains("1000-1100 nm, OD 10 or more") and sign.contains("632.8 nm, OD 2.5 or more")
   expect sign.contains("ann must stay out") and not sign.contains("ir-1")
 }
+
+// Returns the number of tenths or hundredths that a figure such as "632.8" stands for.
+fn units_in(figure: Str, places: Int) -> Int? {
+  (whole, fraction) = figure.cut('.')
+  (whole + (fraction else "").pad_end(places, '0')).to_int()
+}
+
+test "a beam's figures read back from the sign exactly" (beam: Band) {
+  [wavelengths, "nm,", "OD", density, "or", "more"] =
+    describe_beam(beam).words().list() else panic("that's how a beam is described")
+  (from, to) = wavelengths.cut('-')
+  expect units_in(from, 1) == beam.from_nm.units and units_in(to else from, 1) == beam.to_nm.units
+  expect units_in(density, 2) == beam.od.units
+}
