@@ -44,8 +44,21 @@ pub fn Room.benches_reached(self, beam: Band, source: Name) -> List<Name> {
 
 // Returns the groups of benches that share exposure to this beam.
 pub fn Room.areas(self, beam: Band) -> List<List<Name>> {
+  claim every bench in @benches {
+    any area in result { area.has(bench) }
+  }
+
+  // The beam passes between two benches exactly when they're listed together.
+  claim @are_areas(beam, result)
+
   var areas = List<List<Name>>()
-  for bench in @benches {
+  for done, bench in @benches {
+    invariant every earlier in @benches[..done] {
+      any area in areas { area.has(earlier) }
+    }
+
+    invariant @are_areas(beam, areas)
+
     match areas.find_where(area => @reaches(beam, area[0], bench)) {
       some(at) => areas[at].push(bench)
       none => areas.push([bench])
@@ -53,6 +66,19 @@ pub fn Room.areas(self, beam: Band) -> List<List<Name>> {
   }
 
   areas
+}
+
+spec fn Room.are_areas(self, beam: Band, areas: [List<Name>]) -> Bool {
+  (every area in areas {
+    area.size > 0 and every bench in area { @benches.has(bench) }
+  })
+    and every i, area in areas {
+      every j, other_area in areas {
+        every source in area {
+          every target in other_area { @is_shielded(beam, source, target) == (i != j) }
+        }
+      }
+    }
 }
 
 // Such a bench is likely to be a typing mistake, which would put the real one on the wrong side.
