@@ -52,11 +52,7 @@ pub fn Room.areas(self, beam: Band) -> List<List<Name>> {
   claim @are_areas(beam, result)
 
   var areas = List<List<Name>>()
-  for done, bench in @benches {
-    invariant every earlier in @benches[..done] {
-      any area in areas { area.has(earlier) }
-    }
-
+  for bench in @benches {
     invariant @are_areas(beam, areas)
 
     match areas.find_where(area => @reaches(beam, area[0], bench)) {

@@ -40,7 +40,6 @@ pub fn first_opening(
         chance is some(next) and next <= option.period.start
       }
     } by {
-      prove every other in others { can_coexist(lab, option, other) }
       nothing_works_sooner(lab, moved, others, option)
     }
 
@@ -99,7 +98,6 @@ pub proof fn nothing_works_sooner(lab: Lab, refused: Booking, others: [Booking],
 
   if every other in others { later.period.start < other.period.end } {
     sooner = Booking { ..later, period: refused.period }
-    prove differs_only_in_goggles(sooner, refused)
     prove is_safe(lab, sooner, others)
   }
 }
