@@ -54,12 +54,26 @@ A band is an optical density (`od`) from one wavelength to another. For a beam i
 
 ## How we know it's right
 
-**Proved,** by the officer's records and given that the store's tables work as documented:
-- The safety check passes a booking exactly when its bench, lasers and people are available, and everyone whom a beam can reach, in it or from it, has training and one pair that meets the figure at each of that beam's wavelengths.
-- That check misses no saved booking. Two that overlap pass only if they share no bench, laser, person or pair.
-- Booking saves only what passes the check, with the bench, time, lasers and people that were asked for, and changes no other booking. So a later booking leaves an earlier one safe. An alternative passes the same check. The choice of goggles isn't proved: it's put through the check on every call.
-- An unfinished booking's status is `confirmed` exactly when the rest of it passes the check by today's records.
+The numbers are those of the rules in NOTES.md.
 
-**Checked on every change,** whichever route makes it: a new booking is safe, two people in one booking never have the same pair, a booking only changes by being canceled, only its maker or the officer cancels it, and only the officer changes the records.
+**Proved,** by the officer's records, for calls that return, and given that the store's tables work as documented:
+- **Protection (1, 2).** The safety check passes a booking exactly when its bench, lasers and people are available, and everyone whom a beam can reach, in it or from it, has training and one pair that meets the figure at each of that beam's wavelengths. It misses no saved booking. So while a booking is confirmed, no booked beam can reach its people unprotected or untrained.
+- **Booking.** What's checked and saved has the bench, time, lasers and people of the request. If its times are within NOTES.md's limits and the account is within its quota, it's refused exactly when no way of handing out goggles would be safe. The pairs that are chosen are also put through the check on every call.
+- **Another time.** The alternative is the first time, from the one that was asked for, that's safe for the same bench, lasers, people and length, and there's none only if no such start within ten years is.
+- **No sharing (3).** Starting from an empty laboratory, no route can leave two saved bookings that overlap with the same bench, laser, person or pair.
+- **Earlier bookings (4).** No route changes a saved booking's people or goggles. When one books or cancels, whatever is left of each confirmed booking stays confirmed. Canceling removes a booking that's a minute or more away, ends one that has begun within a minute, and touches no other.
+- **Status (5).** A booking is shown with its saved bench, time, lasers and pairs. It's `confirmed` exactly when it's unfinished and the rest of it passes the check by today's records. The suspended list has just the unfinished bookings that don't, and leaves none out.
+- **Who may (6).** No route changes a record for anyone but the officer, or cancels a booking for anyone but its maker or the officer. None removes a record.
+- **The door sign (7).** For every booking in its room and time, it has a line for each beam, with just the benches that the beam reaches, and a line for each person, with their saved pair. For a suspended booking it says STOP, and tells the people to stay out instead. Its first line is the DANGER warning exactly when a laser is booked.
+- **Areas.** Each bench is in one of a beam's areas, and two are in the same one exactly when the beam passes between them.
 
-**Only tested:** that no booking is refused or put off without need (against a slow model), which pair is preferred, the door sign and the lists of areas and suspended bookings, reading requests and writing replies, accounts, simultaneous requests, and surviving crashes and disk faults. test/largest.py runs the built service with 11,000 bookings and the largest records. There a typical booking takes about a millisecond, and a change to a record up to about a second.
+**Where the proofs stop.** They begin at a request that has been read, from a caller who has been identified. They end at the booking, alternative, list or sign that's been worked out, before a route sends it.
+
+**Checked on every change,** whichever route makes it: an account has at most 2,000 unfinished bookings, and two people in one booking never have the same pair. These are checked as well as proved: a new booking is safe, a booking only changes by being canceled, and all of "Who may".
+
+**Only tested:**
+- Against a slow model of random laboratories, both directly and over HTTP: that each route sends the right booking, list or sign, the JSON, that a pair goes only to someone whom a beam reaches, and the rest of the sign. That's its order, its times, its laser and training lines, and that it has no line too many, such as a STOP without cause. The model shares no code with the proofs' rules, so it checks those too.
+- By reading them back: how the sign writes a beam's wavelengths and density.
+- By examples, generated requests and simulations: which reason a refusal or a suspension gives, which pair is preferred, time zones, paging, refusing a malformed request, accounts and signing in, simultaneous requests, that no request panics, and surviving crashes and disk faults.
+
+test/largest.py runs the built service with 11,000 bookings and the largest records. There a typical booking takes about a millisecond, and a change to a record up to about a second.
