@@ -1,6 +1,6 @@
 #!/usr/bin/env python3
-"""Runs the built server with a busy year of bookings and with the largest records that it accepts,
-and checks that what it confirmed outlasts a kill."""
+"""Runs the built server with a busy year of bookings, a crowded week and the largest records that it
+accepts, and checks that what it confirmed outlasts a kill."""
 import http.client
 import json
 import os
@@ -12,8 +12,8 @@ TOMORROW = datetime.now(timezone.utc).replace(minute=0, second=0, microsecond=0)
 PASSWORD = "a long password"
 
 
-def start_server():
-    settings = dict(os.environ, OFFICER_NAME="olga", OFFICER_PASSWORD=PASSWORD)
+def start_server(data="year"):
+    settings = dict(os.environ, DATA=data, OFFICER_NAME="olga", OFFICER_PASSWORD=PASSWORD)
     with open("server.log", "a") as log:
         server = subprocess.Popen([os.environ["PROGRAM"]], env=settings, stdout=subprocess.PIPE, stderr=log)
     assert server.stdout.readline(), "the server didn't start"
@@ -110,7 +110,21 @@ def busy_year(officer):
     return last
 
 
-def main():
+def crowded_week(officer):
+    """A class of 50 has one bench for 10,000 minutes in a row, and each is a booking of its own."""
+    students = [f"student-{i}" for i in range(50)]
+    officer.call("PUT", "/rooms/class", {"benches": ["front", "back"], "curtains": []})
+    add_people(officer, students, ["basic"], [band(500, 550, 6)])
+    laser = {"room": "class", "beams": [band(532, 532, 5)], "courses": ["basic"], "in_service": True}
+    officer.call("PUT", "/lasers/demo", laser)
+    for n in range(5):
+        officer.call("PUT", f"/accounts/teacher-{n}", {"password": PASSWORD}, 204)
+        teacher = Client(f"teacher-{n}")
+        for minute in range(2000 * n, 2000 * (n + 1)):
+            teacher.book("class", "front", minute / 60, 1 / 60, ["demo"], students)
+
+
+def try_the_year():
     server = start_server()
     try:
         officer = Client("olga")
@@ -147,4 +161,21 @@ def main():
         server.kill()
 
 
-main()
+def try_the_week():
+    server = start_server("week")
+    try:
+        timed("10,000 bookings in a week", lambda: crowded_week(Client("olga")))
+
+        officer = Client("olga")
+        withdrawn = {"rating": [], "in_service": False}
+        change = timed("withdrawing a pair", lambda: officer.call("PUT", "/goggles/student-0", withdrawn))
+        assert len(change["suspended"]) == 10_000
+
+        sign = timed("their sign", lambda: officer.call("GET", f"/rooms/class/sign?hours=168&from={TOMORROW:%FT%TZ}"))
+        assert sign.count("Bench front") == 10_000
+    finally:
+        server.kill()
+
+
+try_the_year()
+try_the_week()
