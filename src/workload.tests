@@ -1,0 +1,77 @@
+// What a request costs has to grow with the bookings that it's about, and not with their square. A
+// test's CPU time is counted in calls and loop passes, so these results are the same on any
+// machine.
+import random { Rng }
+import sim
+import tasks
+import zone { Zone }
+import ./booking { Booking, Period }
+import ./calendar { Entry }
+import ./sample_lab { at, booking_at, sample_lab }
+import ./sign { door_sign }
+import ./state { State }
+import ./views { suspensions }
+
+// One team's bookings. Each starts a gap after the last, and takes the next of the lengths.
+data Series { first: Booking, lengths: List<Duration>, gap: Duration }
+
+fn random_series(edit rng: Rng, first: Booking) -> Series {
+  lengths = List.filled_by(1 + rng.below(3), _ => 1m * (1 + rng.below(9)))
+  Series { first, lengths, gap: 1m * rng.below(2) }
+}
+
+// A team with a laser, a neighbor whom it reaches, and a team in another room. Some are left out.
+fn random_crowd(edit rng: Rng) -> List<Series> {
+  annex = booking_at("table", 10, 11, ["annex-green"], [("eve", "green-1")])
+  var teams: List<Booking> = [booking_at("west", 10, 11, ["yag"], [("ann", "dual-1")])]
+  if rng.below(2) == 0 { teams.push(booking_at("east", 10, 11, [], [("bo", "ir-1")])) }
+  if rng.below(2) == 0 { teams.push(Booking { ..annex, room: "annex" }) }
+  teams.map(team => random_series(edit rng, team))
+}
+
+fn state_during(crowd: [Series], stretch: Period) -> State {
+  var state = State { lab: sample_lab() }
+  for series in crowd {
+    var start = stretch.start, count = 0
+    while start < stretch.end {
+      period = Period { start, end: start + series.lengths[count % series.lengths.size] }
+      entry = Entry { booked_by: "", booking: Booking { ..series.first, period } }
+      state.calendar.entries.insert("{series.first.bench} {count}", entry)
+      start = period.end + series.gap
+      count += 1
+    }
+  }
+
+  state
+}
+
+fn is_done_within(limit: Duration, work: concurrent fn()) -> Bool {
+  tasks.isolated(limits: tasks.Limits { cpu: :total(limit) }, work) catch tasks.StopReport(report) {
+    expect report.reason is :cpu
+    return false
+  }
+
+  true
+}
+
+// A stretch that's 16 times as long may take 32 times the work, where its square would take 256.
+fn expect_steady_growth(crowd: [Series], work: concurrent fn(State, Period)) {
+  sim.allow_panics(1_000)  // A task that's stopped counts as one.
+  (short, long) = (Period { start: at(10), end: at(12) }, Period { start: at(10), end: at(42) })
+  (few, many) = (state_during(crowd, short), state_during(crowd, long))
+  var limit = 10us
+  while not is_done_within(limit, () => work(few, short)) { limit = limit * 5 / 4 }
+  expect is_done_within(limit * 32, () => work(many, long))
+}
+
+test "the list of suspensions grows steadily with the bookings" (seed: u64) {
+  var rng = random.new(seed)
+  expect_steady_growth(random_crowd(edit rng), (state, _) => { _ = suspensions(state, at(9)) })
+}
+
+test "a door sign grows steadily with the bookings" (seed: u64) {
+  var rng = random.new(seed)
+  expect_steady_growth(random_crowd(edit rng), (state, stretch) => {
+    _ = door_sign(state, "optics", stretch, at(9), Zone.new_utc())
+  })
+}
