@@ -8,11 +8,34 @@ import ./safety { can_coexist, is_safe }
 // `booked_by` is an account's id.
 pub data Entry { booked_by: Text, booking: Booking }
 
-pub data EntryIndexes { end: store.Index<Moment>, account: store.Index<(Text, Moment)> }
+// A booking's class is the first of these that it's no longer than.
+const length_classes: List<Duration> = [4m, 15m, 1h, 4h, 16h, 64h, longest_booking]
+
+// This has no loop, so that proofs can follow the index.
+fn length_class(period: Period) -> Duration {
+  claim length_classes.has(result) and period.end <= period.start + result
+
+  length = period.end - period.start
+  if length <= 4m { return 4m }
+  if length <= 15m { return 15m }
+  if length <= 1h { return 1h }
+  if length <= 4h { return 4h }
+  if length <= 16h { return 16h }
+  if length <= 64h { 64h } else { longest_booking }
+}
+
+fn class_key(class: Duration, end: Moment) -> (Int, Int) { (class.seconds(), end.micros()) }
+
+pub data EntryIndexes {
+  end: store.Index<Moment>,
+  class_and_end: store.Index<(Int, Int)>,
+  account: store.Index<(Text, Moment)>,
+}
 
 pub EntryIndexes is store.Indexes<Text, Entry> {
   fn add_keys(edit self, _id: Text, entry: Entry) {
     @end.add(entry.booking.period.end)
+    @class_and_end.add(class_key(length_class(entry.booking.period), entry.booking.period.end))
     @account.add((entry.booked_by, entry.booking.period.end))
   }
 }
@@ -35,16 +58,33 @@ pub fn Calendar.during(self, period: Period) -> List<(Text, Booking)> {
   claim every found in result { @entries.row(found.0)?.booking == found.1 }
   claim every found in result { found.1.period.overlaps(period) }
 
-  @entries
-    .all_by(it => it.end)
-    .after(period.start)
-    .through(period.end + longest_booking)
-    .to_list()
+  length_classes
+    .flat_map(class => @near(period, class))
     .filter(((_, entry)) => entry.booking.period.overlaps(period))
     .map(((id, entry)) => (id, entry.booking))
 }
 
-// The same, apart from the booking with this id.
+// Returns the bookings of one class that could overlap the period. They're about as long as each
+// other, so this reads only a few too many for each bench, however crowded the time after it is.
+fn Calendar.near(self, period: Period, class: Duration) -> List<(Text, Entry)> {
+  claim every id: Text {
+    if @entries.row(id) is some(entry)
+        and entry.booking.period.overlaps(period)
+        and length_class(entry.booking.period) == class {
+      result.has((id, entry))
+    }
+  }
+
+  claim every found in result { @entries.row(found.0) == found.1 }
+
+  @entries
+    .all_by(it => it.class_and_end)
+    .after(class_key(class, period.start))
+    .through(class_key(class, period.end + class))
+    .to_list()
+}
+
+// The same as `during`, apart from the booking with this id.
 pub fn Calendar.others(self, period: Period, except: Str? = none) -> List<Booking> {
   claim every id: Text {
     if id != except and @entries.row(id) is some(entry) and entry.booking.period.overlaps(period) {
