@@ -167,6 +167,10 @@ def try_the_week():
         timed("10,000 bookings in a week", lambda: crowded_week(Client("olga")))
 
         officer = Client("olga")
+        officer.call("PUT", "/people/visitor", {"training": []})
+        refusal = timed("a search past them", lambda: officer.book("class", "back", 0, 168, [], ["visitor"], 409))
+        assert refusal["alternative"]["start"].startswith(f"{TOMORROW + timedelta(minutes=10_000):%FT%T}")
+
         withdrawn = {"rating": [], "in_service": False}
         change = timed("withdrawing a pair", lambda: officer.call("PUT", "/goggles/student-0", withdrawn))
         assert len(change["suspended"]) == 10_000
