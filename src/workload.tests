@@ -7,7 +7,9 @@ import tasks
 import zone { Zone }
 import ./booking { Booking, Period }
 import ./calendar { Entry }
+import ./names { Name }
 import ./sample_lab { at, booking_at, sample_lab }
+import ./search { first_opening }
 import ./sign { door_sign }
 import ./state { State }
 import ./views { suspensions }
@@ -73,5 +75,26 @@ test "a door sign grows steadily with the bookings" (seed: u64) {
   var rng = random.new(seed)
   expect_steady_growth(random_crowd(edit rng), (state, stretch) => {
     _ = door_sign(state, "optics", stretch, at(9), Zone.new_utc())
+  })
+}
+
+// The crowd may stop it by a clash, by training or by goggles.
+fn random_request(edit rng: Rng) -> Booking {
+  bench: Name = if rng.below(4) == 0 { "west" } else { "middle" }
+  lasers: List<Name> = if rng.below(2) == 0 { [] } else { ["green"] }
+  people: List<(Str, Str)> = match rng.below(3) {
+    0 => [("dee", "")]
+    1 => [("cy", "")]
+    else => [("cy", ""), ("bo", "")]
+  }
+
+  booking_at(bench, 10, 11, lasers, people)
+}
+
+test "the search for another time grows steadily with the bookings" (seed: u64) {
+  var rng = random.new(seed)
+  (crowd, request) = (random_crowd(edit rng), random_request(edit rng))
+  expect_steady_growth(crowd, (state, stretch) => {
+    _ = first_opening(state.lab, state.calendar, Booking { ..request, period: stretch }, at(100))
   })
 }
