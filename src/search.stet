@@ -34,7 +34,7 @@ pub fn first_opening(
     moved = Booking { ..wanted, period: Period { start, end: start + length } }
     others = calendar.others(moved.period)
     if plan(lab, moved, others) is :ready(booking) { return booking }
-    chance = next_chance(moved, others)
+    chance = next_chance(lab, moved, others)
     prove every option: Booking {
       if is_opening(lab, calendar, option, wanted, latest_start) {
         chance is some(next) and next <= option.period.start
@@ -63,41 +63,63 @@ pub spec fn is_opening(
     and calendar.is_safe(lab, none, booking)
 }
 
-// Moving later only helps once one of the others has ended, and not before each one that has the
-// bench, a laser or a person has. If there are no others, no later time is any better.
-fn next_chance(refused: Booking, others: [Booking]) -> Moment? {
+// Moving later only helps once those who are in the way have ended. If there are no others, no
+// later time is any better.
+fn next_chance(lab: Lab, refused: Booking, others: [Booking]) -> Moment? {
+  proved require refused.has_no_goggles() and not can_be_safe(lab, refused, others)
   claim (result is none) == others.is_empty()
   claim if result is some(next) {
     any other in others { other.period.end == next }
   }
 
-  claim if result is some(next) { stays_blocked(refused, others, next) }
+  claim if result is some(next) { stays_blocked(lab, refused, others, next) }
 
+  // A clash needs no planning.
   clashing = others.filter(other => refused.clash_with(other) is not none)
-  clashing.map(other => other.period.end).max() else others.map(other => other.period.end).min()
+  if clashing.map(other => other.period.end).max() is some(end) { return end }
+
+  // There may be thousands of others, so this halves its way to the last end that's in the way.
+  ends = others.map(other => other.period.end).sorted()
+  if ends.is_empty() { return none }
+  var blocked = 0, clear = ends.size
+  while clear - blocked > 1 {
+    invariant 0 <= blocked < clear <= ends.size
+    invariant stays_blocked(lab, refused, others, ends[blocked])
+
+    middle = (blocked + clear) / 2
+    remaining = others.filter(other => ends[middle] <= other.period.end)
+    if plan(lab, refused, remaining) is :blocked(_) { blocked = middle } else { clear = middle }
+  }
+
+  ends[blocked]
 }
 
-// Until then, all of the others are still there, or one that clashes is.
-spec fn stays_blocked(refused: Booking, others: [Booking], until: Moment) -> Bool {
-  (every other in others { until <= other.period.end }) or any other in others {
-    until <= other.period.end and not refused.shares_nothing_with(other)
+// However the goggles are handed out, it's unsafe by itself, or beside one that lasts until then.
+spec fn stays_blocked(lab: Lab, refused: Booking, others: [Booking], until: Moment) -> Bool {
+  every booking: Booking {
+    if differs_only_in_goggles(booking, refused) and is_safe(lab, booking, []) {
+      any other in others {
+        until <= other.period.end and not can_coexist(lab, booking, other)
+      }
+    }
   }
 }
 
-// If a later time works, one of the others has ended by then, and so has each that clashes.
+// If a later time works, one of the others has ended by then, and so has each that's in the way.
 pub proof fn nothing_works_sooner(lab: Lab, refused: Booking, others: [Booking], later: Booking) {
-  require refused.has_no_goggles(), not can_be_safe(lab, refused, others)
+  require not can_be_safe(lab, refused, others)
   require every other in others { other.period.overlaps(refused.period) }
   require differs_only_in_goggles(later, Booking { ..refused, period: later.period })
   require refused.period.start <= later.period.start, refused.period.end <= later.period.end
   require is_safe(lab, later, others)
   claim any other in others { other.period.end <= later.period.start }
-  claim every other in others {
-    if later.period.start < other.period.end { refused.shares_nothing_with(other) }
+  claim every until: Moment {
+    if stays_blocked(lab, refused, others, until) { until <= later.period.start }
   }
 
-  if every other in others { later.period.start < other.period.end } {
-    sooner = Booking { ..later, period: refused.period }
-    prove is_safe(lab, sooner, others)
+  sooner = Booking { ..later, period: refused.period }
+  prove differs_only_in_goggles(sooner, refused) and is_safe(lab, sooner, [])
+  prove every other in others {
+    if later.period.start < other.period.end { can_coexist(lab, sooner, other) }
   }
 }
