@@ -1,62 +1,7 @@
 #!/usr/bin/env python3
-"""Runs the built server with a busy year of bookings, a crowded week and the largest records that it
-accepts, and checks that what it confirmed outlasts a kill."""
-import http.client
-import json
-import os
-import subprocess
-import time
-from datetime import datetime, timedelta, timezone
-
-TOMORROW = datetime.now(timezone.utc).replace(minute=0, second=0, microsecond=0) + timedelta(days=1)
-PASSWORD = "a long password"
-
-
-def start_server(data="year"):
-    settings = dict(os.environ, DATA=data, OFFICER_NAME="olga", OFFICER_PASSWORD=PASSWORD)
-    with open("server.log", "a") as log:
-        server = subprocess.Popen([os.environ["PROGRAM"]], env=settings, stdout=subprocess.PIPE, stderr=log)
-    assert server.stdout.readline(), "the server didn't start"
-    return server
-
-
-class Client:
-    def __init__(self, name):
-        self.connection = http.client.HTTPConnection("127.0.0.1", int(os.environ["PORT"]), timeout=60)
-        self.headers = {"content-type": "application/json"}
-        token = self.call("POST", "/login", {"name": name, "password": PASSWORD})["token"]
-        self.headers["authorization"] = f"Bearer {token}"
-
-    def call(self, method, path, body=None, status=200):
-        self.connection.request(method, path, body and json.dumps(body), self.headers)
-        reply = self.connection.getresponse()
-        text = reply.read().decode()
-        assert reply.status == status, f"{method} {path}: {reply.status} {text[:300]}"
-        return json.loads(text) if "json" in reply.getheader("content-type", "") else text
-
-    def book(self, room, bench, hour, hours, lasers, people, status=201):
-        start = TOMORROW + timedelta(hours=hour)
-        times = {"start": start.isoformat(), "end": (start + timedelta(hours=hours)).isoformat()}
-        wanted = {"room": room, "bench": bench, "lasers": lasers, "people": people, **times}
-        return self.call("POST", "/bookings", wanted, status)
-
-
-def timed(label, action):
-    began = time.monotonic()
-    result = action()
-    print(f"{label}: {time.monotonic() - began:.2f} s", flush=True)
-    return result
-
-
-def band(from_nm, to_nm, od):
-    return {"from_nm": from_nm, "to_nm": to_nm, "od": od}
-
-
-def add_people(officer, names, courses, rating):
-    training = [{"course": course, "valid_until": "2999-01-01T00:00:00Z"} for course in courses]
-    for name in names:
-        officer.call("PUT", f"/people/{name}", {"training": training})
-        officer.call("PUT", f"/goggles/{name}", {"rating": rating, "in_service": True})
+"""Runs the built server with a busy year of bookings and with the largest records that it accepts,
+and checks that what it confirmed outlasts a kill."""
+from service import PASSWORD, Client, add_people, band, start_server, timed
 
 
 def largest_records(officer):
@@ -110,21 +55,7 @@ def busy_year(officer):
     return last
 
 
-def crowded_week(officer):
-    """A class of 50 has one bench for 10,000 minutes in a row, and each is a booking of its own."""
-    students = [f"student-{i}" for i in range(50)]
-    officer.call("PUT", "/rooms/class", {"benches": ["front", "back"], "curtains": []})
-    add_people(officer, students, ["basic"], [band(500, 550, 6)])
-    laser = {"room": "class", "beams": [band(532, 532, 5)], "courses": ["basic"], "in_service": True}
-    officer.call("PUT", "/lasers/demo", laser)
-    for n in range(5):
-        officer.call("PUT", f"/accounts/teacher-{n}", {"password": PASSWORD}, 204)
-        teacher = Client(f"teacher-{n}")
-        for minute in range(2000 * n, 2000 * (n + 1)):
-            teacher.book("class", "front", minute / 60, 1 / 60, ["demo"], students)
-
-
-def try_the_year():
+def main():
     server = start_server()
     try:
         officer = Client("olga")
@@ -161,25 +92,4 @@ def try_the_year():
         server.kill()
 
 
-def try_the_week():
-    server = start_server("week")
-    try:
-        timed("10,000 bookings in a week", lambda: crowded_week(Client("olga")))
-
-        officer = Client("olga")
-        officer.call("PUT", "/people/visitor", {"training": []})
-        refusal = timed("a search past them", lambda: officer.book("class", "back", 0, 168, [], ["visitor"], 409))
-        assert refusal["alternative"]["start"].startswith(f"{TOMORROW + timedelta(minutes=10_000):%FT%T}")
-
-        withdrawn = {"rating": [], "in_service": False}
-        change = timed("withdrawing a pair", lambda: officer.call("PUT", "/goggles/student-0", withdrawn))
-        assert len(change["suspended"]) == 10_000
-
-        sign = timed("their sign", lambda: officer.call("GET", f"/rooms/class/sign?hours=168&from={TOMORROW:%FT%TZ}"))
-        assert sign.count("Bench front") == 10_000
-    finally:
-        server.kill()
-
-
-try_the_year()
-try_the_week()
+main()

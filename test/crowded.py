@@ -1,0 +1,42 @@
+#!/usr/bin/env python3
+"""Runs the built server with a week that is crowded with one-minute bookings."""
+from datetime import timedelta
+
+from service import PASSWORD, TOMORROW, Client, add_people, band, start_server, timed
+
+
+def crowded_week(officer):
+    """A class of 50 has one bench for 10,000 minutes in a row, and each is a booking of its own."""
+    students = [f"student-{i}" for i in range(50)]
+    officer.call("PUT", "/rooms/class", {"benches": ["front", "back"], "curtains": []})
+    add_people(officer, students, ["basic"], [band(500, 550, 6)])
+    laser = {"room": "class", "beams": [band(532, 532, 5)], "courses": ["basic"], "in_service": True}
+    officer.call("PUT", "/lasers/demo", laser)
+    for n in range(5):
+        officer.call("PUT", f"/accounts/teacher-{n}", {"password": PASSWORD}, 204)
+        teacher = Client(f"teacher-{n}")
+        for minute in range(2000 * n, 2000 * (n + 1)):
+            teacher.book("class", "front", minute / 60, 1 / 60, ["demo"], students)
+
+
+def main():
+    server = start_server()
+    try:
+        timed("10,000 bookings in a week", lambda: crowded_week(Client("olga")))
+
+        officer = Client("olga")
+        officer.call("PUT", "/people/visitor", {"training": []})
+        refusal = timed("a search past them", lambda: officer.book("class", "back", 0, 168, [], ["visitor"], 409))
+        assert refusal["alternative"]["start"].startswith(f"{TOMORROW + timedelta(minutes=10_000):%FT%T}")
+
+        withdrawn = {"rating": [], "in_service": False}
+        change = timed("withdrawing a pair", lambda: officer.call("PUT", "/goggles/student-0", withdrawn))
+        assert len(change["suspended"]) == 10_000
+
+        sign = timed("their sign", lambda: officer.call("GET", f"/rooms/class/sign?hours=168&from={TOMORROW:%FT%TZ}"))
+        assert sign.count("Bench front") == 10_000
+    finally:
+        server.kill()
+
+
+main()
