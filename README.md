@@ -72,8 +72,9 @@ The numbers are those of the rules in NOTES.md.
 **Checked on every change,** whichever route makes it: an account has at most 2,000 unfinished bookings, and two people in one booking never have the same pair. These are checked as well as proved: a new booking is safe, a booking only changes by being canceled, and all of "Who may".
 
 **Only tested:**
-- Against a slow model of random laboratories, both directly and over HTTP: that each route sends the right booking, list or sign, the JSON, that a pair goes only to someone whom a beam reaches, and the rest of the sign. That's its order, its times, its laser and training lines, and that it has no line too many, such as a STOP without cause. The model shares no code with the proofs' rules, so it checks those too.
+- Against a slow model of random laboratories, both directly and over HTTP: that each route sends the right booking, list or sign, the JSON, that a pair goes only to someone whom a beam reaches, and the rest of the sign. That's its order, which booking a line or a STOP stands under, its times, its laser and training lines, and that it has no line too many, such as a STOP without cause. The model shares no code with the proofs' rules, so it checks those too.
+- By counting the work: that the suspended list, the sign and the search for another time grow with the number of bookings, and not with its square.
 - By reading them back: how the sign writes a beam's wavelengths and density.
 - By examples, generated requests and simulations: which reason a refusal or a suspension gives, which pair is preferred, time zones, paging, refusing a malformed request, accounts and signing in, simultaneous requests, that no request panics, and surviving crashes and disk faults.
 
-test/largest.py runs the built service with 11,000 bookings and the largest records. There a typical booking takes about a millisecond, and a change to a record up to about a second.
+test/largest.py runs the built service with 11,000 bookings in a year and the largest records, and test/crowded.py with 10,000 in a week. There a typical booking takes about a millisecond, and a change to a record up to about a second, since it rechecks every unfinished booking.
