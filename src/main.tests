@@ -410,6 +410,33 @@ test "the sign gives local times" {
   })
 }
 
+test "the sign doesn't tell anyone to wear a pair that's been withdrawn" {
+  with_server(() => {
+    officer = set_up_lab()
+    beam = "/bookings/{ask(officer, "west", 10, 12, ["yag"], ["ann"]).text_at("id")}"
+    neighbor = "/bookings/{ask(officer, "east", 10, 12, [], ["bo"]).text_at("id")}"
+    expect officer.delete(beam).status() == 204
+
+    pair = officer.get("/goggles").json_at("ir-1")
+    withdrawal = officer.put("/goggles/ir-1", pair.replace("true", "false"))
+    expect withdrawal.int_at("suspended.size") == 0
+    expect officer.get(neighbor).text_at("status") == "confirmed"
+    expect officer.get(neighbor).text_at("people.0.goggles") == "ir-1"
+
+    line = "\n  bo needs no goggles while at this bench (ir-1 is out of service)\n"
+    for sign in [
+      officer.get("/rooms/optics/sign").body,
+      ask(officer, "west", 10, 11, [], ["dee"]).text_at("door_sign"),
+      ask(officer, "west", 10, 11, [], ["eve"]).text_at("alternative.door_sign"),
+    ] {
+      expect sign.contains(line) and not sign.contains("bo wears")
+    }
+
+    expect officer.put("/goggles/ir-1", pair).status() == 200
+    expect officer.get("/rooms/optics/sign").body.contains("\n  bo wears ir-1\n")
+  })
+}
+
 // ## Against the model
 
 fn request_for(visit: Visit) -> Text {
