@@ -165,7 +165,8 @@ fn Ray.label(self) -> Text {
   "{wavelengths[@first_color]}{upper_end} nm, OD {if @density == 1 { "2.5" } else { "10" }} or more"
 }
 
-fn World.notice(self, visit: Visit, must_stop: Bool) -> Text {
+fn World.notice(self, visit: Visit, status: Str) -> Text {
+  must_stop = status == "suspended"
   var text = "Bench {visit.bench}, {clock(visit.from)} to {clock(visit.to)}\n"
   if must_stop { text.add("  STOP. This booking is suspended\n") }
   hall = @rooms[visit.room]
@@ -180,6 +181,8 @@ fn World.notice(self, visit: Visit, must_stop: Bool) -> Text {
   for i, person in visit.people {
     text.add(match visit.pairs[i] {
       _ if must_stop => "  {person} must stay out\n"
+      some(pair) if status == "confirmed" and not @pairs[pair].in_service =>
+        "  {person} needs no goggles while at this bench ({pair} is out of service)\n"
       some(pair) => "  {person} wears {pair}\n"
       none => "  {person} needs no goggles while at this bench\n"
     })
@@ -194,7 +197,7 @@ pub fn Diary.expect_sign(self, sign: Str, room: Int, from: Int, to: Int) {
   for id in @visits.keys().sorted_by(id => (@visits[id].from, @visits[id].bench)) {
     visit = @visits[id]
     if visit.room != room or visit.to <= from or to <= visit.from { continue }
-    notices.add("\n" + @world.notice(visit, must_stop: @status(id) == "suspended"))
+    notices.add("\n" + @world.notice(visit, @status(id)))
     if not visit.lasers.is_empty() { has_lasers = true }
   }
 

@@ -40,9 +40,7 @@ pub fn door_sign(
   }
 
   for at, notice in notices {
-    invariant every done in notices[..at] {
-      tell_of(lines, state.lab, done.booking, done.status is :suspended(_))
-    }
+    invariant every done in notices[..at] { tell_of(lines, state.lab, done.booking, done.status) }
 
     invariant lines.size > 0 and (lines[0] == danger) == has_beams
 
@@ -87,7 +85,7 @@ fn notices_for(
 }
 
 fn notice_lines(lab: Lab, notice: Notice, local: Zone) -> List<Text> {
-  claim tell_of(result, lab, notice.booking, notice.status is :suspended(_))
+  claim tell_of(result, lab, notice.booking, notice.status)
 
   booking = notice.booking
   var lines: List<Text> = ["Bench {booking.bench}, {describe_period(booking.period, local)}"]
@@ -100,9 +98,7 @@ fn notice_lines(lab: Lab, notice: Notice, local: Zone) -> List<Text> {
     for beam in laser.beams { lines.push(beam_line(room, booking.bench, beam)) }
   }
 
-  for attendee in booking.people {
-    lines.push(person_line(attendee, notice.status is :suspended(_)))
-  }
+  for attendee in booking.people { lines.push(person_line(lab, attendee, notice.status)) }
 
   lines
 }
@@ -115,21 +111,25 @@ fn beam_line(room: Room, bench: Name, beam: Band) -> Text {
   "    {describe_beam(beam)}, reaches {room.benches_reached(beam, bench).join(", ")}"
 }
 
-fn person_line(attendee: Attendee, is_suspended: Bool) -> Text {
-  claim if is_suspended { result == "  {attendee.name} must stay out" }
-  claim if not is_suspended and attendee.goggles is some(pair) {
-    result == "  {attendee.name} wears {pair}"
+fn person_line(lab: Lab, attendee: Attendee, status: Status) -> Text {
+  claim if status is :suspended(_) { result == "  {attendee.name} must stay out" }
+  claim if status is not :suspended(_) and attendee.goggles is some(pair) {
+    if status is :ended or lab.goggles.row(pair)?.in_service == true {
+      result == "  {attendee.name} wears {pair}"
+    } else {
+      result == "  {attendee.name} needs no goggles while at this bench ({pair} is out of service)"
+    }
   }
 
-  claim if not is_suspended and attendee.goggles is none {
+  claim if status is not :suspended(_) and attendee.goggles is none {
     result == "  {attendee.name} needs no goggles while at this bench"
   }
 
-  match (is_suspended, attendee.goggles) {
+  match (status, attendee.goggles) {
     // Their pair may be the very thing that's wrong, so the sign mustn't tell them to rely on it.
-    (true, _) => "  {attendee.name} must stay out"
-    (false, some(pair)) => "  {attendee.name} wears {pair}"
-    (false, none) => "  {attendee.name} needs no goggles while at this bench"
+    (:suspended(_), _) => "  {attendee.name} must stay out"
+    (_, some(pair)) => "  {attendee.name} wears {pair}"
+    (_, none) => "  {attendee.name} needs no goggles while at this bench"
   }
 }
 
@@ -160,10 +160,12 @@ spec fn leave_nothing_out(
 ) -> Bool {
   (every id: Text {
     if state.calendar.entries.row(id) is some(entry) and is_due(entry.booking, room, period) {
-      tell_of(lines, state.lab, entry.booking, state.calendar.is_suspended(state.lab, id, now))
+      any notice: Notice {
+        notice.is_for(state, id, now) and tell_of(lines, state.lab, entry.booking, notice.status)
+      }
     }
   })
-    and (if proposed is some(booking) { tell_of(lines, state.lab, booking, is_suspended: false) })
+    and (if proposed is some(booking) { tell_of(lines, state.lab, booking, :confirmed) })
     and (lines.first() == danger)
       == ((proposed is some(booking) and booking.lasers.size > 0)
         or has_lasers(state, room, period))
@@ -178,14 +180,14 @@ spec fn has_lasers(state: State, room: Name, period: Period) -> Bool {
 }
 
 // The lines have each of the booking's beams and people, and say STOP if it's suspended.
-spec fn tell_of(lines: [Text], lab: Lab, booking: Booking, is_suspended: Bool) -> Bool {
+spec fn tell_of(lines: [Text], lab: Lab, booking: Booking, status: Status) -> Bool {
   lab.rooms.row(booking.room) is some(room)
     and every name in booking.lasers {
       lab.lasers.row(name) is some(laser)
         and every beam in laser.beams { lines.has(beam_line(room, booking.bench, beam)) }
     }
-    and every attendee in booking.people { lines.has(person_line(attendee, is_suspended)) }
-    and if is_suspended {
+    and every attendee in booking.people { lines.has(person_line(lab, attendee, status)) }
+    and if status is :suspended(_) {
       any line in lines { line.starts_with(stop) }
     }
 }
@@ -196,5 +198,6 @@ spec fn is_due(booking: Booking, room: Name, period: Period) -> Bool {
 
 spec fn Notice.is_for(self, state: State, id: Str, now: Moment) -> Bool {
   state.calendar.entries.row(id)?.booking == @booking
+    and (@status is :confirmed) == state.calendar.is_confirmed(state.lab, id, now)
     and (@status is :suspended(_)) == state.calendar.is_suspended(state.lab, id, now)
 }

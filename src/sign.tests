@@ -1,3 +1,4 @@
+import random
 import ./calendar { Entry }
 import ./sample_lab { at, band, booking_at, sample_lab }
 
@@ -54,6 +55,30 @@ test "a suspended booking's beams stay on the sign, and its goggles don't" {
   expect sign.contains("STOP. This booking is suspended: laser yag can reach ann")
   expect sign.contains("1000-1100 nm, OD 10 or more") and sign.contains("632.8 nm, OD 2.5 or more")
   expect sign.contains("ann must stay out") and not sign.contains("ir-1")
+}
+
+// Any pair may be withdrawn, and any booking may have a beam, so some are suspended and some
+// aren't.
+test "no sign tells anyone in an unfinished booking to wear a pair that's out of service" (
+  seed: u64,
+) {
+  var rng = random.new(seed), lab = sample_lab(), pairs = lab.goggles.all().keys()
+  for pair in pairs {
+    _ = lab.goggles.update(pair, it => it.in_service = rng.below(2) == 0)
+  }
+
+  rng.shuffle(edit pairs)
+
+  var bookings = List<Booking>()
+  for i, bench in lab.room("optics").benches {
+    lasers: List<Name> = [Name("green"), Name("yag")].filter(_ => rng.below(4) == 0)
+    (from, to) = (8 + rng.below(3), 11 + rng.below(2))
+    bookings.push(booking_at(bench, from, to, lasers, [(["ann", "bo", "cy"][i], pairs[i])]))
+  }
+
+  for line in sign_for(copy lab, bookings).lines() {
+    if line.cut_text(" wears ").1 is some(pair) { expect lab.pair(pair).in_service }
+  }
 }
 
 // Returns the number of tenths or hundredths that a figure such as "632.8" stands for.
