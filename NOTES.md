@@ -4,7 +4,6 @@
 Each has the answer that the program gives today.
 
 - **Should a change to a record wait until the lasers are off?** It doesn't. Rule 9 is taken to be about the booking, whose lasers always have the beams that today's records give them. So if an officer removes a beam from a running laser's record, or records a new curtain, that counts at once. Taking the laser out of service doesn't stop its beams counting.
-- **Should the sign list a withdrawn pair that nobody needs?** It does. If the only beam that reached someone is canceled, they keep their pair. Taking it out of service then suspends nothing, so the officer isn't told, and the sign still says that they wear it. The alternative is to say that they need no goggles.
 
 ## Rules that must always hold
 1. If a beam can reach me, I have one pair of goggles that meets the officer's figures for every beam that can reach me during my booking.
@@ -16,6 +15,7 @@ Each has the answer that the program gives today.
 7. The door sign names every beam that's booked in the room for the time that it covers.
 8. An officer whose account was closed can never change a record from it again, and one officer's account always stays open.
 9. The beams of my running booking stop counting early only if I cancel it, or an officer says that its lasers are off.
+10. No sign tells anyone in an unfinished booking to wear a pair that's out of service.
 
 ## Other rules
 - A record's name is 1 to 64 lower-case letters, digits, hyphens or underscores. An account's name ignores case, so opening `Ann` resets `ann`.
@@ -40,6 +40,7 @@ Each has the answer that the program gives today.
 - Canceling removes a booking that hasn't begun. One that has begun ends with the current minute, and one that has ended can't be canceled.
 - An officer who cancels another account's booking that has begun, hasn't ended and has a laser, suspended or not, gets 409 `lasers_may_be_on` unless they send `?lasers_off=true`. That gives nobody a new right to cancel. `false` is the same as leaving it out, and any other value, even an empty one, gets 400 whoever sends it.
 - A repeated request shows its booking as it is now, or gets 409 `canceled`.
+- If a confirmed booking's pair is out of service, no beam reaches its wearer. The booking keeps the pair, and every sign says `bo needs no goggles while at this bench (ir-2 is out of service)`. A suspended booking's people must stay out, and an ended one's lines still say what they wore.
 - A door sign uses today's records, even for a time in the past.
 - A booking lasts up to a week, starts within ten years, and has 1 to 50 people and up to 16 lasers. An account has up to 2,000 unfinished bookings, and one more gets 409 with no `alternative`. Its hours have no limit.
 - A room has up to 100 benches and 100 curtains, a laser 1 to 16 beams and 1 to 16 courses, a rating up to 32 bands, and a person up to 200 certificates. A request's body is at most 64 KiB.

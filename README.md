@@ -64,7 +64,7 @@ The numbers are those of the rules in NOTES.md.
 - **Earlier bookings (4).** No route changes a saved booking's people or goggles. When one books or cancels, whatever is left of each confirmed booking stays confirmed. Canceling removes a booking that's a minute or more away, ends one that has begun within a minute, and touches no other.
 - **Status (5).** A booking is shown with its saved bench, time, lasers and pairs. It's `confirmed` exactly when it's unfinished and the rest of it passes the check by today's records. The suspended list has just the unfinished bookings that don't, and leaves none out.
 - **Who may (6).** No route changes a record for anyone but the officer, or cancels a booking for anyone but its maker or the officer. None removes a record.
-- **The door sign (7).** For every booking in its room and time, it has a line for each beam, with just the benches that the beam reaches, and a line for each person, with their saved pair. For a suspended booking it says STOP, and tells the people to stay out instead. Its first line is the DANGER warning exactly when a laser is booked.
+- **The door sign (7, 10).** For every booking in its room and time, it has a line for each beam, with just the benches that the beam reaches, and a line for each person, with their saved pair. If the booking is confirmed and that pair is out of service, the line says so, and doesn't tell them to wear it. For a suspended booking it says STOP, and tells the people to stay out instead. Its first line is the DANGER warning exactly when a laser is booked.
 - **Areas.** Each bench is in one of a beam's areas, and two are in the same one exactly when the beam passes between them.
 
 **Where the proofs stop.** They begin at a request that has been read, from a caller who has been identified. They end at the booking, alternative, list or sign that's been worked out, before a route sends it.
@@ -72,7 +72,7 @@ The numbers are those of the rules in NOTES.md.
 **Checked on every change,** whichever route makes it: an account has at most 2,000 unfinished bookings, and two people in one booking never have the same pair. These are checked as well as proved: a new booking is safe, a booking only changes by being canceled, and all of "Who may".
 
 **Only tested:**
-- Against a slow model of random laboratories, both directly and over HTTP: that each route sends the right booking, list or sign, the JSON, that a pair goes only to someone whom a beam reaches, and the rest of the sign. That's its order, which booking a line or a STOP stands under, its times, its laser and training lines, and that it has no line too many, such as a STOP without cause. The model shares no code with the proofs' rules, so it checks those too.
+- Against a slow model of random laboratories, both directly and over HTTP: that each route sends the right booking, list or sign, the JSON, that a pair goes only to someone whom a beam reaches, and the rest of the sign. That's its order, which booking a line or a STOP stands under, its times, its laser and training lines, and that it has no line too many, such as a STOP without cause or a second line that names a withdrawn pair. The model shares no code with the proofs' rules, so it checks those too.
 - By counting the work: that the suspended list, the sign and the search for another time grow with the number of bookings, and not with its square.
 - By reading them back: how the sign writes a beam's wavelengths and density.
 - By examples, generated requests and simulations: which reason a refusal or a suspension gives, which pair is preferred, time zones, paging, refusing a malformed request, accounts and signing in, simultaneous requests, that no request panics, and surviving crashes and disk faults.

@@ -128,6 +128,10 @@ fn person_line(lab: Lab, attendee: Attendee, status: Status) -> Text {
   match (status, attendee.goggles) {
     // Their pair may be the very thing that's wrong, so the sign mustn't tell them to rely on it.
     (:suspended(_), _) => "  {attendee.name} must stay out"
+
+    // It's confirmed without a working pair, so no beam reaches them.
+    (:confirmed, some(pair)) if not lab.pair(pair).in_service =>
+      "  {attendee.name} needs no goggles while at this bench ({pair} is out of service)"
     (_, some(pair)) => "  {attendee.name} wears {pair}"
     (_, none) => "  {attendee.name} needs no goggles while at this bench"
   }

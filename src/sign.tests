@@ -57,6 +57,15 @@ test "a suspended booking's beams stay on the sign, and its goggles don't" {
   expect sign.contains("ann must stay out") and not sign.contains("ir-1")
 }
 
+test "an ended booking's line stays as it was when its pair is withdrawn" {
+  var state = State { lab: sample_lab() }
+  booking = booking_at("west", 7, 8, ["yag"], [("ann", "ir-1")])
+  state.calendar.entries.put("past", Entry { booked_by: "", booking })
+  _ = state.lab.goggles.update("ir-1", pair => pair.in_service = false)
+  sign = door_sign(state, "optics", booking.period, at(8), Zone.new_utc())
+  expect sign.contains("\n  ann wears ir-1\n")
+}
+
 // Any pair may be withdrawn, and any booking may have a beam, so some are suspended and some
 // aren't.
 test "no sign tells anyone in an unfinished booking to wear a pair that's out of service" (
