@@ -7,7 +7,7 @@ An HTTP service that books experiments in shared laser rooms only when everyone 
     stet build
     OFFICER_NAME=olga OFFICER_PASSWORD='a long password' TIME_ZONE=Europe/Berlin tmp/main
 
-The first two settings create the safety officer's account, once for each name. `TIME_ZONE` is for door signs, and is UTC if it isn't set. The service listens on `HOST` and `PORT` (127.0.0.1:8080), and keeps its data in the folder `DATA` (data).
+The first two settings create a safety officer's account, once for each name. `TIME_ZONE` is for door signs, and is UTC if it isn't set. The service listens on `HOST` and `PORT` (127.0.0.1:8080), and keeps its data in the folder `DATA` (data).
 
 Log in, enter the records, and book:
 
@@ -31,14 +31,24 @@ Log in, enter the records, and book:
 
 The first booking gets 201, and Ann gets `ir-1`. The curtain doesn't stop infrared and Dee has no training, so the second gets 409, with an `alternative` that starts as Ann finishes.
 
+## For the safety officer
+
+**To replace an officer who has left or lost their password:**
+1. Restart the service with a new `OFFICER_NAME` and `OFFICER_PASSWORD`. It has to be a name that no account has had, since a restart never resets a password or makes an existing account an officer's. Skip this if there's another officer already.
+2. Log in as that officer, and close the old account with `DELETE /accounts/:name`. Until then it's still an officer's.
+
+The old account's tokens and logins are refused at once, and its bookings stand. It's never an officer's again: `PUT /accounts/:name` reopens it as a researcher's.
+
+**A change to a record may have been saved even if its reply fails.** Read `GET /suspended` then, to see whom to warn.
+
 ## Routes
 
 | Route | Who | What |
 |-|-|-|
 | `POST /login` | anyone | Takes `name` and `password`, and returns a `token` |
 | `POST /logout`, `POST /password` | signed in | The second takes `old_password` and `new_password` |
-| `PUT /accounts/:name` | officer | Opens a researcher's account with a `password`, or resets it |
-| `DELETE /accounts/:name` | officer | Closes it |
+| `PUT /accounts/:name` | officer | Opens a researcher's account with a `password`, or resets or reopens it. An open officer's gets 403 |
+| `DELETE /accounts/:name` | officer | Closes a researcher's account, or another officer's. One's own gets 403 |
 | `PUT /rooms/:name`, `/lasers/:name`, `/goggles/:name`, `/people/:name` | officer | Adds or replaces a record, and returns every booking that's now `suspended` |
 | `GET /rooms`, `/lasers`, `/goggles`, `/people` | signed in | The records, by name |
 | `GET /lasers/:name/areas` | signed in | For each beam, the groups of benches that share exposure |
@@ -69,10 +79,11 @@ The numbers are those of the rules in NOTES.md.
 
 **Where the proofs stop.** They begin at a request that has been read, from a caller who has been identified. They end at the booking, alternative, list or sign that's been worked out, before a route sends it.
 
-**Checked on every change,** whichever route makes it: an account has at most 2,000 unfinished bookings, and two people in one booking never have the same pair. These are checked as well as proved: a new booking is safe, a booking only changes by being canceled, and all of "Who may".
+**Checked on every change,** whichever route makes it: an account has at most 2,000 unfinished bookings, two people in one booking never have the same pair, no request makes anyone an officer, and only another officer takes that role away. These are checked as well as proved: a new booking is safe, a booking only changes by being canceled, and all of "Who may".
 
 **Only tested:**
 - Against a slow model of random laboratories, both directly and over HTTP: that each route sends the right booking, list or sign, the JSON, that a pair goes only to someone whom a beam reaches, and the rest of the sign. That's its order, which booking a line or a STOP stands under, its times, its laser and training lines, and that it has no line too many, such as a STOP without cause or a second line that names a withdrawn pair. The model shares no code with the proofs' rules, so it checks those too.
+- By examples and races (8): that closing an officer's account takes its role away, that neither a restart nor reopening gives it back, and that one officer's account stays open.
 - By counting the work: that the suspended list, the sign and the search for another time grow with the number of bookings, and not with its square.
 - By reading them back: how the sign writes a beam's wavelengths and density.
 - By examples, generated requests and simulations: which reason a refusal or a suspension gives, which pair is preferred, time zones, paging, refusing a malformed request, accounts and signing in, simultaneous requests, that no request panics, and surviving crashes and disk faults.

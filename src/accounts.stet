@@ -6,7 +6,7 @@ import server/account
 import server/http { Anyone, NoLimit, Request, Response, SignedIn, Staff }
 import server/members
 import server/verbs { Verbs }
-import ./state { database }
+import ./state { database, officer_role }
 
 pub fn add_routes(edit router: http.Router<Text>) {
   router.write("POST /logout", log_out)
@@ -68,6 +68,13 @@ fn open_account(
 fn close_account(officer: Staff<Text>, request: Request, name: Str) -> Response {
   database.write(request, officer, (_, tx) => {
     member = error.found(tx.members.any_by_name(name))
+
+    // `as_staff` refuses to touch an officer's account, so another's becomes a researcher's first,
+    // for good. The store checks the caller again in this change, so they're an officer who stays.
+    if member.role >= officer_role and member.id != tx.user_id {
+      members.set_role(edit tx, member.id, 0, members.allowed_by_app(), database)
+    }
+
     members.disable(edit tx, member.id, members.as_staff(officer), database)
     http.empty(204)
   })

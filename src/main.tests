@@ -74,6 +74,85 @@ test "a researcher replaces the password that the officer chose" {
   })
 }
 
+fn restart_with_officer(name: Str) {
+  start(["OFFICER_NAME={name}", "OFFICER_PASSWORD={name} password"])
+}
+
+fn login_status(name: Str) -> Int {
+  anonymous().post("/login", "name={name}&password={name}+password", :form).status()
+}
+
+// Returns Olga and Omar.
+fn two_officers() -> (TestClient, TestClient) {
+  restart_with_officer("omar")
+  (log_in("olga"), log_in("omar"))
+}
+
+fn change_a_record(client: TestClient) -> Int {
+  client.put("/people/dee", `{"training":[]}`).status()
+}
+
+test "an officer can't close their own account, or reset an open officer's password" {
+  with_server(() => {
+    (olga, omar) = two_officers()
+    expect omar.delete("/accounts/{each("omar", "OMAR")}").status() == 403
+    for name in ["olga", "omar"] {
+      expect omar.put("/accounts/{name}", `{"password":"another password"}`).status() == 403
+    }
+
+    expect change_a_record(olga) == 200 and change_a_record(omar) == 200
+  })
+}
+
+test "an officer's closed account is never an officer's again" {
+  with_server(() => {
+    (olga, omar) = two_officers()
+    expect omar.delete("/accounts/olga").status() == 204
+    expect change_a_record(olga) == 401 and login_status("olga") == 403
+
+    spelling = each("olga", "Olga")
+    restart_with_officer(spelling)
+    expect change_a_record(olga) == 401 and login_status("olga") == 403
+
+    reopened = add_researcher(omar, "olga")
+    expect change_a_record(olga) == 401 and change_a_record(reopened) == 403
+
+    restart_with_officer(spelling)
+    expect change_a_record(log_in("olga")) == 403 and change_a_record(omar) == 200
+  })
+}
+
+test "when two officers close each other at once, just one is left" {
+  with_server(() => {
+    (olga, omar) = two_officers()
+    statuses = simulate(only: [], () => tasks.map_index(2, i => {
+      if i == 0 { return olga.delete("/accounts/omar").status() }
+      omar.delete("/accounts/olga").status()
+    }))
+
+    expect (statuses[0], statuses[1], change_a_record(olga), change_a_record(omar)) is (
+      204,
+      401,
+      200,
+      401,
+    ) | (401, 204, 401, 200)
+  })
+}
+
+test "an officer's change that races with their closing is saved first, or not at all" {
+  with_server(() => {
+    (olga, omar) = two_officers()
+    replies = simulate(only: [], () => tasks.map_index(2, i => {
+      if i == 0 { return olga.put("/people/dee", `{"training":[]}`) }
+      expect omar.delete("/accounts/olga").status() == 204
+      omar.get("/people")
+    }))
+
+    expect (replies[0].status(), replies[1].contains("dee")) is (200, true) | (401, false)
+    expect omar.get("/people").body == replies[1].body
+  })
+}
+
 // ## The officer's records
 
 const infrared_pair = `{"rating":[{"from_nm":900,"to_nm":1100,"od":6}],"in_service":true}`

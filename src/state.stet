@@ -39,6 +39,12 @@ pub State is saved_state.Stored {
     kept_records_remain = tx.keeps_rule("a record is never removed", records_remain)
     proved require kept_records_remain
 
+    only_demotes_others = tx.members.new_roles().all(change => {
+      tx.role >= officer_role and change.id != tx.user_id and change.role < officer_role
+    })
+
+    tx.guard_rule("a role only changes when an officer takes away another's", only_demotes_others)
+
     new_ones_are_safe = entries.all_changes(before.calendar.entries, (id, old_entry, new_entry) => {
       (none, some(entry)) = (old_entry, new_entry) else return true
       others = calendar.others(entry.booking.period, except: id)

@@ -1,5 +1,6 @@
 // These tests break each rule in `State.rules` on purpose. The routes never do, so nothing else
 // would notice if a rule were weakened or removed.
+import server/members
 import ./booking { Booking }
 import ./calendar { Entry }
 import ./sample_lab { at, band, booking_at, sample_lab }
@@ -39,6 +40,18 @@ test "a record is never removed" {
   })
 
   expect rule == "a record is never removed"
+}
+
+test "a role only changes when an officer takes away another's" {
+  (caller_role, is_own, new_role) =
+    (each(0, officer_role), each(false, true), each(0, officer_role))
+  var tx = saved_state.fake_tx("olga", at(9), caller_role)
+  id = members.add_account(edit tx, "omar", members.no_password(), database).id
+  if is_own { saved_state.act_as(edit tx, id) }
+  members.set_role(edit tx, id, new_role, members.allowed_by_app(), database)
+  saved_state.run_rules(State {}, State {}, edit tx)
+  is_allowed = (caller_role, is_own, new_role) == (officer_role, false, 0)
+  expect (tx.broken_rule is none) == is_allowed
 }
 
 fn save(edit state: State, id: Str, booked_by: Str, booking: Booking) {
