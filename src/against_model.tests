@@ -52,7 +52,7 @@ test "the service books, refuses, offers times, suspends and writes signs as the
   for number in 0..30 {
     match random_step(edit rng, diary) {
       :book(visit) => book_in_both(edit state, edit diary, "{number}", visit)
-      :cancel(which) => if diary.pick(which) is some(id) and diary.cancel(id) {
+      :cancel(which, by) => if diary.pick(which) is some(id) and diary.cancel(id, by) is none {
         entry = state.calendar.entries.get(id) else panic("the service has it too")
         state.calendar.cancel(id, entry, time_in(diary))
       }

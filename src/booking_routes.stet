@@ -5,6 +5,7 @@ import json { Json }
 import settings
 import zone { Zone }
 import server/http { Request, Response, SignedIn }
+import server/saved_state { Tx }
 import server/verbs { Verbs }
 import ./booking { Attendee, Attendees, Booking, LaserNames, Period, longest_booking }
 import ./calendar { Calendar }
@@ -201,17 +202,54 @@ fn list_suspended(_: SignedIn<Text>, request: Request) -> Suspensions {
   database.read(request, state => suspensions(state, now))
 }
 
-fn cancel(caller: SignedIn<Text>, request: Request, id: Str) -> Response {
-  database.write(request, caller, (state, tx) => {
-    entry = error.found(state.calendar.entries.get(id))
-    if entry.booked_by != tx.user_id and tx.role < officer_role {
-      fail error.forbidden("only whoever made a booking, or the safety officer, can cancel it")
-    }
+// A query's Bool would also take 1, yes and on.
+type TrueOrFalse = Text where it == "true" or it == "false", "must be true or false"
+data Assurance is http.Query { lasers_off: TrueOrFalse = "false" }
 
-    if entry.booking.period.end <= tx.now { fail error.conflict("it has ended", code: "ended") }
-    state.calendar.cancel(id, entry, tx.now)
+fn cancel(caller: SignedIn<Text>, request: Request, id: Str, said: Assurance) -> Response {
+  database.write(request, caller, (state, tx) => {
+    cancel_if_allowed(edit state.calendar, tx, id, lasers_off: said.lasers_off == "true")
     http.empty(204)
   })
+}
+
+fn cancel_if_allowed(edit calendar: Calendar, tx: Tx, id: Str, lasers_off: Bool) {
+  claim succeeds
+    == ((old calendar).entries.row(id) is some(entry)
+      and tx.now < entry.booking.period.end
+      and (entry.booked_by == tx.user_id
+        or (tx.role >= officer_role
+          and (lasers_off
+            or entry.booking.lasers.size == 0
+            or tx.now < entry.booking.period.start))))
+  claim if fails { identical(calendar, old calendar) }
+
+  // Nobody else cuts my beams short once I've begun, unless an officer says that they're off.
+  claim every mine: Text {
+    if (old calendar).entries.row(mine) is some(entry)
+        and entry.booking.lasers.size > 0
+        and entry.booking.period.start <= tx.now
+        and calendar.entries.row(mine) != entry {
+      mine == id and (entry.booked_by == tx.user_id or (tx.role >= officer_role and lasers_off))
+    }
+  }
+
+  entry = error.found(calendar.entries.get(id))
+  is_own = entry.booked_by == tx.user_id
+  if not is_own and tx.role < officer_role {
+    fail error.forbidden("only whoever made a booking, or the safety officer, can cancel it")
+  }
+
+  Booking { period, lasers, .. } = entry.booking
+  if period.end <= tx.now { fail error.conflict("it has ended", code: "ended") }
+  if not is_own and period.start <= tx.now and not lasers.is_empty() and not lasers_off {
+    fail error.conflict(
+      "this booking has begun, so see that its lasers are off, and then repeat the request with ?lasers_off=true",
+      code: "lasers_may_be_on",
+    )
+  }
+
+  calendar.cancel(id, entry, tx.now)
 }
 
 type Hours = Int where 1 <= it <= 168

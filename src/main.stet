@@ -13,8 +13,12 @@ import server/members
 import server/saved_state
 import ./accounts
 import ./booking_routes
+import ./calendar
 import ./record_routes
 import ./state { database, officer_role }
+
+// That's where the rule about lasers that may be on is kept.
+claim never uses calendar.Calendar.cancel except [booking_routes.cancel_if_allowed]
 
 fn add_routes(edit router: http.Router<Text>) {
   accounts.add_routes(edit router)

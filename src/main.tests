@@ -400,6 +400,44 @@ test "a booking that's canceled while it runs ends with that minute" {
   })
 }
 
+test "the officer has to say that a running booking's lasers are off, even if it's suspended" {
+  with_server(() => {
+    officer = set_up_lab()
+    ann = add_researcher(officer, "ann")
+    path = "/bookings/{ask(ann, "west", 9, 12, ["yag"], ["ann"]).text_at("id")}"
+    if each(false, true) {
+      expect officer.put("/people/ann", `{"training":[]}`).int_at("suspended.size") == 1
+    }
+
+    // The refusal doesn't use up the key.
+    (before, with_key) = (ann.get(path).body, officer.with_header("idempotency-key", "once"))
+    refusal = with_key.delete(path)
+    expect refusal.status() == 409 and refusal.text_at("error") == "lasers_may_be_on"
+    expect refusal.text_at("message")
+      .ends_with("see that its lasers are off, and then repeat the request with ?lasers_off=true")
+    expect ann.get(path).body == before
+
+    expect with_key.delete("{path}?lasers_off=true").status() == 204
+    expect ann.get(path).text_at("end") == "2027-03-01T09:01:00.000Z"
+    wait(1m)
+    expect officer.delete(path).text_at("error") == "ended"
+  })
+}
+
+test "lasers_off is true or false, and nothing else" {
+  with_server(() => {
+    officer = set_up_lab()
+    ann = add_researcher(officer, "ann")
+    path = "/bookings/{ask(ann, "west", 9, 12, ["yag"], ["ann"]).text_at("id")}"
+    values = ["=maybe", "=", "", "=1", "=0", "=on", "=yes", "=TRUE", "=false&lasers_off=true"]
+    for client in [officer, ann] {
+      expect values.filter(value => client.delete("{path}?lasers_off{value}").status() != 400) == []
+    }
+
+    expect ann.get(path).json_at("end") == json.encode(at(12))
+  })
+}
+
 // ## When the records change
 
 test "a booking is suspended for as long as the records make it unsafe" {
@@ -597,9 +635,17 @@ test "the server's replies agree with the model" (seed: u64) {
     for _ in 0..20 {
       match random_step(edit rng, diary) {
         :book(visit) => book_in_both(ann, edit diary, visit)
-        :cancel(which) => if diary.pick(which) is some(id) {
-          status = ann.delete("/bookings/{id}").status()
-          expect status == if diary.cancel(id) { 204 } else { 409 }
+        :cancel(which, by) => if diary.pick(which) is some(id) {
+          reply = match by {
+            :maker => ann.delete("/bookings/{id}")
+            :officer => officer.delete("/bookings/{id}")
+            :officer_with_lasers_off => officer.delete("/bookings/{id}?lasers_off=true")
+          }
+
+          match diary.cancel(id, by) {
+            some(code) => expect reply.status() == 409 and reply.text_at("error") == code
+            none => expect reply.status() == 204
+          }
         }
         :change_records(world) => {
           diary.world = world

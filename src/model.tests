@@ -106,7 +106,8 @@ pub fn World.first_fit(self, visit: Visit, others: [Visit]) -> Visit? {
 
 // ## As time passes
 
-pub type Step = book(Visit) | cancel(Int) | change_records(World) | next_minute
+pub type Canceler = maker | officer | officer_with_lasers_off
+pub type Step = book(Visit) | cancel(Int, Canceler) | change_records(World) | next_minute
 
 // `now` is the minute that has begun and not ended.
 pub data Diary { world: World, visits: Map<Text, Visit> = Map(), now: Int = 0 }
@@ -126,17 +127,18 @@ pub fn Diary.add(edit self, id: Str, visit: Visit, pairs: [Int?]) {
 // Returns the id that a `cancel` step's number stands for.
 pub fn Diary.pick(self, number: Int) -> Text? { @visits.keys().get(number % max(@visits.size, 1)) }
 
-// Returns false if it's too late.
-pub fn Diary.cancel(edit self, id: Str) -> Bool {
+// Returns why it's refused, if it is.
+pub fn Diary.cancel(edit self, id: Str, by: Canceler) -> Text? {
   visit = copy @visits[id]
-  if visit.to <= @now { return false }
+  if visit.to <= @now { return "ended" }
+  if by is :officer and visit.from <= @now and visit.lasers != [] { return "lasers_may_be_on" }
   if @now < visit.from {
     _ = @visits.swap_remove(id)
   } else {
     @visits[id] = Visit { ..visit, to: @now + 1 }
   }
 
-  true
+  none
 }
 
 pub fn Diary.status(self, id: Str) -> Text {

@@ -2,7 +2,9 @@
 import random { Rng }
 import ./booking { Attendee, Attendees, Booking, LaserNames, Period }
 import ./lab { Certificate, Goggles, Lab, Laser, Person }
-import ./model { Densities, Diary, Hall, Pair, Pass, Ray, Screen, Source, Step, Visit, World }
+import ./model {
+  Canceler, Densities, Diary, Hall, Pair, Pass, Ray, Screen, Source, Step, Visit, World,
+}
 import ./names { Name }
 import ./optics { Band, Nanometers, OpticalDensity }
 import ./rooms { Curtain, Room }
@@ -97,7 +99,7 @@ fn random_change(edit rng: Rng, world: World) -> World {
 
 pub fn random_step(edit rng: Rng, diary: Diary) -> Step {
   match rng.below(10) {
-    0 => :cancel(rng.below(60))
+    0 => :cancel(rng.below(60), Canceler.all[rng.below(3)])
     1 => :change_records(random_change(edit rng, diary.world))
     2 if diary.now < 10 => :next_minute
     else => :book(random_visit(edit rng, diary.now))
