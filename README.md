@@ -55,7 +55,7 @@ The old account's tokens and logins are refused at once, and its bookings stand.
 | `GET /rooms`, `/lasers`, `/goggles`, `/people` | signed in | The records, by name |
 | `GET /lasers/:name/areas` | signed in | For each beam, the groups of benches that share exposure |
 | `POST /bookings` | signed in | 201 with the booking and its `door_sign`, or 409 with `error`, `message` and `alternative`, which is null if no later time works. Send an `idempotency-key` header to retry safely |
-| `GET /bookings/:id` | signed in | Its `status` is `confirmed`, `ended`, or `suspended` with a `reason` |
+| `GET /bookings/:id` | signed in | Its `status` is `confirmed`, `ended`, or `suspended` with a `reason`. Every booking in a reply has `booked_by`, the name of the account that made it |
 | `GET /bookings?ending_after=&limit=&cursor=` | signed in | Unfinished bookings, or those that end after that time, in the order that they end. `next` is the next page's cursor |
 | `GET /suspended` | signed in | Every suspended booking |
 | `DELETE /bookings/:id?lasers_off=` | its maker, or officer | Cancels it. An officer gets 409 `lasers_may_be_on` for another account's running booking with a laser, unless `lasers_off` is `true` |
@@ -74,7 +74,7 @@ The numbers are those of the rules in NOTES.md.
 - **Another time.** The alternative is the first time, from the one that was asked for, that's safe for the same bench, lasers, people and length, and there's none only if no such start within ten years is.
 - **No sharing (3).** Starting from an empty laboratory, no route can leave two saved bookings that overlap with the same bench, laser, person or pair.
 - **Earlier bookings (4).** No route changes a saved booking's people or goggles. When one books or cancels, whatever is left of each confirmed booking stays confirmed. Canceling removes a booking that's a minute or more away, ends one that has begun within a minute, and touches no other.
-- **Status (5).** A booking is shown with its saved bench, time, lasers and pairs. It's `confirmed` exactly when it's unfinished and the rest of it passes the check by today's records. The suspended list has just the unfinished bookings that don't, and leaves none out.
+- **Status (5).** A booking is shown with its saved bench, time, lasers and pairs, and the name of its maker's account. It's `confirmed` exactly when it's unfinished and the rest of it passes the check by today's records. The suspended list has just the unfinished bookings that don't, and leaves none out.
 - **Who may (6).** No route changes a record for anyone but the officer, or cancels a booking for anyone but its maker or the officer. None removes a record.
 - **Live lasers (9).** A request to cancel succeeds exactly when the booking is unfinished and the caller made it or is an officer. The exception is another account's booking that has begun and has a laser, which an officer can cancel only by saying that its lasers are off. A refusal changes nothing. Reading `lasers_off`, and which error a refusal gives, are only tested.
 - **The door sign (7, 10).** For every booking in its room and time, it has a line for each beam, with just the benches that the beam reaches, and a line for each person, with their saved pair. If the booking is confirmed and that pair is out of service, the line says so, and doesn't tell them to wear it. For a suspended booking it says STOP, and tells the people to stay out instead. Its first line is the DANGER warning exactly when a laser is booked.

@@ -2,9 +2,11 @@
 // that shares nothing with those, so it would notice a mistake that's in both.
 import random
 import zone { Zone }
+import server/members { Members }
 import ./booking { Period }
 import ./model { Diary, Visit, last_start }
 import ./random_lab { booking_for, lab_for, minute, name, random_step, random_world }
+import ./sample_lab { id_of_ann, sample_accounts }
 import ./search { first_opening }
 import ./sign { door_sign }
 import ./state { State }
@@ -12,26 +14,26 @@ import ./views { suspensions, view }
 
 fn time_in(diary: Diary) -> Moment { minute(diary.now) + 30s }
 
-fn book_in_both(edit state: State, edit diary: Diary, id: Str, visit: Visit) {
+fn book_in_both(edit state: State, edit diary: Diary, id: Str, booked_by: Str, visit: Visit) {
   (wanted, fit) = (booking_for(visit), diary.first_fit(visit))
   opening = first_opening(state.lab, state.calendar, wanted, minute(last_start))
   expect opening?.period == fit.map(booking_for)?.period
 
-  planned = state.calendar.book(state.lab, id, "ann", wanted)
+  planned = state.calendar.book(state.lab, id, booked_by, wanted)
   expect (planned is :ready(_)) == (fit == visit)
   if planned is :ready(booking) {
     diary.add(id, visit, booking.people.map(person => person.goggles?.to_int()))
   }
 }
 
-fn expect_same_bookings(state: State, diary: Diary) {
+fn expect_same_bookings(state: State, accounts: Members, diary: Diary) {
   expect state.calendar.entries.size() == diary.visits.size
   for id, visit in diary.visits {
     expect state.calendar.entries.get(id)?.booking == booking_for(visit)
-    expect view(state, id, time_in(diary))?.status == diary.status(id)
+    expect view(state, accounts, id, time_in(diary))?.status == diary.status(id)
   }
 
-  listed = suspensions(state, time_in(diary)).suspended
+  listed = suspensions(state, accounts, time_in(diary)).suspended
   expect listed.map(shown => shown.id).sorted() == diary.suspended()
 }
 
@@ -49,9 +51,10 @@ test "the service books, refuses, offers times, suspends and writes signs as the
   var rng = random.new(seed)
   var diary = Diary { world: random_world(edit rng) }
   var state = State { lab: lab_for(diary.world) }
+  accounts = sample_accounts()
   for number in 0..30 {
     match random_step(edit rng, diary) {
-      :book(visit) => book_in_both(edit state, edit diary, "{number}", visit)
+      :book(visit) => book_in_both(edit state, edit diary, "{number}", id_of_ann(accounts), visit)
       :cancel(which, by) => if diary.pick(which) is some(id) and diary.cancel(id, by) is none {
         entry = state.calendar.entries.get(id) else panic("the service has it too")
         state.calendar.cancel(id, entry, time_in(diary))
@@ -63,7 +66,7 @@ test "the service books, refuses, offers times, suspends and writes signs as the
       :next_minute => diary.now += 1
     }
 
-    expect_same_bookings(state, diary)
+    expect_same_bookings(state, accounts, diary)
     from = rng.below(diary.now + 5)
     expect_same_signs(state, diary, from, from + 1 + rng.below(6))
   }

@@ -5,6 +5,7 @@ import json { Json }
 import settings
 import zone { Zone }
 import server/http { Request, Response, SignedIn }
+import server/members { Members }
 import server/saved_state { Tx }
 import server/verbs { Verbs }
 import ./booking { Attendee, Attendees, Booking, LaserNames, Period, longest_booking }
@@ -14,7 +15,7 @@ import ./planner { plan }
 import ./reasons { Reason, explain }
 import ./search { first_opening, is_opening, nothing_works_sooner }
 import ./sign { door_sign }
-import ./state { State, database, officer_role }
+import ./state { State, database, officer_role, read_with_accounts }
 import ./views { BookingView, Suspensions, suspensions, view }
 
 const furthest_ahead = 24h * 3_650
@@ -105,17 +106,19 @@ fn book(caller: SignedIn<Text>, request: Request, new: NewBooking) -> Response {
 
   id = saved.bytes()?.utf8() else panic("the change replies with an id")
   now = Clock.now()
-  http.json_of(201, database.read(request, state => confirm(state, id, now, local)))
+  confirmation =
+    read_with_accounts(request, (state, accounts) => confirm(state, accounts, id, now, local))
+  http.json_of(201, confirmation)
 }
 
 data Confirmation is Json { booking: format.Flat<BookingView>, door_sign: Text }
 
-fn confirm(state: State, id: Str, now: Moment, local: Zone) -> Confirmation {
+fn confirm(state: State, accounts: Members, id: Str, now: Moment, local: Zone) -> Confirmation {
   claim if succeeds {
-    result.booking.value.id == id and result.booking.value.is_true(state, now)
+    result.booking.value.id == id and result.booking.value.is_true(state, accounts, now)
   }
 
-  shown = view(state, id, now)
+  shown = view(state, accounts, id, now)
     else fail error.conflict("that booking has since been canceled", code: "canceled")
   period = Period { start: shown.start, end: shown.end }
   Confirmation {
@@ -177,7 +180,7 @@ fn refuse(state: State, wanted: Booking, now: Moment, local: Zone) -> Refusal {
 
 fn show(_: SignedIn<Text>, request: Request, id: Str) -> BookingView {
   now = Clock.now()
-  database.read(request, state => error.found(view(state, id, now)))
+  read_with_accounts(request, (state, accounts) => error.found(view(state, accounts, id, now)))
 }
 
 type PageSize = Int where 1 <= it <= 200
@@ -188,18 +191,18 @@ BookingPage is Json { writes_null = true }
 // Lists bookings in the order that they end.
 fn list(_: SignedIn<Text>, request: Request, listing: Listing) -> BookingPage {
   now = Clock.now()
-  database.read(request, state => {
+  read_with_accounts(request, (state, accounts) => {
     page = state.calendar.entries
       .all_by(it => it.end)
       .after(listing.ending_after else now)
-      .page(listing.cursor, listing.limit, (id, _) => view(state, id, now))
+      .page(listing.cursor, listing.limit, (id, _) => view(state, accounts, id, now))
     BookingPage { bookings: page.items, next: page.next }
   })
 }
 
 fn list_suspended(_: SignedIn<Text>, request: Request) -> Suspensions {
   now = Clock.now()
-  database.read(request, state => suspensions(state, now))
+  read_with_accounts(request, (state, accounts) => suspensions(state, accounts, now))
 }
 
 // A query's Bool would also take 1, yes and on.

@@ -370,6 +370,28 @@ test "the list has unfinished bookings, in pages, unless earlier ones are asked 
   })
 }
 
+test "each reply that shows a booking names its maker, even once that account is closed" {
+  with_server(() => {
+    officer = set_up_lab()
+    _ = add_researcher(officer, "Maker")
+    maker = add_researcher(officer, "maker")
+    confirmation = ask(maker, "west", 10, 12, ["yag"], ["ann"])
+    expect confirmation.text_at("booked_by") == "Maker"
+    expect not confirmation.text_at("door_sign").contains("Maker")
+    expect ask(officer, "east", 10, 13, [], ["bo"]).text_at("booked_by") == "olga"
+    if each(false, true) { expect officer.delete("/accounts/maker").status() == 204 }
+
+    expect officer.get("/bookings/{confirmation.text_at("id")}").text_at("booked_by") == "Maker"
+    for (reply, field) in [
+      (officer.get("/bookings"), "bookings"),
+      (officer.put("/people/bo", `{"training":[]}`), "suspended"),
+      (officer.get("/suspended"), "suspended"),
+    ] {
+      expect [0, 1].map(i => reply.text_at("{field}.{i}.booked_by")) == ["Maker", "olga"]
+    }
+  })
+}
+
 test "its owner or the officer cancels a booking, which frees its bench and goggles" {
   with_server(() => {
     officer = set_up_lab()
@@ -572,6 +594,7 @@ fn expect_booking(reply: Reply, path: Str, diary: Diary) {
   id = reply.text_at("{path}id")
   expected = booking_for(diary.visits[id])
   expect reply.text_at("{path}status") == diary.status(id)
+  expect reply.text_at("{path}booked_by") == "ann"
   expect reply.text_at("{path}room") == expected.room
   expect reply.text_at("{path}bench") == expected.bench
   expect reply.json_at("{path}start") == json.encode(expected.period.start)

@@ -7,7 +7,7 @@ import ./lab { Goggles, Lab, Laser, Person }
 import ./names { Name }
 import ./optics { Band }
 import ./rooms { Room }
-import ./state { database }
+import ./state { database, read_with_accounts }
 import ./views { Suspensions, suspensions }
 
 pub fn add_routes(edit router: http.Router<Text>) {
@@ -109,7 +109,7 @@ fn put_person(officer: Staff<Text>, request: Request, name: Str, person: Person)
 // those, so that the officer can tell their people.
 fn now_suspended(request: Request) -> Suspensions {
   now = Clock.now()
-  database.read(request, state => suspensions(state, now))
+  read_with_accounts(request, (state, accounts) => suspensions(state, accounts, now))
 }
 
 fn checked_name(text: Str) -> Name {

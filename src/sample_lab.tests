@@ -1,10 +1,13 @@
 // A small laboratory that the tests share.
 import time
+import server/members { Members }
+import server/saved_state
 import ./booking { Attendee, Attendees, Booking, LaserNames, Period }
 import ./lab { Certificate, Goggles, Lab, Laser, Person }
 import ./names { Name }
 import ./optics { Band, Nanometers, OpticalDensity }
 import ./rooms { Curtain, Room }
+import ./state { database }
 
 // An hour of the day on which scenes start.
 pub fn at(hour: Int) -> Moment {
@@ -51,6 +54,17 @@ pub fn sample_lab() -> Lab {
   lab.people.put("dee", trained([], next_year))
   lab.people.put("eve", trained(["visible"], next_year))
   lab
+}
+
+// Ann's is the only account.
+pub fn sample_accounts() -> Members {
+  var tx = saved_state.fake_tx("", at(9))
+  _ = members.add_account(edit tx, "ann", members.no_password(), database)
+  tx.members
+}
+
+pub fn id_of_ann(accounts: Members) -> Text {
+  (accounts.by_name("ann") else panic("she has an account")).id
 }
 
 // A booking in the optics room. Each person comes with their pair, or with "" if they have none.

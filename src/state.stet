@@ -1,4 +1,7 @@
 // The stored data, and the rules that every change to it has to follow.
+import error
+import server/http { Request }
+import server/members { Members }
 import server/saved_state { Tx }
 import server/store
 import ./calendar { Calendar, Entry }
@@ -12,6 +15,17 @@ pub type State { pub lab: Lab = Lab {}, pub calendar: Calendar = Calendar {} }
 pub State is store.Tables
 
 pub const database = saved_state.Database<State>.new()
+
+// Like `database.read`, with the accounts too. None is ever removed and they're taken second, so
+// they include the maker of every booking.
+pub fn read_with_accounts<T: Copy + Owned>(
+  request: Request,
+  f: pure fn(State, Members) -> T fails error.Error,
+) -> T {
+  snapshot = database.state()
+  accounts = database.members()
+  saved_state.read(request, snapshot, state => f(state, accounts))
+}
 
 pub State is saved_state.Stored {
   keeps_members = true

@@ -5,10 +5,11 @@ import random { Rng }
 import sim
 import tasks
 import zone { Zone }
+import server/members { Members }
 import ./booking { Booking, Period }
 import ./calendar { Entry }
 import ./names { Name }
-import ./sample_lab { at, booking_at, sample_lab }
+import ./sample_lab { at, booking_at, id_of_ann, sample_accounts, sample_lab }
 import ./search { first_opening }
 import ./sign { door_sign }
 import ./state { State }
@@ -31,13 +32,13 @@ fn random_crowd(edit rng: Rng) -> List<Series> {
   teams.map(team => random_series(edit rng, team))
 }
 
-fn state_during(crowd: [Series], stretch: Period) -> State {
+fn state_during(crowd: [Series], booked_by: Str, stretch: Period) -> State {
   var state = State { lab: sample_lab() }
   for series in crowd {
     var start = stretch.start, count = 0
     while start < stretch.end {
       period = Period { start, end: start + series.lengths[count % series.lengths.size] }
-      entry = Entry { booked_by: "", booking: Booking { ..series.first, period } }
+      entry = Entry { booked_by, booking: Booking { ..series.first, period } }
       state.calendar.entries.insert("{series.first.bench} {count}", entry)
       start = period.end + series.gap
       count += 1
@@ -57,23 +58,27 @@ fn is_done_within(limit: Duration, work: concurrent fn()) -> Bool {
 }
 
 // A stretch that's 16 times as long may take 32 times the work, where its square would take 256.
-fn expect_steady_growth(crowd: [Series], work: concurrent fn(State, Period)) {
+fn expect_steady_growth(crowd: [Series], work: concurrent fn(State, Members, Period)) {
   sim.allow_panics(1_000)  // A task that's stopped counts as one.
   (short, long) = (Period { start: at(10), end: at(12) }, Period { start: at(10), end: at(42) })
-  (few, many) = (state_during(crowd, short), state_during(crowd, long))
+  accounts = sample_accounts()
+  ann = id_of_ann(accounts)
+  (few, many) = (state_during(crowd, ann, short), state_during(crowd, ann, long))
   var limit = 10us
-  while not is_done_within(limit, () => work(few, short)) { limit = limit * 5 / 4 }
-  expect is_done_within(limit * 32, () => work(many, long))
+  while not is_done_within(limit, () => work(few, accounts, short)) { limit = limit * 5 / 4 }
+  expect is_done_within(limit * 32, () => work(many, accounts, long))
 }
 
 test "the list of suspensions grows steadily with the bookings" (seed: u64) {
   var rng = random.new(seed)
-  expect_steady_growth(random_crowd(edit rng), (state, _) => { _ = suspensions(state, at(9)) })
+  expect_steady_growth(random_crowd(edit rng), (state, accounts, _) => {
+    _ = suspensions(state, accounts, at(9))
+  })
 }
 
 test "a door sign grows steadily with the bookings" (seed: u64) {
   var rng = random.new(seed)
-  expect_steady_growth(random_crowd(edit rng), (state, stretch) => {
+  expect_steady_growth(random_crowd(edit rng), (state, _, stretch) => {
     _ = door_sign(state, "optics", stretch, at(9), Zone.new_utc())
   })
 }
@@ -94,7 +99,7 @@ fn random_request(edit rng: Rng) -> Booking {
 test "the search for another time grows steadily with the bookings" (seed: u64) {
   var rng = random.new(seed)
   (crowd, request) = (random_crowd(edit rng), random_request(edit rng))
-  expect_steady_growth(crowd, (state, stretch) => {
+  expect_steady_growth(crowd, (state, _, stretch) => {
     _ = first_opening(state.lab, state.calendar, Booking { ..request, period: stretch }, at(100))
   })
 }
