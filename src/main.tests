@@ -3,6 +3,7 @@
 import json
 import random
 import tasks
+import time
 import server/access_test { Customer }
 import server/request_search
 import server/scenarios { Reply, TestClient, anonymous, as_user, kill, start, wait }
@@ -225,15 +226,19 @@ test "a researcher reads the records after a crash, and which areas share a lase
 
 // ## Booking
 
-fn wanted(bench: Str, from: Int, to: Int, lasers: [Str], people: [Str]) -> Text {
+fn wanted_from(start: Moment, length: Duration, bench: Str, lasers: [Str], people: [Str]) -> Text {
   json.object()
     .put("room", if bench == "table" { "annex" } else { "optics" })
     .put("bench", bench)
-    .put("start", at(from))
-    .put("end", at(to))
+    .put("start", start)
+    .put("end", start + length)
     .put("lasers", lasers)
     .put("people", people)
     .finish()
+}
+
+fn wanted(bench: Str, from: Int, to: Int, lasers: [Str], people: [Str]) -> Text {
+  wanted_from(at(from), at(to) - at(from), bench, lasers, people)
 }
 
 fn ask(client: TestClient, bench: Str, from: Int, to: Int, lasers: [Str], people: [Str]) -> Reply {
@@ -573,6 +578,110 @@ test "the sign doesn't tell anyone to wear a pair that's been withdrawn" {
 
     expect officer.put("/goggles/ir-1", pair).status() == 200
     expect officer.get("/rooms/optics/sign").body.contains("\n  bo wears ir-1\n")
+  })
+}
+
+// ## The owner's cases, which run in order on one server
+
+fn enter_owners_lab(officer: TestClient) {
+  trained_until_2035 = `{"training":[{"course":"class-4","valid_until":"2035-01-01T00:00:00Z"}]}`
+  yag = `{"room":"optics","beams":[{"from_nm":1064,"to_nm":1064,"od":5}],"courses":["class-4"],"in_service":true}`
+  for (path, record) in [
+    ("/rooms/optics", `{"benches":["east","west"],"curtains":[]}`),
+    ("/lasers/yag", yag),
+    ("/goggles/ir-1", infrared_pair),
+    ("/goggles/ir-2", infrared_pair),
+    ("/people/ann", trained_until_2035),
+    ("/people/bo", trained_until_2035),
+    ("/people/dee", `{"training":[]}`),
+  ] {
+    expect officer.put(path, record).status() == 200
+  }
+}
+
+fn ten_in_march_2030(day: Int) -> Moment {
+  time.parse("2030-03-{day.zero_pad(2)}T10:00:00Z") else panic("that's a time")
+}
+
+fn path_of(confirmation: Reply) -> Text {
+  expect confirmation.status() == 201
+  "/bookings/{confirmation.text_at("id")}"
+}
+
+fn a_pair_is_withdrawn(olga: TestClient, ann: TestClient, bo: TestClient) {
+  hers = ann.post("/bookings", wanted_from(ten_in_march_2030(4), 2h, "west", ["yag"], ["ann"]))
+  his = bo.post("/bookings", wanted_from(ten_in_march_2030(4), 2h, "east", [], ["bo"]))
+  expect hers.text_at("people.0.goggles") == "ir-1" and hers.text_at("booked_by") == "Ann"
+  expect his.text_at("people.0.goggles") == "ir-2" and his.text_at("booked_by") == "bo"
+
+  expect ann.delete(path_of(hers)).status() == 204
+  withdrawal = olga.put("/goggles/ir-2", infrared_pair.replace("true", "false"))
+  expect withdrawal.int_at("suspended.size") == 0
+  saved = bo.get(path_of(his))
+  expect saved.text_at("status") == "confirmed" and saved.text_at("people.0.goggles") == "ir-2"
+
+  sign_path = "/rooms/optics/sign?from=2030-03-04T00:00:00Z"
+  sign = bo.get(sign_path).body
+  expect sign.lines().has("  bo needs no goggles while at this bench (ir-2 is out of service)")
+  expect not sign.contains("bo wears")
+  expect olga.put("/goggles/ir-2", infrared_pair).status() == 200
+  expect bo.get(sign_path).body.lines().has("  bo wears ir-2")
+}
+
+fn the_officer_cancels(olga: TestClient, ann: TestClient, bo: TestClient) {
+  now = Clock.now().round_down(1m)
+  running = path_of(ann.post("/bookings", wanted_from(now, 2h, "west", ["yag"], ["ann"])))
+  for refusal in [olga.delete(running), olga.delete("{running}?lasers_off=false")] {
+    expect refusal.status() == 409 and refusal.text_at("error") == "lasers_may_be_on"
+  }
+
+  expect olga.delete("{running}?lasers_off=maybe").status() == 400
+  expect bo.delete("{running}?lasers_off=true").status() == 403
+  expect ann.get(running).json_at("end") == json.encode(now + 2h)
+  for_dee = wanted_from(now + 10m, 30m, "east", [], ["dee"])
+  untrained = bo.post("/bookings", for_dee)
+  expect untrained.status() == 409 and untrained.text_at("error") == "no_training"
+
+  expect olga.delete("{running}?lasers_off=true").status() == 204
+  expect ann.get(running).json_at("end") == json.encode(now + 1m)
+  expect bo.post("/bookings", for_dee).status() == 201
+
+  no_laser = bo.post("/bookings", wanted_from(now, 5m, "east", [], ["bo"]))
+  expect olga.delete(path_of(no_laser)).status() == 204
+  not_begun = ann.post("/bookings", wanted_from(ten_in_march_2030(5), 2h, "west", ["yag"], ["ann"]))
+  expect olga.delete(path_of(not_begun)).status() == 204
+}
+
+fn the_officer_is_replaced(olga: TestClient) {
+  hers = path_of(olga.post("/bookings", wanted_from(ten_in_march_2030(6), 2h, "west", [], ["dee"])))
+  restart_with_officer("omar")
+  omar = log_in("omar")
+  new_password = `{"password":"a new password"}`
+  expect omar.put("/accounts/olga", new_password).status() == 403
+  expect omar.delete("/accounts/omar").status() == 403
+  expect omar.delete("/accounts/olga").status() == 204
+  expect olga.get("/bookings").status() == 401
+  saved = omar.get(hers)
+  expect saved.text_at("status") == "confirmed" and saved.text_at("booked_by") == "olga"
+
+  restart_with_officer("olga")
+  expect login_status("olga") == 403
+  expect omar.put("/accounts/olga", new_password).status() == 204
+  reopened = as_user("olga")
+    .with_login(anonymous().post("/login", "name=olga&password=a+new+password", :form))
+  expect reopened.get("/bookings").status() == 200
+  expect change_a_record(reopened) == 403 and reopened.delete("/accounts/omar").status() == 403
+}
+
+test "a pair is withdrawn, the officer cancels bookings, and then she is replaced" {
+  with_server(() => {
+    olga = log_in("olga")
+    enter_owners_lab(olga)
+    expect olga.put("/accounts/Ann", `{"password":"ann password"}`).status() == 204
+    (ann, bo) = (log_in("ann"), add_researcher(olga, "bo"))
+    a_pair_is_withdrawn(olga, ann, bo)
+    the_officer_cancels(olga, ann, bo)
+    the_officer_is_replaced(olga)
   })
 }
 
