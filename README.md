@@ -37,7 +37,7 @@ The first booking gets 201, and Ann gets `ir-1`. The curtain doesn't stop infrar
 1. Restart the service with a new `OFFICER_NAME` and `OFFICER_PASSWORD`. It has to be a name that no account has had, since a restart never resets a password or makes an existing account an officer's. Skip this if there's another officer already.
 2. Log in as that officer, and close the old account with `DELETE /accounts/:name`. Until then it's still an officer's.
 
-The old account's tokens and logins are refused at once, and its bookings stand. It's never an officer's again: `PUT /accounts/:name` reopens it as a researcher's.
+The old account's tokens and logins are refused at once, and its bookings stand. It's never an officer's again: `PUT /accounts/:name` reopens it as a researcher's. Someone who has left still knows the passwords that they chose for researchers, so reset any that haven't been changed.
 
 **Before you cancel someone's running booking,** see that its lasers are off, and then send `?lasers_off=true`. Its beams stop counting within a minute, and someone untrained can then be booked beside it.
 
@@ -76,7 +76,7 @@ The numbers are those of the rules in NOTES.md.
 - **Earlier bookings (4).** No route changes a saved booking's people or goggles. When one books or cancels, whatever is left of each confirmed booking stays confirmed. Canceling removes a booking that's a minute or more away, ends one that has begun within a minute, and touches no other.
 - **Status (5).** A booking is shown with its saved bench, time, lasers and pairs, and the name of its maker's account. It's `confirmed` exactly when it's unfinished and the rest of it passes the check by today's records. The suspended list has just the unfinished bookings that don't, and leaves none out.
 - **Who may (6).** No route changes a record for anyone but the officer, or cancels a booking for anyone but its maker or the officer. None removes a record.
-- **Live lasers (9).** A request to cancel succeeds exactly when the booking is unfinished and the caller made it or is an officer. The exception is another account's booking that has begun and has a laser, which an officer can cancel only by saying that its lasers are off. A refusal changes nothing. Reading `lasers_off`, and which error a refusal gives, are only tested.
+- **Live lasers (9).** A request to cancel is allowed exactly when the booking is unfinished and the caller made it or is an officer. The exception is another account's booking that has begun and has a laser, which an officer can cancel only by saying that its lasers are off. A refusal changes nothing. Reading `lasers_off`, and which error a refusal gives, are only tested.
 - **The door sign (7, 10).** For every booking in its room and time, it has a line for each beam, with just the benches that the beam reaches, and a line for each person, with their saved pair. If the booking is confirmed and that pair is out of service, the line says so, and doesn't tell them to wear it. For a suspended booking it says STOP, and tells the people to stay out instead. Its first line is the DANGER warning exactly when a laser is booked.
 - **Areas.** Each bench is in one of a beam's areas, and two are in the same one exactly when the beam passes between them.
 
