@@ -3,7 +3,8 @@
 ## Open questions
 Each has the answer that the program gives today.
 
-- **Should a change to a record wait until the lasers are off?** It doesn't. Rule 9 is taken to be about the booking, whose lasers always have the beams that today's records give them. So if an officer removes a beam from a running laser's record, or records a new curtain, that counts at once. Taking the laser out of service doesn't stop its beams counting.
+- **Should new goggles need `lasers_off` if no laser reaches the bench?** They do, once the booking has begun, since the ticket makes no exception. The message then says that none is booked.
+- **May the maker extend a running booking that an officer has just canceled?** Yes, in the minute that it has left, just as they could book again.
 
 ## Rules that must always hold
 1. If a beam can reach me, I have one pair of goggles that meets the officer's figures for every beam that can reach me during my booking.
@@ -11,11 +12,14 @@ Each has the answer that the program gives today.
 3. Nobody else has my goggles, bench or lasers while I do, and I'm never booked in two places at once.
 4. A later booking never leaves mine with inadequate protection or training, and never changes my goggles.
 5. My booking is never shown as confirmed once the officer's records say that it's unsafe.
-6. Only a safety officer changes the records, and only an officer or I can cancel my booking.
+6. Only a safety officer changes the records, and only an officer or I can cancel or change my booking.
 7. The door sign names every beam that's booked in the room for the time that it covers.
 8. An officer whose account was closed can never change a record from it again, and one officer's account always stays open.
-9. The beams of my running booking stop counting early only if I cancel it, or an officer says that its lasers are off.
+9. The beams of my running booking stop counting early only if I cancel or change it, or an officer says that its lasers are off.
 10. No sign tells anyone in an unfinished booking to wear a pair that's out of service.
+11. A change to my booking happens whole or not at all. If it's refused, I have exactly what I had, and nobody could take it meanwhile.
+12. A change to another booking never alters mine or costs it its confirmation.
+13. No change rewrites who had which pair and lasers in a minute that has passed.
 
 ## Other rules
 - A record's name is 1 to 64 lower-case letters, digits, hyphens or underscores. An account's name ignores case, so opening `Ann` resets `ann`.
@@ -31,16 +35,28 @@ Each has the answer that the program gives today.
 - An officer can close another officer's account, and reopening it gives a researcher's. Closing one's own account, or resetting an open officer's password, gets 403. If two officers close each other at once, only one succeeds.
 - A booking's JSON has `booked_by`, the name of the account that made it, spelled as logging in returns it, even if that account is closed. The sign doesn't show it.
 - Times are whole minutes. A booking may start in the current minute, and may start as another ends, with no gap for handing over goggles.
-- Only people whom a beam reaches get goggles. They get the free pairs that cover most of the beams that could come from the room's other benches, and then the narrowest.
+- Only people whom a beam reaches get goggles, unless a change names or keeps a pair. They get the free pairs that cover most of the beams that could come from the room's other benches, and then the narrowest.
 - A later booking never swaps an earlier one's goggles, or gives a pair to someone who was booked without. It's offered another time, even if a swap would have made room.
 - A refusal gives one reason. Its alternative is the first later time for the same bench, lasers, people and length, and isn't held.
-- A change to a record is saved even if it makes a booking unsafe. That booking is suspended, and so is any other whose beam reaches the unprotected person.
+- A change to a record is saved even if it makes a booking unsafe. That booking is suspended, and so is any other whose beam reaches the unprotected person. It counts at once, without `lasers_off`, even if it removes a running laser's beam or adds a curtain. Taking a laser out of service doesn't stop its beams counting.
 - No message is sent about a suspension or an outdated sign. The officer has to tell a suspended booking's people. A later booking can bring a beam that an earlier sign doesn't have, so fetch the room's sign each time that it's posted.
-- A suspended booking keeps its bench, lasers, people and goggles, and its beams still count. It's confirmed again once the cause is gone. To get other goggles, cancel it and book again.
+- A suspended booking keeps its bench, lasers, people and goggles, and its beams still count. It's confirmed again once the cause is gone. To get other goggles, change it.
 - Canceling removes a booking that hasn't begun. One that has begun ends with the current minute, and one that has ended can't be canceled.
 - An officer who cancels another account's booking that has begun, hasn't ended and has a laser, suspended or not, gets 409 `lasers_may_be_on` unless they send `?lasers_off=true`. That gives nobody a new right to cancel. `false` is the same as leaving it out, and any other value, even an empty one, gets 400 whoever sends it.
-- A repeated request shows its booking as it is now, or gets 409 `canceled`.
+- A repeated request shows its booking as it is now, or gets 409 `canceled`. A repeated change has the first one's `goggles_changed`.
 - If a confirmed booking's pair is out of service, no beam reaches its wearer. The booking keeps the pair, and every sign says `bo needs no goggles while at this bench (ir-2 is out of service)`. A suspended booking's people must stay out, and an ended one's lines still say what they wore.
 - A door sign uses today's records, even for a time in the past.
 - A booking lasts up to a week, starts within ten years, and has 1 to 50 people and up to 16 lasers. An account has up to 2,000 unfinished bookings, and one more gets 409 with no `alternative`. Its hours have no limit.
 - A room has up to 100 benches and 100 curtains, a laser 1 to 16 beams and 1 to 16 courses, a rating up to 32 bands, and a person up to 200 certificates. A request's body is at most 64 KiB.
+
+## Changing a booking
+- Its maker or an officer can change a booking that hasn't ended. What the request leaves out stays, and a null gets 400. It keeps its `id` and `booked_by`, and isn't one more toward the 2,000.
+- The result is judged as a new booking would be, beside every other booking but not its own old form. Sending a field's present value changes nothing, and the same lasers or people in another order only change their order.
+- Goggles go first to the people who are named with a pair, even if no beam reaches them, and even if someone else in the booking has that pair. Anyone else who stays keeps theirs if it's in service, free for the new time and covers their beams, even if there are none. The rest are fitted as in a new booking.
+- A named pair gets 409 `goggles_unavailable` if it's unknown or out of service, `goggles_taken` if another booking has it, or `no_eyewear`. Naming one pair twice, or someone who won't be in the booking, gets 400.
+- `goggles_changed` lists, in the booking's order, those who stay and whose pair differs, counting to or from none.
+- A change of nothing but pairs needs only that its own people's pairs are in service, free and cover their beams. It may leave the booking suspended for another cause.
+- Every 409 that refuses a change has an `alternative`. That ignores the old form, and its sign has the pairs that the change would give. It's null if the booking has begun or a pair was named.
+- Once a booking has begun, a different room, bench or start gets 409 `has_begun`. Its end has to be in the future, and within a week of the start that it had before the change, or it's 400. Only the time from the current minute on is judged.
+- If a running booking's lasers, people or pairs change, it starts at the current minute. Any minutes before that are kept as they were, as an ended booking with a new `id` and the same `booked_by`. Changing only the end splits nothing.
+- Two changes to a running booking that would otherwise be accepted get 409 `lasers_may_be_on`, unless they're sent with `?lasers_off=true`, which is read as for canceling. One is anybody's with a name in `goggles_changed`, whose message lists the lasers that reach the bench in the current minute, before or after the change. The other is an officer's change to another account's booking that drops a laser, or brings forward the end of one with a laser, whose message lists the booking's own.
