@@ -33,6 +33,23 @@ pub spec fn Booking.has_no_goggles(self) -> Bool {
   every attendee in @people { attendee.goggles is none }
 }
 
+pub fn Booking.pair_of(self, person: Name) -> Name? {
+  try @people.first_where(attendee => attendee.name == person)?.goggles
+}
+
+pub fn has_pair(people: [Attendee], pair: Name) -> Bool {
+  people.any(attendee => attendee.goggles == pair)
+}
+
+// Returns the names of those who stay and whose pair differs, counting to or from none.
+pub fn Booking.goggles_changed(self, was: Booking) -> List<Name> {
+  @people
+    .filter(ours => was.people.any(theirs => {
+      theirs.name == ours.name and theirs.goggles != ours.goggles
+    }))
+    .map(attendee => attendee.name)
+}
+
 pub type Clash = bench_taken(Name) | laser_taken(Name) | person_busy(Name) | goggles_taken(Name)
 
 pub spec fn Booking.shares_nothing_with(self, other: Booking) -> Bool {

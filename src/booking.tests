@@ -22,3 +22,10 @@ test "two people in one booking can't have the same pair" {
   expect Attendees.of([ann, Attendee { ..ann, name: "bo" }]) is none
   expect Attendees.of([ann, Attendee { ..ann, goggles: none }]) is none
 }
+
+test "goggles have changed for those who stay, counting to or from none" {
+  was = booking_at("west", 10, 12, [], [("ann", "a"), ("bo", ""), ("cy", "c"), ("dee", "d")])
+  changed = booking_at("west", 10, 12, [], [("eve", "d"), ("cy", ""), ("bo", "b"), ("ann", "a")])
+  expect changed.goggles_changed(was) == ["cy", "bo"]
+  expect was.goggles_changed(was) == []
+}

@@ -1,7 +1,7 @@
 // Chooses goggles for a booking. This only proposes, and safety.stet decides.
-part planner_proofs
+part replanner, planner_proofs
 
-import ./booking { Attendee, Attendees, Booking }
+import ./booking { Attendee, Attendees, Booking, has_pair }
 import ./lab { Lab }
 import ./names { Name }
 import ./optics { Band, covers, meets }

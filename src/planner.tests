@@ -41,3 +41,39 @@ test "a pair that's in another room is taken until that booking ends" {
   expect pairs_for(booking_at("west", 11, 13, ["yag"], [("bo", "")]), [annex]) == "dual-2"
   expect pairs_for(booking_at("west", 12, 13, ["yag"], [("bo", "")]), [annex]) == "dual-1"
 }
+
+// ## Changing a booking
+
+fn pairs_after(lab: Lab, was: Booking, wanted: Booking, others: [Booking]) -> Text {
+  refit(lab, was, wanted, others).people.map(attendee => "{attendee.goggles else "-"}").join(" ")
+}
+
+test "whoever stays keeps their pair, even if a newcomer is listed first or no beam is left" {
+  was = booking_at("west", 10, 12, ["yag"], [("ann", "dual-1"), ("bo", "ir-1")])
+  joined = booking_at("west", 11, 13, ["yag"], [("cy", ""), ("bo", ""), ("ann", "")])
+  expect pairs_after(sample_lab(), was, joined, []) == "dual-2 ir-1 dual-1"
+  expect pairs_after(sample_lab(), was, Booking { ..joined, lasers: [] }, []) == "- ir-1 dual-1"
+
+  replaced = booking_at("west", 10, 12, ["yag"], [("cy", ""), ("bo", "")])
+  expect pairs_after(sample_lab(), was, replaced, []) == "dual-1 ir-1"
+}
+
+test "a pair is replaced if it's out of service, taken at the new time or doesn't cover a beam" {
+  was = booking_at("west", 10, 12, ["yag"], [("ann", "ir-1")])
+  later = booking_at("west", 12, 14, ["yag"], [("ann", "")])
+  var lab = sample_lab()
+  expect pairs_after(lab, was, later, [booking_at("east", 13, 14, [], [("bo", "ir-1")])])
+    == "dual-1"
+  expect pairs_after(lab, was, Booking { ..later, lasers: ["green"] }, []) == "dual-1"
+
+  _ = lab.goggles.update("ir-1", pair => pair.in_service = false)
+  expect pairs_after(lab, was, later, []) == "dual-1"
+  expect pairs_after(lab, was, Booking { ..later, lasers: [] }, []) == "-"
+}
+
+test "a named pair is given even without a beam, or if a colleague has it" {
+  was = booking_at("west", 10, 12, ["yag"], [("ann", "dual-1"), ("bo", "ir-1")])
+  wanted = booking_at("west", 10, 12, ["yag"], [("ann", ""), ("bo", "dual-1")])
+  expect pairs_after(sample_lab(), was, wanted, []) == "dual-2 dual-1"
+  expect pairs_after(sample_lab(), was, Booking { ..wanted, lasers: [] }, []) == "- dual-1"
+}
