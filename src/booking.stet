@@ -50,6 +50,23 @@ pub fn Booking.goggles_changed(self, was: Booking) -> List<Name> {
     .map(attendee => attendee.name)
 }
 
+// The order of its lasers and people doesn't count.
+pub fn Booking.differs_only_in_pairs(self, other: Booking) -> Bool {
+  @room == other.room
+    and @bench == other.bench
+    and @period == other.period
+    and has_all(@lasers, other.lasers)
+    and has_all(other.lasers, @lasers)
+    and @has_people_of(other)
+    and other.has_people_of(self)
+}
+
+pub fn has_all(names: [Name], wanted: [Name]) -> Bool { wanted.all(name => names.has(name)) }
+
+fn Booking.has_people_of(self, other: Booking) -> Bool {
+  other.people.all(theirs => @people.any(ours => ours.name == theirs.name))
+}
+
 pub type Clash = bench_taken(Name) | laser_taken(Name) | person_busy(Name) | goggles_taken(Name)
 
 pub spec fn Booking.shares_nothing_with(self, other: Booking) -> Bool {

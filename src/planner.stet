@@ -5,7 +5,7 @@ import ./booking { Attendee, Attendees, Booking, has_pair }
 import ./lab { Lab }
 import ./names { Name }
 import ./optics { Band, covers, meets }
-import ./safety { Obstacle, is_safe, obstacle, unavailable }
+import ./safety { Obstacle, is_safe, obstacle, obstacle_to_change, unavailable }
 
 pub type Plan = ready(Booking) | blocked(Obstacle)
 

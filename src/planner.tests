@@ -1,4 +1,4 @@
-import ./sample_lab { booking_at, sample_lab }
+import ./sample_lab { at, booking_at, sample_lab, trained }
 
 // Returns the pairs that the booking gets, with "-" for a person who needs none.
 fn pairs_for(wanted: Booking, others: [Booking]) -> Text {
@@ -76,4 +76,54 @@ test "a named pair is given even without a beam, or if a colleague has it" {
   wanted = booking_at("west", 10, 12, ["yag"], [("ann", ""), ("bo", "dual-1")])
   expect pairs_after(sample_lab(), was, wanted, []) == "dual-2 dual-1"
   expect pairs_after(sample_lab(), was, Booking { ..wanted, lasers: [] }, []) == "- dual-1"
+}
+
+fn obstacle_to(lab: Lab, was: Booking, wanted: Booking, others: [Booking]) -> Obstacle? {
+  if replan(lab, was, wanted, others) is :blocked(found) { found } else { none }
+}
+
+test "a named pair has to be in service and free, even without a beam, and has to cover any beam" {
+  var lab = sample_lab()
+  _ = lab.goggles.update("dual-2", pair => pair.in_service = false)
+  (to, lasers) = (each(12, 13), each(List<Name>(), ["yag"]))
+  was = booking_at("west", 10, 12, lasers, [("ann", "dual-1")])
+  annex = Booking { ..booking_at("table", 11, 12, [], [("bo", "green-1")]), room: "annex" }
+  naming = ["dual-2", "ir-9", "green-1", "ir-1"].map(pair => {
+    obstacle_to(lab, was, booking_at("west", 10, to, lasers, [("ann", pair)]), [annex])
+  })
+
+  expect naming[0] == :goggles_unavailable("dual-2") and naming[1] == :goggles_unavailable("ir-9")
+  expect naming[2] == :clash(:goggles_taken("green-1")) and naming[3] is none
+
+  uncovered = booking_at("west", 10, to, lasers, [("ann", "green-1")])
+  expect obstacle_to(lab, was, uncovered, [])
+    == if lasers.is_empty() { none } else { some(:no_eyewear("ann", "yag")) }
+}
+
+test "new pairs needn't mend anything else, but any other change has to" {
+  var lab = sample_lab()
+  var others = List<Booking>()
+  match each(0..4) {
+    0 => lab.people.put("ann", trained([], at(0)))
+    1 => _ = lab.lasers.update("yag", laser => laser.in_service = false)
+    2 => _ = lab.rooms.update("optics", room => room.benches = ["east"])
+    else => others.push(booking_at("east", 10, 12, [], [("cy", "")]))
+  }
+
+  was = booking_at("west", 10, 12, ["yag", "green"], [("ann", "ir-1"), ("bo", "dual-1")])
+  reordered = booking_at("west", 10, 12, ["green", "yag"], [("bo", ""), ("ann", "")])
+  expect obstacle_to(lab, was, reordered, others) is none
+
+  shorter = booking_at("west", 10, 11, ["yag", "green"], [("ann", ""), ("bo", "")])
+  expect obstacle_to(lab, was, shorter, others) is not none
+
+  _ = lab.goggles.update("dual-2", pair => pair.in_service = false)
+  expect obstacle_to(lab, was, reordered, others) == :no_eyewear("ann", "green")
+}
+
+test "a change is refused for what waiting wouldn't mend, before what it would" {
+  was = booking_at("west", 10, 12, ["yag"], [("ann", "ir-1")])
+  wanted = booking_at("west", 12, 14, ["yag"], [("ann", ""), (each("dee", "zed"), "")])
+  expect obstacle_to(sample_lab(), was, wanted, [booking_at("west", 12, 14, [], [("bo", "")])])
+    is some(:no_training("dee", _, _) | :unknown_person("zed"))
 }

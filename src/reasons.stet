@@ -10,6 +10,7 @@ pub fn explain(obstacle: Obstacle) -> Reason {
     :unknown_person(person) => reason("unknown_person", "{person} isn't on record")
     :laser_unavailable(laser) =>
       reason("laser_unavailable", "laser {laser} isn't in service in this room")
+    :goggles_unavailable(pair) => reason("goggles_unavailable", "goggles {pair} aren't in service")
     :clash(:bench_taken(bench)) => reason("bench_taken", "bench {bench} is already booked")
     :clash(:laser_taken(laser)) => reason("laser_taken", "laser {laser} is already booked")
     :clash(:person_busy(person)) => reason("person_busy", "{person} is already booked")

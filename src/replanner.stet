@@ -2,6 +2,20 @@
 // others. In `wanted`, the only people who have a pair are those for whom one was named.
 part of planner
 
+pub fn replan(lab: Lab, was: Booking, wanted: Booking, others: [Booking]) -> Plan {
+  if not wanted.differs_only_in_pairs(was) and unavailable(lab, wanted) is some(found) {
+    return :blocked(found)
+  }
+
+  booking = refit(lab, was, wanted, others)
+  found = obstacle_to_change(lab, was, booking, others) else return :ready(booking)
+
+  // Unless a named pair is taken, the reason that matters is what would stop it even in an empty
+  // laboratory, as for a new booking.
+  if found is :clash(:goggles_taken(_)) { return :blocked(found) }
+  :blocked(obstacle_to_change(lab, was, refit(lab, was, wanted, []), []) else found)
+}
+
 // Named pairs come first, then those that can be kept, and then the best of the rest.
 pub fn refit(lab: Lab, was: Booking, wanted: Booking, others: [Booking]) -> Booking {
   var people = with_kept_pairs(lab, was, wanted, others)

@@ -1,6 +1,8 @@
 // Whether a booking is safe. The spec functions state the rules, and `obstacle` is proved to find
 // something exactly when one is broken.
-import ./booking { Attendee, Booking, Clash }
+part safe_changes
+
+import ./booking { Attendee, Booking, Clash, has_pair }
 import ./lab { Lab, Laser, Person }
 import ./names { Name }
 import ./optics { Band, covers, meets }
@@ -64,6 +66,7 @@ pub type Obstacle =
   | unknown_bench(room: Name, bench: Name)
   | unknown_person(Name)
   | laser_unavailable(Name)
+  | goggles_unavailable(Name)
   | clash(Clash)
   | no_training(person: Name, laser: Name, course: Name)
   | no_eyewear(person: Name, laser: Name)
