@@ -30,10 +30,10 @@ pub fn add_routes(edit router: http.Router<Text>) {
   router.read("GET /rooms/:name/sign", show_sign)
 }
 
-type PeopleNames = List<Name>
+pub type PeopleNames = List<Name>
   where 1 <= it.size <= 50 and all_differ(it), "must be 1 to 50 different names"
 
-data NewBooking is Json {
+pub data NewBooking is Json {
   room: Name,
   bench: Name,
   start: Moment,
@@ -56,7 +56,7 @@ spec fn NewBooking.asks_for(self, booking: Booking) -> Bool {
 spec fn is_whole_minute(moment: Moment) -> Bool { moment.micros() % 60_000_000 == 0 }
 
 // Returns the booking that's wanted, in which nobody has goggles yet.
-fn NewBooking.wanted(self, now: Moment) -> Booking {
+pub fn NewBooking.wanted(self, now: Moment) -> Booking {
   claim if succeeds { @asks_for(result) and result.has_no_goggles() }
 
   // Only the times can be wrong. The limits are those in NOTES.md. Rounding stops at the earliest
@@ -111,9 +111,9 @@ fn book(caller: SignedIn<Text>, request: Request, new: NewBooking) -> Response {
   http.json_of(201, confirmation)
 }
 
-data Confirmation is Json { booking: format.Flat<BookingView>, door_sign: Text }
+pub data Confirmation is Json { booking: format.Flat<BookingView>, door_sign: Text }
 
-fn confirm(state: State, accounts: Members, id: Str, now: Moment, local: Zone) -> Confirmation {
+pub fn confirm(state: State, accounts: Members, id: Str, now: Moment, local: Zone) -> Confirmation {
   claim if succeeds {
     result.booking.value.id == id and result.booking.value.is_true(state, accounts, now)
   }
@@ -128,9 +128,9 @@ fn confirm(state: State, accounts: Members, id: Str, now: Moment, local: Zone) -
 }
 
 // Nothing is held for it. The sign is what the door would say if it were booked.
-data Alternative { start: Moment, end: Moment, door_sign: Text }
-data Refusal { error: Text, message: Text, alternative: Alternative? }
-Refusal is Json { writes_null = true }
+pub data Alternative { start: Moment, end: Moment, door_sign: Text }
+pub data Refusal { error: Text, message: Text, alternative: Alternative? }
+pub Refusal is Json { writes_null = true }
 
 fn refuse(state: State, wanted: Booking, now: Moment, local: Zone) -> Refusal {
   proved require wanted.has_no_goggles()

@@ -207,6 +207,11 @@ pub fn Calendar.cancel(edit self, id: Str, entry: Entry, now: Moment) {
   }
 }
 
+// Saves the booking in place of the entry's.
+pub fn Calendar.change(edit self, id: Str, entry: Entry, booking: Booking) {
+  @entries.put(id, Entry { ..entry, booking })
+}
+
 pub fn Calendar.unfinished_count(self, account_id: Str, now: Moment) -> Size {
   @entries.all_by(it => it.account).under(account_id).after((account_id, now)).count()
 }

@@ -14,6 +14,7 @@ import server/saved_state
 import ./accounts
 import ./booking_routes
 import ./calendar
+import ./change_routes
 import ./record_routes
 import ./state { database, officer_role }
 
@@ -23,6 +24,7 @@ claim never uses calendar.Calendar.cancel except [booking_routes.cancel_if_allow
 fn add_routes(edit router: http.Router<Text>) {
   accounts.add_routes(edit router)
   booking_routes.add_routes(edit router)
+  change_routes.add_routes(edit router)
   record_routes.add_routes(edit router)
   router.health("/healthz", () => true)
 }

@@ -465,6 +465,89 @@ test "lasers_off is true or false, and nothing else" {
   })
 }
 
+// ## Changing a booking
+
+fn times(start: Moment, end: Moment) -> Text {
+  json.object().put("start", start).put("end", end).finish()
+}
+
+// Returns the code of a 409 that offers no other time.
+fn final_refusal(reply: Reply) -> Text {
+  expect reply.status() == 409 and reply.json_at("alternative") == "null"
+  reply.text_at("error")
+}
+
+test "its owner or the officer changes a booking, and what's left out stays" {
+  with_server(() => {
+    officer = set_up_lab()
+    (ann, bo) = (add_researcher(officer, "ann"), add_researcher(officer, "bo"))
+    path = path_of(ask(ann, "west", 10, 12, ["green"], ["ann"]))
+    expect bo.patch(path, `{}`).status() == 403 and ann.patch("{path}0", `{}`).status() == 404
+    expect ann.patch(path, times(at(11), at(13))).status() == 200
+
+    move = `{"room":"annex","bench":"table","lasers":["annex-green"],"people":["cy","ann"]}`
+    changed = officer.patch(path, move)
+    expect changed.status() == 200 and "/bookings/{changed.text_at("id")}" == path
+    expect changed.text_at("booked_by") == "ann" and changed.json_at("goggles_changed") == "[]"
+    expect changed.text_at("door_sign") == ann.get("/rooms/annex/sign?from={at(11)}&hours=2").body
+
+    kill()
+    start([])
+    saved = ann.get(path)
+    expect saved.text_at("bench") == "table" and saved.json_at("start") == json.encode(at(11))
+    expect saved.json_at("people")
+      == `[{"name":"cy","goggles":"green-1"},{"name":"ann","goggles":"dual-1"}]`
+
+    wait(4h)
+    expect final_refusal(ann.patch(path, `{}`)) == "ended" and bo.patch(path, `{}`).status() == 403
+  })
+}
+
+test "a change that makes no sense gets 400" {
+  with_server(() => {
+    ann = add_researcher(set_up_lab(), "ann")
+    path = path_of(ask(ann, "west", 10, 12, ["yag"], ["ann", "bo"]))
+    before = ann.get(path).body
+    bodies: List<Text> = [
+      times(at(8), at(12)),
+      times(at(10), at(179)),
+      times(at(10) + 1s, at(12)),
+      times(at(90_000), at(90_001)),
+      json.object().put("start", at(12)).finish(),
+      `{"end":null}`,
+      `{"id":"mine"}`,
+      `{"people":[]}`,
+      `{"people":["ann","ann"]}`,
+      `{"lasers":["yag","yag"]}`,
+      `{"goggles":null}`,
+      `{"goggles":{"ann":null}}`,
+      `{"goggles":{"cy":"ir-1"}}`,
+      `{"goggles":{"ann":"ir-1","bo":"ir-1"}}`,
+      `{"goggles":{"ann":"ir-1","ann":"dual-1"}}`,
+      `{"goggles":{"bo":"ir-1"},"people":["ann"]}`,
+    ]
+
+    expect bodies.filter(body => ann.patch(path, body).status() != 400) == []
+    expect ann.get(path).body == before
+  })
+}
+
+test "a repeated change is made once, and still says whose goggles changed" {
+  with_server(() => {
+    ann = add_researcher(set_up_lab(), "ann")
+    path = path_of(ask(ann, "west", 10, 12, ["yag"], ["ann"]))
+    (with_key, body) = (ann.with_header("idempotency-key", "once"), `{"goggles":{"ann":"ir-1"}}`)
+    expect with_key.patch(path, body).json_at("goggles_changed") == `["ann"]`
+    expect ann.patch(path, `{"goggles":{"ann":"dual-2"}}`).status() == 200
+
+    repeat = with_key.patch(path, body)
+    expect repeat.json_at("goggles_changed") == `["ann"]`
+    expect repeat.text_at("people.0.goggles") == "dual-2"
+    expect ann.delete(path).status() == 204
+    expect with_key.patch(path, body).text_at("error") == "canceled"
+  })
+}
+
 // ## When the records change
 
 test "a booking is suspended for as long as the records make it unsafe" {

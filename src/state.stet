@@ -6,7 +6,7 @@ import server/saved_state { Tx }
 import server/store
 import ./calendar { Calendar, Entry }
 import ./lab { Lab }
-import ./safety { obstacle }
+import ./safety { obstacle, obstacle_to_change }
 
 pub const officer_role = 1
 const max_unfinished_bookings = 2_000
@@ -69,18 +69,20 @@ pub State is saved_state.Stored {
       tx.keeps_rule("a new booking is safe, and belongs to whoever made it", new_ones_are_safe)
     proved require kept_new_ones_are_safe
 
-    only_canceled = entries.all_changes(before.calendar.entries, (_, old_entry, new_entry) => {
-      entry = old_entry else return true
-      new_entry == entry.booking.after_cancel(tx.now).map(booking => Entry { ..entry, booking })
+    changes_are_safe = entries.all_changes(before.calendar.entries, (id, old_entry, new_entry) => {
+      was = old_entry else return true
+      new_entry == was.booking.after_cancel(tx.now).map(booking => Entry { ..was, booking })
+        or (new_entry is some(entry) and is_safe_change(after, id, was, entry, tx.now))
     })
 
-    kept_only_canceled = tx.keeps_rule("a booking only changes by being canceled", only_canceled)
-    proved require kept_only_canceled
+    kept_changes_are_safe =
+      tx.keeps_rule("a booking is only canceled, or safely changed", changes_are_safe)
+    proved require kept_changes_are_safe
 
     by_its_owner =
       entries.all_old_rows(before.calendar.entries, entry => entry.booked_by == tx.user_id)
     kept_owner = tx.keeps_rule(
-      "only its owner or the officer cancels a booking",
+      "only its owner or the officer cancels or changes a booking",
       by_its_owner or tx.role >= officer_role,
     )
     proved require kept_owner
@@ -99,7 +101,7 @@ pub State is saved_state.Stored {
     // These are about every saved booking, so they're proved and never run.
     if not tx.skips_proof {
       proved require if before.calendar.has_no_double_booking() { calendar.has_no_double_booking() }
-      proved require keeps_goggles(before.calendar, calendar)
+      proved require alters_one_at_most(before.calendar, calendar)
 
       // Only a change to the records can suspend a booking.
       proved require identical(calendar, before.calendar) or keeps_confirmations(before, after)
@@ -107,14 +109,24 @@ pub State is saved_state.Stored {
   }
 }
 
+fn is_safe_change(after: State, id: Str, was: Entry, entry: Entry, now: Moment) -> Bool {
+  others = after.calendar.others(entry.booking.period, except: id)
+  entry.booked_by == was.booked_by
+    and now < was.booking.period.start
+    and obstacle_to_change(after.lab, was.booking, entry.booking, others) is none
+}
+
 pub proof fn a_new_laboratory_has_no_double_booking() {
   claim State {}.calendar.has_no_double_booking()
 }
 
-spec fn keeps_goggles(before: Calendar, after: Calendar) -> Bool {
+// Whoever makes, changes or cancels one booking leaves every other as it was.
+spec fn alters_one_at_most(before: Calendar, after: Calendar) -> Bool {
   every id: Text {
-    if before.entries.row(id) is some(was) and after.entries.row(id) is some(entry) {
-      entry.booking.people == was.booking.people
+    every other_id: Text {
+      if id != other_id and after.entries.row(id) != before.entries.row(id) {
+        after.entries.row(other_id) == before.entries.row(other_id)
+      }
     }
   }
 }

@@ -76,13 +76,31 @@ test "a new booking is safe, and belongs to whoever made it" {
   expect broken_rule(before, "bo", state => save(edit state, "second", "bo", unsafe)) == rule
 }
 
-test "nobody can change a booking's goggles" {
-  swapped = booking_at("west", 10, 12, ["yag"], [("ann", "dual-1")])
-  rule = broken_rule(state_with_booking(10, 12), each("ann", "bo", "olga"), state => {
-    save(edit state, "first", "ann", swapped)
-  })
+const safe_change_rule = "a booking is only canceled, or safely changed"
 
-  expect rule == "a booking only changes by being canceled"
+fn rule_against(before: State, user_id: Str, booked_by: Str, changed: Booking) -> Text {
+  broken_rule(before, user_id, state => save(edit state, "first", booked_by, changed))
+}
+
+test "only its owner or the officer changes a booking's goggles, and it keeps its owner" {
+  before = state_with_booking(10, 12)
+  swapped = booking_at("west", 10, 12, ["yag"], [("ann", "dual-1")])
+  expect rule_against(before, each("ann", "olga"), "ann", swapped) == ""
+  expect rule_against(before, "bo", "ann", swapped)
+    == "only its owner or the officer cancels or changes a booking"
+  expect rule_against(before, "olga", "olga", swapped) == safe_change_rule
+}
+
+test "a changed booking is safe" {
+  var before = state_with_booking(10, 12)
+  save(edit before, "second", "bo", booking_at("east", 11, 14, [], [("bo", "dual-1")]))
+  unsafe = each(
+    booking_at("west", 10, 12, ["yag"], [("ann", each("", "green-1", "dual-1"))]),
+    booking_at("west", 10, 12, ["yag"], [("dee", "ir-1")]),
+    booking_at("east", 10, 12, ["yag"], [("ann", "ir-1")]),
+  )
+
+  expect rule_against(before, "ann", "ann", unsafe) == safe_change_rule
 }
 
 test "a booking that has begun stays on record" {
@@ -90,7 +108,7 @@ test "a booking that has begun stays on record" {
     state_with_booking(8, 12),
     "olga",
     state => state.calendar.entries.remove("first"),
-  ) == "a booking only changes by being canceled"
+  ) == safe_change_rule
 }
 
 test "only its owner or the officer cancels a booking" {
@@ -98,7 +116,7 @@ test "only its owner or the officer cancels a booking" {
   expect broken_rule(before, each("ann", "olga"), state => state.calendar.entries.remove("first"))
     == ""
   expect broken_rule(before, "bo", state => state.calendar.entries.remove("first"))
-    == "only its owner or the officer cancels a booking"
+    == "only its owner or the officer cancels or changes a booking"
 }
 
 test "an account has at most 2,000 unfinished bookings" {

@@ -1,0 +1,131 @@
+// The route that changes a booking without giving it up.
+import error
+import format
+import json { Json }
+import settings
+import zone { Zone }
+import server/http { Request, Response, SignedIn }
+import server/saved_state { Tx }
+import server/verbs { Verbs }
+import ./booking { Attendee, Attendees, Booking, LaserNames }
+import ./booking_routes { Confirmation, NewBooking, PeopleNames, Refusal, confirm }
+import ./names { Name }
+import ./planner { replan }
+import ./reasons { Reason, explain }
+import ./safety { Obstacle }
+import ./state { State, database, officer_role, read_with_accounts }
+
+pub fn add_routes(edit router: http.Router<Text>) {
+  // It has as much to check as a new booking does.
+  router.with(http.Options { cpu: 5s }, group => group.write("PATCH /bookings/:id", change))
+}
+
+// ## The request
+
+// What's left out stays.
+data Changes {
+  room: Name?,
+  bench: Name?,
+  start: Moment?,
+  end: Moment?,
+  lasers: LaserNames?,
+  people: PeopleNames?,
+  goggles: Map<Name, Name> = Map(),  // by person
+}
+
+Changes is Json { null_is_none = false }
+
+// Returns the booking that's wanted, in which the only pairs are those that were named.
+fn Changes.wanted(self, was: Booking, now: Moment) -> Booking {
+  as_new = NewBooking {
+    room: @room else was.room,
+    bench: @bench else was.bench,
+    start: @start else was.period.start,
+    end: @end else was.period.end,
+    lasers: @lasers else was.lasers,
+    people: @people else PeopleNames(was.people.map(attendee => attendee.name)),
+  }
+
+  error.check(
+    @goggles.all((person, _) => as_new.people.has(person)),
+    "goggles names someone who won't be in the booking",
+  )
+  people = Attendees.of(as_new.people.map(name => Attendee { name, goggles: @goggles.get(name) }))
+    else fail error.bad_request("goggles names one pair twice")
+  Booking { ..as_new.wanted(now), people }
+}
+
+// ## The decision
+
+data Asker { account_id: Text, role: Int }
+
+type Objection = ended | has_begun | blocked(Obstacle)
+type Decision = accepted(Booking) | refused(Objection)
+
+fn decide(state: State, id: Str, changes: Changes, by: Asker, now: Moment) -> Decision {
+  entry = error.found(state.calendar.entries.get(id))
+  if entry.booked_by != by.account_id and by.role < officer_role {
+    fail error.forbidden("only whoever made a booking, or the safety officer, can change it")
+  }
+
+  was = entry.booking
+  if was.period.end <= now { return :refused(:ended) }
+  if was.period.start <= now { return :refused(:has_begun) }
+
+  wanted = changes.wanted(was, now)
+  match replan(state.lab, was, wanted, state.calendar.others(wanted.period, except: id)) {
+    :ready(booking) => :accepted(booking)
+    :blocked(obstacle) => :refused(:blocked(obstacle))
+  }
+}
+
+// Returns the names of those whose goggles changed, or none if it's refused.
+fn change_if_allowed(edit state: State, tx: Tx, id: Str, changes: Changes) -> List<Name>? {
+  by = Asker { account_id: tx.user_id, role: tx.role }
+  :accepted(booking) = decide(state, id, changes, by, tx.now) else return none
+  entry = state.calendar.entries.get(id) else panic("only a saved booking is accepted")
+  state.calendar.change(id, entry, booking)
+  booking.goggles_changed(entry.booking)
+}
+
+// ## The reply
+
+data Changed is Json { confirmation: format.Flat<Confirmation>, goggles_changed: List<Name> }
+
+// As for a new booking, the reply is worked out after the write.
+fn change(caller: SignedIn<Text>, request: Request, id: Str, changes: Changes) -> Response {
+  local = settings.Given<Zone>.get()
+  saved = database.write(request, caller, (state, tx) => {
+    names = change_if_allowed(edit state, tx, id, changes) else fail error.conflict(code: "refused")
+    http.json_of(200, names)
+  }) catch e {
+    if e.client_code() != "refused" { fail e }
+    (by, now) = (Asker { account_id: caller.id, role: caller.role }, Clock.now())
+    refusal = database.read(request, state => refuse(state, id, changes, by, now))
+    return http.json(409, json.encode(refusal))
+  }
+
+  reply = saved.bytes()?.utf8() else panic("the write replies with JSON")
+  goggles_changed = json.try_decode<List<Name>>(reply) else panic("the write replies with names")
+  now = Clock.now()
+  confirmation =
+    read_with_accounts(request, (state, accounts) => confirm(state, accounts, id, now, local))
+  http.json_of(200, Changed { confirmation: format.Flat(confirmation), goggles_changed })
+}
+
+fn refuse(state: State, id: Str, changes: Changes, by: Asker, now: Moment) -> Refusal {
+  reason = match decide(state, id, changes, by, now) {
+    :refused(objection) => objection.reason()
+    :accepted(_) => Reason { code: "try_again", message: "that has only just become possible" }
+  }
+
+  Refusal { error: reason.code, message: reason.message, alternative: none }
+}
+
+fn Objection.reason(self) -> Reason {
+  match self {
+    :ended => Reason { code: "ended", message: "it has ended" }
+    :has_begun => Reason { code: "has_begun", message: "it has begun" }
+    :blocked(obstacle) => explain(obstacle)
+  }
+}
