@@ -18,7 +18,7 @@ import ./sign { door_sign }
 import ./state { State, database, officer_role, read_with_accounts }
 import ./views { BookingView, Suspensions, suspensions, view }
 
-const furthest_ahead = 24h * 3_650
+pub const furthest_ahead = 24h * 3_650
 
 pub fn add_routes(edit router: http.Router<Text>) {
   // Checking one of the largest bookings against several others could pass the usual limit.

@@ -8,11 +8,15 @@ import server/http { Request, Response, SignedIn }
 import server/saved_state { Tx }
 import server/verbs { Verbs }
 import ./booking { Attendee, Attendees, Booking, LaserNames }
-import ./booking_routes { Confirmation, NewBooking, PeopleNames, Refusal, confirm }
+import ./booking_routes {
+  Alternative, Confirmation, NewBooking, PeopleNames, Refusal, confirm, furthest_ahead,
+}
 import ./names { Name }
-import ./planner { replan }
+import ./planner { plan, refit, replan }
 import ./reasons { Reason, explain }
 import ./safety { Obstacle }
+import ./search { first_opening }
+import ./sign { door_sign }
 import ./state { State, database, officer_role, read_with_accounts }
 
 pub fn add_routes(edit router: http.Router<Text>) {
@@ -101,7 +105,7 @@ fn change(caller: SignedIn<Text>, request: Request, id: Str, changes: Changes) -
   }) catch e {
     if e.client_code() != "refused" { fail e }
     (by, now) = (Asker { account_id: caller.id, role: caller.role }, Clock.now())
-    refusal = database.read(request, state => refuse(state, id, changes, by, now))
+    refusal = database.read(request, state => refuse(state, id, changes, by, now, local))
     return http.json(409, json.encode(refusal))
   }
 
@@ -113,13 +117,33 @@ fn change(caller: SignedIn<Text>, request: Request, id: Str, changes: Changes) -
   http.json_of(200, Changed { confirmation: format.Flat(confirmation), goggles_changed })
 }
 
-fn refuse(state: State, id: Str, changes: Changes, by: Asker, now: Moment) -> Refusal {
+fn refuse(state: State, id: Str, changes: Changes, by: Asker, now: Moment, local: Zone) -> Refusal {
   reason = match decide(state, id, changes, by, now) {
     :refused(objection) => objection.reason()
     :accepted(_) => Reason { code: "try_again", message: "that has only just become possible" }
   }
 
-  Refusal { error: reason.code, message: reason.message, alternative: none }
+  alternative = another_time(state, id, changes, now, local)
+  Refusal { error: reason.code, message: reason.message, alternative }
+}
+
+fn another_time(state: State, id: Str, changes: Changes, now: Moment, local: Zone) -> Alternative? {
+  was = error.found(state.calendar.entries.get(id)).booking
+  if was.period.start <= now or not changes.goggles.is_empty() { return none }
+  wanted = changes.wanted(was, now)
+  if plan(state.lab, wanted, []) is :blocked(_) { return none }
+
+  // The old form isn't in the way, isn't on the sign and suspends nobody there.
+  without = (copy state).without_booking(id)
+
+  // A pair is only kept if it suits, so the times that work are those of a new booking.
+  period = (try first_opening(state.lab, without.calendar, wanted, now + furthest_ahead)).period
+  booking = refit(state.lab, was, Booking { ..wanted, period }, without.calendar.others(period))
+  Alternative {
+    start: period.start,
+    end: period.end,
+    door_sign: door_sign(without, booking.room, period, now, local, proposed: booking),
+  }
 }
 
 fn Objection.reason(self) -> Reason {

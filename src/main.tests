@@ -532,6 +532,44 @@ test "a change that makes no sense gets 400" {
   })
 }
 
+test "a refused change is offered a time that its old form is in, with the pair that it keeps" {
+  with_server(() => {
+    ann = add_researcher(set_up_lab(), "ann")
+    path = path_of(ask(ann, "west", 12, 14, ["yag"], ["ann"]))
+    expect ann.patch(path, `{"goggles":{"ann":"ir-1"}}`).status() == 200
+    expect ask(ann, "east", 10, 11, [], ["dee"]).status() == 201
+
+    before = ann.get(path).body
+    refusal = ann.patch(path, times(at(10), at(13)))
+    expect refusal.status() == 409 and refusal.text_at("error") == "no_training"
+    expect refusal.json_at("alternative.start") == json.encode(at(11))
+    expect refusal.json_at("alternative.end") == json.encode(at(14))
+    naming = json.object().put("start", at(10)).object("goggles", json.object().put("ann", "ir-1"))
+    expect final_refusal(ann.patch(path, naming.finish())) == "no_training"
+    expect ann.get(path).body == before
+
+    sign = ann.patch(path, times(at(11), at(14))).text_at("door_sign")
+    expect refusal.text_at("alternative.door_sign") == sign and sign.contains("ann wears ir-1")
+  })
+}
+
+test "a booking with no spare pair is refused for that, and offered the time when one is free" {
+  with_server(() => {
+    officer = set_up_lab()
+    path = path_of(ask(officer, "west", 10, 12, ["green", "yag"], ["ann"]))
+    annex = path_of(ask(officer, "table", 10, 11, [], ["bo"]))
+    expect officer.patch(annex, `{"goggles":{"bo":"dual-2"}}`).status() == 200
+    expect officer.put("/goggles/dual-1", `{"rating":[],"in_service":false}`).status() == 200
+
+    refusal = officer.patch(path, `{}`)
+    expect refusal.text_at("error") == "no_eyewear"
+    expect refusal.json_at("alternative.start") == json.encode(at(11))
+
+    expect officer.put("/people/ann", `{"training":[]}`).status() == 200
+    expect final_refusal(officer.patch(path, `{}`)) == "no_eyewear"
+  })
+}
+
 test "a repeated change is made once, and still says whose goggles changed" {
   with_server(() => {
     ann = add_researcher(set_up_lab(), "ann")

@@ -14,6 +14,11 @@ const max_unfinished_bookings = 2_000
 pub type State { pub lab: Lab = Lab {}, pub calendar: Calendar = Calendar {} }
 pub State is store.Tables
 
+pub fn State.without_booking(take self, id: Str) -> State {
+  @calendar.entries.remove(id)
+  self
+}
+
 pub const database = saved_state.Database<State>.new()
 
 // Like `database.read`, with the accounts too. None is ever removed and they're taken second, so
