@@ -61,6 +61,12 @@ pub fn Booking.differs_only_in_pairs(self, other: Booking) -> Bool {
     and other.has_people_of(self)
 }
 
+// It has the same bench, lasers, people and pairs, in any order and at any time.
+pub fn Booking.has_setup_of(self, other: Booking) -> Bool {
+  @differs_only_in_pairs(Booking { ..other, period: @period })
+    and @goggles_changed(other).is_empty()
+}
+
 pub fn has_all(names: [Name], wanted: [Name]) -> Bool { wanted.all(name => names.has(name)) }
 
 fn Booking.has_people_of(self, other: Booking) -> Bool {
@@ -110,6 +116,12 @@ pub fn Booking.rest(self, now: Moment) -> Booking {
   claim result == Booking { ..self, period: result.period }
 
   Booking { ..self, period: Period { ..@period, start: max(@period.start, now) } }
+}
+
+// Returns the part of the booking that's over by then, if there is any.
+pub fn Booking.past(self, until: Moment) -> Booking? {
+  if until <= @period.start { return none }
+  Booking { ..self, period: Period { ..@period, end: min(@period.end, until) } }
 }
 
 // Returns what's left of a booking that's canceled now. One that has begun ends with the current

@@ -207,9 +207,37 @@ pub fn Calendar.cancel(edit self, id: Str, entry: Entry, now: Moment) {
   }
 }
 
-// Saves the booking in place of the entry's.
-pub fn Calendar.change(edit self, id: Str, entry: Entry, booking: Booking) {
+// Saves `rest` in place of what's left of the booking from this minute on. The minutes before stay
+// part of it if its setup is the same, and otherwise become a booking of their own, `past_id`.
+pub fn Calendar.change(
+  edit self,
+  id: Str,
+  entry: Entry,
+  rest: Booking,
+  minute: Moment,
+  past_id: Str,
+) {
+  var booking = rest
+  if entry.booking.past(minute) is some(past) {
+    if rest.has_setup_of(past) {
+      booking.period = Period { start: past.period.start, end: rest.period.end }
+    } else {
+      @entries.insert(past_id, Entry { ..entry, booking: past })
+    }
+  }
+
   @entries.put(id, Entry { ..entry, booking })
+}
+
+// Whether the part of this entry that came before the minute is on record, under any id.
+pub fn Calendar.has_past_of(self, entry: Entry, minute: Moment) -> Bool {
+  past = entry.booking.past(minute) else return true
+  first_minute = Period { start: past.period.start, end: past.period.start + 1m }
+  @during(first_minute).any(((id, booking)) => {
+    @entries.get(id)?.booked_by == entry.booked_by
+      and booking.past(minute)?.period == past.period
+      and booking.has_setup_of(past)
+  })
 }
 
 pub fn Calendar.unfinished_count(self, account_id: Str, now: Moment) -> Size {

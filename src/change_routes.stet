@@ -7,7 +7,7 @@ import zone { Zone }
 import server/http { Request, Response, SignedIn }
 import server/saved_state { Tx }
 import server/verbs { Verbs }
-import ./booking { Attendee, Attendees, Booking, LaserNames }
+import ./booking { Attendee, Attendees, Booking, LaserNames, longest_booking }
 import ./booking_routes {
   Alternative, Confirmation, NewBooking, PeopleNames, Refusal, confirm, furthest_ahead,
 }
@@ -39,13 +39,30 @@ data Changes {
 
 Changes is Json { null_is_none = false }
 
-// Returns the booking that's wanted, in which the only pairs are those that were named.
+fn Changes.moves(self, was: Booking) -> Bool {
+  (@room else was.room) != was.room
+    or (@bench else was.bench) != was.bench
+    or (@start else was.period.start) != was.period.start
+}
+
+// Returns the booking that's wanted from the current minute on, in which the only pairs are those
+// that were named.
 fn Changes.wanted(self, was: Booking, now: Moment) -> Booking {
+  var start = @start else was.period.start
+  end = @end else was.period.end
+  if was.period.start <= now {
+    error.check(
+      now < end <= start + longest_booking,
+      "end must be in the future, and within a week after start",
+    )
+    start = max(start, now.round_down(1m))
+  }
+
   as_new = NewBooking {
     room: @room else was.room,
     bench: @bench else was.bench,
-    start: @start else was.period.start,
-    end: @end else was.period.end,
+    start,
+    end,
     lasers: @lasers else was.lasers,
     people: @people else PeopleNames(was.people.map(attendee => attendee.name)),
   }
@@ -64,6 +81,8 @@ fn Changes.wanted(self, was: Booking, now: Moment) -> Booking {
 data Asker { account_id: Text, role: Int }
 
 type Objection = ended | has_begun | blocked(Obstacle)
+
+// What's accepted is the booking from the current minute on.
 type Decision = accepted(Booking) | refused(Objection)
 
 fn decide(state: State, id: Str, changes: Changes, by: Asker, now: Moment) -> Decision {
@@ -72,11 +91,11 @@ fn decide(state: State, id: Str, changes: Changes, by: Asker, now: Moment) -> De
     fail error.forbidden("only whoever made a booking, or the safety officer, can change it")
   }
 
-  was = entry.booking
-  if was.period.end <= now { return :refused(:ended) }
-  if was.period.start <= now { return :refused(:has_begun) }
+  if entry.booking.period.end <= now { return :refused(:ended) }
+  has_begun = entry.booking.period.start <= now
+  if has_begun and changes.moves(entry.booking) { return :refused(:has_begun) }
 
-  wanted = changes.wanted(was, now)
+  (was, wanted) = (entry.booking.rest(now.round_down(1m)), changes.wanted(entry.booking, now))
   match replan(state.lab, was, wanted, state.calendar.others(wanted.period, except: id)) {
     :ready(booking) => :accepted(booking)
     :blocked(obstacle) => :refused(:blocked(obstacle))
@@ -84,11 +103,11 @@ fn decide(state: State, id: Str, changes: Changes, by: Asker, now: Moment) -> De
 }
 
 // Returns the names of those whose goggles changed, or none if it's refused.
-fn change_if_allowed(edit state: State, tx: Tx, id: Str, changes: Changes) -> List<Name>? {
+fn change_if_allowed(edit state: State, edit tx: Tx, id: Str, changes: Changes) -> List<Name>? {
   by = Asker { account_id: tx.user_id, role: tx.role }
   :accepted(booking) = decide(state, id, changes, by, tx.now) else return none
   entry = state.calendar.entries.get(id) else panic("only a saved booking is accepted")
-  state.calendar.change(id, entry, booking)
+  state.calendar.change(id, entry, booking, tx.now.round_down(1m), past_id: tx.new_id())
   booking.goggles_changed(entry.booking)
 }
 
@@ -100,7 +119,8 @@ data Changed is Json { confirmation: format.Flat<Confirmation>, goggles_changed:
 fn change(caller: SignedIn<Text>, request: Request, id: Str, changes: Changes) -> Response {
   local = settings.Given<Zone>.get()
   saved = database.write(request, caller, (state, tx) => {
-    names = change_if_allowed(edit state, tx, id, changes) else fail error.conflict(code: "refused")
+    names =
+      change_if_allowed(edit state, edit tx, id, changes) else fail error.conflict(code: "refused")
     http.json_of(200, names)
   }) catch e {
     if e.client_code() != "refused" { fail e }
@@ -149,7 +169,10 @@ fn another_time(state: State, id: Str, changes: Changes, now: Moment, local: Zon
 fn Objection.reason(self) -> Reason {
   match self {
     :ended => Reason { code: "ended", message: "it has ended" }
-    :has_begun => Reason { code: "has_begun", message: "it has begun" }
+    :has_begun => Reason {
+      code: "has_begun",
+      message: "it has begun, so its room, bench and start can't change",
+    }
     :blocked(obstacle) => explain(obstacle)
   }
 }

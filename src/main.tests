@@ -586,6 +586,72 @@ test "a repeated change is made once, and still says whose goggles changed" {
   })
 }
 
+// ## Changing a booking that has begun
+
+fn ending(end: Moment) -> Text { json.object().put("end", end).finish() }
+
+fn every_booking(client: TestClient) -> Reply { client.get("/bookings?ending_after={at(0)}") }
+
+test "a running booking can't move, and has to end in the future and within a week of its start" {
+  with_server(() => {
+    ann = add_researcher(set_up_lab(), "ann")
+    path = path_of(ask(ann, "west", 9, 12, ["yag"], ["ann"]))
+    wait(1h)
+    for body in [
+      `{"room":"annex"}`,
+      `{"bench":"east"}`,
+      times(at(10), at(12)),
+      times(at(8), at(12)),
+    ] {
+      expect final_refusal(ann.patch(path, body)) == "has_begun"
+    }
+
+    for end in [at(9), at(10), at(11) + 1s, at(177) + 1m] {
+      expect ann.patch(path, ending(end)).status() == 400
+    }
+
+    expect ann.patch(path, ending(at(10) + 1m)).status() == 200
+    expect ann.patch(path, wanted("west", 9, 177, ["yag"], ["ann"])).status() == 200
+    expect every_booking(ann).int_at("bookings.size") == 1
+  })
+}
+
+test "only what's left of a running booking is judged, and a refusal offers no other time" {
+  with_server(() => {
+    ann = add_researcher(set_up_lab(), "ann")
+    path = path_of(ask(ann, "west", 9, 12, [], ["ann"]))
+    expect ask(ann, "east", 9, 10, [], ["dee"]).status() == 201
+    wait(59m)
+    expect final_refusal(ann.patch(path, `{"people":["ann","dee"]}`)) == "person_busy"
+    wait(1m)
+    expect ann.patch(path, `{"people":["ann","dee"]}`).status() == 200
+  })
+}
+
+test "a running booking is split only if a minute has passed and more than its end or order changes" {
+  with_server(() => {
+    officer = set_up_lab()
+    ann = add_researcher(officer, "ann")
+    path = path_of(ask(ann, "west", 9, 12, ["yag"], ["ann"]))
+    expect ann.patch(path, `{"lasers":["yag","green"],"people":["ann","bo"]}`).status() == 200
+    wait(30m)
+    reordered = ann.patch(path, `{"lasers":["green","yag"],"people":["bo","ann"]}`)
+    expect reordered.json_at("start") == json.encode(at(9))
+    expect every_booking(ann).int_at("bookings.size") == 1
+
+    changed = officer.patch(path, `{"people":["bo"]}`)
+    expect changed.json_at("start") == json.encode(at(9) + 30m)
+    all = every_booking(ann)
+    expect all.int_at("bookings.size") == 2
+      and all.text_at("bookings.1.id") == changed.text_at("id")
+    expect all.text_at("bookings.0.status") == "ended"
+    expect all.json_at("bookings.0.end") == changed.json_at("start")
+    for field in ["booked_by", "room", "bench", "start", "lasers", "people"] {
+      expect all.json_at("bookings.0.{field}") == reordered.json_at(field)
+    }
+  })
+}
+
 // ## When the records change
 
 test "a booking is suspended for as long as the records make it unsafe" {

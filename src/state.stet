@@ -64,8 +64,18 @@ pub State is saved_state.Stored {
 
     tx.guard_rule("a role only changes when an officer takes away another's", only_demotes_others)
 
+    minute = tx.now.round_down(1m)
+    past_stays = entries.all_changes(before.calendar.entries, (_, old_entry, new_entry) => {
+      if old_entry is some(was) and not calendar.has_past_of(was, minute) { return false }
+      before.calendar.has_past_of(new_entry else return true, minute)
+    })
+
+    kept_past = tx.keeps_rule("the minutes that have passed stay as they were", past_stays)
+    proved require kept_past
+
     new_ones_are_safe = entries.all_changes(before.calendar.entries, (id, old_entry, new_entry) => {
       (none, some(entry)) = (old_entry, new_entry) else return true
+      if entry.booking.period.end <= minute { return true }  // The rule above covers it.
       others = calendar.others(entry.booking.period, except: id)
       entry.booked_by == tx.user_id and obstacle(lab, entry.booking, others) is none
     })
@@ -106,7 +116,7 @@ pub State is saved_state.Stored {
     // These are about every saved booking, so they're proved and never run.
     if not tx.skips_proof {
       proved require if before.calendar.has_no_double_booking() { calendar.has_no_double_booking() }
-      proved require alters_one_at_most(before.calendar, calendar)
+      proved require alters_one_at_most(before.calendar, calendar, tx.now)
 
       // Only a change to the records can suspend a booking.
       proved require identical(calendar, before.calendar) or keeps_confirmations(before, after)
@@ -115,22 +125,30 @@ pub State is saved_state.Stored {
 }
 
 fn is_safe_change(after: State, id: Str, was: Entry, entry: Entry, now: Moment) -> Bool {
-  others = after.calendar.others(entry.booking.period, except: id)
+  if was.booking.period.end <= now or entry.booking.period.end <= now { return false }
+  minute = now.round_down(1m)
+  rest = entry.booking.rest(minute)
+  others = after.calendar.others(rest.period, except: id)
   entry.booked_by == was.booked_by
-    and now < was.booking.period.start
-    and obstacle_to_change(after.lab, was.booking, entry.booking, others) is none
+    and obstacle_to_change(after.lab, was.booking.rest(minute), rest, others) is none
 }
 
 pub proof fn a_new_laboratory_has_no_double_booking() {
   claim State {}.calendar.has_no_double_booking()
 }
 
-// Whoever makes, changes or cancels one booking leaves every other as it was.
-spec fn alters_one_at_most(before: Calendar, after: Calendar) -> Bool {
+// Whoever makes, changes or cancels one booking leaves every other as it was. A change may also add
+// a booking that has ended.
+spec fn alters_one_at_most(before: Calendar, after: Calendar, now: Moment) -> Bool {
   every id: Text {
     every other_id: Text {
-      if id != other_id and after.entries.row(id) != before.entries.row(id) {
-        after.entries.row(other_id) == before.entries.row(other_id)
+      if id != other_id
+          and before.entries.row(id) is some(was)
+          and after.entries.row(id) != was
+          and after.entries.row(other_id) != before.entries.row(other_id) {
+        before.entries.row(other_id) is none
+          and after.entries.row(other_id) is some(added)
+          and added.booking.period.end <= now
       }
     }
   }

@@ -108,7 +108,39 @@ test "a booking that has begun stays on record" {
     state_with_booking(8, 12),
     "olga",
     state => state.calendar.entries.remove("first"),
-  ) == safe_change_rule
+  ) == past_rule
+}
+
+const past_rule = "the minutes that have passed stay as they were"
+
+fn rule_against_split(before: State, booked_by: Str, past: Booking) -> Text {
+  broken_rule(before, "olga", state => {
+    save(edit state, "first", "ann", booking_at("west", 9, 12, [], [("bo", "")]))
+    save(edit state, "past", booked_by, past)
+  })
+}
+
+test "the minutes that have passed stay as they were" {
+  before = state_with_booking(8, 12)
+  true_past = booking_at("west", 8, 9, ["yag"], [("ann", "ir-1")])
+  expect rule_against_split(before, "ann", true_past) == ""
+    and rule_against_split(before, "olga", true_past) == past_rule
+  false_past = each(
+    booking_at("west", 7, 9, ["yag"], [("ann", "ir-1")]),
+    booking_at("east", 8, 9, ["yag"], [("ann", "ir-1")]),
+    booking_at("west", 8, 9, [], [("ann", "ir-1")]),
+    booking_at("west", 8, 9, ["yag"], [("ann", "dual-1")]),
+    booking_at("west", 8, 9, ["yag"], [("bo", "ir-1")]),
+  )
+
+  expect rule_against_split(before, "ann", false_past) == past_rule
+  expect broken_rule(before, "ann", state => save(edit state, "more", "ann", false_past))
+    == past_rule
+
+  longer = booking_at("west", 8, 13, ["yag"], [("ann", "ir-1")])
+  expect rule_against(before, "ann", "ann", longer) == ""
+  expect rule_against(before, "ann", "ann", Booking { ..longer, lasers: [] }) == past_rule
+  expect rule_against(before, "ann", "ann", longer.rest(at(9))) == past_rule
 }
 
 test "only its owner or the officer cancels a booking" {
@@ -132,4 +164,15 @@ test "an account has at most 2,000 unfinished bookings" {
   expect broken_rule(before, "ann", state => save(edit state, "last", "ann", one_more))
     == "You have too many bookings."
   expect broken_rule(before, "bo", state => save(edit state, "last", "bo", one_more)) == ""
+}
+
+test "the part that a change splits off isn't one more toward the 2,000" {
+  var before = state_with_booking(8, 12)
+  for i in 12..2_011 {
+    save(edit before, "{i}", "ann", booking_at("west", i, i + 1, [], []))
+  }
+
+  past = booking_at("west", 8, 9, ["yag"], [("ann", "ir-1")])
+  expect before.calendar.unfinished_count("ann", at(9)) == 2_000
+  expect rule_against_split(before, "ann", past) == ""
 }
