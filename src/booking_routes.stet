@@ -206,8 +206,8 @@ fn list_suspended(_: SignedIn<Text>, request: Request) -> Suspensions {
 }
 
 // A query's Bool would also take 1, yes and on.
-type TrueOrFalse = Text where it == "true" or it == "false", "must be true or false"
-data Assurance is http.Query { lasers_off: TrueOrFalse = "false" }
+pub type TrueOrFalse = Text where it == "true" or it == "false", "must be true or false"
+pub data Assurance is http.Query { lasers_off: TrueOrFalse = "false" }
 
 fn cancel(caller: SignedIn<Text>, request: Request, id: Str, said: Assurance) -> Response {
   database.write(request, caller, (state, tx) => {

@@ -7,10 +7,11 @@ import zone { Zone }
 import server/http { Request, Response, SignedIn }
 import server/saved_state { Tx }
 import server/verbs { Verbs }
-import ./booking { Attendee, Attendees, Booking, LaserNames, longest_booking }
+import ./booking { Attendee, Attendees, Booking, LaserNames, Period, has_all, longest_booking }
 import ./booking_routes {
-  Alternative, Confirmation, NewBooking, PeopleNames, Refusal, confirm, furthest_ahead,
+  Alternative, Assurance, Confirmation, NewBooking, PeopleNames, Refusal, confirm, furthest_ahead,
 }
+import ./lab { Lab }
 import ./names { Name }
 import ./planner { plan, refit, replan }
 import ./reasons { Reason, explain }
@@ -78,16 +79,22 @@ fn Changes.wanted(self, was: Booking, now: Moment) -> Booking {
 
 // ## The decision
 
-data Asker { account_id: Text, role: Int }
+data Asker { account_id: Text, role: Int, says_lasers_are_off: Bool }
 
-type Objection = ended | has_begun | blocked(Obstacle)
+type Objection =
+  | ended
+  | has_begun
+  | blocked(Obstacle)
+  | swaps_goggles(lasers: List<Name>)
+  | cuts_beams_short(lasers: List<Name>)
 
 // What's accepted is the booking from the current minute on.
 type Decision = accepted(Booking) | refused(Objection)
 
 fn decide(state: State, id: Str, changes: Changes, by: Asker, now: Moment) -> Decision {
   entry = error.found(state.calendar.entries.get(id))
-  if entry.booked_by != by.account_id and by.role < officer_role {
+  is_own = entry.booked_by == by.account_id
+  if not is_own and by.role < officer_role {
     fail error.forbidden("only whoever made a booking, or the safety officer, can change it")
   }
 
@@ -96,15 +103,51 @@ fn decide(state: State, id: Str, changes: Changes, by: Asker, now: Moment) -> De
   if has_begun and changes.moves(entry.booking) { return :refused(:has_begun) }
 
   (was, wanted) = (entry.booking.rest(now.round_down(1m)), changes.wanted(entry.booking, now))
-  match replan(state.lab, was, wanted, state.calendar.others(wanted.period, except: id)) {
-    :ready(booking) => :accepted(booking)
-    :blocked(obstacle) => :refused(:blocked(obstacle))
+  others = state.calendar.others(wanted.period, except: id)
+  booking = match replan(state.lab, was, wanted, others) {
+    :ready(planned) => planned
+    :blocked(obstacle) => return :refused(:blocked(obstacle))
   }
+
+  if has_begun and not by.says_lasers_are_off {
+    if not booking.goggles_changed(was).is_empty() {
+      return :refused(:swaps_goggles(lasers_at_start(state.lab, booking, others + [was, booking])))
+    }
+
+    if not is_own and cuts_beams_short(was, booking) {
+      return :refused(:cuts_beams_short(was.lasers))
+    }
+  }
+
+  :accepted(booking)
+}
+
+fn cuts_beams_short(was: Booking, booking: Booking) -> Bool {
+  not has_all(booking.lasers, was.lasers)
+    or (booking.period.end < was.period.end and not was.lasers.is_empty())
+}
+
+// Returns the sources' lasers that reach the target's bench as it starts.
+fn lasers_at_start(lab: Lab, target: Booking, sources: [Booking]) -> List<Name> {
+  room = lab.room(target.room)
+  names = sources
+    .filter(source => source.room == target.room and source.period.start <= target.period.start)
+    .flat_map(source => source.lasers.filter(name => {
+      lab.laser(name).beams.any(beam => room.reaches(beam, source.bench, target.bench))
+    }))
+
+  Set.of(names).keys().sorted()
 }
 
 // Returns the names of those whose goggles changed, or none if it's refused.
-fn change_if_allowed(edit state: State, edit tx: Tx, id: Str, changes: Changes) -> List<Name>? {
-  by = Asker { account_id: tx.user_id, role: tx.role }
+fn change_if_allowed(
+  edit state: State,
+  edit tx: Tx,
+  id: Str,
+  changes: Changes,
+  lasers_off: Bool,
+) -> List<Name>? {
+  by = Asker { account_id: tx.user_id, role: tx.role, says_lasers_are_off: lasers_off }
   :accepted(booking) = decide(state, id, changes, by, tx.now) else return none
   entry = state.calendar.entries.get(id) else panic("only a saved booking is accepted")
   state.calendar.change(id, entry, booking, tx.now.round_down(1m), past_id: tx.new_id())
@@ -116,15 +159,22 @@ fn change_if_allowed(edit state: State, edit tx: Tx, id: Str, changes: Changes) 
 data Changed is Json { confirmation: format.Flat<Confirmation>, goggles_changed: List<Name> }
 
 // As for a new booking, the reply is worked out after the write.
-fn change(caller: SignedIn<Text>, request: Request, id: Str, changes: Changes) -> Response {
-  local = settings.Given<Zone>.get()
+fn change(
+  caller: SignedIn<Text>,
+  request: Request,
+  id: Str,
+  said: Assurance,
+  changes: Changes,
+) -> Response {
+  (lasers_off, local) = (said.lasers_off == "true", settings.Given<Zone>.get())
   saved = database.write(request, caller, (state, tx) => {
-    names =
-      change_if_allowed(edit state, edit tx, id, changes) else fail error.conflict(code: "refused")
+    names = change_if_allowed(edit state, edit tx, id, changes, lasers_off)
+      else fail error.conflict(code: "refused")
     http.json_of(200, names)
   }) catch e {
     if e.client_code() != "refused" { fail e }
-    (by, now) = (Asker { account_id: caller.id, role: caller.role }, Clock.now())
+    by = Asker { account_id: caller.id, role: caller.role, says_lasers_are_off: lasers_off }
+    now = Clock.now()
     refusal = database.read(request, state => refuse(state, id, changes, by, now, local))
     return http.json(409, json.encode(refusal))
   }
@@ -174,5 +224,15 @@ fn Objection.reason(self) -> Reason {
       message: "it has begun, so its room, bench and start can't change",
     }
     :blocked(obstacle) => explain(obstacle)
+    :swaps_goggles(lasers) => may_be_on("all the lasers that reach its bench", lasers)
+    :cuts_beams_short(lasers) => may_be_on("its lasers", lasers)
+  }
+}
+
+fn may_be_on(which: Str, lasers: [Name]) -> Reason {
+  names = if lasers.is_empty() { "none is booked" } else { lasers.join(", ") }
+  Reason {
+    code: "lasers_may_be_on",
+    message: "this booking has begun, so see that {which} are off ({names}), and then repeat the request with ?lasers_off=true",
   }
 }

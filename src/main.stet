@@ -18,8 +18,9 @@ import ./change_routes
 import ./record_routes
 import ./state { database, officer_role }
 
-// That's where the rule about lasers that may be on is kept.
+// That's where the rules about lasers that may be on are kept.
 claim never uses calendar.Calendar.cancel except [booking_routes.cancel_if_allowed]
+claim never uses calendar.Calendar.change except [change_routes.change_if_allowed]
 
 fn add_routes(edit router: http.Router<Text>) {
   accounts.add_routes(edit router)

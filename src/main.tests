@@ -459,6 +459,9 @@ test "lasers_off is true or false, and nothing else" {
     values = ["=maybe", "=", "", "=1", "=0", "=on", "=yes", "=TRUE", "=false&lasers_off=true"]
     for client in [officer, ann] {
       expect values.filter(value => client.delete("{path}?lasers_off{value}").status() != 400) == []
+      for value in values {
+        expect client.patch("{path}?lasers_off{value}", ending(at(11))).status() == 400
+      }
     }
 
     expect ann.get(path).json_at("end") == json.encode(at(12))
@@ -648,6 +651,73 @@ test "a running booking is split only if a minute has passed and more than its e
     expect all.json_at("bookings.0.end") == changed.json_at("start")
     for field in ["booked_by", "room", "bench", "start", "lasers", "people"] {
       expect all.json_at("bookings.0.{field}") == reordered.json_at(field)
+    }
+  })
+}
+
+// Returns what a refusal says to see to.
+fn lasers_to_see_to(refusal: Reply) -> Text {
+  expect final_refusal(refusal) == "lasers_may_be_on"
+  refusal.text_at("message")
+    .trim_prefix("this booking has begun, so see that ")
+    .trim_suffix(", and then repeat the request with ?lasers_off=true")
+}
+
+test "nobody's goggles change in a running booking until the lasers that reach its bench are off" {
+  with_server(() => {
+    officer = set_up_lab()
+    ann = add_researcher(officer, "ann")
+    path = path_of(ask(ann, "east", 9, 12, [], ["ann"]))
+    naming = `{"goggles":{"ann":"ir-1"}}`
+    expect lasers_to_see_to(ann.patch(path, naming))
+      == "all the lasers that reach its bench are off (none is booked)"
+    expect ann.patch("{path}?lasers_off=true", naming).status() == 200
+
+    // The curtain stops green, and the neighbor doesn't count until it begins.
+    expect ask(ann, "west", 10, 12, ["yag", "green"], ["bo"]).status() == 201
+    swap = `{"goggles":{"ann":"dual-2"}}`
+    expect lasers_to_see_to(ann.patch(path, swap)).ends_with("(none is booked)")
+    wait(1h)
+    before = every_booking(ann).body
+    for refusal in [officer.patch(path, swap), ann.patch("{path}?lasers_off=false", swap)] {
+      expect lasers_to_see_to(refusal) == "all the lasers that reach its bench are off (yag)"
+    }
+
+    expect final_refusal(ann.patch(path, `{"goggles":{"ann":"green-1"}}`)) == "no_eyewear"
+    expect every_booking(ann).body == before
+    expect ann.patch("{path}?lasers_off=true", swap).json_at("goggles_changed") == `["ann"]`
+  })
+}
+
+test "only its maker cuts a running booking's beams short without saying that they're off" {
+  with_server(() => {
+    officer = set_up_lab()
+    (ann, bo) = (add_researcher(officer, "ann"), add_researcher(officer, "bo"))
+    path = path_of(ask(ann, "west", 9, 12, ["yag"], ["ann"]))
+    expect ask(ann, "middle", 9, 12, ["green"], ["bo"]).status() == 201
+    cut = each(ending(at(11)), `{"lasers":[]}`)
+    expect lasers_to_see_to(officer.patch(path, cut)) == "its lasers are off (yag)"
+    expect bo.patch("{path}?lasers_off=true", cut).status() == 403
+
+    expect lasers_to_see_to(officer.patch(path, `{"lasers":[],"goggles":{"ann":"green-1"}}`))
+      == "all the lasers that reach its bench are off (green, yag)"
+
+    (client, query) = if each(true, false) { (ann, "") } else { (officer, "?lasers_off=true") }
+    expect client.patch("{path}{query}", cut).status() == 200
+  })
+}
+
+test "an officer needs no assurance for her own booking, one with no laser or one that's to come" {
+  with_server(() => {
+    officer = set_up_lab()
+    ann = add_researcher(officer, "ann")
+    for confirmation in [
+      ask(officer, "east", 9, 12, ["green"], ["ann"]),
+      ask(ann, "west", 9, 12, [], ["dee"]),
+      ask(ann, "table", 10, 12, ["annex-green"], ["bo"]),
+    ] {
+      cut = json.object().put("end", at(11)).put("lasers", List<Text>()).finish()
+      expect officer.patch(path_of(confirmation), cut).status() == 200
     }
   })
 }
