@@ -7,10 +7,11 @@ import time
 import server/access_test { Customer }
 import server/request_search
 import server/scenarios { Reply, TestClient, anonymous, as_user, kill, start, wait }
-import ./lab { Lab }
+import ./lab { Goggles, Lab }
 import ./model { Diary, Visit }
+import ./optics { Nanometers }
 import ./random_lab { booking_for, lab_for, minute, random_step, random_world }
-import ./sample_lab { at, sample_lab, trained }
+import ./sample_lab { at, band, sample_lab, trained }
 
 with scenarios
 
@@ -939,6 +940,144 @@ test "a pair is withdrawn, the officer cancels bookings, and then she is replace
     a_pair_is_withdrawn(olga, ann, bo)
     the_officer_cancels(olga, ann, bo)
     the_officer_is_replaced(olga)
+  })
+}
+
+// ## The owner's cases for changing a booking, which also run in order
+
+fn put_pair(olga: TestClient, name: Str, from_nm: Int, to_nm: Int, in_service: Bool = true) {
+  pair = Goggles { rating: [band(Nanometers(from_nm), Nanometers(to_nm), 6)], in_service }
+  expect olga.put("/goggles/{name}", json.encode(pair)).status() == 200
+}
+
+fn put_infrared_pairs(olga: TestClient, numbers: [Int], in_service: Bool) {
+  for n in numbers { put_pair(olga, "ir-{n}", 1000, 1100 + n, in_service) }
+}
+
+fn enter_lab_with_spares(olga: TestClient) {
+  enter_owners_lab(olga)
+  expect olga.put("/lasers/fiber", olga.get("/lasers").json_at("yag")).status() == 200
+  expect olga.put("/people/cy", olga.get("/people").json_at("ann")).status() == 200
+  put_infrared_pairs(olga, [1, 2, 3, 4, 5], in_service: true)
+  put_pair(olga, "vis", 400, 700)
+}
+
+fn march_4(hour: Int) -> Moment { ten_in_march_2030(4) + 1h * (hour - 10) }
+
+// Returns a booking's people and pairs, as in "cy ir-2, ann ir-1".
+fn wearers(reply: Reply, path: Str = "") -> Text {
+  expect reply.status() is 200 | 201
+  List
+    .filled_by(reply.int_at("{path}people.size"), i => {
+      pair = reply.json_at("{path}people.{i}.goggles").trim_chars(`"`)
+      "{reply.text_at("{path}people.{i}.name")} {pair}"
+    })
+    .join(", ")
+}
+
+// Case 1 and case 2. Returns the paths of Ann's booking and Bo's.
+fn ann_moves_her_booking(ann: TestClient, bo: TestClient) -> (Text, Text) {
+  his = bo.post("/bookings", wanted_from(march_4(8), 2h, "east", [], ["bo"]))
+  booked = ann.post("/bookings", wanted_from(march_4(10), 2h, "west", ["yag"], ["ann"]))
+  expect wearers(his) == "bo null" and wearers(booked) == "ann ir-1"
+  hers = path_of(booked)
+  later = `{"start":"2030-03-04T11:00:00Z","end":"2030-03-04T13:00:00Z","people":["cy","ann"]}`
+  moved = ann.patch(hers, later)
+  expect moved.status() == 200 and moved.text_at("id") == booked.text_at("id")
+  expect wearers(moved) == "cy ir-2, ann ir-1" and moved.json_at("goggles_changed") == "[]"
+  expect bo.patch(hers, later).status() == 403
+
+  before = ann.get(hers).body
+  earlier = ann.patch(hers, times(march_4(9), march_4(11)))
+  expect earlier.status() == 409 and earlier.text_at("error") == "no_eyewear"
+  expect earlier.json_at("alternative.start") == json.encode(march_4(10))
+  expect earlier.json_at("alternative.end") == json.encode(march_4(12))
+  expect final_refusal(ann.patch(hers, `{"people":["ann","dee"]}`)) == "no_training"
+  expect ann.get(hers).body == before
+  (hers, path_of(his))
+}
+
+// Case 3.
+fn bo_lets_her_laser_in(ann: TestClient, hers: Str, bo: TestClient, his: Str) {
+  named = bo.patch(his, `{"goggles":{"bo":"ir-3"}}`)
+  expect wearers(named) == "bo ir-3" and named.json_at("goggles_changed") == `["bo"]`
+  expect wearers(ann.patch(hers, times(march_4(9), march_4(11)))) == "cy ir-2, ann ir-1"
+  expect final_refusal(bo.patch(his, `{"goggles":{"bo":"ir-1"}}`)) == "goggles_taken"
+  expect final_refusal(bo.patch(his, `{"goggles":{"bo":"vis"}}`)) == "no_eyewear"
+  expect final_refusal(bo.patch(his, `{"goggles":{"bo":"ir-9"}}`)) == "goggles_unavailable"
+  expect bo.patch(his, `{"goggles":{"dee":"ir-4"}}`).status() == 400
+  expect wearers(bo.get(his)) == "bo ir-3"
+}
+
+// Case 4.
+fn both_replace_a_pair(olga: TestClient, ann: TestClient, hers: Str, bo: TestClient, his: Str) {
+  expect wearers(bo.patch(his, `{"lasers":["fiber"]}`)) == "bo ir-3"
+  put_infrared_pairs(olga, [1, 3], in_service: false)
+  expect olga.get("/suspended").int_at("suspended.size") == 2
+
+  first = ann.patch(hers, `{}`)
+  expect wearers(first) == "cy ir-2, ann ir-4" and first.json_at("goggles_changed") == `["ann"]`
+  expect first.text_at("status") == "suspended"
+  second = bo.patch(his, `{}`)
+  expect wearers(second) == "bo ir-5" and second.text_at("status") == "confirmed"
+  expect olga.get("/suspended").int_at("suspended.size") == 0
+  put_infrared_pairs(olga, [1, 3], in_service: true)
+}
+
+// Case 5 and case 6. Returns the booking's path and its end.
+fn an_experiment_overruns(ann: TestClient) -> (Text, Moment) {
+  began = Clock.now().round_down(1m)
+  booked = ann.post("/bookings", wanted_from(began, 1h, "west", ["yag"], ["ann"]))
+  expect wearers(booked) == "ann ir-1"
+  running = path_of(booked)
+  wait(1m)
+  longer = ann.patch(running, ending(began + 2h))
+  expect wearers(longer) == "ann ir-1" and longer.json_at("start") == json.encode(began)
+  expect every_booking(ann).int_at("bookings.size") == 3
+  expect final_refusal(ann.patch(running, `{"bench":"east"}`)) == "has_begun"
+
+  joined = ann.patch(running, `{"people":["ann","cy"]}`)
+  expect wearers(joined) == "ann ir-1, cy ir-2" and joined.text_at("id") == booked.text_at("id")
+  expect joined.json_at("start") == json.encode(began + 1m)
+  all = every_booking(ann)
+  expect all.int_at("bookings.size") == 4 and all.text_at("bookings.0.status") == "ended"
+  expect all.json_at("bookings.0.start") == json.encode(began)
+  expect all.json_at("bookings.0.end") == json.encode(began + 1m)
+  expect all.json_at("bookings.0.lasers") == `["yag"]` and wearers(all, "bookings.0.") == "ann ir-1"
+  expect all.text_at("bookings.0.booked_by") == "ann"
+  expect final_refusal(ann.patch("/bookings/{all.text_at("bookings.0.id")}", `{}`)) == "ended"
+  (running, began + 2h)
+}
+
+// Case 7 and case 8.
+fn the_lasers_have_to_be_off(olga: TestClient, ann: TestClient, running: Str, end: Moment) {
+  put_infrared_pairs(olga, [1], in_service: false)
+  expect final_refusal(ann.patch(running, `{}`)) == "lasers_may_be_on"
+  saved = ann.get(running)
+  expect saved.text_at("status") == "suspended" and wearers(saved) == "ann ir-1, cy ir-2"
+  mended = ann.patch("{running}?lasers_off=true", `{}`)
+  expect wearers(mended) == "ann ir-3, cy ir-2" and mended.json_at("goggles_changed") == `["ann"]`
+  expect mended.text_at("status") == "confirmed"
+
+  expect olga.patch(running, ending(end + 10m)).status() == 200
+  for body in [ending(end), `{"lasers":[]}`] {
+    expect final_refusal(olga.patch(running, body)) == "lasers_may_be_on"
+  }
+
+  dark = olga.patch("{running}?lasers_off=true", `{"lasers":[]}`)
+  expect dark.text_at("booked_by") == "ann" and wearers(dark) == "ann ir-3, cy ir-2"
+}
+
+test "bookings are moved, given other pairs, and changed as they run" {
+  with_server(() => {
+    olga = log_in("olga")
+    enter_lab_with_spares(olga)
+    (ann, bo) = (add_researcher(olga, "ann"), add_researcher(olga, "bo"))
+    (hers, his) = ann_moves_her_booking(ann, bo)
+    bo_lets_her_laser_in(ann, hers, bo, his)
+    both_replace_a_pair(olga, ann, hers, bo, his)
+    (running, end) = an_experiment_overruns(ann)
+    the_lasers_have_to_be_off(olga, ann, running, end)
   })
 }
 
