@@ -1227,6 +1227,59 @@ test "whatever fails, a confirmed booking is kept, and a retry doesn't clash wit
   })
 }
 
+test "when two bookings move to one time at once, the one that's refused has what it had" {
+  with_server(() => {
+    ann = add_researcher(set_up_lab(), "ann")
+    paths = [10, 12].map(hour => path_of(ask(ann, "west", hour, hour + 1, ["yag"], ["ann"])))
+    before = paths.map(path => ann.get(path).body)
+    statuses = simulate(only: [], () => tasks.map_index(2, i => {
+      ann.patch(paths[i], times(at(14), at(15))).status()
+    }))
+
+    expect statuses.sorted() == [200, 409]
+    for i in 0..2 {
+      expect (ann.get(paths[i]).body == before[i]) == (statuses[i] == 409)
+    }
+  })
+}
+
+test "nobody can take a booking's place while it's being changed" {
+  with_server(() => {
+    officer = set_up_lab()
+    ann = add_researcher(officer, "ann")
+    path = path_of(ask(ann, "west", 10, 12, ["yag"], ["ann"]))
+    statuses = simulate(only: [], () => tasks.map_index(4, i => match i {
+      0 => ann.patch(path, `{"bench":"east","people":["dee"]}`).status()
+      1 => ann.patch(path, `{"people":["ann","cy"]}`).status()
+      2 => officer.patch(path, ending(at(13))).status()
+      else => ask(officer, "west", 10, 12, [], ["bo"]).status()
+    }))
+
+    // Neither of the changes that were accepted undoes the other.
+    saved = ann.get(path)
+    expect statuses == [409, 200, 200, 409] and saved.json_at("end") == json.encode(at(13))
+    expect wearers(saved) == "ann dual-1, cy dual-2"
+  })
+}
+
+test "whatever fails, a running booking is split whole or not at all" {
+  with_server(() => {
+    ann = add_researcher(set_up_lab(), "ann")
+    path = path_of(ask(ann, "west", 9, 100, ["yag"], ["ann"]))
+    wait(30m)
+    before = every_booking(ann).body
+    reply = simulate(() => ann.patch(path, `{"people":["ann","bo"]}`))
+    all = every_booking(ann)
+    if reply.end is :status(200) or all.body != before {
+      expect all.int_at("bookings.size") == 2
+      expect all.json_at("bookings.0.start") == json.encode(at(9))
+      expect all.json_at("bookings.0.end") == all.json_at("bookings.1.start")
+      expect wearers(all, "bookings.0.") == "ann dual-1"
+      expect wearers(all, "bookings.1.") == "ann dual-1, bo dual-2"
+    }
+  })
+}
+
 // Everyone shares the laboratory, so a customer is just a researcher with a booking.
 fn set_up_customer(name: Str) -> Customer {
   officer = set_up_lab()
@@ -1237,7 +1290,8 @@ fn set_up_customer(name: Str) -> Customer {
   researcher =
     as_user(name).with_login(add_researcher(officer, name).post("/password", change.finish()))
   hour = 30 + officer.get("/bookings").int_at("bookings.size")
-  expect ask(researcher, "west", hour, hour + 1, ["yag"], ["ann"]).status() == 201
+  path = path_of(ask(researcher, "west", hour, hour + 1, ["yag"], ["ann"]))
+  expect researcher.patch(path, `{"people":["ann","bo"],"goggles":{"bo":"ir-1"}}`).status() == 200
   expect researcher.get("/rooms/optics/sign").status() == 200
   expect researcher.get("/lasers/yag/areas").status() == 200
 
