@@ -4,7 +4,7 @@ import random
 import zone { Zone }
 import server/members { Members }
 import ./booking { Period }
-import ./model { Diary, Visit, last_start }
+import ./model { Diary, Step, Visit, last_start }
 import ./random_lab { booking_for, lab_for, minute, name, random_step, random_world }
 import ./sample_lab { id_of_ann, sample_accounts }
 import ./search { first_opening }
@@ -12,7 +12,7 @@ import ./sign { door_sign }
 import ./state { State }
 import ./views { suspensions, view }
 
-fn time_in(diary: Diary) -> Moment { minute(diary.now) + 30s }
+pub fn time_in(diary: Diary) -> Moment { minute(diary.now) + 30s }
 
 fn book_in_both(edit state: State, edit diary: Diary, id: Str, booked_by: Str, visit: Visit) {
   (wanted, fit) = (booking_for(visit), diary.first_fit(visit))
@@ -26,7 +26,22 @@ fn book_in_both(edit state: State, edit diary: Diary, id: Str, booked_by: Str, v
   }
 }
 
-fn expect_same_bookings(state: State, accounts: Members, diary: Diary) {
+pub fn step_in_both(edit state: State, edit diary: Diary, step: Step, new_id: Str, maker: Str) {
+  match step {
+    :book(visit) => book_in_both(edit state, edit diary, new_id, maker, visit)
+    :cancel(which, by) => if diary.pick(which) is some(id) and diary.cancel(id, by) is none {
+      entry = state.calendar.entries.get(id) else panic("the service has it too")
+      state.calendar.cancel(id, entry, time_in(diary))
+    }
+    :change_records(world) => {
+      state.lab = lab_for(world)
+      diary.world = world
+    }
+    :next_minute => diary.now += 1
+  }
+}
+
+pub fn expect_same_bookings(state: State, accounts: Members, diary: Diary) {
   expect state.calendar.entries.size() == diary.visits.size
   for id, visit in diary.visits {
     expect state.calendar.entries.get(id)?.booking == booking_for(visit)
@@ -53,19 +68,8 @@ test "the service books, refuses, offers times, suspends and writes signs as the
   var state = State { lab: lab_for(diary.world) }
   accounts = sample_accounts()
   for number in 0..30 {
-    match random_step(edit rng, diary) {
-      :book(visit) => book_in_both(edit state, edit diary, "{number}", id_of_ann(accounts), visit)
-      :cancel(which, by) => if diary.pick(which) is some(id) and diary.cancel(id, by) is none {
-        entry = state.calendar.entries.get(id) else panic("the service has it too")
-        state.calendar.cancel(id, entry, time_in(diary))
-      }
-      :change_records(world) => {
-        state.lab = lab_for(world)
-        diary.world = world
-      }
-      :next_minute => diary.now += 1
-    }
-
+    step = random_step(edit rng, diary)
+    step_in_both(edit state, edit diary, step, "{number}", id_of_ann(accounts))
     expect_same_bookings(state, accounts, diary)
     from = rng.below(diary.now + 5)
     expect_same_signs(state, diary, from, from + 1 + rng.below(6))

@@ -8,9 +8,11 @@ import server/access_test { Customer }
 import server/request_search
 import server/scenarios { Reply, TestClient, anonymous, as_user, kill, start, wait }
 import ./lab { Goggles, Lab }
-import ./model { Diary, Visit }
+import ./model { Diary, Sender, Visit, Wish }
 import ./optics { Nanometers }
-import ./random_lab { booking_for, lab_for, minute, random_step, random_world }
+import ./random_lab {
+  body_for, booking_for, lab_for, minute, random_patch, random_step, random_world,
+}
 import ./sample_lab { at, band, sample_lab, trained }
 
 with scenarios
@@ -1114,15 +1116,18 @@ fn expect_bookings(reply: Reply, field: Str, diary: Diary, ids: [Text]) {
   for path in paths { expect_booking(reply, path, diary) }
 }
 
+fn pairs_in(reply: Reply) -> List<Int?> {
+  List.filled_by(
+    reply.int_at("people.size"),
+    i => reply.json_at("people.{i}.goggles").trim_chars(`"`).to_int(),
+  )
+}
+
 fn book_in_both(client: TestClient, edit diary: Diary, visit: Visit) {
   (reply, fit) = (client.post("/bookings", request_for(visit)), diary.first_fit(visit))
   expect reply.status() == if fit == visit { 201 } else { 409 }
   if fit == visit {
-    pairs = List.filled_by(
-      visit.people.size,
-      i => reply.json_at("people.{i}.goggles").trim_chars(`"`).to_int(),
-    )
-    diary.add(reply.text_at("id"), visit, pairs)
+    diary.add(reply.text_at("id"), visit, pairs_in(reply))
     expect_booking(reply, "", diary)
     diary.expect_sign(reply.text_at("door_sign"), visit.room, visit.from, visit.to)
   } else if fit is some(later) {
@@ -1136,6 +1141,40 @@ fn book_in_both(client: TestClient, edit diary: Diary, visit: Visit) {
   } else {
     expect reply.json_at("alternative") == "null"
   }
+}
+
+fn change_in_both(client: TestClient, edit diary: Diary, id: Str, wish: Wish, by: Sender) {
+  reply = client.patch("/bookings/{id}?lasers_off={by.lasers_off}", body_for(wish))
+  match diary.judge(id, wish, by) {
+    :invalid => expect reply.status() == 400
+    :refused(code) => expect final_refusal(reply) == code
+    :blocked(none) => expect final_refusal(reply) != "try_again"
+    :blocked(some(later)) => {
+      expect reply.status() == 409
+      expect reply.json_at("alternative.start") == json.encode(minute(later.from))
+      expect reply.json_at("alternative.end") == json.encode(minute(later.to))
+
+      // Its sign is the one that taking it gives.
+      offer = Wish { ..wish, from: later.from, to: later.to }
+      taken = client.patch("/bookings/{id}", body_for(offer))
+      expect_change(client, taken, edit diary, id, offer)
+      expect taken.text_at("door_sign") == reply.text_at("alternative.door_sign")
+    }
+    :accepted => expect_change(client, reply, edit diary, id, wish)
+  }
+}
+
+fn expect_change(client: TestClient, reply: Reply, edit diary: Diary, id: Str, wish: Wish) {
+  expect reply.status() == 200 and reply.text_at("id") == id
+  all = every_booking(client)
+  ids = List.filled_by(all.int_at("bookings.size"), i => all.text_at("bookings.{i}.id"))
+  swapped = diary.change(id, wish, pairs_in(reply), ids)
+  expect reply.json_at("goggles_changed") == json.encode(swapped.map(person => "{person}"))
+  expect_booking(reply, "", diary)
+  expect_bookings(all, "bookings", diary, diary.visits.keys())
+
+  visit = diary.visits[id]
+  diary.expect_sign(reply.text_at("door_sign"), visit.room, visit.from, visit.to)
 }
 
 fn expect_same_lab(client: TestClient, diary: Diary) {
@@ -1187,6 +1226,10 @@ test "the server's replies agree with the model" (seed: u64) {
       }
 
       expect_same_lab(ann, diary)
+      if random_patch(edit rng, diary) is some((id, wish, by)) {
+        change_in_both(if by.is_maker { ann } else { officer }, edit diary, id, wish, by)
+        expect_same_lab(ann, diary)
+      }
     }
   })
 }

@@ -38,7 +38,8 @@ pub fn Hall.lets_through(self, ray: Ray, from: Int, to: Int) -> Bool {
   not between.any(screen => stops(screen.rating, ray))
 }
 
-fn World.spares(self, source: Visit, target: Visit, minute: Int) -> Bool {
+// With no minute, it leaves training out.
+fn World.spares(self, source: Visit, target: Visit, minute: Int?) -> Bool {
   if source.room != target.room { return true }
   for number in source.lasers {
     laser = @lasers[number]
@@ -47,7 +48,8 @@ fn World.spares(self, source: Visit, target: Visit, minute: Int) -> Bool {
       for i, person in target.people {
         pair = @pairs[target.pairs[i] else return false]
         if not pair.in_service or not stops(pair.rating, ray) { return false }
-        held = @training[person].filter(pass => minute < pass.until).map(pass => pass.course)
+        now = minute else continue
+        held = @training[person].filter(pass => now < pass.until).map(pass => pass.course)
         if not laser.courses.all(course => held.has(course)) { return false }
       }
     }
@@ -144,13 +146,144 @@ pub fn Diary.cancel(edit self, id: Str, by: Canceler) -> Text? {
 pub fn Diary.status(self, id: Str) -> Text {
   visit = @visits[id]
   if visit.to <= @now { return "ended" }
-  others = @visits.keys().filter(other => other != id).map(other => @visits[other])
-  is_safe = @world.allows(Visit { ..visit, from: max(visit.from, @now) }, others)
+  is_safe = @world.allows(Visit { ..visit, from: max(visit.from, @now) }, @others(id))
   if is_safe { "confirmed" } else { "suspended" }
 }
 
 pub fn Diary.suspended(self) -> List<Text> {
   @visits.keys().filter(id => @status(id) == "suspended").sorted()
+}
+
+// ## Changing a visit
+
+pub data Wish {
+  place: (Int, Int)?,  // a room and a bench
+  from: Int?,
+  to: Int?,
+  lasers: List<Int>?,
+  people: List<Int>?,
+  named: Map<Int, Int>,  // a pair for each person
+}
+
+pub data Sender { is_maker: Bool, lasers_off: Bool }
+pub type Verdict = invalid | refused(code: Text) | blocked(offer: Visit?) | accepted
+
+fn Visit.pair_of(self, person: Int) -> Int? { @pairs[try @people.find(person)] }
+
+// Whether this pair, or none, would do for anyone in the visit.
+fn World.would_do(self, visit: Visit, choice: Int?, others: [Visit]) -> Bool {
+  present = others.filter(other => other.from < visit.to and visit.from < other.to)
+  if choice is some(pair) {
+    if pair >= @pairs.size or not @pairs[pair].in_service { return false }
+    if present.any(other => other.pairs.has(choice)) { return false }
+  }
+
+  wearer = Visit { ..visit, people: [0], pairs: [choice] }
+  (present + [visit]).all(source => @spares(source, wearer, none))
+}
+
+// Returns every way to give pairs to those who have yet to get one. The service may choose any.
+fn World.ways(self, was: Visit, wish: Wish, visit: Visit, others: [Visit]) -> List<Visit> {
+  person = visit.people.get(visit.pairs.size) else return [visit]
+  var choices: List<Int?> = []
+  if wish.named.get(person) is some(pair) {
+    choices.push(pair)
+  } else if was.pair_of(person) is some(pair)
+      and not wish.named.values().has(pair)
+      and @would_do(visit, pair, others) {
+    choices.push(pair)
+  } else if @would_do(visit, none, others) {
+    choices.push(none)
+  } else {
+    for pair in 0..@pairs.size { choices.push(pair) }
+  }
+
+  choices
+    .filter(pair => @would_do(visit, pair, others) and (pair is none or not visit.pairs.has(pair)))
+    .flat_map(pair => @ways(was, wish, Visit { ..visit, pairs: visit.pairs + [pair] }, others))
+}
+
+fn Visit.with_wish(self, wish: Wish) -> Visit {
+  (room, bench) = wish.place else (@room, @bench)
+  Visit {
+    room,
+    bench,
+    from: wish.from else @from,
+    to: wish.to else @to,
+    lasers: wish.lasers else @lasers,
+    people: wish.people else @people,
+    pairs: [],
+  }
+}
+
+fn Visit.in_order(self) -> Visit {
+  Visit { ..self, lasers: @lasers.sorted(), people: @people.sorted(), pairs: [] }
+}
+
+fn Diary.others(self, id: Str) -> List<Visit> {
+  @visits.keys().filter(other => other != id).map(other => @visits[other])
+}
+
+// Returns what the visit may become, from the current minute on.
+fn Diary.outcomes(self, id: Str, wish: Wish) -> List<Visit> {
+  (was, others) = (@visits[id], @others(id))
+  wanted = was.with_wish(wish)
+  only_pairs = wanted.in_order() == was.in_order()
+  @world.ways(was, wish, Visit { ..wanted, from: max(wanted.from, @now) }, others)
+    .filter(way => only_pairs or @world.allows(way, others))
+}
+
+fn swapped(was: Visit, visit: Visit) -> List<Int> {
+  visit.people.filter(person => {
+    was.people.has(person) and was.pair_of(person) != visit.pair_of(person)
+  })
+}
+
+pub fn Diary.judge(self, id: Str, wish: Wish, by: Sender) -> Verdict {
+  was = @visits[id]
+  (wanted, has_begun) = (was.with_wish(wish), was.from <= @now)
+  if was.to <= @now { return :refused("ended") }
+  if has_begun and (wanted.room, wanted.bench, wanted.from) != (was.room, was.bench, was.from) {
+    return :refused("has_begun")
+  }
+
+  if wanted.to <= max(wanted.from, @now)
+      or (not has_begun and wanted.from < @now)
+      or wish.named.keys().any(person => not wanted.people.has(person))
+      or Set.of(wish.named.values()).size < wish.named.size {
+    return :invalid
+  }
+
+  outcome = @outcomes(id, wish).first() else {
+    if has_begun or not wish.named.is_empty() { return :blocked(none) }
+    return :blocked(@world.first_fit(wanted, @others(id)))
+  }
+
+  cuts_a_beam = was.lasers.any(laser => not wanted.lasers.has(laser) or wanted.to < was.to)
+  is_risky = swapped(was, outcome) != [] or (cuts_a_beam and not by.is_maker)
+  if has_begun and is_risky and not by.lasers_off {
+    :refused("lasers_may_be_on")
+  } else {
+    :accepted
+  }
+}
+
+// Takes the pairs that the service chose and the ids that it now has. Returns `goggles_changed`.
+pub fn Diary.change(edit self, id: Str, wish: Wish, pairs: [Int?], ids: [Text]) -> List<Int> {
+  was = copy @visits[id]
+  whole = Visit { ..was.with_wish(wish), pairs }
+  rest = Visit { ..whole, from: max(whole.from, @now) }
+  expect @outcomes(id, wish).has(rest)
+
+  is_as_before =
+    Visit { ..whole, to: was.to }.in_order() == was.in_order() and swapped(was, whole) == []
+  @visits[id] = if is_as_before { whole } else { rest }
+  if was.from < @now and not is_as_before {
+    past_id = ids.first_where(other => not @visits.has(other)) else panic("the past has an id")
+    @visits[past_id] = Visit { ..was, to: @now }
+  }
+
+  swapped(was, whole)
 }
 
 // ## The door sign

@@ -1,9 +1,11 @@
 // Random laboratories for the model, and how the service is told of them.
+import json
 import random { Rng }
 import ./booking { Attendee, Attendees, Booking, LaserNames, Period }
 import ./lab { Certificate, Goggles, Lab, Laser, Person }
 import ./model {
-  Canceler, Densities, Diary, Hall, Pair, Pass, Ray, Screen, Source, Step, Visit, World,
+  Canceler, Densities, Diary, Hall, Pair, Pass, Ray, Screen, Sender, Source, Step, Visit, Wish,
+  World,
 }
 import ./names { Name }
 import ./optics { Band, Nanometers, OpticalDensity }
@@ -106,6 +108,41 @@ pub fn random_step(edit rng: Rng, diary: Diary) -> Step {
   }
 }
 
+fn sometimes<T>(edit rng: Rng, take value: T) -> T? {
+  if rng.below(4) == 0 { value } else { none }
+}
+
+// Lasers and people may come in another order, and pair 5 isn't on record.
+fn random_wish(edit rng: Rng, was: Visit, now: Int) -> Wish {
+  fresh = random_visit(edit rng, now)
+  lasers = some_of(edit rng, if rng.below(2) == 0 { was.lasers } else { fresh.lasers }, 2)
+  people = some_of(edit rng, Set.of(was.people + fresh.people).keys(), 1 + rng.below(3))
+  var named = Map<Int, Int>()
+  for person in was.people {
+    if rng.below(6) == 0 { named[person] = rng.below(6) }
+  }
+
+  from = sometimes(edit rng, fresh.from - rng.below(2))
+  to = (from else max(was.from, now)) + rng.below(5)
+  Wish {
+    place: if rng.below(8) == 0 { (fresh.room, fresh.bench) } else { none },
+    from,
+    to: if from is none { sometimes(edit rng, min(to, 19)) } else { to },
+    lasers: sometimes(edit rng, lasers),
+    people: sometimes(edit rng, people),
+    named,
+  }
+}
+
+// It's nearly always for a visit that hasn't ended.
+pub fn random_patch(edit rng: Rng, diary: Diary) -> (Text, Wish, Sender)? {
+  may_have_ended = is_rare(edit rng)
+  ids = diary.visits.keys().filter(id => may_have_ended or diary.now < diary.visits[id].to)
+  id = try rng.choice(ids)
+  by = Sender { is_maker: rng.below(2) == 0, lasers_off: rng.below(2) == 0 }
+  (id, random_wish(edit rng, diary.visits[id], diary.now), by)
+}
+
 // ## Telling the service
 
 pub fn name(number: Int) -> Name { Name("{number}") }
@@ -177,4 +214,18 @@ pub fn booking_for(visit: Visit) -> Booking {
     lasers: LaserNames(visit.lasers.map(name)),
     people: Attendees(people),
   }
+}
+
+pub fn body_for(wish: Wish) -> Text {
+  var body = json.object()
+  if wish.place is some((room, bench)) {
+    body = body.put("room", name(room)).put("bench", name(bench))
+  }
+
+  if wish.from is some(from) { body = body.put("start", minute(from)) }
+  if wish.to is some(to) { body = body.put("end", minute(to)) }
+  if wish.lasers is some(lasers) { body = body.put("lasers", lasers.map(name)) }
+  if wish.people is some(people) { body = body.put("people", people.map(name)) }
+  named = Map.of(wish.named.keys(), person => (name(person), name(wish.named[person])))
+  body.put("goggles", named).finish()
 }
