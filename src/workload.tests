@@ -10,6 +10,7 @@ import ./booking { Booking, Period }
 import ./calendar { Entry }
 import ./names { Name }
 import ./sample_lab { at, booking_at, id_of_ann, sample_accounts, sample_lab }
+import ./planner { replan }
 import ./search { first_opening }
 import ./sign { door_sign }
 import ./state { State }
@@ -101,5 +102,16 @@ test "the search for another time grows steadily with the bookings" (seed: u64) 
   (crowd, request) = (random_crowd(edit rng), random_request(edit rng))
   expect_steady_growth(crowd, (state, _, stretch) => {
     _ = first_opening(state.lab, state.calendar, Booking { ..request, period: stretch }, at(100))
+  })
+}
+
+test "judging a change grows steadily with the bookings" (seed: u64) {
+  var rng = random.new(seed)
+  (crowd, request) = (random_crowd(edit rng), random_request(edit rng))
+  only_pairs = rng.below(2) == 0
+  expect_steady_growth(crowd, (state, _, stretch) => {
+    wanted = Booking { ..request, period: stretch }
+    was = if only_pairs { wanted } else { request }
+    _ = replan(state.lab, was, wanted, state.calendar.others(stretch))
   })
 }

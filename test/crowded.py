@@ -2,7 +2,7 @@
 """Runs the built server with a week that is crowded with one-minute bookings."""
 from datetime import timedelta
 
-from service import PASSWORD, TOMORROW, Client, add_people, band, start_server, timed
+from service import PASSWORD, TOMORROW, Client, add_people, band, start_server, timed, times
 
 
 def crowded_week(officer):
@@ -28,6 +28,14 @@ def main():
         officer.call("PUT", "/people/visitor", {"training": []})
         refusal = timed("a search past them", lambda: officer.book("class", "back", 0, 168, [], ["visitor"], 409))
         assert refusal["alternative"]["start"].startswith(f"{TOMORROW + timedelta(minutes=10_000):%FT%T}")
+
+        add_people(officer, ["guest"], ["basic"], [band(500, 550, 6)])
+        visit = officer.book("class", "back", 200, 168, [], ["visitor"])
+        moved = timed("a change's search past them", lambda: officer.change(visit, times(0, 168), 409))
+        assert moved["alternative"]["start"] == refusal["alternative"]["start"]
+        timed("moving beside them", lambda: officer.change(visit, {"people": ["guest"], **times(0, 168)}))
+        timed("checking a pair beside them", lambda: officer.change(visit, {}))
+        officer.call("DELETE", f"/bookings/{visit['id']}", status=204)
 
         withdrawn = {"rating": [], "in_service": False}
         change = timed("withdrawing a pair", lambda: officer.call("PUT", "/goggles/student-0", withdrawn))

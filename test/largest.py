@@ -1,7 +1,7 @@
 #!/usr/bin/env python3
 """Runs the built server with a busy year of bookings and with the largest records that it accepts,
 and checks that what it confirmed outlasts a kill."""
-from service import PASSWORD, Client, add_people, band, start_server, timed
+from service import PASSWORD, Client, add_people, band, start_server, timed, times
 
 
 def largest_records(officer):
@@ -34,8 +34,18 @@ def small_teams(officer):
 
 
 def book_hall(officer, hour, teams):
-    for bench, (lasers, people) in enumerate(teams):
-        officer.book("hall", f"b{bench}", hour, 168, lasers, people)
+    return [officer.book("hall", f"b{bench}", hour, 168, *team) for bench, team in enumerate(teams)]
+
+
+def change_the_largest(officer, booking):
+    """Everyone passes their pair to the next person, and then the booking moves by an hour."""
+    names = [person["name"] for person in booking["people"]]
+    pairs = [person["goggles"] for person in booking["people"]]
+    passed_on = {"goggles": dict(zip(names, pairs[1:] + pairs[:1]))}
+    assert timed("naming 50 pairs", lambda: officer.change(booking, passed_on))["goggles_changed"] == names
+    assert timed("moving the largest", lambda: officer.change(booking, times(9001, 168)))["goggles_changed"] == []
+    refusal = timed("refusing to move it", lambda: officer.change(booking, {"bench": "b1"}, 409))
+    assert refusal["alternative"]["start"] == booking["end"]
 
 
 def busy_year(officer):
@@ -72,8 +82,14 @@ def main():
         refusal = timed("a search past each booking", lambda: officer.book("shared", "spare", 168, 168, [], ["visitor"], 409))
         assert refusal["alternative"]["start"] == last["end"]
 
-        timed("the four largest bookings", lambda: book_hall(officer, 9000, largest))
-        timed("100 benches at once", lambda: book_hall(officer, 9500, small))
+        visit = officer.book("shared", "spare", 9000, 168, [], ["visitor"])
+        refusal = timed("a change's search past each", lambda: officer.change(visit, times(168, 168), 409))
+        assert refusal["alternative"]["start"] == last["end"]
+
+        hall = timed("the four largest bookings", lambda: book_hall(officer, 9000, largest))
+        change_the_largest(officer, hall[0])
+        hall = timed("100 benches at once", lambda: book_hall(officer, 9500, small))
+        timed("moving one of them", lambda: officer.change(hall[0], times(9501, 168)))
         timed("the largest laser's areas", lambda: officer.call("GET", "/lasers/l0-0/areas"))
         timed("the longest list", lambda: officer.call("GET", "/bookings?limit=200&ending_after=" + last["end"]))
 

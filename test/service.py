@@ -26,17 +26,23 @@ class Client:
         self.headers["authorization"] = f"Bearer {token}"
 
     def call(self, method, path, body=None, status=200):
-        self.connection.request(method, path, body and json.dumps(body), self.headers)
+        self.connection.request(method, path, None if body is None else json.dumps(body), self.headers)
         reply = self.connection.getresponse()
         text = reply.read().decode()
         assert reply.status == status, f"{method} {path}: {reply.status} {text[:300]}"
         return json.loads(text) if "json" in reply.getheader("content-type", "") else text
 
     def book(self, room, bench, hour, hours, lasers, people, status=201):
-        start = TOMORROW + timedelta(hours=hour)
-        times = {"start": start.isoformat(), "end": (start + timedelta(hours=hours)).isoformat()}
-        wanted = {"room": room, "bench": bench, "lasers": lasers, "people": people, **times}
+        wanted = {"room": room, "bench": bench, "lasers": lasers, "people": people, **times(hour, hours)}
         return self.call("POST", "/bookings", wanted, status)
+
+    def change(self, booking, changes, status=200):
+        return self.call("PATCH", f"/bookings/{booking['id']}", changes, status)
+
+
+def times(hour, hours):
+    start = TOMORROW + timedelta(hours=hour)
+    return {"start": start.isoformat(), "end": (start + timedelta(hours=hours)).isoformat()}
 
 
 def timed(label, action):
