@@ -34,6 +34,10 @@ pub spec fn Booking.has_no_goggles(self) -> Bool {
 }
 
 pub fn Booking.pair_of(self, person: Name) -> Name? {
+  claim every pair: Name {
+    (result == pair) == @people.has(Attendee { name: person, goggles: pair })
+  }
+
   try @people.first_where(attendee => attendee.name == person)?.goggles
 }
 
@@ -43,6 +47,13 @@ pub fn has_pair(people: [Attendee], pair: Name) -> Bool {
 
 // Returns the names of those who stay and whose pair differs, counting to or from none.
 pub fn Booking.goggles_changed(self, was: Booking) -> List<Name> {
+  claim every name: Name {
+    result.has(name) == any ours in @people {
+      ours.name == name
+        and any theirs in was.people { theirs.name == name and theirs.goggles != ours.goggles }
+    }
+  }
+
   @people
     .filter(ours => was.people.any(theirs => {
       theirs.name == ours.name and theirs.goggles != ours.goggles
@@ -51,7 +62,23 @@ pub fn Booking.goggles_changed(self, was: Booking) -> List<Name> {
 }
 
 // The order of its lasers and people doesn't count.
+pub spec fn Booking.is_same_but_for_pairs(self, other: Booking) -> Bool {
+  @room == other.room
+    and @bench == other.bench
+    and @period == other.period
+    and (every laser in @lasers { other.lasers.has(laser) })
+    and (every laser in other.lasers { @lasers.has(laser) })
+    and (every ours in @people {
+      any theirs in other.people { theirs.name == ours.name }
+    })
+    and (every theirs in other.people {
+      any ours in @people { theirs.name == ours.name }
+    })
+}
+
 pub fn Booking.differs_only_in_pairs(self, other: Booking) -> Bool {
+  claim result == @is_same_but_for_pairs(other)
+
   @room == other.room
     and @bench == other.bench
     and @period == other.period
@@ -62,12 +89,27 @@ pub fn Booking.differs_only_in_pairs(self, other: Booking) -> Bool {
 }
 
 // It has the same bench, lasers, people and pairs, in any order and at any time.
-pub fn Booking.has_setup_of(self, other: Booking) -> Bool {
-  @differs_only_in_pairs(Booking { ..other, period: @period })
-    and @goggles_changed(other).is_empty()
+pub spec fn Booking.is_set_up_like(self, other: Booking) -> Bool {
+  @room == other.room
+    and @bench == other.bench
+    and (every laser in @lasers { other.lasers.has(laser) })
+    and (every laser in other.lasers { @lasers.has(laser) })
+    and (every attendee in @people { other.people.has(attendee) })
+    and (every attendee in other.people { @people.has(attendee) })
 }
 
-pub fn has_all(names: [Name], wanted: [Name]) -> Bool { wanted.all(name => names.has(name)) }
+pub fn Booking.has_setup_of(self, other: Booking) -> Bool {
+  claim result == @is_set_up_like(other)
+
+  @room == other.room
+    and @bench == other.bench
+    and has_all(@lasers, other.lasers)
+    and has_all(other.lasers, @lasers)
+    and has_all(@people, other.people)
+    and has_all(other.people, @people)
+}
+
+pub fn has_all<T: Equal>(items: [T], wanted: [T]) -> Bool { wanted.all(item => items.has(item)) }
 
 fn Booking.has_people_of(self, other: Booking) -> Bool {
   other.people.all(theirs => @people.any(ours => ours.name == theirs.name))
@@ -120,6 +162,13 @@ pub fn Booking.rest(self, now: Moment) -> Booking {
 
 // Returns the part of the booking that's over by then, if there is any.
 pub fn Booking.past(self, until: Moment) -> Booking? {
+  claim (result is none) == (until <= @period.start)
+  claim if result is some(past) {
+    past == Booking { ..self, period: past.period }
+      and past.period.start == @period.start
+      and past.period.end == min(@period.end, until)
+  }
+
   if until <= @period.start { return none }
   Booking { ..self, period: Period { ..@period, end: min(@period.end, until) } }
 }

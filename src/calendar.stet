@@ -1,9 +1,14 @@
 // The saved bookings.
+part calendar_proofs
+
 import server/store
 import ./booking { Booking, Period, longest_booking }
 import ./lab { Lab }
 import ./planner { Plan, differs_only_in_goggles, plan }
-import ./safety { can_coexist, is_safe }
+import ./safety {
+  a_change_leaves_a_neighbor_safe, a_change_leaves_the_booking_safe, can_coexist, is_safe,
+  is_saved_as, may_replace,
+}
 
 // `booked_by` is an account's id.
 pub data Entry { booked_by: Text, booking: Booking }
@@ -107,6 +112,15 @@ pub spec fn Calendar.is_safe(self, lab: Lab, id: Str?, booking: Booking) -> Bool
   is_safe(lab, booking, []) and every other_id: Text {
     if other_id != id and @entries.row(other_id) is some(other) {
       can_coexist(lab, booking, other.booking)
+    }
+  }
+}
+
+// The booking may take the place of `was`, by itself and beside every other one that's saved.
+pub spec fn Calendar.may_replace(self, lab: Lab, id: Str, was: Booking, booking: Booking) -> Bool {
+  may_replace(lab, was, booking, []) and every other_id: Text {
+    if other_id != id and @entries.row(other_id) is some(other) {
+      may_replace(lab, was, booking, [other.booking])
     }
   }
 }
@@ -217,6 +231,56 @@ pub fn Calendar.change(
   minute: Moment,
   past_id: Str,
 ) {
+  proved require @entries.row(id) == entry and minute < entry.booking.period.end
+  proved require minute <= rest.period.start
+  proved require if entry.booking.period.start < minute { rest.period.start == minute }
+  claim @entries.row(id) is some(saved)
+    and saved.booked_by == entry.booked_by
+    and saved.booking == Booking { ..rest, period: saved.booking.period }
+    and saved.booking.period.end == rest.period.end
+    and saved.booking.period.start
+      == if entry.booking.period.start < minute and rest.is_set_up_like(entry.booking) {
+        entry.booking.period.start
+      } else {
+        rest.period.start
+      }
+
+  claim if entry.booking.past(minute) is some(past) and not rest.is_set_up_like(entry.booking) {
+    (old @entries).row(past_id) is none
+      and @entries.row(past_id) == Entry { ..entry, booking: past }
+      and every other_id: Text {
+        if other_id != id and other_id != past_id {
+          @entries.row(other_id) == (old @entries).row(other_id)
+        }
+      }
+  } else {
+    @entries.differs_only_at(old @entries, id)
+  }
+
+  claim @records_past_of(entry, minute)
+
+  // If `rest` may replace the old form, nothing is double-booked and no confirmation is lost.
+  claim every lab: Lab {
+    if (old self).may_replace(lab, id, entry.booking.rest(minute), rest) {
+      @may_replace(lab, id, entry.booking.rest(minute), rest)
+        and (if (old self).has_no_double_booking() { @has_no_double_booking() })
+    }
+  }
+
+  claim every lab: Lab {
+    every any_id: Text {
+      every now: Moment {
+        if (old self).may_replace(lab, id, entry.booking.rest(minute), rest)
+            and (old self).is_confirmed(lab, any_id, now)
+            and (any_id != id or now < rest.period.end) {
+          @is_confirmed(lab, any_id, now)
+        }
+      }
+    }
+  } by {
+    a_change_keeps_confirmations(lab, old self, self, id, entry, rest, minute, any_id, now)
+  }
+
   var booking = rest
   if entry.booking.past(minute) is some(past) {
     if rest.has_setup_of(past) {
@@ -229,8 +293,23 @@ pub fn Calendar.change(
   @entries.put(id, Entry { ..entry, booking })
 }
 
-// Whether the part of this entry that came before the minute is on record, under any id.
+// The part of this entry that came before the minute is on record, under any id.
+pub spec fn Calendar.records_past_of(self, entry: Entry, minute: Moment) -> Bool {
+  minute <= entry.booking.period.start or any id: Text {
+    @entries.row(id) is some(saved) and saved.has_same_past(entry, minute)
+  }
+}
+
+spec fn Entry.has_same_past(self, other: Entry, minute: Moment) -> Bool {
+  @booked_by == other.booked_by
+    and @booking.period.start == other.booking.period.start
+    and min(@booking.period.end, minute) == min(other.booking.period.end, minute)
+    and @booking.is_set_up_like(other.booking)
+}
+
 pub fn Calendar.has_past_of(self, entry: Entry, minute: Moment) -> Bool {
+  claim result == @records_past_of(entry, minute)
+
   past = entry.booking.past(minute) else return true
   first_minute = Period { start: past.period.start, end: past.period.start + 1m }
   @during(first_minute).any(((id, booking)) => {

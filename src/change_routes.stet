@@ -18,7 +18,7 @@ import ./reasons { Reason, explain }
 import ./safety { Obstacle }
 import ./search { first_opening }
 import ./sign { door_sign }
-import ./state { State, database, officer_role, read_with_accounts }
+import ./state { State, database, keeps_confirmations, officer_role, read_with_accounts }
 
 pub fn add_routes(edit router: http.Router<Text>) {
   // It has as much to check as a new booking does.
@@ -46,9 +46,32 @@ fn Changes.moves(self, was: Booking) -> Bool {
     or (@start else was.period.start) != was.period.start
 }
 
+// From the current minute on, the booking has what was sent, and the rest of it is as it was.
+spec fn Changes.asks_for(self, was: Booking, booking: Booking, now: Moment) -> Bool {
+  booking.room == (@room else was.room)
+    and booking.bench == (@bench else was.bench)
+    and booking.period.start == max(@start else was.period.start, now.round_down(1m))
+    and booking.period.end == (@end else was.period.end)
+    and booking.lasers == (@lasers else was.lasers)
+    and (match @people {
+      some(names) => booking.people.size == names.size
+        and every i, name in names { booking.people[i].name == name }
+      none => booking.people.size == was.people.size
+        and every i, attendee in was.people { booking.people[i].name == attendee.name }
+    })
+    and every person, pair in @goggles {
+      booking.people.has(Attendee { name: person, goggles: pair })
+    }
+}
+
 // Returns the booking that's wanted from the current minute on, in which the only pairs are those
 // that were named.
 fn Changes.wanted(self, was: Booking, now: Moment) -> Booking {
+  claim if succeeds { @asks_for(was, result, now) }
+  claim if succeeds {
+    every attendee in result.people { attendee.goggles == @goggles.get(attendee.name) }
+  }
+
   var start = @start else was.period.start
   end = @end else was.period.end
   if was.period.start <= now {
@@ -92,6 +115,28 @@ type Objection =
 type Decision = accepted(Booking) | refused(Objection)
 
 fn decide(state: State, id: Str, changes: Changes, by: Asker, now: Moment) -> Decision {
+  claim if succeeds and result is :accepted(booking) {
+    state.calendar.entries.row(id) is some(entry)
+      and (entry.booked_by == by.account_id or by.role >= officer_role)
+      and now < entry.booking.period.end
+      and now < booking.period.end
+      and changes.asks_for(entry.booking, booking, now)
+      and state.calendar.may_replace(state.lab, id, entry.booking.rest(now.round_down(1m)), booking)
+  }
+
+  // Once it has begun it stays where it is. Unless the lasers are said to be off, nobody's goggles
+  // are swapped, and nobody but its maker cuts its beams short.
+  claim if succeeds
+      and result is :accepted(booking)
+      and state.calendar.entries.row(id) is some(entry)
+      and entry.booking.period.start <= now {
+    booking.room == entry.booking.room
+      and booking.bench == entry.booking.bench
+      and booking.period.start == max(entry.booking.period.start, now.round_down(1m))
+      and (by.says_lasers_are_off
+        or is_harmless(entry.booking, booking, entry.booked_by == by.account_id))
+  }
+
   entry = error.found(state.calendar.entries.get(id))
   is_own = entry.booked_by == by.account_id
   if not is_own and by.role < officer_role {
@@ -122,6 +167,17 @@ fn decide(state: State, id: Str, changes: Changes, by: Asker, now: Moment) -> De
   :accepted(booking)
 }
 
+spec fn is_harmless(was: Booking, booking: Booking, is_own: Bool) -> Bool {
+  (every ours in booking.people {
+    every theirs in was.people {
+      if ours.name == theirs.name { ours.goggles == theirs.goggles }
+    }
+  })
+    and (is_own or every laser in was.lasers {
+      booking.lasers.has(laser) and was.period.end <= booking.period.end
+    })
+}
+
 fn cuts_beams_short(was: Booking, booking: Booking) -> Bool {
   not has_all(booking.lasers, was.lasers)
     or (booking.period.end < was.period.end and not was.lasers.is_empty())
@@ -147,6 +203,38 @@ fn change_if_allowed(
   changes: Changes,
   lasers_off: Bool,
 ) -> List<Name>? {
+  // If it's refused, I have exactly what I had.
+  claim if fails or result is none { identical(state, old state) }
+  claim if succeeds and result is some(names) {
+    (old state).calendar.entries.row(id) is some(was)
+      and state.calendar.entries.row(id) is some(saved)
+      and tx.now < was.booking.period.end
+      and tx.now < saved.booking.period.end
+      and changes.asks_for(was.booking, saved.booking.rest(tx.now.round_down(1m)), tx.now)
+      and names == saved.booking.goggles_changed(was.booking)
+      and saved.booked_by == was.booked_by
+      and state.calendar.may_replace(
+        state.lab,
+        id,
+        was.booking.rest(tx.now.round_down(1m)),
+        saved.booking.rest(tx.now.round_down(1m)),
+      )
+  }
+
+  claim if (old state).calendar.has_no_double_booking() { state.calendar.has_no_double_booking() }
+  claim keeps_confirmations(old state, state)
+
+  // Once I've begun, I stay at my bench. Unless the lasers are said to be off, nobody's goggles are
+  // swapped, and nobody else cuts my beams short.
+  claim every mine: Text {
+    if (old state).calendar.entries.row(mine) is some(was) and was.booking.period.start <= tx.now {
+      state.calendar.entries.row(mine) is some(saved)
+        and saved.booking.room == was.booking.room
+        and saved.booking.bench == was.booking.bench
+        and (lasers_off or is_harmless(was.booking, saved.booking, was.booked_by == tx.user_id))
+    }
+  }
+
   by = Asker { account_id: tx.user_id, role: tx.role, says_lasers_are_off: lasers_off }
   :accepted(booking) = decide(state, id, changes, by, tx.now) else return none
   entry = state.calendar.entries.get(id) else panic("only a saved booking is accepted")

@@ -1,11 +1,11 @@
 // Chooses goggles for a booking. This only proposes, and safety.stet decides.
-part replanner, planner_proofs
+part planner_proofs, replanner, replanner_proofs
 
 import ./booking { Attendee, Attendees, Booking, has_pair }
 import ./lab { Lab }
 import ./names { Name }
 import ./optics { Band, covers, meets }
-import ./safety { Obstacle, is_safe, obstacle, obstacle_to_change, unavailable }
+import ./safety { Obstacle, is_safe, may_replace, obstacle, obstacle_to_change, unavailable }
 
 pub type Plan = ready(Booking) | blocked(Obstacle)
 

@@ -6,7 +6,7 @@ part of safety
 // New pairs needn't mend anything else, or two bookings that suspend each other never could be.
 pub spec fn may_replace(lab: Lab, was: Booking, booking: Booking, others: [Booking]) -> Bool {
   has_usable_pairs(lab, booking, others)
-    and if booking.differs_only_in_pairs(was) {
+    and if booking.is_same_but_for_pairs(was) {
       has_eyewear_for(lab, booking, source: booking)
         and every other in others { has_eyewear_for(lab, booking, source: other) }
     } else {
@@ -87,4 +87,61 @@ fn missing_eyewear(lab: Lab, target: Booking, source: Booking) -> Obstacle? {
   }
 
   none
+}
+
+// ## The harm that the rules prevent
+
+// `rest` is judged from the minute on, and is saved as it is or joined to a past that's like it.
+pub spec fn is_saved_as(was: Booking, rest: Booking, minute: Moment, saved: Booking) -> Bool {
+  minute < was.period.end
+    and saved == Booking { ..rest, period: saved.period }
+    and saved.period.end == rest.period.end
+    and (saved.period.start == rest.period.start
+      or (saved.period.start == was.period.start < minute
+        and rest.period.start == minute
+        and rest.is_set_up_like(was)))
+}
+
+// Take a neighbor who, from some moment on, was safe beside the old form. They're safe beside the
+// new one and its past too, even if it's still suspended.
+pub proof fn a_change_leaves_a_neighbor_safe(
+  lab: Lab,
+  was: Booking,
+  rest: Booking,
+  minute: Moment,
+  saved: Booking,
+  neighbor: Booking,
+  now: Moment,
+) {
+  require is_saved_as(was, rest, minute, saved), now < neighbor.period.end
+  require may_replace(lab, was.rest(minute), rest, [neighbor])
+  require can_coexist(lab, neighbor.rest(now), was)
+  claim can_coexist(lab, neighbor.rest(now), saved)
+  claim if was.past(minute) is some(past) { can_coexist(lab, neighbor.rest(now), past) }
+
+  stays = neighbor.rest(now)
+  prove can_coexist(lab, stays, rest) by { cases rest.is_same_but_for_pairs(was.rest(minute)) }
+  prove can_coexist(lab, stays, saved) by { cases stays.period.overlaps(rest.period) }
+}
+
+// The same goes for the booking itself, by itself or beside a neighbor.
+pub proof fn a_change_leaves_the_booking_safe(
+  lab: Lab,
+  was: Booking,
+  rest: Booking,
+  minute: Moment,
+  saved: Booking,
+  others: [Booking],
+  now: Moment,
+) {
+  require is_saved_as(was, rest, minute, saved), now < was.period.end, now < rest.period.end
+  require may_replace(lab, was.rest(minute), rest, others)
+  require is_safe(lab, was.rest(now), others)
+  claim is_safe(lab, saved.rest(now), others)
+
+  left = rest.rest(now)
+  prove is_safe(lab, left, others) by { cases rest.is_same_but_for_pairs(was.rest(minute)) }
+  prove every other in others { can_coexist(lab, saved.rest(now), other) } by {
+    cases other.period.overlaps(left.period)
+  }
 }

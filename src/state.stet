@@ -155,7 +155,7 @@ spec fn alters_one_at_most(before: Calendar, after: Calendar, now: Moment) -> Bo
 }
 
 // Whatever is left of a confirmed booking is still confirmed, at any moment.
-spec fn keeps_confirmations(before: State, after: State) -> Bool {
+pub spec fn keeps_confirmations(before: State, after: State) -> Bool {
   every id: Text {
     every now: Moment {
       if before.calendar.is_confirmed(before.lab, id, now)
