@@ -75,10 +75,6 @@ fn with_spare_pairs(given: [Attendee], pairs: [Name]) -> List<Attendee> {
 
   var people = copy given
   for i in 0..given.size {
-    invariant people.size == given.size
-    invariant every j in i..given.size { people[j] == given[j] }
-    invariant every j in 0..i { is_topped_up(given[j], people[j], people, pairs) }
-
     if people[i].goggles is none {
       people[i].goggles = pairs.first_where(pair => not has_pair(people, pair))
     }

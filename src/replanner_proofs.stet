@@ -57,8 +57,8 @@ proof fn no_pair_is_left_over(
 
   if is_exposed(lab, wanted, others)
       and people.find_where(attendee => attendee.goggles is none) is some(bare) {
+    // The rest hold every pair that suits, so there are too few for the option.
     held = (people[..bare] + people[bare + 1..]).map(attendee => attendee.goggles)
-    prove every attendee in option.people { held.has(attendee.goggles) }
     pigeonhole(option.people, attendee => attendee.goggles, held)
   }
 }

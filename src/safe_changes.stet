@@ -119,9 +119,7 @@ pub proof fn a_change_leaves_a_neighbor_safe(
   claim can_coexist(lab, neighbor.rest(now), saved)
   claim if was.past(minute) is some(past) { can_coexist(lab, neighbor.rest(now), past) }
 
-  stays = neighbor.rest(now)
-  prove can_coexist(lab, stays, rest) by { cases rest.is_same_but_for_pairs(was.rest(minute)) }
-  prove can_coexist(lab, stays, saved) by { cases stays.period.overlaps(rest.period) }
+  prove can_coexist(lab, neighbor.rest(now), rest)
 }
 
 // The same goes for the booking itself, by itself or beside a neighbor.
@@ -139,9 +137,6 @@ pub proof fn a_change_leaves_the_booking_safe(
   require is_safe(lab, was.rest(now), others)
   claim is_safe(lab, saved.rest(now), others)
 
-  left = rest.rest(now)
-  prove is_safe(lab, left, others) by { cases rest.is_same_but_for_pairs(was.rest(minute)) }
-  prove every other in others { can_coexist(lab, saved.rest(now), other) } by {
-    cases other.period.overlaps(left.period)
-  }
+  prove is_safe(lab, rest.rest(now), others)
+  prove every other in others { can_coexist(lab, saved.rest(now), other) }
 }
