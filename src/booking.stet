@@ -42,6 +42,8 @@ pub fn Booking.pair_of(self, person: Name) -> Name? {
 }
 
 pub fn has_pair(people: [Attendee], pair: Name) -> Bool {
+  claim result == any attendee in people { attendee.goggles == pair }
+
   people.any(attendee => attendee.goggles == pair)
 }
 
