@@ -31,6 +31,20 @@ Log in, enter the records, and book:
 
 The first booking gets 201, and Ann gets `ir-1`. The curtain doesn't stop infrared and Dee has no training, so the second gets 409, with an `alternative` that starts as Ann finishes.
 
+## Changing a booking
+
+`PATCH /bookings/:id` changes a booking without giving it up. Send any of `room`, `bench`, `start`, `end`, `lasers`, `people` and `goggles`, and the rest stays. If it's refused, you have exactly what you had.
+
+**To replace a broken pair,** have the officer take it out of service, and then send an empty change. Here `$id` is the `id` of Ann's booking:
+
+    call PUT /goggles/ir-2 '{"rating": [{"from_nm": 900, "to_nm": 1100, "od": 6}], "in_service": true}'
+    call PUT /goggles/ir-1 '{"rating": [{"from_nm": 900, "to_nm": 1100, "od": 6}], "in_service": false}'
+    call PATCH /bookings/$id '{}'
+
+Ann gets the spare, `ir-2`, and the reply has `"goggles_changed": ["ann"]` and the new `door_sign`. To choose the pair yourself, send `{"goggles": {"ann": "ir-2"}}`. That also works where no beam reaches you yet, so that a neighbor can book a laser. Read the reply's `status`, since a booking with new pairs may still be suspended for another cause.
+
+**Once the booking has begun,** new goggles get 409 `lasers_may_be_on`. See that all the lasers that reach the bench are off, and then repeat the request with `?lasers_off=true`. If its lasers, people or pairs change, the minutes that have passed become an ended booking of their own, which `GET /bookings?ending_after=` lists.
+
 ## For the safety officer
 
 **To replace an officer who has left or lost their password:**
@@ -39,7 +53,7 @@ The first booking gets 201, and Ann gets `ir-1`. The curtain doesn't stop infrar
 
 The old account's tokens and logins are refused at once, and its bookings stand. It's never an officer's again: `PUT /accounts/:name` reopens it as a researcher's. Someone who has left still knows the passwords that they chose for researchers, so reset any that haven't been changed.
 
-**Before you cancel someone's running booking,** see that its lasers are off, and then send `?lasers_off=true`. Its beams stop counting within a minute, and someone untrained can then be booked beside it.
+**Before you cancel someone's running booking, shorten it or drop a laser from it,** see that its lasers are off, and then send `?lasers_off=true`. Its beams stop counting within a minute, and someone untrained can then be booked beside it.
 
 **A change to a record may have been saved even if its reply fails.** Read `GET /suspended` then, to see whom to warn.
 
@@ -58,6 +72,7 @@ The old account's tokens and logins are refused at once, and its bookings stand.
 | `GET /bookings/:id` | signed in | Its `status` is `confirmed`, `ended`, or `suspended` with a `reason`. Every booking in a reply has `booked_by`, the name of the account that made it |
 | `GET /bookings?ending_after=&limit=&cursor=` | signed in | Unfinished bookings, or those that end after that time, in the order that they end. `next` is the next page's cursor |
 | `GET /suspended` | signed in | Every suspended booking |
+| `PATCH /bookings/:id?lasers_off=` | its maker, or officer | Changes it. 200 with the booking, its `door_sign` and `goggles_changed`, or 409 as for booking. The `alternative` is also null if it has begun or a pair was named |
 | `DELETE /bookings/:id?lasers_off=` | its maker, or officer | Cancels it. An officer gets 409 `lasers_may_be_on` for another account's running booking with a laser, unless `lasers_off` is `true` |
 | `GET /rooms/:name/sign?from=&hours=` | signed in | The door sign as plain text, for the next 24 hours unless you say otherwise |
 | `GET /healthz` | anyone | Whether the service is up |
@@ -71,24 +86,27 @@ The numbers are those of the rules in NOTES.md.
 **Proved,** by the officer's records, for calls that return, and given that the store's tables work as documented:
 - **Protection (1, 2).** The safety check passes a booking exactly when its bench, lasers and people are available, and everyone whom a beam can reach, in it or from it, has training and one pair that meets the figure at each of that beam's wavelengths. It misses no saved booking. So while a booking is confirmed, no booked beam can reach its people unprotected or untrained.
 - **Booking.** What's checked and saved has the bench, time, lasers and people of the request. If its times are within NOTES.md's limits and the account is within its quota, it's refused exactly when no way of handing out goggles would be safe. The pairs that are chosen are also put through the check on every call.
-- **Another time.** The alternative is the first time, from the one that was asked for, that's safe for the same bench, lasers, people and length, and there's none only if no such start within ten years is.
+- **Changing (11).** An accepted change saves what was sent, with each named pair, and keeps the maker and the rest of the bench, time, lasers and people. From the current minute on, every pair is in service and free, and the booking passes the safety check. If only its pairs change, they just have to cover their wearers' beams. A refused one changes nothing, and a booking that has ended is refused. `goggles_changed` has just those who stay and whose pair differs.
+- **A change's goggles.** Beside the bookings that the planner is given, whoever can keep their pair does, and it refuses only if no way of handing out the unnamed pairs would do. That the route refuses nothing else without cause is only tested.
+- **Another time.** A new booking's alternative is the first time, from the one that was asked for, that's safe for the same bench, lasers, people and length, and there's none only if no such start within ten years is.
 - **No sharing (3).** Starting from an empty laboratory, no route can leave two saved bookings that overlap with the same bench, laser, person or pair.
-- **Earlier bookings (4).** No route changes a saved booking's people or goggles. When one books or cancels, whatever is left of each confirmed booking stays confirmed. Canceling removes a booking that's a minute or more away, ends one that has begun within a minute, and touches no other.
+- **Other bookings (4, 12).** No request alters two saved bookings, or alters one as it adds an unfinished one. When one books, changes or cancels, whatever is left of each confirmed booking stays confirmed. Canceling removes a booking that's a minute or more away, ends one that has begun within a minute, and touches no other.
+- **The past (13).** No route adds, removes or rewrites a minute that has passed. Each stays on record with its maker, bench, lasers, people and pairs, perhaps under a new id.
 - **Status (5).** A booking is shown with its saved bench, time, lasers and pairs, and the name of its maker's account. It's `confirmed` exactly when it's unfinished and the rest of it passes the check by today's records. The suspended list has just the unfinished bookings that don't, and leaves none out.
-- **Who may (6).** No route changes a record for anyone but the officer, or cancels a booking for anyone but its maker or the officer. None removes a record.
-- **Live lasers (9).** A request to cancel is allowed exactly when the booking is unfinished and the caller made it or is an officer. The exception is another account's booking that has begun and has a laser, which an officer can cancel only by saying that its lasers are off. A refusal changes nothing. Reading `lasers_off`, and which error a refusal gives, are only tested.
+- **Who may (6).** No route changes a record for anyone but the officer, or cancels or changes a booking for anyone but its maker or the officer. None removes a record.
+- **Live lasers (9).** A request to cancel is allowed exactly when the booking is unfinished and the caller made it or is an officer. The exception is another account's booking that has begun and has a laser, which an officer can cancel only by saying that its lasers are off. A refusal changes nothing. Once a booking has begun, no change moves it to another bench. Unless the lasers are said to be off, none swaps the goggles of someone who stays in it, and only its maker can drop a laser or end one sooner. Reading `lasers_off`, and which error a refusal gives, are only tested.
 - **The door sign (7, 10).** For every booking in its room and time, it has a line for each beam, with just the benches that the beam reaches, and a line for each person, with their saved pair. If the booking is confirmed and that pair is out of service, the line says so, and doesn't tell them to wear it. For a suspended booking it says STOP, and tells the people to stay out instead. Its first line is the DANGER warning exactly when a laser is booked.
 - **Areas.** Each bench is in one of a beam's areas, and two are in the same one exactly when the beam passes between them.
 
 **Where the proofs stop.** They begin at a request that has been read, from a caller who has been identified. They end at the booking, alternative, list or sign that's been worked out, before a route sends it.
 
-**Checked on every change,** whichever route makes it: an account has at most 2,000 unfinished bookings, two people in one booking never have the same pair, no request makes anyone an officer, and only another officer takes that role away. These are checked as well as proved: a new booking is safe, a booking only changes by being canceled, and all of "Who may".
+**Checked on every change,** whichever route makes it: an account has at most 2,000 unfinished bookings, two people in one booking never have the same pair, no request makes anyone an officer, and only another officer takes that role away. These are checked as well as proved: a new booking is safe, a booking is only canceled or safely changed, the past stays as it was, and all of "Who may".
 
 **Only tested:**
-- Against a slow model of random laboratories, both directly and over HTTP: that each route sends the right booking, list or sign, the JSON, that a pair goes only to someone whom a beam reaches, and the rest of the sign. That's its order, which booking a line or a STOP stands under, its times, its laser and training lines, and that it has no line too many, such as a STOP without cause or a second line that names a withdrawn pair. The model shares no code with the proofs' rules, so it checks those too.
+- Against a slow model of random laboratories, both directly and over HTTP: that each route sends the right booking, list or sign, the JSON, that a pair which wasn't named or kept goes only to someone whom a beam reaches, which changes are refused, a change's alternative, and the rest of the sign. That's its order, which booking a line or a STOP stands under, its times, its laser and training lines, and that it has no line too many, such as a STOP without cause or a second line that names a withdrawn pair. The model shares no code with the proofs' rules, so it checks those too.
 - By examples and races (8): that closing an officer's account takes its role away, that neither a restart nor reopening gives it back, and that one officer's account stays open.
-- By counting the work: that the suspended list, the sign and the search for another time grow with the number of bookings, and not with its square.
+- By counting the work: that the suspended list, the sign, judging a change and the search for another time grow with the number of bookings, and not with its square.
 - By reading them back: how the sign writes a beam's wavelengths and density.
-- By examples, generated requests and simulations: which reason a refusal or a suspension gives, which pair is preferred, time zones, paging, refusing a malformed request, accounts and signing in, simultaneous requests, that no request panics, and surviving crashes and disk faults.
+- By examples, generated requests and simulations: which reason a refusal or a suspension gives, which lasers a refusal lists, which pair is preferred, time zones, paging, refusing a malformed request, accounts and signing in, simultaneous requests, that no request panics, and surviving crashes and disk faults, with a change saved whole or not at all.
 
-test/largest.py runs the built service with 11,000 bookings in a year and the largest records, and test/crowded.py with 10,000 in a week. There a typical booking takes about a millisecond, and a change to a record up to about a second, since it rechecks every unfinished booking.
+test/largest.py runs the built service with 11,000 bookings in a year and the largest records, and test/crowded.py with 10,000 in a week. There a typical booking takes about a millisecond, and a change to a record up to about a second, since it rechecks every unfinished booking. Changing a booking costs about as much as making it.
