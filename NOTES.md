@@ -3,8 +3,7 @@
 ## Open questions
 Each has the answer that the program gives today.
 
-- **Should new goggles need `lasers_off` if no laser reaches the bench?** They do, once the booking has begun, since the ticket makes no exception. The message then says that none is booked.
-- **May the maker extend a running booking that an officer has just canceled?** Yes, in the minute that it has left, just as they could book again.
+- **May a bench's sign leave out the beams of other benches?** It doesn't. The ticket leaves out other benches' bookings, but rule 7 has the sign name every beam in the room, and without them a door would say `NO LASERS BOOKED` while a neighbor's beam reaches its bench. So it leaves out those bookings' people, and keeps their beams. It keeps even a beam that a curtain stops. Dropping those would shorten it, but the owner would have to change rule 7.
 
 ## Rules that must always hold
 1. If a beam can reach me, I have one pair of goggles that meets the officer's figures for every beam that can reach me during my booking.
@@ -13,13 +12,15 @@ Each has the answer that the program gives today.
 4. A later booking never leaves mine with inadequate protection or training, and never changes my goggles.
 5. My booking is never shown as confirmed once the officer's records say that it's unsafe.
 6. Only a safety officer changes the records, and only an officer or I can cancel or change my booking.
-7. The door sign names every beam that's booked in the room for the time that it covers.
+7. The door sign, a room's or a bench's, names every beam that's booked in the room for the time that it covers.
 8. An officer whose account was closed can never change a record from it again, and one officer's account always stays open.
 9. The beams of my running booking stop counting early only if I cancel or change it, or an officer says that its lasers are off.
 10. No sign tells anyone in an unfinished booking to wear a pair that's out of service.
 11. A change to my booking happens whole or not at all. If it's refused, I have exactly what I had, and nobody could take it meanwhile.
 12. A change to another booking never alters mine or costs it its confirmation.
 13. No change rewrites who had which pair and lasers in a minute that has passed.
+14. Each of my bench's bookings in the sign's time is on my bench's sign, with the same lines as on the room's sign, including any STOP.
+15. Asking for a sign changes nothing.
 
 ## Other rules
 - A record's name is 1 to 64 lower-case letters, digits, hyphens or underscores. An account's name ignores case, so opening `Ann` resets `ann`.
@@ -46,6 +47,8 @@ Each has the answer that the program gives today.
 - A repeated request shows its booking as it is now, or gets 409 `canceled`. A repeated change has the first one's `goggles_changed`.
 - If a confirmed booking's pair is out of service, no beam reaches its wearer. The booking keeps the pair, and every sign says `bo needs no goggles while at this bench (ir-2 is out of service)`. A suspended booking's people must stay out, and an ended one's lines still say what they wore.
 - A door sign uses today's records, even for a time in the past.
+- A bench's sign lists that bench's bookings first. Then each other bench's booking that has a laser gets `Beams from bench west,` with its times, lasers and beams, in the usual order, and without its people or its STOP. The first line says DANGER whenever the room's sign does.
+- A `bench` that the room doesn't have today gets 404, even if it's empty or still has bookings. A bad `from` or `hours` gets its 400 first.
 - A booking lasts up to a week, starts within ten years, and has 1 to 50 people and up to 16 lasers. An account has up to 2,000 unfinished bookings, and one more gets 409 with no `alternative`. Its hours have no limit.
 - A room has up to 100 benches and 100 curtains, a laser 1 to 16 beams and 1 to 16 courses, a rating up to 32 bands, and a person up to 200 certificates. A request's body is at most 64 KiB.
 
@@ -58,5 +61,6 @@ Each has the answer that the program gives today.
 - A change of nothing but pairs needs only that its own people's pairs are in service, free and cover their beams. It may leave the booking suspended for another cause.
 - Every 409 that refuses a change has an `alternative`. That ignores the old form, and its sign has the pairs that the change would give. It's null if the booking has begun or a pair was named.
 - Once a booking has begun, a different room, bench or start gets 409 `has_begun`. Its end has to be in the future, and within a week of the start that it had before the change, or it's 400. Only the time from the current minute on is judged.
+- A maker may extend a running booking in the minute that's left after an officer cancels it.
 - If a running booking's lasers, people or pairs change, it starts at the current minute. Any minutes before that are kept as they were, as an ended booking with a new `id` and the same `booked_by`. Changing only the end splits nothing.
-- Two changes to a running booking that would otherwise be accepted get 409 `lasers_may_be_on`, unless they're sent with `?lasers_off=true`, which is read as for canceling. One is anybody's with a name in `goggles_changed`, whose message lists the lasers that reach the bench in the current minute, before or after the change. The other is an officer's change to another account's booking that drops a laser, or brings forward the end of one with a laser, whose message lists the booking's own.
+- Two changes to a running booking that would otherwise be accepted get 409 `lasers_may_be_on`, unless they're sent with `?lasers_off=true`, which is read as for canceling. One is anybody's with a name in `goggles_changed`, even if no laser reaches the bench. Its message lists the lasers that do in the current minute, before or after the change, or says that none is booked. The other is an officer's change to another account's booking that drops a laser, or brings forward the end of one with a laser, whose message lists the booking's own.
