@@ -48,7 +48,7 @@ Each has the answer that the program gives today.
 - If a confirmed booking's pair is out of service, no beam reaches its wearer. The booking keeps the pair, and every sign says `bo needs no goggles while at this bench (ir-2 is out of service)`. A suspended booking's people must stay out, and an ended one's lines still say what they wore.
 - A door sign uses today's records, even for a time in the past.
 - A bench's sign lists that bench's bookings first. Then each other bench's booking that has a laser gets `Beams from bench west,` with its times, lasers and beams, in the usual order, and without its people or its STOP. The first line says DANGER whenever the room's sign does.
-- A `bench` that the room doesn't have today gets 404, even if it's empty or still has bookings. A bad `from` or `hours` gets its 400 first.
+- A `bench` that the room doesn't have today gets 404, even if it's empty or still has bookings. A bad `from` or `hours` gets its 400 first, and so does a `bench` that's sent twice or can't be decoded.
 - A booking lasts up to a week, starts within ten years, and has 1 to 50 people and up to 16 lasers. An account has up to 2,000 unfinished bookings, and one more gets 409 with no `alternative`. Its hours have no limit.
 - A room has up to 100 benches and 100 curtains, a laser 1 to 16 beams and 1 to 16 courses, a rating up to 32 bands, and a person up to 200 certificates. A request's body is at most 64 KiB.
 

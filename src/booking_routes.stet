@@ -256,19 +256,22 @@ fn cancel_if_allowed(edit calendar: Calendar, tx: Tx, id: Str, lasers_off: Bool)
 }
 
 type Hours = Int where 1 <= it <= 168
-data SignTimes is http.Query { from: Moment?, hours: Hours = 24 }
 
-fn show_sign(_: SignedIn<Text>, request: Request, name: Name, times: SignTimes) -> Response {
+// An empty `bench` is `some(none)`, so that it isn't taken for a request for the room's sign.
+data SignQuery is http.Query { from: Moment?, hours: Hours = 24, bench: Text?? }
+
+fn show_sign(_: SignedIn<Text>, request: Request, name: Name, query: SignQuery) -> Response {
   (now, local) = (Clock.now(), settings.Given<Zone>.get())
-  start = (times.from else now).round_down(1m)
+  start = (query.from else now).round_down(1m)
   error.check(
     now - furthest_ahead <= start <= now + furthest_ahead,
     "from is more than ten years away",
   )
-  period = Period { start, end: start + 1h * times.hours }
+  period = Period { start, end: start + 1h * query.hours }
   sign = database.read(request, state => {
-    _ = error.found(state.lab.rooms.get(name))
-    door_sign(state, name, period, now, local)
+    room = error.found(state.lab.rooms.get(name))
+    bench = query.bench.map(asked => error.found(room.benches.first_where(it => asked == it)))
+    door_sign(state, name, period, now, local, bench: bench)
   })
 
   http.text(200, sign)

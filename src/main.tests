@@ -1083,6 +1083,145 @@ test "bookings are moved, given other pairs, and changed as they run" {
   })
 }
 
+// ## The owner's cases for a bench's sign
+
+// Returns the officer.
+fn book_a_busy_day() -> TestClient {
+  olga = log_in("olga")
+  enter_owners_lab(olga)
+  three_benches = `{"benches":["east","west","north"],"curtains":[]}`
+  expect olga.put("/rooms/optics", three_benches).status() == 200
+  expect olga.put("/people/cy", olga.get("/people").json_at("ann")).status() == 200
+  put_infrared_pairs(olga, [1, 2], in_service: true)
+  for body in [
+    wanted_from(march_4(10), 2h, "west", ["yag"], ["ann"]),
+    wanted_from(march_4(11), 2h, "east", [], ["bo"]),
+    wanted_from(march_4(14), 1h, "west", [], ["cy"]),
+    wanted_from(march_4(14), 2h, "east", [], ["bo"]),
+  ] {
+    expect olga.post("/bookings", body).status() == 201
+  }
+
+  olga
+}
+
+// Returns the optics room's sign, split at its empty lines, and without the usual last line.
+fn paragraphs(client: TestClient, query: Str) -> List<Text> {
+  reply = client.get("/rooms/optics/sign?{query}")
+  ending = "\n\nCorrect at 2027-03-01 09:00 UTC. Later bookings can change this sign.\n"
+  expect reply.status() == 200 and reply.body.ends_with(ending)
+  reply.body.trim_suffix(ending).split_text("\n\n").map(paragraph => Text(paragraph))
+}
+
+const working_day = "from=2030-03-04T09:00:00Z&hours=8"
+const afternoon = "from=2030-03-04T14:00:00Z&hours=2"
+
+test "a bench's sign lists its own bookings, with the room's lines for them" {
+  with_server(() => {
+    olga = book_a_busy_day()
+    west = paragraphs(olga, "bench=west&{working_day}")
+    expect west.join("\n\n") == """
+      DANGER: LASER RADIATION
+      Room optics, bench west, 2030-03-04 09:00 UTC to 2030-03-04 17:00 UTC
+      Enter only if you are named below, and wear the goggles listed.
+
+      Bench west, 2030-03-04 10:00 UTC to 2030-03-04 12:00 UTC
+        Laser yag (training: class-4)
+          1064 nm, OD 5 or more, reaches east, west, north
+        ann wears ir-1
+
+      Bench west, 2030-03-04 14:00 UTC to 2030-03-04 15:00 UTC
+        cy needs no goggles while at this bench
+      """
+
+    expect paragraphs(olga, "bench=east&{afternoon}").join("\n\n") == """
+      NO LASERS BOOKED
+      Room optics, bench east, 2030-03-04 14:00 UTC to 2030-03-04 16:00 UTC
+
+      Bench east, 2030-03-04 14:00 UTC to 2030-03-04 16:00 UTC
+        bo needs no goggles while at this bench
+      """
+
+    expect paragraphs(olga, "bench=north&{afternoon}").join("\n\n") == """
+      NO LASERS BOOKED
+      Room optics, bench north, 2030-03-04 14:00 UTC to 2030-03-04 16:00 UTC
+      """
+
+    room = paragraphs(olga, working_day)
+    expect room.count(paragraph => paragraph.starts_with("Bench ")) == 4
+    expect room[0].lines()[1] == "Room optics, 2030-03-04 09:00 UTC to 2030-03-04 17:00 UTC"
+
+    expect olga.get("/rooms/optics/sign?bench=south").status() == 404
+    expect olga.get("/rooms/optics/sign?bench=").status() == 404
+    expect olga.get("/rooms/optics/sign?bench=west&hours=0").status() == 400
+    expect anonymous().get("/rooms/optics/sign?bench=west").status() == 401
+
+    put_infrared_pairs(olga, [1], in_service: false)
+    stopped = paragraphs(olga, "bench=west&{working_day}")
+    expect stopped == [west[0], paragraphs(olga, working_day)[1], west[2]]
+    expect stopped[1] == """
+      Bench west, 2030-03-04 10:00 UTC to 2030-03-04 12:00 UTC
+        STOP. This booking is suspended: laser yag can reach ann, who has no pair that covers it and their other beams.
+        Laser yag (training: class-4)
+          1064 nm, OD 5 or more, reaches east, west, north
+        ann must stay out
+      """
+  })
+}
+
+// The owner has no case for this. It's rule 7 in NOTES.md.
+test "a bench's sign warns of another bench's beam, and doesn't name its people" {
+  with_server(() => {
+    olga = book_a_busy_day()
+    east = paragraphs(olga, "bench=east&{working_day}")
+    expect east.join("\n\n") == """
+      DANGER: LASER RADIATION
+      Room optics, bench east, 2030-03-04 09:00 UTC to 2030-03-04 17:00 UTC
+      Enter only if you are named below, and wear the goggles listed.
+
+      Bench east, 2030-03-04 11:00 UTC to 2030-03-04 13:00 UTC
+        bo wears ir-2
+
+      Bench east, 2030-03-04 14:00 UTC to 2030-03-04 16:00 UTC
+        bo needs no goggles while at this bench
+
+      Beams from bench west, 2030-03-04 10:00 UTC to 2030-03-04 12:00 UTC
+        Laser yag (training: class-4)
+          1064 nm, OD 5 or more, reaches east, west, north
+      """
+
+    // The beam stays if its booking is suspended, or its bench is removed.
+    north = [east[0].replace("east", "north"), east[3]]
+    expect paragraphs(olga, "bench=north&{working_day}") == north
+    put_infrared_pairs(olga, [1], in_service: false)
+    expect paragraphs(olga, "bench=north&{working_day}") == north
+    expect olga.put("/rooms/optics", `{"benches":["east","north"],"curtains":[]}`).status() == 200
+    expect paragraphs(olga, "bench=north&{working_day}")
+      == north.map(paragraph => paragraph.replace("east, west, north", "east, north"))
+    expect olga.get("/rooms/optics/sign?bench=west&{working_day}").status() == 404
+  })
+}
+
+test "only one of the room's own benches has a sign, and asking for one changes nothing" {
+  with_server(() => {
+    ann = add_researcher(set_up_lab(), "ann")
+    expect ask(ann, "west", 10, 12, ["yag"], ["ann"]).status() == 201
+    paths = ["/bookings", "/rooms", "/lasers", "/goggles", "/people", "/rooms/optics/sign"]
+    before = paths.map(path => ann.get(path).body)
+
+    for bench in ["table", "WEST", "west+", "east,west", "%C3%A9", "%00", "w".repeat(65)] {
+      expect ann.get("/rooms/optics/sign?bench={bench}").status() == 404
+    }
+
+    expect ann.get("/rooms/optics/sign?bench").status() == 404
+    expect ann.get("/rooms/attic/sign?bench=west").status() == 404
+
+    // Unlike an empty `bench`, an empty `from` is the same as leaving it out.
+    expect paragraphs(ann, "bench=west&from=")[1..] == paragraphs(ann, "from=")[1..]
+    expect paths.map(path => ann.get(path).body) == before
+  })
+}
+
 // ## Against the model
 
 fn request_for(visit: Visit) -> Text {

@@ -1,4 +1,4 @@
-// The text for a room's door.
+// The text for a room's door, or a bench's.
 import zone { Zone }
 import ./booking { Attendee, Booking, Period }
 import ./lab { Lab }
@@ -14,7 +14,8 @@ data Notice { booking: Booking, status: Status }
 const danger = "DANGER: LASER RADIATION"
 const stop = "  STOP. This booking is suspended: "
 
-// `proposed` is a booking that isn't saved, which is shown as if it were.
+// `proposed` is a booking that isn't saved, which is shown as if it were. With a `bench`, the sign
+// is for that bench's door, and has only the beams of the other benches' bookings.
 pub fn door_sign(
   state: State,
   room: Name,
@@ -22,35 +23,50 @@ pub fn door_sign(
   now: Moment,
   local: Zone,
   proposed: Booking? = none,
+  bench: Name? = none,
 ) -> Text {
   claim any lines: List<Text> {
     result == lines.join("\n") + "\n"
-      and leave_nothing_out(lines, state, room, period, now, proposed)
+      and leave_nothing_out(lines, state, room, period, now, proposed, bench)
   }
 
   notices = notices_for(state, room, period, now, proposed)
   has_beams = notices.any(notice => not notice.booking.lasers.is_empty())
+  place = if bench is some(name) { "Room {room}, bench {name}" } else { "Room {room}" }
   var lines: List<Text> = [
     if has_beams { danger } else { "NO LASERS BOOKED" },
-    "Room {room}, {describe_period(period, local)}",
+    "{place}, {describe_period(period, local)}",
   ]
 
   if has_beams {
     lines.push("Enter only if you are named below, and wear the goggles listed.")
   }
 
+  var elsewhere = List<Text>()
   for at, notice in notices {
-    invariant every done in notices[..at] { tell_of(lines, state.lab, done.booking, done.status) }
+    invariant every done in notices[..at] {
+      if bench is none or bench == done.booking.bench {
+        tell_of(lines, state.lab, done.booking, done.status)
+      } else {
+        name_beams_of(elsewhere, state.lab, done.booking)
+      }
+    }
 
     invariant lines.size > 0 and (lines[0] == danger) == has_beams
 
-    lines.push("")
-    lines.append(notice_lines(state.lab, notice, local))
+    if bench is none or bench == notice.booking.bench {
+      lines.push("")
+      lines.append(notice_lines(state.lab, notice, local))
+    } else if not notice.booking.lasers.is_empty() {
+      elsewhere.push("")
+      elsewhere.append(neighbor_lines(state.lab, notice.booking, local))
+    }
   }
 
+  lines.append(elsewhere)
   lines.push("")
   lines.push("Correct at {describe_time(now, local)}. Later bookings can change this sign.")
-  prove leave_nothing_out(lines, state, room, period, now, proposed)
+  prove leave_nothing_out(lines, state, room, period, now, proposed, bench)
   lines.join("\n") + "\n"
 }
 
@@ -91,14 +107,29 @@ fn notice_lines(lab: Lab, notice: Notice, local: Zone) -> List<Text> {
   var lines: List<Text> = ["Bench {booking.bench}, {describe_period(booking.period, local)}"]
   if notice.status is :suspended(obstacle) { lines.push("{stop}{explain(obstacle).message}.") }
 
+  lines.append(laser_lines(lab, booking))
+  for attendee in booking.people { lines.push(person_line(lab, attendee, notice.status)) }
+
+  lines
+}
+
+// Every sign names every beam in the room. It mustn't name these people, since it lets in whoever
+// it names, and their goggles were chosen for another bench.
+fn neighbor_lines(lab: Lab, booking: Booking, local: Zone) -> List<Text> {
+  heading = "Beams from bench {booking.bench}, {describe_period(booking.period, local)}"
+  [heading] + laser_lines(lab, booking)
+}
+
+fn laser_lines(lab: Lab, booking: Booking) -> List<Text> {
+  claim name_beams_of(result, lab, booking)
+
+  var lines = List<Text>()
   room = lab.room(booking.room)
   for name in booking.lasers {
     laser = lab.laser(name)
     lines.push("  Laser {name} (training: {laser.courses.join(", ")})")
     for beam in laser.beams { lines.push(beam_line(room, booking.bench, beam)) }
   }
-
-  for attendee in booking.people { lines.push(person_line(lab, attendee, notice.status)) }
 
   lines
 }
@@ -152,7 +183,7 @@ fn describe_time(moment: Moment, local: Zone) -> Text { local.format("%F %H:%M %
 
 // ## What the sign is proved to say
 
-// The lines tell of every booking in the room at that time, and the first says DANGER exactly when
+// The lines cover every booking in the room at that time, and the first says DANGER exactly when
 // one of those has a laser.
 spec fn leave_nothing_out(
   lines: [Text],
@@ -161,15 +192,17 @@ spec fn leave_nothing_out(
   period: Period,
   now: Moment,
   proposed: Booking?,
+  bench: Name?,
 ) -> Bool {
   (every id: Text {
     if state.calendar.entries.row(id) is some(entry) and is_due(entry.booking, room, period) {
       any notice: Notice {
-        notice.is_for(state, id, now) and tell_of(lines, state.lab, entry.booking, notice.status)
+        notice.is_for(state, id, now)
+          and cover(lines, state.lab, entry.booking, notice.status, bench)
       }
     }
   })
-    and (if proposed is some(booking) { tell_of(lines, state.lab, booking, :confirmed) })
+    and (if proposed is some(booking) { cover(lines, state.lab, booking, :confirmed, bench) })
     and (lines.first() == danger)
       == ((proposed is some(booking) and booking.lasers.size > 0)
         or has_lasers(state, room, period))
@@ -183,13 +216,22 @@ spec fn has_lasers(state: State, room: Name, period: Period) -> Bool {
   }
 }
 
+// Any sign has the booking's beams. The room's sign and its own bench's have the rest of it too.
+spec fn cover(lines: [Text], lab: Lab, booking: Booking, status: Status, bench: Name?) -> Bool {
+  name_beams_of(lines, lab, booking)
+    and if bench is none or bench == booking.bench { tell_of(lines, lab, booking, status) }
+}
+
+spec fn name_beams_of(lines: [Text], lab: Lab, booking: Booking) -> Bool {
+  lab.rooms.row(booking.room) is some(room) and every name in booking.lasers {
+    lab.lasers.row(name) is some(laser)
+      and every beam in laser.beams { lines.has(beam_line(room, booking.bench, beam)) }
+  }
+}
+
 // The lines have each of the booking's beams and people, and say STOP if it's suspended.
 spec fn tell_of(lines: [Text], lab: Lab, booking: Booking, status: Status) -> Bool {
-  lab.rooms.row(booking.room) is some(room)
-    and every name in booking.lasers {
-      lab.lasers.row(name) is some(laser)
-        and every beam in laser.beams { lines.has(beam_line(room, booking.bench, beam)) }
-    }
+  name_beams_of(lines, lab, booking)
     and every attendee in booking.people { lines.has(person_line(lab, attendee, status)) }
     and if status is :suspended(_) {
       any line in lines { line.starts_with(stop) }
