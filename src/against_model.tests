@@ -52,11 +52,23 @@ pub fn expect_same_bookings(state: State, accounts: Members, diary: Diary) {
   expect listed.map(shown => shown.id).sorted() == diary.suspended()
 }
 
+fn notices_at(sign: Str, bench: Int) -> List<Str> {
+  sign.split_text("\n\n").filter(notice => notice.starts_with("Bench {bench},"))
+}
+
 fn expect_same_signs(state: State, diary: Diary, from: Int, to: Int) {
   period = Period { start: minute(from), end: minute(to) }
   for room in 0..diary.world.rooms.size {
     sign = door_sign(state, name(room), period, time_in(diary), Zone.new_utc())
     diary.expect_sign(sign, room, from, to)
+    for bench in diary.world.rooms[room].benches {
+      short =
+        door_sign(state, name(room), period, time_in(diary), Zone.new_utc(), bench: name(bench))
+      diary.expect_sign(short, room, from, to, bench)
+
+      // The model leaves out a STOP's reason, which has to be the room's sign's too.
+      expect notices_at(short, bench) == notices_at(sign, bench)
+    }
   }
 }
 

@@ -1325,6 +1325,14 @@ fn expect_same_lab(client: TestClient, diary: Diary) {
   for room in 0..diary.world.rooms.size {
     sign = client.get("/rooms/{room}/sign?hours=1").body
     diary.expect_sign(sign, room, diary.now, diary.now + 60)
+    for bench in 0..4 {
+      reply = client.get("/rooms/{room}/sign?hours=1&bench={bench}")
+      if diary.world.rooms[room].benches.has(bench) {
+        diary.expect_sign(reply.body, room, diary.now, diary.now + 60, bench)
+      } else {
+        expect reply.status() == 404
+      }
+    }
   }
 }
 
@@ -1475,6 +1483,7 @@ fn set_up_customer(name: Str) -> Customer {
   path = path_of(ask(researcher, "west", hour, hour + 1, ["yag"], ["ann"]))
   expect researcher.patch(path, `{"people":["ann","bo"],"goggles":{"bo":"ir-1"}}`).status() == 200
   expect researcher.get("/rooms/optics/sign").status() == 200
+  expect researcher.get("/rooms/optics/sign?bench=east").status() == 200
   expect researcher.get("/lasers/yag/areas").status() == 200
 
   leaver = add_researcher(officer, "{name}-leaver")

@@ -300,10 +300,8 @@ fn Ray.label(self) -> Text {
   "{wavelengths[@first_color]}{upper_end} nm, OD {if @density == 1 { "2.5" } else { "10" }} or more"
 }
 
-fn World.notice(self, visit: Visit, status: Str) -> Text {
-  must_stop = status == "suspended"
-  var text = "Bench {visit.bench}, {clock(visit.from)} to {clock(visit.to)}\n"
-  if must_stop { text.add("  STOP. This booking is suspended\n") }
+fn World.beams(self, visit: Visit) -> Text {
+  var text = ""
   hall = @rooms[visit.room]
   for laser in visit.lasers {
     text.add("  Laser {laser} (training: {listed(@lasers[laser].courses)})\n")
@@ -313,6 +311,14 @@ fn World.notice(self, visit: Visit, status: Str) -> Text {
     }
   }
 
+  text
+}
+
+fn World.notice(self, visit: Visit, status: Str) -> Text {
+  must_stop = status == "suspended"
+  var text = "Bench {visit.bench}, {clock(visit.from)} to {clock(visit.to)}\n"
+  if must_stop { text.add("  STOP. This booking is suspended\n") }
+  text.add(@beams(visit))
   for i, person in visit.people {
     text.add(match visit.pairs[i] {
       _ if must_stop => "  {person} must stay out\n"
@@ -327,16 +333,25 @@ fn World.notice(self, visit: Visit, status: Str) -> Text {
 }
 
 // Expects the whole text, apart from which reason a STOP line gives.
-pub fn Diary.expect_sign(self, sign: Str, room: Int, from: Int, to: Int) {
-  var notices = "", has_lasers = false
+pub fn Diary.expect_sign(self, sign: Str, room: Int, from: Int, to: Int, bench: Int? = none) {
+  var notices = "", other_beams = "", has_lasers = false
   for id in @visits.keys().sorted_by(id => (@visits[id].from, @visits[id].bench)) {
     visit = @visits[id]
     if visit.room != room or visit.to <= from or to <= visit.from { continue }
-    notices.add("\n" + @world.notice(visit, @status(id)))
+    if visit.bench == (bench else visit.bench) {
+      notices.add("\n" + @world.notice(visit, @status(id)))
+    } else if visit.lasers != [] {
+      other_beams.add(
+        "\nBeams from bench {visit.bench}, {clock(visit.from)} to {clock(visit.to)}\n"
+      )
+      other_beams.add(@world.beams(visit))
+    }
+
     if not visit.lasers.is_empty() { has_lasers = true }
   }
 
-  heading = "Room {room}, {clock(from)} to {clock(to)}\n"
+  door = if bench is some(number) { "bench {number}, " } else { "" }
+  heading = "Room {room}, {door}{clock(from)} to {clock(to)}\n"
   warning = "Enter only if you are named below, and wear the goggles listed.\n"
   top = if has_lasers {
     "DANGER: LASER RADIATION\n{heading}{warning}"
@@ -347,5 +362,5 @@ pub fn Diary.expect_sign(self, sign: Str, room: Int, from: Int, to: Int) {
   bottom = "\nCorrect at {clock(@now)}. Later bookings can change this sign.\n"
   lines =
     sign.split('\n').map(line => if line.starts_with("  STOP") { line.cut(':').0 } else { line })
-  expect lines.join("\n") == top + notices + bottom
+  expect lines.join("\n") == top + notices + other_beams + bottom
 }
