@@ -47,7 +47,7 @@ pub fn door_sign(
     invariant every done in notices[..at] {
       if bench is none or bench == done.booking.bench {
         tell_of(lines, state.lab, done.booking, done.status)
-      } else {
+      } else if done.booking.lasers.size > 0 {
         name_beams_of(elsewhere, state.lab, done.booking)
       }
     }
@@ -216,10 +216,13 @@ spec fn has_lasers(state: State, room: Name, period: Period) -> Bool {
   }
 }
 
-// Any sign has the booking's beams. The room's sign and its own bench's have the rest of it too.
+// The room's sign and its own bench's tell of the whole booking. Any other still has its beams.
 spec fn cover(lines: [Text], lab: Lab, booking: Booking, status: Status, bench: Name?) -> Bool {
-  name_beams_of(lines, lab, booking)
-    and if bench is none or bench == booking.bench { tell_of(lines, lab, booking, status) }
+  if bench is none or bench == booking.bench {
+    tell_of(lines, lab, booking, status)
+  } else if booking.lasers.size > 0 {
+    name_beams_of(lines, lab, booking)
+  }
 }
 
 spec fn name_beams_of(lines: [Text], lab: Lab, booking: Booking) -> Bool {
