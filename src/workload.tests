@@ -84,6 +84,14 @@ test "a door sign grows steadily with the bookings" (seed: u64) {
   })
 }
 
+test "a bench's sign grows steadily with the bookings, its own or its neighbor's" (seed: u64) {
+  var rng = random.new(seed)
+  bench: Name = if rng.below(2) == 0 { "west" } else { "east" }
+  expect_steady_growth(random_crowd(edit rng), (state, _, stretch) => {
+    _ = door_sign(state, "optics", stretch, at(9), Zone.new_utc(), bench: bench)
+  })
+}
+
 // The crowd may stop it by a clash, by training or by goggles.
 fn random_request(edit rng: Rng) -> Booking {
   bench: Name = if rng.below(4) == 0 { "west" } else { "middle" }

@@ -41,8 +41,14 @@ def main():
         change = timed("withdrawing a pair", lambda: officer.call("PUT", "/goggles/student-0", withdrawn))
         assert len(change["suspended"]) == 10_000
 
-        sign = timed("their sign", lambda: officer.call("GET", f"/rooms/class/sign?hours=168&from={TOMORROW:%FT%TZ}"))
+        week = f"/rooms/class/sign?hours=168&from={TOMORROW:%FT%TZ}"
+        sign = timed("their sign", lambda: officer.call("GET", week))
         assert sign.count("Bench front") == 10_000
+
+        front = timed("their bench's sign", lambda: officer.call("GET", f"{week}&bench=front"))
+        assert front.split("\n\n")[1:-1] == sign.split("\n\n")[1:-1]
+        back = timed("the next bench's sign", lambda: officer.call("GET", f"{week}&bench=back"))
+        assert back.count("532 nm") == 10_000 and "student" not in back
     finally:
         server.kill()
 

@@ -87,6 +87,9 @@ def main():
         assert refusal["alternative"]["start"] == last["end"]
 
         hall = timed("the four largest bookings", lambda: book_hall(officer, 9000, largest))
+        week = f"/rooms/hall/sign?hours=168&from={hall[0]['start']}"
+        sign = timed("a bench's sign beside them", lambda: officer.call("GET", f"{week}&bench=b0"))
+        assert sign.count(" nm, ") == 4 * 16 * 16 and sign.count(" wears ") == 50
         change_the_largest(officer, hall[0])
         hall = timed("100 benches at once", lambda: book_hall(officer, 9500, small))
         timed("moving one of them", lambda: officer.change(hall[0], times(9501, 168)))
