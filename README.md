@@ -31,6 +31,12 @@ Log in, enter the records, and book:
 
 The first booking gets 201, and Ann gets `ir-1`. The curtain doesn't stop infrared and Dee has no training, so the second gets 409, with an `alternative` that starts as Ann finishes.
 
+## A sign for a bench's own door
+
+    call GET '/rooms/optics/sign?bench=west&from=2030-03-01T00:00:00Z'
+
+With `bench`, the sign lists that bench's bookings, with the same lines as on the room's sign. It leaves out the other benches' bookings, **except for their beams,** since every sign names every beam in the room. Those come last, under `Beams from bench …`, without their people. So a bench with no laser of its own still says DANGER if another bench has one.
+
 ## Changing a booking
 
 `PATCH /bookings/:id` changes a booking without giving it up. Send any of `room`, `bench`, `start`, `end`, `lasers`, `people` and `goggles`, and the rest stays. If it's refused, you have exactly what you had.
@@ -74,7 +80,7 @@ The old account's tokens and logins are refused at once, and its bookings stand.
 | `GET /suspended` | signed in | Every suspended booking |
 | `PATCH /bookings/:id?lasers_off=` | its maker, or officer | Changes it. 200 with the booking, its `door_sign` and `goggles_changed`, or 409 as for booking. The `alternative` is also null if it has begun or a pair was named |
 | `DELETE /bookings/:id?lasers_off=` | its maker, or officer | Cancels it. An officer gets 409 `lasers_may_be_on` for another account's running booking with a laser, unless `lasers_off` is `true` |
-| `GET /rooms/:name/sign?from=&hours=` | signed in | The door sign as plain text, for the next 24 hours unless you say otherwise |
+| `GET /rooms/:name/sign?from=&hours=&bench=` | signed in | The door sign as plain text, for the next 24 hours unless you say otherwise. With `bench` it's for that bench's door, and one that the room doesn't have gets 404 |
 | `GET /healthz` | anyone | Whether the service is up |
 
 A band is an optical density (`od`) from one wavelength to another. For a beam it's the protection that's required, and for goggles and curtains it's the protection that's given. A curtain closes off the benches that it `encloses` from the rest of the room.
@@ -95,15 +101,17 @@ The numbers are those of the rules in NOTES.md.
 - **Status (5).** A booking is shown with its saved bench, time, lasers and pairs, and the name of its maker's account. It's `confirmed` exactly when it's unfinished and the rest of it passes the check by today's records. The suspended list has just the unfinished bookings that don't, and leaves none out.
 - **Who may (6).** No route changes a record for anyone but the officer, or cancels or changes a booking for anyone but its maker or the officer. None removes a record.
 - **Live lasers (9).** A request to cancel is allowed exactly when the booking is unfinished and the caller made it or is an officer. The exception is another account's booking that has begun and has a laser, which an officer can cancel only by saying that its lasers are off. A refusal changes nothing. Once a booking has begun, no change moves it to another bench. Unless the lasers are said to be off, none swaps the goggles of someone who stays in it, and only its maker can drop a laser or end one sooner. Reading `lasers_off`, and which error a refusal gives, are only tested.
-- **The door sign (7, 10).** For every booking in its room and time, it has a line for each beam, with just the benches that the beam reaches, and a line for each person, with their saved pair. If the booking is confirmed and that pair is out of service, the line says so, and doesn't tell them to wear it. For a suspended booking it says STOP, and tells the people to stay out instead. Its first line is the DANGER warning exactly when a laser is booked.
+- **The door sign (7, 10, 14).** For every booking in its room and time, a room's or a bench's sign has a line for each beam, with just the benches that the beam reaches. A room's sign also has a line for each person, with their saved pair, and a bench's has the same lines for its own bookings. If the booking is confirmed and that pair is out of service, the line says so, and doesn't tell them to wear it. If it's suspended, the sign says STOP, and tells its people to stay out instead. The first line is the DANGER warning exactly when a laser is booked in the room.
 - **Areas.** Each bench is in one of a beam's areas, and two are in the same one exactly when the beam passes between them.
 
 **Where the proofs stop.** They begin at a request that has been read, from a caller who has been identified. They end at the booking, alternative, list or sign that's been worked out, before a route sends it.
 
 **Checked on every change,** whichever route makes it: an account has at most 2,000 unfinished bookings, two people in one booking never have the same pair, no request makes anyone an officer, and only another officer takes that role away. These are checked as well as proved: a new booking is safe, a booking is only canceled or safely changed, the past stays as it was, and all of "Who may".
 
+**Checked by the compiler (15):** the sign's route saves nothing.
+
 **Only tested:**
-- Against a slow model of random laboratories, both directly and over HTTP: that each route sends the right booking, list or sign, the JSON, that a pair which wasn't named or kept goes only to someone whom a beam reaches, which changes are refused, a change's alternative, and the rest of the sign. That's its order, which booking a line or a STOP stands under, its times, its laser and training lines, and that it has no line too many, such as a STOP without cause or a second line that names a withdrawn pair. The model shares no code with the proofs' rules, so it checks those too.
+- Against a slow model of random laboratories, both directly and over HTTP: that each route sends the right booking, list or sign, the JSON, that a pair which wasn't named or kept goes only to someone whom a beam reaches, which changes are refused, a change's alternative, and the rest of the sign. That's its order, which booking a line or a STOP stands under, its times, its laser and training lines, and that it has no line too many, such as a STOP without cause or a second line that names a withdrawn pair. For a bench's sign, it's also that other benches' people are left out, that a STOP gives the same reason as on the room's, and which benches get 404. The model shares no code with the proofs' rules, so it checks those too.
 - By examples and races (8): that closing an officer's account takes its role away, that neither a restart nor reopening gives it back, and that one officer's account stays open.
 - By counting the work: that the suspended list, the sign, judging a change and the search for another time grow with the number of bookings, and not with its square.
 - By reading them back: how the sign writes a beam's wavelengths and density.
