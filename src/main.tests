@@ -1325,13 +1325,14 @@ fn expect_same_lab(client: TestClient, diary: Diary) {
   for room in 0..diary.world.rooms.size {
     sign = client.get("/rooms/{room}/sign?hours=1").body
     diary.expect_sign(sign, room, diary.now, diary.now + 60)
-    for bench in 0..4 {
-      reply = client.get("/rooms/{room}/sign?hours=1&bench={bench}")
-      if diary.world.rooms[room].benches.has(bench) {
-        diary.expect_sign(reply.body, room, diary.now, diary.now + 60, bench)
-      } else {
-        expect reply.status() == 404
-      }
+
+    // The benches take turns, to keep this quick. against_model.tests tries all of them each time.
+    bench = (diary.visits.size + diary.now) % 4
+    reply = client.get("/rooms/{room}/sign?hours=1&bench={bench}")
+    if diary.world.rooms[room].benches.has(bench) {
+      diary.expect_sign(reply.body, room, diary.now, diary.now + 60, bench)
+    } else {
+      expect reply.status() == 404
     }
   }
 }
