@@ -90,31 +90,37 @@ A band is an optical density (`od`) from one wavelength to another. For a beam i
 The numbers are those of the rules in NOTES.md.
 
 **Proved,** by the officer's records, for calls that return, and given that the store's tables work as documented:
-- **Protection (1, 2).** The safety check passes a booking exactly when its bench, lasers and people are available, and everyone whom a beam can reach, in it or from it, has training and one pair that meets the figure at each of that beam's wavelengths. It misses no saved booking. So while a booking is confirmed, no booked beam can reach its people unprotected or untrained.
-- **Booking.** What's checked and saved has the bench, time, lasers and people of the request. If its times are within NOTES.md's limits and the account is within its quota, it's refused exactly when no way of handing out goggles would be safe. The pairs that are chosen are also put through the check on every call.
+- **Protection (1, 2).** While a booking is confirmed, no booked beam can reach its people unprotected or untrained. The safety check misses no saved booking. A booking passes it exactly when its bench, lasers, people and pairs are available, and everyone is protected, both its own people and the neighbors whom its beams reach. Protected means trained, and given one pair that meets the figure at every wavelength that can reach them.
+- **Booking.** What's checked and saved has the bench, time, lasers and people of the request. Its times are accepted exactly when they're within NOTES.md's limits. It's refused as unsafe only if no way of handing out goggles would be safe. The pairs that are chosen are also put through the safety check on every call.
 - **Changing (11).** An accepted change saves what was sent, with each named pair, and keeps the maker and the rest of the bench, time, lasers and people. From the current minute on, every pair is in service and free, and the booking passes the safety check. If only its pairs change, they just have to cover their wearers' beams. A refused one changes nothing, and a booking that has ended is refused. `goggles_changed` has just those who stay and whose pair differs.
-- **A change's goggles.** Beside the bookings that the planner is given, whoever can keep their pair does, and it refuses only if no way of handing out the unnamed pairs would do. That the route refuses nothing else without cause is only tested.
+- **A change's goggles.** The code that chooses pairs lets everyone keep theirs if it still suits, unless the request names it or names another for them. If there's a safe way to hand out the pairs that weren't named, it finds one. That a change follows its choice is only tested.
 - **Another time.** A new booking's alternative is the first time, from the one that was asked for, that's safe for the same bench, lasers, people and length, and there's none only if no such start within ten years is.
 - **No sharing (3).** Starting from an empty laboratory, no route can leave two saved bookings that overlap with the same bench, laser, person or pair.
-- **Other bookings (4, 12).** No request alters two saved bookings, or alters one as it adds an unfinished one. When one books, changes or cancels, whatever is left of each confirmed booking stays confirmed. Canceling removes a booking that's a minute or more away, ends one that has begun within a minute, and touches no other.
-- **The past (13).** No route adds, removes or rewrites a minute that has passed. Each stays on record with its maker, bench, lasers, people and pairs, perhaps under a new id.
+- **Other bookings (4, 12).** A request alters at most one saved booking, and one that makes a new booking alters none. When someone books, changes or cancels, whatever is left of each confirmed booking stays confirmed.
+- **Canceling.** A request to cancel is allowed exactly when the booking is unfinished and the caller made it or is an officer. If it's another account's, has begun and has a laser, the officer also has to say that its lasers are off. A refusal changes nothing. Canceling removes a booking that's a minute or more away, and ends one that has begun within a minute.
+- **The past (13).** No route adds, removes or rewrites a minute that has passed. Each stays on record with its maker, bench, lasers, people and pairs, perhaps under a new id. The current minute can still be rewritten.
 - **Status (5).** A booking is shown with its saved bench, time, lasers and pairs, and the name of its maker's account. It's `confirmed` exactly when it's unfinished and the rest of it passes the check by today's records. The suspended list has just the unfinished bookings that don't, and leaves none out.
 - **Who may (6).** No route changes a record for anyone but the officer, or cancels or changes a booking for anyone but its maker or the officer. None removes a record.
-- **Live lasers (9).** A request to cancel is allowed exactly when the booking is unfinished and the caller made it or is an officer. The exception is another account's booking that has begun and has a laser, which an officer can cancel only by saying that its lasers are off. A refusal changes nothing. Once a booking has begun, no change moves it to another bench. Unless the lasers are said to be off, none swaps the goggles of someone who stays in it, and only its maker can drop a laser or end one sooner. Reading `lasers_off`, and which error a refusal gives, are only tested.
-- **The door sign (7, 10, 14).** For every booking in its room and time, a room's or a bench's sign has a line for each beam, with just the benches that the beam reaches. A room's sign also has a line for each person, with their saved pair, and a bench's has the same lines for its own bookings. If the booking is confirmed and that pair is out of service, the line says so, and doesn't tell them to wear it. If it's suspended, the sign says STOP, and tells its people to stay out instead. The first line is the DANGER warning exactly when a laser is booked in the room.
+- **Live lasers (9).** Once a booking has begun, no change moves it to another bench. Unless the lasers are said to be off, only its maker can drop a laser, or cancel or shorten it while it has one, and no single change swaps the goggles of someone who stays in it. **But `lasers_off` isn't needed** to take someone out of a running booking, which frees their pair at once. Nor is it needed to change the record of a laser or a curtain, which can stop a live beam counting.
+- **Beams on the door sign (7).** A room's sign and a bench's both have a line for each beam that's booked in the room in the sign's time, with just the benches that it reaches. The first line is the DANGER warning exactly when there is such a beam.
+- **People on the door sign (10, 14).** A room's sign has a line for each person booked in that time, with their saved pair. If their booking is suspended, the line tells them to stay out instead, and the sign has a STOP. If it's confirmed and their pair is out of service, the line says so, and doesn't tell them to wear it. An ended booking's line still says `wears`, even of such a pair. A bench's sign does all this for its own bookings only.
 - **Areas.** Each bench is in one of a beam's areas, and two are in the same one exactly when the beam passes between them.
 
-**Where the proofs stop.** They begin at a request that has been read, from a caller who has been identified. They end at the booking, alternative, list or sign that's been worked out, before a route sends it.
+**Where the proofs stop.** They cover the decisions, and mostly not the routes' code around them. So it's only tested that a route:
+- knows who is calling, and reads and passes on what they sent, such as `lasers_off` or a sign's `from`, `hours` and `bench`
+- refuses no booking or change without cause, and carries out a cancellation that it has allowed
+- sends the booking, alternative, list or sign that was worked out, or the right error
 
 **Checked on every change,** whichever route makes it: an account has at most 2,000 unfinished bookings, two people in one booking never have the same pair, no request makes anyone an officer, and only another officer takes that role away. These are checked as well as proved: a new booking is safe, a booking is only canceled or safely changed, the past stays as it was, and all of "Who may".
 
 **Checked by the compiler (15):** the sign's route saves nothing.
 
 **Only tested:**
-- Against a slow model of random laboratories, both directly and over HTTP: that each route sends the right booking, list or sign, the JSON, that a pair which wasn't named or kept goes only to someone whom a beam reaches, which changes are refused, a change's alternative, and the rest of the sign. That's its order, which booking a line or a STOP stands under, its times, its laser and training lines, and that it has no line too many, such as a STOP without cause or a second line that names a withdrawn pair. For a bench's sign, it's also that other benches' people are left out, that a STOP gives the same reason as on the room's, and which benches get 404. The model shares no code with the proofs' rules, so it checks those too.
+- Against a slow model of random laboratories, both directly and over HTTP: each route's reply and its JSON, which changes are refused, a change's alternative, and that a pair which wasn't named or kept goes only to someone whom a beam reaches. The model shares no code with the proofs' rules, so it checks those too.
+- Against the same model, the rest of the sign: its order and times, its laser and training lines, that each line and STOP stands under the right booking, and that it has no line too many, such as a STOP without cause or a second line that names a withdrawn pair. For a bench's sign, that includes leaving out other benches' people, giving a STOP the same reason as on the room's sign, and which benches get 404. That reason may name a person from another bench.
 - By examples and races (8): that closing an officer's account takes its role away, that neither a restart nor reopening gives it back, and that one officer's account stays open.
 - By counting the work: that the suspended list, the sign, judging a change and the search for another time grow with the number of bookings, and not with its square.
 - By reading them back: how the sign writes a beam's wavelengths and density.
 - By examples, generated requests and simulations: which reason a refusal or a suspension gives, which lasers a refusal lists, which pair is preferred, time zones, paging, refusing a malformed request, accounts and signing in, simultaneous requests, that no request panics, and surviving crashes and disk faults, with a change saved whole or not at all.
 
-test/largest.py runs the built service with 11,000 bookings in a year and the largest records, and test/crowded.py with 10,000 in a week. There a typical booking takes about a millisecond, and a change to a record up to about a second, since it rechecks every unfinished booking. Changing a booking costs about as much as making it.
+test/largest.py runs the built service with 11,000 bookings in a year and the largest records, and test/crowded.py with 10,000 in a week. There a typical booking takes about a millisecond, and a change to a record up to about a second, since it rechecks every unfinished booking. Only four of those bookings use the largest records, and with several hundred that do, it times out ([REVIEWS.md](REVIEWS.md)). Changing a booking costs about as much as making it.
