@@ -1222,6 +1222,64 @@ test "only one of the room's own benches has a sign, and asking for one changes 
   })
 }
 
+// ## The owner's cases for goggles that change hands
+
+// Rita has booked `west` from the current minute, and Ann has `ir-1` there. Returns the officer,
+// Rita and the booking's path.
+fn start_an_experiment() -> (TestClient, TestClient, Text) {
+  olga = log_in("olga")
+  enter_owners_lab(olga)
+  expect olga.put("/people/cy", olga.get("/people").json_at("ann")).status() == 200
+  expect olga.put("/goggles/ir-3", infrared_pair).status() == 200
+  rita = add_researcher(olga, "rita")
+  booked = ask(rita, "west", 9, 11, ["yag"], ["ann"])
+  expect wearers(booked) == "ann ir-1"
+  (olga, rita, path_of(booked))
+}
+
+test "nobody is dropped with their pair from a running booking until the lasers are off" {
+  with_server(() => {
+    (olga, rita, path) = start_an_experiment()
+    for client in [rita, olga] {
+      expect lasers_to_see_to(client.patch(path, `{"people":["bo"]}`))
+        == "all the lasers that reach its bench are off (yag)"
+      expect wearers(client.get(path)) == "ann ir-1"
+    }
+
+    expect final_refusal(rita.patch(path, `{"people":["dee"]}`)) == "no_training"
+    replaced = rita.patch("{path}?lasers_off=true", `{"people":["bo"]}`)
+    expect wearers(replaced) == "bo ir-1" and replaced.json_at("goggles_changed") == "[]"
+  })
+}
+
+test "people are added at any time, and dropped if they have no pair or haven't begun" {
+  with_server(() => {
+    (olga, rita, running) = start_an_experiment()
+    (with_bo, without_bo) = (`{"people":["ann","bo"]}`, `{"people":["ann"]}`)
+    expect wearers(rita.patch(running, with_bo)) == "ann ir-1, bo ir-2"
+    expect final_refusal(rita.patch(running, without_bo)) == "lasers_may_be_on"
+
+    tomorrow = path_of(ask(rita, "west", 33, 35, ["yag"], ["ann"]))
+    expect wearers(rita.patch(tomorrow, with_bo)) == "ann ir-1, bo ir-2"
+    expect wearers(rita.patch(tomorrow, without_bo)) == "ann ir-1"
+
+    curtained = `{"benches":["east","west"],"curtains":[{"encloses":["east"],"rating":[{"from_nm":900,"to_nm":1100,"od":6}]}]}`
+    expect olga.put("/rooms/optics", curtained).status() == 200
+    shielded = ask(rita, "east", 9, 11, [], ["dee", "cy"])
+    expect wearers(shielded) == "dee null, cy null"
+    expect wearers(rita.patch(path_of(shielded), `{"people":["dee"]}`)) == "dee null"
+  })
+}
+
+test "dropping someone who has a pair needs lasers_off even if no laser reaches the bench" {
+  with_server(() => {
+    (_, rita, path) = start_an_experiment()
+    expect wearers(rita.patch(path, `{"lasers":[]}`)) == "ann ir-1"
+    expect lasers_to_see_to(rita.patch(path, `{"people":["dee"]}`))
+      == "all the lasers that reach its bench are off (none is booked)"
+  })
+}
+
 // ## Against the model
 
 fn request_for(visit: Visit) -> Text {
