@@ -125,7 +125,7 @@ fn decide(state: State, id: Str, changes: Changes, by: Asker, now: Moment) -> De
   }
 
   // Once it has begun it stays where it is. Unless the lasers are said to be off, nobody's goggles
-  // are swapped, and nobody but its maker cuts its beams short.
+  // are swapped or taken, and nobody but its maker cuts its beams short.
   claim if succeeds
       and result is :accepted(booking)
       and state.calendar.entries.row(id) is some(entry)
@@ -173,6 +173,9 @@ spec fn is_harmless(was: Booking, booking: Booking, is_own: Bool) -> Bool {
       if ours.name == theirs.name { ours.goggles == theirs.goggles }
     }
   })
+    and (every theirs in was.people {
+      if theirs.goggles is not none { booking.people.has(theirs) }
+    })
     and (is_own or every laser in was.lasers {
       booking.lasers.has(laser) and was.period.end <= booking.period.end
     })
@@ -225,7 +228,7 @@ fn change_if_allowed(
   claim keeps_confirmations(old state, state)
 
   // Once I've begun, I stay at my bench. Unless the lasers are said to be off, nobody's goggles are
-  // swapped, and nobody else cuts my beams short.
+  // swapped or taken, and nobody else cuts my beams short.
   claim every mine: Text {
     if (old state).calendar.entries.row(mine) is some(was) and was.booking.period.start <= tx.now {
       state.calendar.entries.row(mine) is some(saved)

@@ -260,7 +260,9 @@ pub fn Diary.judge(self, id: Str, wish: Wish, by: Sender) -> Verdict {
   }
 
   cuts_a_beam = was.lasers.any(laser => not wanted.lasers.has(laser) or wanted.to < was.to)
-  is_risky = swapped(was, outcome) != [] or (cuts_a_beam and not by.is_maker)
+  drops_a_wearer =
+    was.people.any(person => was.pair_of(person) is not none and not wanted.people.has(person))
+  is_risky = swapped(was, outcome) != [] or drops_a_wearer or (cuts_a_beam and not by.is_maker)
   if has_begun and is_risky and not by.lasers_off {
     :refused("lasers_may_be_on")
   } else {
