@@ -21,6 +21,7 @@ Each has the answer that the program gives today.
 13. No change rewrites who had which pair and lasers in a minute that has passed.
 14. Each of my bench's bookings in the sign's time is on my bench's sign, with the same lines as on the room's sign, including any STOP.
 15. Asking for a sign changes nothing.
+16. No change to a running booking takes my pair from me before the booking's end, unless someone says that the lasers are off.
 
 ## Other rules
 - A record's name is 1 to 64 lower-case letters, digits, hyphens or underscores. An account's name ignores case, so opening `Ann` resets `ann`.
@@ -63,4 +64,4 @@ Each has the answer that the program gives today.
 - Once a booking has begun, a different room, bench or start gets 409 `has_begun`. Its end has to be in the future, and within a week of the start that it had before the change, or it's 400. Only the time from the current minute on is judged.
 - A maker may extend a running booking in the minute that's left after an officer cancels it.
 - If a running booking's lasers, people or pairs change, it starts at the current minute. Any minutes before that are kept as they were, as an ended booking with a new `id` and the same `booked_by`. Changing only the end splits nothing.
-- Two changes to a running booking that would otherwise be accepted get 409 `lasers_may_be_on`, unless they're sent with `?lasers_off=true`, which is read as for canceling. One is anybody's with a name in `goggles_changed`, even if no laser reaches the bench. Its message lists the lasers that do in the current minute, before or after the change, or says that none is booked. The other is an officer's change to another account's booking that drops a laser, or brings forward the end of one with a laser, whose message lists the booking's own.
+- Two changes to a running booking that would otherwise be accepted get 409 `lasers_may_be_on`, unless they're sent with `?lasers_off=true`, which is read as for canceling. One is anybody's that has a name in `goggles_changed` or drops someone who has a pair, even if no laser reaches the bench. Its message lists the lasers that do in the current minute, before or after the change, or says that none is booked. The other is an officer's change to another account's booking that drops a laser, or brings forward the end of one with a laser, whose message lists the booking's own.

@@ -49,7 +49,7 @@ With `bench`, the sign lists that bench's bookings, with the same lines as on th
 
 Ann gets the spare, `ir-2`, and the reply has `"goggles_changed": ["ann"]` and the new `door_sign`. To choose the pair yourself, send `{"goggles": {"ann": "ir-2"}}`. That also works where no beam reaches you yet, so that a neighbor can book a laser. Read the reply's `status`, since a booking with new pairs may still be suspended for another cause.
 
-**Once the booking has begun,** new goggles get 409 `lasers_may_be_on`. See that all the lasers that reach the bench are off, and then repeat the request with `?lasers_off=true`. If its lasers, people or pairs change, the minutes that have passed become an ended booking of their own, which `GET /bookings?ending_after=` lists.
+**Once the booking has begun,** new goggles get 409 `lasers_may_be_on`, and so does dropping someone who has a pair. See that all the lasers that reach the bench are off, and then repeat the request with `?lasers_off=true`. If its lasers, people or pairs change, the minutes that have passed become an ended booking of their own, which `GET /bookings?ending_after=` lists.
 
 ## For the safety officer
 
@@ -101,7 +101,7 @@ The numbers are those of the rules in NOTES.md.
 - **The past (13).** No route adds, removes or rewrites a minute that has passed. Each stays on record with its maker, bench, lasers, people and pairs, perhaps under a new id. The current minute can still be rewritten.
 - **Status (5).** A booking is shown with its saved bench, time, lasers and pairs, and the name of its maker's account. It's `confirmed` exactly when it's unfinished and the rest of it passes the check by today's records. The suspended list has just the unfinished bookings that don't, and leaves none out.
 - **Who may (6).** No route changes a record for anyone but the officer, or cancels or changes a booking for anyone but its maker or the officer. None removes a record.
-- **Live lasers (9).** Once a booking has begun, no change moves it to another bench. Unless the lasers are said to be off, only its maker can drop a laser, or cancel or shorten it while it has one, and no single change swaps the goggles of someone who stays in it. **But `lasers_off` isn't needed** to take someone out of a running booking, which frees their pair at once. Nor is it needed to change the record of a laser or a curtain, which can stop a live beam counting.
+- **Live lasers (9, 16).** Once a booking has begun, no change moves it to another bench. Unless the lasers are said to be off, only its maker can drop a laser, or cancel or shorten it while it has one, and no change swaps anyone's goggles or drops someone who has a pair. **But `lasers_off` isn't needed** to change the record of a laser or a curtain, which can stop a live beam counting.
 - **Beams on the door sign (7).** A room's sign and a bench's both have a line for each beam that's booked in the room in the sign's time, with just the benches that it reaches. The first line is the DANGER warning exactly when there is such a beam.
 - **People on the door sign (10, 14).** A room's sign has a line for each person booked in that time, with their saved pair. If their booking is suspended, the line tells them to stay out instead, and the sign has a STOP. If it's confirmed and their pair is out of service, the line says so, and doesn't tell them to wear it. An ended booking's line still says `wears`, even of such a pair. A bench's sign does all this for its own bookings only.
 - **Areas.** Each bench is in one of a beam's areas, and two are in the same one exactly when the beam passes between them.

@@ -108,7 +108,7 @@ type Objection =
   | ended
   | has_begun
   | blocked(Obstacle)
-  | swaps_goggles(lasers: List<Name>)
+  | moves_goggles(lasers: List<Name>)
   | cuts_beams_short(lasers: List<Name>)
 
 // What's accepted is the booking from the current minute on.
@@ -155,8 +155,8 @@ fn decide(state: State, id: Str, changes: Changes, by: Asker, now: Moment) -> De
   }
 
   if has_begun and not by.says_lasers_are_off {
-    if not booking.goggles_changed(was).is_empty() {
-      return :refused(:swaps_goggles(lasers_at_start(state.lab, booking, others + [was, booking])))
+    if moves_goggles(was, booking) {
+      return :refused(:moves_goggles(lasers_at_start(state.lab, booking, others + [was, booking])))
     }
 
     if not is_own and cuts_beams_short(was, booking) {
@@ -179,6 +179,12 @@ spec fn is_harmless(was: Booking, booking: Booking, is_own: Bool) -> Bool {
     and (is_own or every laser in was.lasers {
       booking.lasers.has(laser) and was.period.end <= booking.period.end
     })
+}
+
+// Someone who is dropped may still be wearing their pair, which anyone could then be given.
+fn moves_goggles(was: Booking, booking: Booking) -> Bool {
+  not booking.goggles_changed(was).is_empty()
+    or was.people.any(attendee => attendee.goggles is not none and not booking.people.has(attendee))
 }
 
 fn cuts_beams_short(was: Booking, booking: Booking) -> Bool {
@@ -315,7 +321,7 @@ fn Objection.reason(self) -> Reason {
       message: "it has begun, so its room, bench and start can't change",
     }
     :blocked(obstacle) => explain(obstacle)
-    :swaps_goggles(lasers) => may_be_on("all the lasers that reach its bench", lasers)
+    :moves_goggles(lasers) => may_be_on("all the lasers that reach its bench", lasers)
     :cuts_beams_short(lasers) => may_be_on("its lasers", lasers)
   }
 }

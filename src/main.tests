@@ -645,7 +645,7 @@ test "a running booking is split only if a minute has passed and more than its e
     expect reordered.json_at("start") == json.encode(at(9))
     expect every_booking(ann).int_at("bookings.size") == 1
 
-    changed = officer.patch(path, `{"people":["bo"]}`)
+    changed = officer.patch("{path}?lasers_off=true", `{"people":["bo"]}`)
     expect changed.json_at("start") == json.encode(at(9) + 30m)
     all = every_booking(ann)
     expect all.int_at("bookings.size") == 2
