@@ -1,9 +1,7 @@
 # Notes
 
 ## Open questions
-Each has the answer that the program gives today.
-
-- **May a bench's sign leave out the beams of other benches?** It doesn't. The ticket leaves out other benches' bookings, but rule 7 has the sign name every beam in the room, and without them a door would say `NO LASERS BOOKED` while a neighbor's beam reaches its bench. So it leaves out those bookings' people, and keeps their beams. It keeps even a beam that a curtain stops. Dropping those would shorten it, but the owner would have to change rule 7.
+None.
 
 ## Rules that must always hold
 1. If a beam can reach me, I have one pair of goggles that meets the officer's figures for every beam that can reach me during my booking.
@@ -14,7 +12,7 @@ Each has the answer that the program gives today.
 6. Only a safety officer changes the records, and only an officer or I can cancel or change my booking.
 7. The door sign, a room's or a bench's, names every beam that's booked in the room for the time that it covers.
 8. An officer whose account was closed can never change a record from it again, and one officer's account always stays open.
-9. The beams of my running booking stop counting early only if I cancel or change it, or an officer says that its lasers are off.
+9. The beams of my running booking stop counting early only if I cancel or change it, or an officer says that its lasers are off. The exception is a change to a record, which counts at once, without `lasers_off`.
 10. No sign tells anyone in an unfinished booking to wear a pair that's out of service.
 11. A change to my booking happens whole or not at all. If it's refused, I have exactly what I had, and nobody could take it meanwhile.
 12. A change to another booking never alters mine or costs it its confirmation.
@@ -48,7 +46,7 @@ Each has the answer that the program gives today.
 - A repeated request shows its booking as it is now, or gets 409 `canceled`. A repeated change has the first one's `goggles_changed`.
 - If a confirmed booking's pair is out of service, no beam reaches its wearer. The booking keeps the pair, and every sign says `bo needs no goggles while at this bench (ir-2 is out of service)`. A suspended booking's people must stay out, and an ended one's lines still say what they wore.
 - A door sign uses today's records, even for a time in the past.
-- A bench's sign lists that bench's bookings first. Then each other bench's booking that has a laser gets `Beams from bench west,` with its times, lasers and beams, in the usual order, and without its people or its STOP. The first line says DANGER whenever the room's sign does.
+- A bench's sign lists that bench's bookings first. Then each other bench's booking that has a laser gets `Beams from bench west,` with its times, lasers and beams, in the usual order, and without its people or its STOP. That includes a beam that a curtain stops. The first line says DANGER whenever the room's sign does.
 - A `bench` that the room doesn't have today gets 404, even if it's empty or still has bookings. A bad `from` or `hours` gets its 400 first, and so does a `bench` that's sent twice or can't be decoded.
 - A booking lasts up to a week, starts within ten years, and has 1 to 50 people and up to 16 lasers. An account has up to 2,000 unfinished bookings, and one more gets 409 with no `alternative`. Its hours have no limit.
 - A room has up to 100 benches and 100 curtains, a laser 1 to 16 beams and 1 to 16 courses, a rating up to 32 bands, and a person up to 200 certificates. A request's body is at most 64 KiB.
