@@ -1280,6 +1280,32 @@ test "dropping someone who has a pair needs lasers_off even if no laser reaches 
   })
 }
 
+test "the day's sign says what was worn before a broken pair was replaced" {
+  with_server(() => {
+    (olga, rita, path) = start_an_experiment()
+    wait(1m)
+    expect olga.put("/goggles/ir-1", infrared_pair.replace("true", "false")).status() == 200
+    expect wearers(rita.patch("{path}?lasers_off=true", `{}`)) == "ann ir-2"
+    if each(false, true) {
+      expect olga.put("/goggles/ir-1", infrared_pair).status() == 200
+    }
+
+    sign = rita.get("/rooms/optics/sign?from={at(8)}{each("", "&bench=west")}").body
+    expect not sign.contains("wears ir-1") and sign.contains("""
+      Bench west, 2027-03-01 09:00 UTC to 2027-03-01 09:01 UTC
+        Laser yag (training: class-4)
+          1064 nm, OD 5 or more, reaches east, west
+        ann wore ir-1
+
+      Bench west, 2027-03-01 09:01 UTC to 2027-03-01 11:00 UTC
+        Laser yag (training: class-4)
+          1064 nm, OD 5 or more, reaches east, west
+        ann wears ir-2
+
+      """)
+  })
+}
+
 // ## Against the model
 
 fn request_for(visit: Visit) -> Text {
