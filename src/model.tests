@@ -324,7 +324,9 @@ fn World.notice(self, visit: Visit, status: Str) -> Text {
   for i, person in visit.people {
     text.add(match visit.pairs[i] {
       _ if must_stop => "  {person} must stay out\n"
-      some(pair) if status == "confirmed" and not @pairs[pair].in_service =>
+      some(pair) if status == "ended" => "  {person} wore {pair}\n"
+      none if status == "ended" => "  {person} needed no goggles\n"
+      some(pair) if not @pairs[pair].in_service =>
         "  {person} needs no goggles while at this bench ({pair} is out of service)\n"
       some(pair) => "  {person} wears {pair}\n"
       none => "  {person} needs no goggles while at this bench\n"

@@ -144,16 +144,23 @@ fn beam_line(room: Room, bench: Name, beam: Band) -> Text {
 
 fn person_line(lab: Lab, attendee: Attendee, status: Status) -> Text {
   claim if status is :suspended(_) { result == "  {attendee.name} must stay out" }
-  claim if status is not :suspended(_) and attendee.goggles is some(pair) {
-    if status is :ended or lab.goggles.row(pair)?.in_service == true {
+  claim if status is :confirmed and attendee.goggles is some(pair) {
+    if lab.goggles.row(pair)?.in_service == true {
       result == "  {attendee.name} wears {pair}"
     } else {
       result == "  {attendee.name} needs no goggles while at this bench ({pair} is out of service)"
     }
   }
 
-  claim if status is not :suspended(_) and attendee.goggles is none {
+  claim if status is :confirmed and attendee.goggles is none {
     result == "  {attendee.name} needs no goggles while at this bench"
+  }
+
+  claim if status is :ended {
+    match attendee.goggles {
+      some(pair) => result == "  {attendee.name} wore {pair}"
+      none => result == "  {attendee.name} needed no goggles"
+    }
   }
 
   match (status, attendee.goggles) {

@@ -2,13 +2,14 @@ import random
 import ./calendar { Entry }
 import ./sample_lab { at, band, booking_at, sample_lab }
 
-fn sign_for(take lab: Lab, bookings: [Booking]) -> Text {
+fn sign_for(take lab: Lab, bookings: [Booking], hour: Int = 9, bench: Name? = none) -> Text {
   var state = State { lab }
   for i, booking in bookings {
     state.calendar.entries.put("{i}", Entry { booked_by: "", booking })
   }
 
-  door_sign(state, "optics", Period { start: at(10), end: at(12) }, at(9), Zone.new_utc())
+  period = Period { start: at(10), end: at(12) }
+  door_sign(state, "optics", period, at(hour), Zone.new_utc(), bench: bench)
 }
 
 test "the sign names each beam, where it reaches, and each person's pair" {
@@ -57,20 +58,16 @@ test "a suspended booking's beams stay on the sign, and its goggles don't" {
   expect sign.contains("ann must stay out") and not sign.contains("ir-1")
 }
 
-test "an ended booking's line stays as it was when its pair is withdrawn" {
-  var state = State { lab: sample_lab() }
-  booking = booking_at("west", 7, 8, ["yag"], [("ann", "ir-1")])
-  state.calendar.entries.put("past", Entry { booked_by: "", booking })
-  _ = state.lab.goggles.update("ir-1", pair => pair.in_service = false)
-  sign = door_sign(state, "optics", booking.period, at(8), Zone.new_utc())
-  expect sign.contains("\n  ann wears ir-1\n")
+test "an ended booking's lines say what was worn, whether or not it's in service" {
+  var lab = sample_lab()
+  _ = lab.goggles.update("ir-1", pair => pair.in_service = each(true, false))
+  sign = sign_for(lab, [booking_at("west", 10, 11, [], [("ann", "ir-1"), ("dee", "")])], hour: 11)
+  expect sign.contains("\n  ann wore ir-1\n  dee needed no goggles\n")
 }
 
 // Any pair may be withdrawn, and any booking may have a beam, so some are suspended and some
-// aren't.
-test "no sign tells anyone in an unfinished booking to wear a pair that's out of service" (
-  seed: u64,
-) {
+// aren't. The sign is asked for before, during or after them.
+test "no sign, for any time, tells anyone to wear a pair that's out of service" (seed: u64) {
   var rng = random.new(seed), lab = sample_lab(), pairs = lab.goggles.all().keys()
   for pair in pairs {
     _ = lab.goggles.update(pair, it => it.in_service = rng.below(2) == 0)
@@ -85,7 +82,8 @@ test "no sign tells anyone in an unfinished booking to wear a pair that's out of
     bookings.push(booking_at(bench, from, to, lasers, [(["ann", "bo", "cy"][i], pairs[i])]))
   }
 
-  for line in sign_for(copy lab, bookings).lines() {
+  door = bookings.get(rng.below(6))?.bench  // Half of the signs are the room's.
+  for line in sign_for(copy lab, bookings, hour: 7 + rng.below(7), bench: door).lines() {
     if line.cut_text(" wears ").1 is some(pair) { expect lab.pair(pair).in_service }
   }
 }
