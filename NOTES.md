@@ -13,7 +13,7 @@ None.
 7. The door sign, a room's or a bench's, names every beam that's booked in the room for the time that it covers.
 8. An officer whose account was closed can never change a record from it again, and one officer's account always stays open.
 9. The beams of my running booking stop counting early only if I cancel or change it, or an officer says that its lasers are off. The exception is a change to a record, which counts at once, without `lasers_off`.
-10. No sign tells anyone in an unfinished booking to wear a pair that's out of service.
+10. No sign, for any time, tells anyone to wear a pair that's out of service.
 11. A change to my booking happens whole or not at all. If it's refused, I have exactly what I had, and nobody could take it meanwhile.
 12. A change to another booking never alters mine or costs it its confirmation.
 13. No change rewrites who had which pair and lasers in a minute that has passed.
@@ -44,7 +44,7 @@ None.
 - Canceling removes a booking that hasn't begun. One that has begun ends with the current minute, and one that has ended can't be canceled.
 - An officer who cancels another account's booking that has begun, hasn't ended and has a laser, suspended or not, gets 409 `lasers_may_be_on` unless they send `?lasers_off=true`. That gives nobody a new right to cancel. `false` is the same as leaving it out, and any other value, even an empty one, gets 400 whoever sends it.
 - A repeated request shows its booking as it is now, or gets 409 `canceled`. A repeated change has the first one's `goggles_changed`.
-- If a confirmed booking's pair is out of service, no beam reaches its wearer. The booking keeps the pair, and every sign says `bo needs no goggles while at this bench (ir-2 is out of service)`. A suspended booking's people must stay out, and an ended one's lines still say what they wore.
+- If a confirmed booking's pair is out of service, no beam reaches its wearer. The booking keeps the pair, and every sign says `bo needs no goggles while at this bench (ir-2 is out of service)`. A suspended booking's people must stay out. An ended one's read `ann wore ir-1` or `dee needed no goggles`, whether or not the pair is in service.
 - A door sign uses today's records, even for a time in the past.
 - A bench's sign lists that bench's bookings first. Then each other bench's booking that has a laser gets `Beams from bench west,` with its times, lasers and beams, in the usual order, and without its people or its STOP. That includes a beam that a curtain stops. The first line says DANGER whenever the room's sign does.
 - A `bench` that the room doesn't have today gets 404, even if it's empty or still has bookings. A bad `from` or `hours` gets its 400 first, and so does a `bench` that's sent twice or can't be decoded.

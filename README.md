@@ -103,7 +103,7 @@ The numbers are those of the rules in NOTES.md.
 - **Who may (6).** No route changes a record for anyone but the officer, or cancels or changes a booking for anyone but its maker or the officer. None removes a record.
 - **Live lasers (9, 16).** Once a booking has begun, no change moves it to another bench. Unless the lasers are said to be off, only its maker can drop a laser, or cancel or shorten it while it has one, and no change swaps anyone's goggles or drops someone who has a pair. **But `lasers_off` isn't needed** to change the record of a laser or a curtain, which can stop a live beam counting.
 - **Beams on the door sign (7).** A room's sign and a bench's both have a line for each beam that's booked in the room in the sign's time, with just the benches that it reaches. The first line is the DANGER warning exactly when there is such a beam.
-- **People on the door sign (10, 14).** A room's sign has a line for each person booked in that time, with their saved pair. If their booking is suspended, the line tells them to stay out instead, and the sign has a STOP. If it's confirmed and their pair is out of service, the line says so, and doesn't tell them to wear it. An ended booking's line still says `wears`, even of such a pair. A bench's sign does all this for its own bookings only.
+- **People on the door sign (10, 14).** A room's sign has a line for each person booked in that time, with their saved pair. If their booking is suspended, the line tells them to stay out instead, and the sign has a STOP. If it's confirmed and their pair is out of service, the line says so, and doesn't tell them to wear it. If it has ended, the line says what they `wore`, or that they `needed no goggles`. A bench's sign does all this for its own bookings only.
 - **Areas.** Each bench is in one of a beam's areas, and two are in the same one exactly when the beam passes between them.
 
 **Where the proofs stop.** They cover the decisions, and mostly not the routes' code around them. So it's only tested that a route:

@@ -170,8 +170,10 @@ fn person_line(lab: Lab, attendee: Attendee, status: Status) -> Text {
     // It's confirmed without a working pair, so no beam reaches them.
     (:confirmed, some(pair)) if not lab.pair(pair).in_service =>
       "  {attendee.name} needs no goggles while at this bench ({pair} is out of service)"
-    (_, some(pair)) => "  {attendee.name} wears {pair}"
-    (_, none) => "  {attendee.name} needs no goggles while at this bench"
+    (:confirmed, some(pair)) => "  {attendee.name} wears {pair}"
+    (:confirmed, none) => "  {attendee.name} needs no goggles while at this bench"
+    (:ended, some(pair)) => "  {attendee.name} wore {pair}"
+    (:ended, none) => "  {attendee.name} needed no goggles"
   }
 }
 
