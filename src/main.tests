@@ -7,12 +7,14 @@ import time
 import server/access_test { Customer }
 import server/request_search
 import server/scenarios { Reply, TestClient, anonymous, as_user, kill, start, wait }
-import ./lab { Goggles, Lab }
+import ./lab { Goggles, Lab, Laser }
 import ./model { Diary, Sender, Visit, Wish }
-import ./optics { Nanometers }
+import ./names { Name }
+import ./optics { Band, Nanometers }
 import ./random_lab {
   body_for, booking_for, lab_for, minute, random_patch, random_step, random_world,
 }
+import ./rooms { Room }
 import ./sample_lab { at, band, sample_lab, trained }
 
 with scenarios
@@ -1303,6 +1305,58 @@ test "the day's sign says what was worn before a broken pair was replaced" {
         ann wears ir-2
 
       """)
+  })
+}
+
+// ## The owner's cases for choosing a pair
+
+// Ann books `yag` in one room, and then Bo books this beam in another. Returns what each wears.
+fn pairs_in_two_rooms(stock: [(Str, List<Band>)], his_beam: Band) -> Text {
+  var lab = Lab {}
+  teams = [(Name("a"), "yag", band(1064, 1064, 5), "ann"), (Name("b"), "diode", his_beam, "bo")]
+  for (room, laser, beam, person) in teams {
+    lab.rooms.put(room, Room { benches: ["west"], curtains: [] })
+    lab.lasers.put(laser, Laser { room, beams: [beam], courses: ["class-4"], in_service: true })
+    lab.people.put(person, trained(["class-4"], at(24)))
+  }
+
+  for (name, rating) in stock { lab.goggles.put(name, Goggles { rating, in_service: true }) }
+
+  olga = log_in("olga")
+  _ = enter_records(olga, lab)
+  teams
+    .map(((room, laser, _, person)) => {
+      body = wanted("west", 10, 12, [laser], [person]).replace("optics", room)
+      wearers(olga.post("/bookings", body))
+    })
+    .join(", ")
+}
+
+test "a narrow pair goes first even if its bands overlap" {
+  with_server(() => {
+    narrow: List<Band> = [band(1000, 1100, 5), band(1030, 1090, 7)]
+    expect pairs_in_two_rooms(
+      [("narrow", narrow), ("broad", [band(950, 1100, 7)])],
+      band(980, 980, 5),
+    ) == "ann narrow, bo broad"
+  })
+}
+
+test "a pair for one wavelength goes before a pair for two" {
+  with_server(() => {
+    (green, infrared) = (band(532, 532, 7), band(1064, 1064, 7))
+    expect pairs_in_two_rooms(
+      [("single", [infrared]), ("dual", [green, infrared])],
+      band(532, 532, 5),
+    ) == "ann single, bo dual"
+  })
+}
+
+test "of two pairs that are as narrow, the weaker goes first" {
+  with_server(() => {
+    (weak, strong) = (band(950, 1100, 5), band(950, 1100, 7))
+    expect pairs_in_two_rooms([("weak", [weak]), ("strong", [strong])], band(980, 980, 7))
+      == "ann weak, bo strong"
   })
 }
 
