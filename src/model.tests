@@ -94,6 +94,38 @@ fn World.can_add(self, visit: Visit, others: [Visit]) -> Bool {
   choices.any(pair => @can_add(Visit { ..visit, pairs: visit.pairs + [pair] }, others))
 }
 
+// The rays that could come from another bench.
+fn World.threats(self, visit: Visit) -> List<Ray> {
+  hall = @rooms[visit.room]
+  @lasers
+    .filter(laser => laser.in_service and laser.room == visit.room)
+    .flat_map(laser => laser.rays)
+    .filter(ray => hall.benches.any(from => {
+      from != visit.bench and hall.lets_through(ray, from, visit.bench)
+    }))
+}
+
+const wavelengths_in = [1_000, 1_000, 1_001]  // by color
+const hundredths_for = [0, 250, 1_000]        // by density
+
+// Expects the pairs that the service chose to be the best of those that were left, in order.
+fn World.expect_best(self, visit: Visit, chosen: [Int], others: [Visit]) {
+  left = List.filled_by(@pairs.size, n => Int(n)).filter(pair => {
+    @would_do(visit, pair, others) and (chosen.has(pair) or not visit.pairs.has(pair))
+  })
+
+  best_first = left.sorted_by(pair => {
+    rating = @pairs[pair].rating
+    missed = @threats(visit).count(ray => not stops(rating, ray))
+    colors = [0, 1, 2].filter(color => rating[color] > 0)
+    width = colors.sum(color => wavelengths_in[color])
+    strength = colors.sum(color => wavelengths_in[color] * hundredths_for[rating[color]])
+    (missed, width, strength, pair)
+  })
+
+  expect best_first.first_items(chosen.size) == chosen
+}
+
 pub const last_start = 20  // Every visit that the tests ask for has ended by then.
 
 // Returns the visit at the first time that works.
@@ -116,13 +148,14 @@ pub data Diary { world: World, visits: Map<Text, Visit> = Map(), now: Int = 0 }
 
 pub fn Diary.first_fit(self, visit: Visit) -> Visit? { @world.first_fit(visit, @visits.values()) }
 
-// The service may choose the pairs, if they're safe and nobody gets one for nothing.
+// The service's pairs have to be safe and the best there are, and nobody gets one for nothing.
 pub fn Diary.add(edit self, id: Str, visit: Visit, pairs: [Int?]) {
   booked = Visit { ..visit, pairs }
   expect @world.allows(booked, @visits.values()) and not @visits.has(id)
 
   bare_eyed = Visit { ..visit, pairs: List.filled_by<Int?>(pairs.size, _ => none) }
   if @world.allows(bare_eyed, @visits.values()) { expect booked == bare_eyed }
+  @world.expect_best(booked, pairs.filter_map(pair => pair), @visits.values())
   @visits[id] = booked
 }
 
@@ -182,7 +215,7 @@ fn World.would_do(self, visit: Visit, choice: Int?, others: [Visit]) -> Bool {
   (present + [visit]).all(source => @spares(source, wearer, none))
 }
 
-// Returns every way to give pairs to those who have yet to get one. The service may choose any.
+// Returns every way to give pairs to those who have yet to get one.
 fn World.ways(self, was: Visit, wish: Wish, visit: Visit, others: [Visit]) -> List<Visit> {
   person = visit.people.get(visit.pairs.size) else return [visit]
   var choices: List<Int?> = []
@@ -276,6 +309,11 @@ pub fn Diary.change(edit self, id: Str, wish: Wish, pairs: [Int?], ids: [Text]) 
   whole = Visit { ..was.with_wish(wish), pairs }
   rest = Visit { ..whole, from: max(whole.from, @now) }
   expect @outcomes(id, wish).has(rest)
+
+  fitted = rest.people.filter(
+    person => not wish.named.has(person) and was.pair_of(person) != rest.pair_of(person)
+  )
+  @world.expect_best(rest, fitted.filter_map(person => rest.pair_of(person)), @others(id))
 
   is_as_before =
     Visit { ..whole, to: was.to }.in_order() == was.in_order() and swapped(was, whole) == []

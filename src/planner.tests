@@ -1,4 +1,7 @@
-import ./sample_lab { at, booking_at, sample_lab, trained }
+import random { Rng }
+import ./lab { Goggles }
+import ./optics { Nanometers, OpticalDensity }
+import ./sample_lab { at, band, booking_at, sample_lab, trained }
 
 // Returns the pairs that the booking gets, with "-" for a person who needs none.
 fn pairs_for(wanted: Booking, others: [Booking]) -> Text {
@@ -40,6 +43,57 @@ test "a pair that's in another room is taken until that booking ends" {
 
   expect pairs_for(booking_at("west", 11, 13, ["yag"], [("bo", "")]), [annex]) == "dual-2"
   expect pairs_for(booking_at("west", 12, 13, ["yag"], [("bo", "")]), [annex]) == "dual-1"
+}
+
+// ## Ratings of any shape
+
+// These are within 0.4 nm of the annex's laser, so they often overlap, touch or are one wavelength.
+fn random_band(edit rng: Rng) -> Band {
+  (one, other) = (Nanometers.units(5_316 + rng.below(9)), Nanometers.units(5_316 + rng.below(9)))
+  band(min(one, other), max(one, other), OpticalDensity(3 + rng.below(3)))
+}
+
+// Returns the pair's highest density at each of those wavelengths, or 0 where it has none.
+fn densities(lab: Lab, pair: Str) -> List<Int> {
+  List.filled_by(9, i => {
+    bands = lab.pair(pair).rating.filter(it => it.from_nm.units <= 5_316 + i <= it.to_nm.units)
+    bands.map(it => it.od.units).max() else 0
+  })
+}
+
+fn does_more(ours: [Int], theirs: [Int]) -> Bool {
+  ours != theirs and every i in 0..9 { ours[i] >= theirs[i] }
+}
+
+// The annex has one bench, so no other beam can come. The model tries rooms where one can.
+test "the narrowest and then the weakest pair goes first, and never one that does more" (
+  seed: u64,
+) {
+  var rng = random.new(seed), lab = sample_lab()
+  lab.goggles.clear()
+  for n in 0..8 {
+    rating = List.filled_by(1 + rng.below(4), _ => random_band(edit rng))
+    lab.goggles.put("{n}", Goggles { rating, in_service: true })
+  }
+
+  suitable = lab.goggles.all().keys().filter(pair => densities(lab, pair)[4] >= 400)
+  people = suitable.map(pair => Attendee { name: Name(pair), goggles: none })
+  for person in people { lab.people.put(person.name, lab.person("ann")) }
+
+  annex = Booking { ..booking_at("table", 10, 12, ["annex-green"], []), room: "annex" }
+  wanted = Booking { ..annex, people: Attendees(people) }
+  :ready(booking) = plan(lab, wanted, []) else panic("there's a pair for everyone")
+  expect refit(lab, annex, wanted, []) == booking
+
+  given = booking.people.filter_map(person => person.goggles.map(pair => Text(pair)))
+  for i, pair in given {
+    expect not given[i + 1..].any(free => does_more(densities(lab, pair), densities(lab, free)))
+  }
+
+  expect given == suitable.sorted_by(pair => {
+    rated = densities(lab, pair).filter(density => density > 0)
+    (rated.size, rated.sum(), pair[..])
+  })
 }
 
 // ## Changing a booking
