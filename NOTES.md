@@ -20,6 +20,7 @@ None.
 14. Each of my bench's bookings in the sign's time is on my bench's sign, with the same lines as on the room's sign, including any STOP.
 15. Asking for a sign changes nothing.
 16. No change to a running booking takes my pair from me before the booking's end, unless someone says that the lasers are off.
+17. When a pair is chosen for me, I never get one that protects against all that a free, suitable pair does and more, unless it covers more of the beams that could come from other benches.
 
 ## Other rules
 - A record's name is 1 to 64 lower-case letters, digits, hyphens or underscores. An account's name ignores case, so opening `Ann` resets `ann`.
@@ -35,7 +36,7 @@ None.
 - An officer can close another officer's account, and reopening it gives a researcher's. Closing one's own account, or resetting an open officer's password, gets 403. If two officers close each other at once, only one succeeds.
 - A booking's JSON has `booked_by`, the name of the account that made it, spelled as logging in returns it, even if that account is closed. The sign doesn't show it.
 - Times are whole minutes. A booking may start in the current minute, and may start as another ends, with no gap for handing over goggles.
-- Only people whom a beam reaches get goggles, unless a change names or keeps a pair. They get the free pairs that cover most of the beams that could come from the room's other benches, and then the narrowest.
+- Only people whom a beam reaches get goggles, unless a change names or keeps a pair. They get the free pairs that cover most of the beams that could come from the room's other benches, then the narrowest, then the weakest, and then the first by name. The narrowest is rated at the fewest wavelengths, in steps of 0.1 nm, counting each once. The weakest has the lowest sum of its highest density at each of those.
 - A later booking never swaps an earlier one's goggles, or gives a pair to someone who was booked without. It's offered another time, even if a swap would have made room.
 - A refusal gives one reason. Its alternative is the first later time for the same bench, lasers, people and length, and isn't held.
 - A change to a record is saved even if it makes a booking unsafe. That booking is suspended, and so is any other whose beam reaches the unprotected person. It counts at once, without `lasers_off`, even if it removes a running laser's beam or adds a curtain. Taking a laser out of service doesn't stop its beams counting.

@@ -117,10 +117,11 @@ The numbers are those of the rules in NOTES.md.
 
 **Only tested:**
 - Against a slow model of random laboratories, both directly and over HTTP: each route's reply and its JSON, which changes are refused, a change's alternative, and that a pair which wasn't named or kept goes only to someone whom a beam reaches. The model shares no code with the proofs' rules, so it checks those too.
+- Which pair is chosen (17): against the same model, and with random ratings that are compared a wavelength at a time.
 - Against the same model, the rest of the sign: its order and times, its laser and training lines, that each line and STOP stands under the right booking, and that it has no line too many, such as a STOP without cause or a second line that names a withdrawn pair. For a bench's sign, that includes leaving out other benches' people, giving a STOP the same reason as on the room's sign, and which benches get 404. That reason may name a person from another bench.
 - By examples and races (8): that closing an officer's account takes its role away, that neither a restart nor reopening gives it back, and that one officer's account stays open.
 - By counting the work: that the suspended list, the sign, judging a change and the search for another time grow with the number of bookings, and not with its square.
 - By reading them back: how the sign writes a beam's wavelengths and density.
-- By examples, generated requests and simulations: which reason a refusal or a suspension gives, which lasers a refusal lists, which pair is preferred, time zones, paging, refusing a malformed request, accounts and signing in, simultaneous requests, that no request panics, and surviving crashes and disk faults, with a change saved whole or not at all.
+- By examples, generated requests and simulations: which reason a refusal or a suspension gives, which lasers a refusal lists, time zones, paging, refusing a malformed request, accounts and signing in, simultaneous requests, that no request panics, and surviving crashes and disk faults, with a change saved whole or not at all.
 
 test/largest.py runs the built service with 11,000 bookings in a year and the largest records, and test/crowded.py with 10,000 in a week. There a typical booking takes about a millisecond, and a change to a record up to about a second, since it rechecks every unfinished booking. Only four of those bookings use the largest records, and with several hundred that do, it times out ([REVIEWS.md](REVIEWS.md)). Changing a booking costs about as much as making it.

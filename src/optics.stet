@@ -37,3 +37,26 @@ pub fn covers(rating: [Band], beam: Band) -> Bool {
 
   true
 }
+
+// Returns the highest density at each of the bands' wavelengths, as steps that don't overlap, from
+// the shortest wavelength up.
+pub fn envelope(bands: [Band]) -> List<Band> {
+  var steps = List<Band>(), next = 0
+  loop {
+    rest = bands.filter(band => next <= band.to_nm.units)
+    top = rest.min_by(band => (max(band.from_nm.units, next), -band.od.units)) else return steps
+
+    // It's the highest until it ends, or a higher one begins.
+    from = max(top.from_nm.units, next)
+    var to = top.to_nm.units
+    for band in rest {
+      if band.od > top.od { to = min(to, band.from_nm.units - 1) }
+    }
+
+    steps.push(Band { from_nm: Nanometers.units(from), to_nm: Nanometers.units(to), od: top.od })
+    next = to + 1
+  }
+}
+
+// The number of wavelengths in the band, in steps of 0.1 nm.
+pub fn Band.width(self) -> Int { @to_nm.units - @from_nm.units + 1 }

@@ -18,3 +18,11 @@ test "a tunable beam has to be covered all the way, by bands in any order" {
 test "overlapping bands don't add up" {
   expect not covers([band(500, 540, 3), band(500, 540, 3)], band(532, 532, 5))
 }
+
+test "an envelope has the highest density at each wavelength, once" {
+  rating = [band(1030, 1090, 7), band(1000, 1100, 5), band(1090, 1100, 5), band(532, 532, 2)]
+  expect envelope(rating)
+    == [band(532, 532, 2), band(1000, 1029.9, 5), band(1030, 1090, 7), band(1090.1, 1100, 5)]
+  expect envelope([band(1, 1_000_000, 20)]).map(step => step.width()) == [9_999_991]
+  expect envelope([]) == []
+}

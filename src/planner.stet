@@ -4,7 +4,7 @@ part planner_proofs, replanner, replanner_proofs
 import ./booking { Attendee, Attendees, Booking, has_pair }
 import ./lab { Lab }
 import ./names { Name }
-import ./optics { Band, covers, meets }
+import ./optics { Band, covers, envelope, meets }
 import ./safety { Obstacle, is_safe, may_replace, obstacle, obstacle_to_change, unavailable }
 
 pub type Plan = ready(Booking) | blocked(Obstacle)
@@ -81,12 +81,8 @@ fn suitable_pairs(lab: Lab, wanted: Booking, others: [Booking]) -> List<Name> {
     }
   }
 
-  // A confirmed pair never changes, so one that covers more of the beams that could come later
-  // lets more neighbors in. After that, the narrowest leaves the broad ones for other rooms.
   possible = possible_beams(lab, wanted)
-  suitable.sort_by(((_, pair)) => {
-    (-possible.count(beam => covers(pair.rating, beam)), width(pair.rating))
-  })
+  suitable.sort_by(((_, pair)) => rank(pair.rating, possible))
 
   prove every name: Name {
     if suits(lab, wanted, others, name) {
@@ -147,4 +143,14 @@ fn possible_beams(lab: Lab, wanted: Booking) -> List<Band> {
     }))
 }
 
-fn width(rating: [Band]) -> Int { rating.sum(band => band.to_nm.units - band.from_nm.units) }
+// The lowest goes first. A confirmed pair never changes, so one that covers more of the beams that
+// could come later lets more neighbors in. After that, the narrowest and then the weakest leaves
+// the better ones for those who need them.
+fn rank(rating: [Band], possible: [Band]) -> (Int, Int, Int) {
+  steps = envelope(rating)
+  (
+    -possible.count(beam => covers(steps, beam)),
+    steps.sum(step => step.width()),
+    steps.sum(step => step.width() * step.od.units),
+  )
+}
