@@ -1,26 +1,7 @@
 #!/usr/bin/env python3
 """Runs the built server with a busy year of bookings and with the largest records that it accepts,
 and checks that what it confirmed outlasts a kill."""
-from service import PASSWORD, Client, add_people, band, start_server, timed, times
-
-
-def largest_records(officer):
-    """Every list is at its limit, and each beam takes all 32 bands of a rating to cover. Returns four
-    teams, each with its lasers and its people."""
-    benches = [f"b{i}" for i in range(100)]
-    courses = [f"c{i}" for i in range(200)]
-    rating = [band(400 + 10 * i, 410 + 10 * i, 7) for i in reversed(range(32))]
-    curtains = [{"encloses": [bench], "rating": rating[1:8]} for bench in benches]
-    officer.call("PUT", "/rooms/hall", {"benches": benches, "curtains": curtains})
-
-    beams = [band(400 + i, 720, 5) for i in range(16)]
-    laser = {"room": "hall", "beams": beams, "courses": courses[-16:], "in_service": True}
-    teams = [([f"l{n}-{i}" for i in range(16)], [f"p{n}-{i}" for i in range(50)]) for n in range(4)]
-    for lasers, people in teams:
-        for name in lasers:
-            officer.call("PUT", f"/lasers/{name}", laser)
-        add_people(officer, people, courses, rating)
-    return teams
+from service import PASSWORD, Client, add_people, band, largest_records, start_server, timed, times
 
 
 def small_teams(officer):

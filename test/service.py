@@ -52,6 +52,14 @@ def timed(label, action):
     return result
 
 
+def promptly(label, action):
+    """Like `timed`, for a call that has to be answered within 10 seconds."""
+    began = time.monotonic()
+    result = timed(label, action)
+    assert time.monotonic() - began < 10, f"{label} took too long"
+    return result
+
+
 def band(from_nm, to_nm, od):
     return {"from_nm": from_nm, "to_nm": to_nm, "od": od}
 
@@ -61,3 +69,22 @@ def add_people(officer, names, courses, rating):
     for name in names:
         officer.call("PUT", f"/people/{name}", {"training": training})
         officer.call("PUT", f"/goggles/{name}", {"rating": rating, "in_service": True})
+
+
+def largest_records(officer, team_count=4):
+    """Every list is at its limit, and each beam takes all 32 bands of a rating to cover. Returns the
+    teams, each with its lasers and its people."""
+    benches = [f"b{i}" for i in range(100)]
+    courses = [f"c{i}" for i in range(200)]
+    rating = [band(400 + 10 * i, 410 + 10 * i, 7) for i in reversed(range(32))]
+    curtains = [{"encloses": [bench], "rating": rating[1:8]} for bench in benches]
+    officer.call("PUT", "/rooms/hall", {"benches": benches, "curtains": curtains})
+
+    beams = [band(400 + i, 720, 5) for i in range(16)]
+    laser = {"room": "hall", "beams": beams, "courses": courses[-16:], "in_service": True}
+    teams = [([f"l{n}-{i}" for i in range(16)], [f"p{n}-{i}" for i in range(50)]) for n in range(team_count)]
+    for lasers, people in teams:
+        for name in lasers:
+            officer.call("PUT", f"/lasers/{name}", laser)
+        add_people(officer, people, courses, rating)
+    return teams
