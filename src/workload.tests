@@ -1,15 +1,18 @@
-// What a request costs has to grow with the bookings that it's about, and not with their square. A
-// test's CPU time is counted in calls and loop passes, so these results are the same on any
-// machine.
+// What a request costs has to grow with the bookings that it's about, and not with their square,
+// and stay within bounds beside the largest records. A test's CPU time is counted in calls and loop
+// passes, so these results are the same on any machine.
 import random { Rng }
 import sim
 import tasks
 import zone { Zone }
 import server/members { Members }
-import ./booking { Booking, Period }
+import ./booking { Attendee, Attendees, Booking, LaserNames, Period }
 import ./calendar { Entry }
+import ./lab { Goggles, Lab, Laser }
 import ./names { Name }
-import ./sample_lab { at, booking_at, id_of_ann, sample_accounts, sample_lab }
+import ./optics { Band, Nanometers, OpticalDensity }
+import ./rooms { Curtain, Room }
+import ./sample_lab { at, band, booking_at, id_of_ann, sample_accounts, sample_lab, trained }
 import ./planner { replan }
 import ./search { first_opening }
 import ./sign { door_sign }
@@ -58,15 +61,21 @@ fn is_done_within(limit: Duration, work: concurrent fn()) -> Bool {
   true
 }
 
+// Returns the CPU time that it takes, or up to a quarter more.
+fn time_for(work: concurrent fn()) -> Duration {
+  sim.allow_panics(1_000)  // A task that's stopped counts as one.
+  var limit = 10us
+  while not is_done_within(limit, work) { limit = limit * 5 / 4 }
+  limit
+}
+
 // A stretch that's 16 times as long may take 32 times the work, where its square would take 256.
 fn expect_steady_growth(crowd: [Series], work: concurrent fn(State, Members, Period)) {
-  sim.allow_panics(1_000)  // A task that's stopped counts as one.
   (short, long) = (Period { start: at(10), end: at(12) }, Period { start: at(10), end: at(42) })
   accounts = sample_accounts()
   ann = id_of_ann(accounts)
   (few, many) = (state_during(crowd, ann, short), state_during(crowd, ann, long))
-  var limit = 10us
-  while not is_done_within(limit, () => work(few, accounts, short)) { limit = limit * 5 / 4 }
+  limit = time_for(() => work(few, accounts, short))
   expect is_done_within(limit * 32, () => work(many, accounts, long))
 }
 
@@ -121,5 +130,105 @@ test "judging a change grows steadily with the bookings" (seed: u64) {
     wanted = Booking { ..request, period: stretch }
     was = if only_pairs { wanted } else { request }
     _ = replan(state.lab, was, wanted, state.calendar.others(stretch))
+  })
+}
+
+// ## The largest records
+
+fn names(prefix: Str, count: Size) -> List<Name> { List.filled_by(count, i => Name("{prefix}{i}")) }
+
+fn drawn_from<T: Copy>(edit rng: Rng, items: [T], count: Size) -> List<T> {
+  var drawn = copy items
+  rng.shuffle(edit drawn)
+  drawn.truncate(count)
+  drawn
+}
+
+// All 32 bands together cover every beam.
+fn random_rating(edit rng: Rng, band_count: Size) -> List<Band> {
+  bands = List.filled_by(32, i => {
+    band(Nanometers(400 + 10 * i), Nanometers(410 + 10 * i), OpticalDensity(6 + rng.below(2)))
+  })
+
+  drawn_from(edit rng, bands, band_count)
+}
+
+// `widest` is in tenths of a nanometer.
+fn random_beam(edit rng: Rng, widest: Int) -> Band {
+  width = rng.below(widest + 1)
+  from = 4_000 + rng.below(3_201 - width)
+  band(Nanometers.units(from), Nanometers.units(from + width), OpticalDensity(3 + rng.below(3)))
+}
+
+// Every list is at its limit, and no two records need be alike. Each team has 16 lasers, and 50
+// people who each have a pair of their name.
+fn random_hall(edit rng: Rng, team_count: Size) -> Lab {
+  var lab = sample_lab()
+  benches = names("b", 100)
+  curtains = benches.map(bench => Curtain { encloses: [bench], rating: random_rating(edit rng, 7) })
+  lab.rooms.put("hall", Room { benches, curtains })
+
+  courses = names("c", 200)
+  needed = drawn_from(edit rng, courses, [16, 200][rng.below(2)])
+  widest = [0, 100, 3_200][rng.below(3)]
+  for team in 0..team_count {
+    for name in names("l{team}-", 16) {
+      beams = List.filled_by(16, _ => random_beam(edit rng, widest))
+      courses_needed = drawn_from(edit rng, needed, 16)
+      lab.lasers.put(name, Laser { room: "hall", beams, courses: courses_needed, in_service: true })
+    }
+
+    for name in names("p{team}-", 50) {
+      lab.people.put(name, trained(drawn_from(edit rng, courses, 200), at(100_000)))
+      lab.goggles.put(name, Goggles { rating: random_rating(edit rng, 32), in_service: true })
+    }
+  }
+
+  lab
+}
+
+// It has the last few of the team's lasers.
+fn team_booking(team: Int, laser_count: Size) -> Booking {
+  Booking {
+    room: "hall",
+    bench: Name("b{team}"),
+    period: Period { start: at(10), end: at(18) },
+    lasers: LaserNames(copy names("l{team}-", 16).last_items(laser_count)),
+    people: Attendees(names("p{team}-", 50).map(name => Attendee { name, goggles: name })),
+  }
+}
+
+// Each of these suspends all four teams, for a reason that's among the last to be found.
+fn spoil_a_record(edit rng: Rng, edit lab: Lab) {
+  _ = match rng.below(3) {
+    0 => lab.goggles.update("p3-49", pair => pair.in_service = false)
+    1 => lab.lasers.update("l3-15", laser => laser.courses = ["new"])
+    else => lab.lasers.update("l3-15", laser => laser.beams = [band(1064, 1064, 5)])
+  }
+}
+
+fn four_teams(take lab: Lab, booked_by: Str, laser_count: Size) -> State {
+  var state = State { lab }
+  for team in 0..4 {
+    entry = Entry { booked_by, booking: team_booking(team, laser_count) }
+    state.calendar.entries.insert("{team}", entry)
+  }
+
+  state
+}
+
+// Checking each person against each laser would take 16 times the work.
+test "with the largest records, 16 lasers take at most 8 times the checking of one" (seed: u64) {
+  set_time_limit(120s)
+  var rng = random.new(seed), lab = random_hall(edit rng, 4)
+  is_spoiled = rng.below(2) == 0
+  if is_spoiled { spoil_a_record(edit rng, edit lab) }
+
+  accounts = sample_accounts()
+  (few, many) =
+    (four_teams(copy lab, id_of_ann(accounts), 1), four_teams(lab, id_of_ann(accounts), 16))
+  limit = time_for(() => _ = suspensions(few, accounts, at(9)))
+  expect is_done_within(limit * 8, () => {
+    expect suspensions(many, accounts, at(9)).suspended.size == if is_spoiled { 4 } else { 0 }
   })
 }
