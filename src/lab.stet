@@ -3,7 +3,7 @@ import json { Json }
 import server/store
 import ./names { Name }
 import ./optics { Band, Rating }
-import ./rooms { Room }
+import ./rooms { Barrier, Room }
 
 pub type Beams = List<Band> where 1 <= it.size <= 16, "must have 1 to 16 beams"
 pub type Courses = List<Name> where 1 <= it.size <= 16, "must have 1 to 16 courses"
@@ -42,6 +42,11 @@ pub fn Lab.pair(self, name: Str) -> Goggles {
   @goggles.get(name) else panic("the pair is on record")
 }
 
-pub fn Lab.person(self, name: Str) -> Person {
-  @people.get(name) else panic("the person is on record")
+// This doesn't copy the room, as `Lab.room` would.
+pub fn Lab.barrier(self, room: Str, source: Name, target: Name) -> Barrier {
+  claim @rooms.row(room) is some(found) and every beam: Band {
+    result.stops(beam) == found.is_shielded(beam, source, target)
+  }
+
+  @rooms.read(room, found => found.barrier(source, target)) else panic("the room is on record")
 }

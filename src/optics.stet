@@ -38,18 +38,72 @@ pub fn covers(rating: [Band], beam: Band) -> Bool {
   true
 }
 
+pub spec fn meets_all(rating: [Band], beams: [Band]) -> Bool {
+  every beam in beams { meets(rating, beam) }
+}
+
+// In an envelope, one band often covers many steps in a row, so the last one that did is tried
+// first.
+pub fn covers_all(rating: [Band], beams: [Band]) -> Bool {
+  claim result == meets_all(rating, beams)
+
+  var latest: Band? = none
+  for at, beam in beams {
+    invariant meets_all(rating, beams[..at])
+    invariant if latest is some(band) { rating.has(band) }
+
+    if latest is some(band) and band.includes(beam) { continue }
+    latest = rating.first_where(band => band.includes(beam))
+    if latest is none and not covers(rating, beam) { return false }
+  }
+
+  true
+}
+
+fn Band.includes(self, other: Band) -> Bool {
+  @from_nm <= other.from_nm and other.to_nm <= @to_nm and @od >= other.od
+}
+
 // Returns the highest density at each of the bands' wavelengths, as steps that don't overlap, from
 // the shortest wavelength up.
 pub fn envelope(bands: [Band]) -> List<Band> {
+  claim every rating: Rating { meets_all(rating, result) == meets_all(rating, bands) }
+  claim result.is_empty() == bands.is_empty()
+  claim every i in 1..result.size { result[i - 1].to_nm < result[i].from_nm }
+
+  if bands.size <= 1 { return copy bands }
   var steps = List<Band>(), next = 0
   loop {
+    invariant every step in steps {
+      any band in bands { band.includes(step) }
+    }
+
+    invariant every band in bands {
+      every wavelength in band.from_nm.units..=band.to_nm.units {
+        if wavelength < next {
+          any step in steps {
+            step.from_nm.units <= wavelength <= step.to_nm.units and step.od >= band.od
+          }
+        }
+      }
+    }
+
+    invariant steps.is_empty() == (next == 0)
+    invariant every step in steps { step.to_nm.units < next }
+    invariant every i in 1..steps.size { steps[i - 1].to_nm < steps[i].from_nm }
+
     rest = bands.filter(band => next <= band.to_nm.units)
     top = rest.min_by(band => (max(band.from_nm.units, next), -band.od.units)) else return steps
 
     // It's the highest until it ends, or a higher one begins.
     from = max(top.from_nm.units, next)
     var to = top.to_nm.units
-    for band in rest {
+    for at, band in rest {
+      invariant from <= to <= top.to_nm.units
+      invariant every higher in rest[..at] {
+        if higher.od > top.od { to < higher.from_nm.units }
+      }
+
       if band.od > top.od { to = min(to, band.from_nm.units - 1) }
     }
 

@@ -78,7 +78,7 @@ test "the narrowest and then the weakest pair goes first, and never one that doe
 
   suitable = lab.goggles.all().keys().filter(pair => densities(lab, pair)[4] >= 400)
   people = suitable.map(pair => Attendee { name: Name(pair), goggles: none })
-  for person in people { lab.people.put(person.name, lab.person("ann")) }
+  for person in people { lab.people.put(person.name, trained(["visible"], at(12))) }
 
   annex = Booking { ..booking_at("table", 10, 12, ["annex-green"], []), room: "annex" }
   wanted = Booking { ..annex, people: Attendees(people) }

@@ -34,6 +34,31 @@ pub fn Room.reaches(self, beam: Band, source: Name, target: Name) -> Bool {
   })
 }
 
+// The ratings of the curtains that hang between two benches. Finding them takes longer than trying
+// a beam against them, so `reaches` is only for a few beams.
+pub data Barrier { ratings: List<Rating> }
+
+pub spec fn Barrier.stops(self, beam: Band) -> Bool {
+  any rating in @ratings { meets(rating, beam) }
+}
+
+pub fn Barrier.lets_through(self, beam: Band) -> Bool {
+  claim result == not @stops(beam)
+
+  not @ratings.any(rating => covers(rating, beam))
+}
+
+pub fn Room.barrier(self, source: Name, target: Name) -> Barrier {
+  claim every beam: Band { result.stops(beam) == @is_shielded(beam, source, target) }
+
+  if not (@benches.has(source) and @benches.has(target)) { return Barrier { ratings: [] } }
+  ratings: List<Rating> = @curtains.filter_map(curtain => {
+    if curtain.encloses.has(source) != curtain.encloses.has(target) { curtain.rating } else { none }
+  })
+
+  Barrier { ratings }
+}
+
 pub fn Room.benches_reached(self, beam: Band, source: Name) -> List<Name> {
   claim every bench: Name {
     result.has(bench) == (@benches.has(bench) and not @is_shielded(beam, source, bench))

@@ -77,12 +77,14 @@ fn unusable_pair(lab: Lab, booking: Booking, others: [Booking]) -> Obstacle? {
 fn missing_eyewear(lab: Lab, target: Booking, source: Booking) -> Obstacle? {
   claim (result is none) == has_eyewear_for(lab, target, source)
 
-  if source.room != target.room or not source.period.overlaps(target.period) { return none }
-  room = lab.room(source.room)
-  for name in source.lasers {
-    beams = lab.laser(name).beams.filter(beam => room.reaches(beam, source.bench, target.bench))
+  hazards = hazards_to(lab, target, source)
+  for at, hazard in hazards {
+    invariant have_eyewear(lab, target.people, hazards[..at])
+
     for attendee in target.people {
-      if not wears_enough(lab, attendee, beams) { return :no_eyewear(attendee.name, name) }
+      if not wears_enough(lab, attendee, hazard.beams) {
+        return :no_eyewear(attendee.name, hazard.laser)
+      }
     }
   }
 

@@ -1,11 +1,12 @@
 // Whether a booking is safe. The spec functions state the rules, and `obstacle` is proved to find
 // something exactly when one is broken.
-part safe_changes
+part hazards, safe_changes
 
 import ./booking { Attendee, Booking, Clash, has_pair }
-import ./lab { Lab, Laser, Person }
+import ./lab { Certificate, Lab, Laser, Person }
 import ./names { Name }
-import ./optics { Band, covers, meets }
+import ./optics { Band, covers_all, envelope, meets }
+import ./rooms { Barrier }
 
 // ## The rules
 
@@ -114,40 +115,8 @@ pub fn unavailable(lab: Lab, booking: Booking) -> Obstacle? {
 fn exposure(lab: Lab, target: Booking, source: Booking) -> Obstacle? {
   claim (result is none) == is_protected(lab, target, source)
 
-  if source.room != target.room or not source.period.overlaps(target.period) { return none }
-  room = lab.room(source.room)
   until = min(source.period.end, target.period.end)
-  for name in source.lasers {
-    laser = lab.laser(name)
-    beams = laser.beams.filter(beam => room.reaches(beam, source.bench, target.bench))
-    if beams.is_empty() { continue }
-    for attendee in target.people {
-      if missing_course(lab, attendee, laser, until) is some(course) {
-        return :no_training(attendee.name, name, course)
-      }
-
-      if not wears_enough(lab, attendee, beams) { return :no_eyewear(attendee.name, name) }
-    }
-  }
-
-  none
-}
-
-fn missing_course(lab: Lab, attendee: Attendee, laser: Laser, until: Moment) -> Name? {
-  claim (result is none) == has_training(lab, attendee, laser, until)
-
-  training = lab.person(attendee.name).training
-  laser.courses.first_where(course => {
-    not training.any(held => held.course == course and held.valid_until >= until)
-  })
-}
-
-fn wears_enough(lab: Lab, attendee: Attendee, beams: [Band]) -> Bool {
-  claim result == every beam in beams { has_eyewear(lab, attendee, beam) }
-
-  name = attendee.goggles else return beams.is_empty()
-  pair = lab.pair(name)
-  beams.all(beam => pair.in_service and covers(pair.rating, beam))
+  first_lack(lab, target.people, hazards_to(lab, target, source), until)
 }
 
 // ## The harm that the rules prevent

@@ -58,3 +58,11 @@ test "what's out of service, elsewhere or unknown can't be booked" {
   expect obstacle(lab, booking_at("table", 10, 12, [], []), []) == :unknown_bench("optics", "table")
   expect obstacle(lab, booking_at("west", 10, 12, [], [("zed", "")]), []) == :unknown_person("zed")
 }
+
+test "the reason names the first laser that someone isn't ready for, and then the first person" {
+  people = [("ann", "green-1"), ("eve", "dual-1"), ("dee", "dual-2")]
+  expect obstacle_beside(booking_at("west", 10, 12, ["green", "yag"], people), [])
+    == :no_training("dee", "green", "visible")
+  expect obstacle_beside(booking_at("west", 10, 12, ["yag", "green"], people), [])
+    == :no_eyewear("ann", "yag")
+}
