@@ -64,7 +64,11 @@ pub fn Room.benches_reached(self, beam: Band, source: Name) -> List<Name> {
     result.has(bench) == (@benches.has(bench) and not @is_shielded(beam, source, bench))
   }
 
-  @benches.filter(bench => @reaches(beam, source, bench))
+  if not @benches.has(source) { return copy @benches }
+  stopping = @curtains.filter(curtain => covers(curtain.rating, beam))
+  @benches.filter(bench => {
+    stopping.all(curtain => curtain.encloses.has(source) == curtain.encloses.has(bench))
+  })
 }
 
 // Returns the groups of benches that share exposure to this beam.
