@@ -10,8 +10,8 @@ TOMORROW = datetime.now(timezone.utc).replace(minute=0, second=0, microsecond=0)
 PASSWORD = "a long password"
 
 
-def start_server():
-    settings = dict(os.environ, OFFICER_NAME="olga", OFFICER_PASSWORD=PASSWORD)
+def start_server(data="data"):
+    settings = dict(os.environ, DATA=data, OFFICER_NAME="olga", OFFICER_PASSWORD=PASSWORD)
     with open("server.log", "a") as log:
         server = subprocess.Popen([os.environ["PROGRAM"]], env=settings, stdout=subprocess.PIPE, stderr=log)
     assert server.stdout.readline(), "the server didn't start"

@@ -1,0 +1,41 @@
+#!/usr/bin/env python3
+"""Runs the built server with many of the largest records, which nobody books, and makes ordinary
+requests beside them."""
+from datetime import timedelta
+
+from service import TOMORROW, Client, add_people, band, largest_records, promptly, start_server
+
+
+def enter_hall(officer, team_count):
+    largest_records(officer, team_count)
+    green = {"room": "hall", "beams": [band(532, 532, 5)], "courses": ["class-4"], "in_service": True}
+    officer.call("PUT", "/lasers/green", green)
+    add_people(officer, ["ann", "bo"], ["class-4"], [])
+
+
+def search_a_year(officer):
+    for day in range(365):
+        officer.book("hall", "b0", 24 * day + 8, 8, [], ["bo"])
+
+    refusal = promptly("a year's search", lambda: officer.book("hall", "b0", 0, 24, ["green"], ["ann"], 409))
+    assert refusal["error"] == "bench_taken"
+    assert refusal["alternative"]["start"].startswith(f"{TOMORROW + timedelta(days=364, hours=16):%FT%T}")
+
+
+def book_one_person(officer):
+    promptly("a booking beside 32 teams", lambda: officer.book("hall", "b0", 0, 1, ["green"], ["ann"]))
+
+
+def main():
+    for team_count, case in [(4, search_a_year), (32, book_one_person)]:
+        server = start_server(data=case.__name__)
+        try:
+            officer = Client("olga")
+            enter_hall(officer, team_count)
+            case(officer)
+        finally:
+            server.kill()
+            server.wait()
+
+
+main()
