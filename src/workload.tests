@@ -7,13 +7,13 @@ import tasks
 import zone { Zone }
 import server/members { Members }
 import ./booking { Attendee, Attendees, Booking, LaserNames, Period }
-import ./calendar { Entry }
+import ./calendar { Calendar, Entry }
 import ./lab { Goggles, Lab, Laser }
 import ./names { Name }
 import ./optics { Band, Nanometers, OpticalDensity }
 import ./rooms { Curtain, Room }
 import ./sample_lab { at, band, booking_at, id_of_ann, sample_accounts, sample_lab, trained }
-import ./planner { replan }
+import ./planner { plan, replan }
 import ./search { first_opening }
 import ./sign { door_sign }
 import ./state { State }
@@ -230,5 +230,62 @@ test "with the largest records, 16 lasers take at most 8 times the checking of o
   limit = time_for(() => _ = suspensions(few, accounts, at(9)))
   expect is_done_within(limit * 8, () => {
     expect suspensions(many, accounts, at(9)).suspended.size == if is_spoiled { 4 } else { 0 }
+  })
+}
+
+// Ann asks for an ordinary laser in the hall, whose large ones nobody has booked.
+fn ordinary_request(edit lab: Lab) -> Booking {
+  lab.lasers.put("green", Laser { ..lab.laser("green"), room: "hall" })
+  Booking { ..booking_at("b0", 10, 34, ["green"], [("ann", "")]), room: "hall" }
+}
+
+// Searching a rating again for each band that a beam crosses would take far more.
+test "choosing among pairs of 32 bands takes at most 32 times the work of one band" (seed: u64) {
+  set_time_limit(120s)
+  var rng = random.new(seed), lab = random_hall(edit rng, 2)
+  lab.rooms.put("hall", Room { benches: ["b0", "b1"], curtains: [] })
+  wanted = ordinary_request(edit lab)
+  var plain = copy lab
+  for name in names("p0-", 50) + names("p1-", 50) {
+    plain.goggles.put(name, Goggles { rating: [band(400, 720, 7)], in_service: true })
+  }
+
+  limit = time_for(() => _ = plan(plain, wanted, []))
+  expect is_done_within(limit * 32, () => expect plan(lab, wanted, []) is :ready(_))
+}
+
+// Each day it's stopped by a clash, by training or by goggles, and there's a booking that's
+// harmless.
+fn days_in_the_way(edit rng: Rng, days: Int) -> Calendar {
+  (bench, person) = [(Name("b0"), "bo"), (Name("b1"), "dee"), (Name("b1"), "bo")][rng.below(3)]
+  var calendar = Calendar {}
+  for day in 0..days {
+    blocker = booking_at(bench, 24 * day + 12, 24 * day + 20, [], [(person, "")])
+    harmless = booking_at("west", 24 * day + 12, 24 * day + 22, [], [("cy", "")])
+    calendar.entries.insert("{day}", Entry {
+      booked_by: "",
+      booking: Booking { ..blocker, room: "hall" },
+    })
+
+    calendar.entries.insert("{day} west", Entry { booked_by: "", booking: harmless })
+  }
+
+  calendar
+}
+
+test "lasers that nobody has booked cost a long search no more than they cost one booking" (
+  seed: u64,
+) {
+  set_time_limit(120s)
+  var rng = random.new(seed), lab = random_hall(edit rng, 1)
+  _ = lab.rooms.update("hall", room => room.curtains = [])
+  (wanted, calendar) = (ordinary_request(edit lab), days_in_the_way(edit rng, 16))
+  var bare = copy lab
+  for name in names("l0-", 16) { bare.lasers.remove(name) }
+
+  limit = time_for(() => _ = first_opening(bare, calendar, wanted, at(1_000)))
+    + time_for(() => _ = plan(lab, wanted, []))
+  expect is_done_within(limit * 2, () => {
+    expect first_opening(lab, calendar, wanted, at(1_000))?.period.start == at(24 * 15 + 20)
   })
 }
