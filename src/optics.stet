@@ -69,7 +69,7 @@ fn Band.includes(self, other: Band) -> Bool {
 pub fn envelope(bands: [Band]) -> List<Band> {
   claim every rating: Rating { meets_all(rating, result) == meets_all(rating, bands) }
   claim result.is_empty() == bands.is_empty()
-  claim every i in 1..result.size { result[i - 1].to_nm < result[i].from_nm }
+  claim are_in_order(result)
 
   if bands.size <= 1 { return copy bands }
   var steps = List<Band>(), next = 0
@@ -90,7 +90,7 @@ pub fn envelope(bands: [Band]) -> List<Band> {
 
     invariant steps.is_empty() == (next == 0)
     invariant every step in steps { step.to_nm.units < next }
-    invariant every i in 1..steps.size { steps[i - 1].to_nm < steps[i].from_nm }
+    invariant are_in_order(steps)
 
     rest = bands.filter(band => next <= band.to_nm.units)
     top = rest.min_by(band => (max(band.from_nm.units, next), -band.od.units)) else return steps
@@ -110,6 +110,28 @@ pub fn envelope(bands: [Band]) -> List<Band> {
     steps.push(Band { from_nm: Nanometers.units(from), to_nm: Nanometers.units(to), od: top.od })
     next = to + 1
   }
+}
+
+pub spec fn are_in_order(steps: [Band]) -> Bool {
+  every i in 0..steps.size {
+    every j in 0..i { steps[j].to_nm < steps[i].from_nm }
+  }
+}
+
+// Like `covers`, but for an envelope, which it only has to go through once.
+pub fn spans(steps: [Band], beam: Band) -> Bool {
+  proved require are_in_order(steps)
+  claim result == meets(steps, beam)
+
+  var next = beam.from_nm.units
+  for step in steps {
+    if step.to_nm.units < next { continue }
+    if next < step.from_nm.units or step.od < beam.od { return false }
+    if beam.to_nm <= step.to_nm { return true }
+    next = step.to_nm.units + 1
+  }
+
+  false
 }
 
 // The number of wavelengths in the band, in steps of 0.1 nm.

@@ -4,7 +4,7 @@ part planner_proofs, replanner, replanner_proofs
 import ./booking { Attendee, Attendees, Booking, has_pair }
 import ./lab { Lab }
 import ./names { Name }
-import ./optics { Band, covers, envelope, meets }
+import ./optics { Band, covers_all, envelope, meets, spans }
 import ./safety { Obstacle, is_safe, may_replace, obstacle, obstacle_to_change, unavailable }
 
 pub type Plan = ready(Booking) | blocked(Obstacle)
@@ -19,9 +19,26 @@ pub fn plan(lab: Lab, wanted: Booking, others: [Booking]) -> Plan {
   claim if result is :blocked(_) { not can_be_safe(lab, wanted, others) }
 
   if unavailable(lab, wanted) is some(found) { return :blocked(found) }
+  plan_with(lab, wanted, others, best_first(lab, wanted, suitable_pairs(lab, wanted, others)))
+}
 
-  // Everyone at a bench faces the same beams, so any of these pairs suits any of them.
-  pairs = suitable_pairs(lab, wanted, others)
+// Whether `plan` would accept it. Ranking the pairs doesn't change that, and can take far longer.
+pub fn is_possible(lab: Lab, wanted: Booking, others: [Booking]) -> Bool {
+  claim result == can_be_safe(lab, wanted, others)
+
+  unavailable(lab, wanted) is none
+    and plan_with(lab, wanted, others, suitable_pairs(lab, wanted, others)) is :ready(_)
+}
+
+// Everyone at a bench faces the same beams, so any of these pairs suits any of them.
+fn plan_with(lab: Lab, wanted: Booking, others: [Booking], pairs: [Name]) -> Plan {
+  proved require are_suitable_pairs(lab, wanted, others, pairs)
+  claim if result is :ready(booking) {
+    is_safe(lab, booking, others) and differs_only_in_goggles(booking, wanted)
+  }
+
+  claim if result is :blocked(_) { not can_be_safe(lab, wanted, others) }
+
   people = List.filled_by(wanted.people.size, i => {
     Attendee { name: wanted.people[i].name, goggles: pairs.get(i) }
   })
@@ -54,36 +71,31 @@ pub spec fn differs_only_in_goggles(booking: Booking, wanted: Booking) -> Bool {
     and every i in 0..wanted.people.size { booking.people[i].name == wanted.people[i].name }
 }
 
-// Returns the free pairs that cover every beam that reaches the bench, best first. If no beam
-// does, nobody needs a pair.
-fn suitable_pairs(lab: Lab, wanted: Booking, others: [Booking]) -> List<Name> {
-  claim every name in result { suits(lab, wanted, others, name) }
-  claim if is_exposed(lab, wanted, others) {
-    every name: Name {
-      if suits(lab, wanted, others, name) { result.has(name) }
+// These are the free pairs that cover every beam that reaches the bench. If no beam does, nobody
+// needs a pair.
+spec fn are_suitable_pairs(lab: Lab, wanted: Booking, others: [Booking], pairs: [Name]) -> Bool {
+  (every name in pairs { suits(lab, wanted, others, name) })
+    and if is_exposed(lab, wanted, others) {
+      every name: Name {
+        if suits(lab, wanted, others, name) { pairs.has(name) }
+      }
+    } else {
+      pairs.size == 0
     }
-  } else {
-    result.is_empty()
-  }
+}
+
+fn suitable_pairs(lab: Lab, wanted: Booking, others: [Booking]) -> List<Name> {
+  claim are_suitable_pairs(lab, wanted, others, result)
 
   beams = beams_faced(lab, wanted, others)
   if beams.is_empty() { return [] }
   prove faces(lab, wanted, others, beams[0])
-  taken = pairs_taken(wanted, others)
-  var suitable = lab.goggles.all().to_list().filter(((name, pair)) => {
-    pair.in_service and not taken.has(Name(name)) and beams.all(beam => covers(pair.rating, beam))
+  (steps, taken) = (envelope(beams), pairs_taken(wanted, others))
+  suitable = lab.goggles.all().to_list().filter(((name, pair)) => {
+    pair.in_service and not taken.has(Name(name)) and covers_all(pair.rating, steps)
   })
 
   prove every beam in beams { faces(lab, wanted, others, beam) }
-  prove every name: Name {
-    if suits(lab, wanted, others, name) {
-      any row in suitable { row.0 == name }
-    }
-  }
-
-  possible = possible_beams(lab, wanted)
-  suitable.sort_by(((_, pair)) => rank(pair.rating, possible))
-
   prove every name: Name {
     if suits(lab, wanted, others, name) {
       any row in suitable { row.0 == name }
@@ -125,32 +137,46 @@ fn beams_reaching(lab: Lab, target: Booking, source: Booking) -> List<Band> {
   claim every beam: Band { result.has(beam) == shines_on(lab, target, source, beam) }
 
   if source.room != target.room { return [] }
-  room = lab.room(source.room)
-  source.lasers
-    .flat_map(name => lab.laser(name).beams)
-    .filter(beam => room.reaches(beam, source.bench, target.bench))
+  barrier = lab.barrier(source.room, source.bench, target.bench)
+  source.lasers.flat_map(name => lab.laser(name).beams).filter(beam => barrier.lets_through(beam))
 }
 
-// The beams of the room's lasers that could reach the bench from another one.
-fn possible_beams(lab: Lab, wanted: Booking) -> List<Band> {
+// ## Which pair is best
+
+// A confirmed pair never changes, so one that covers more of the beams that could come later lets
+// more neighbors in. After that, the narrowest and then the weakest leaves the better ones for
+// those who need them. Pairs that tie stay in order.
+fn best_first(lab: Lab, wanted: Booking, pairs: [Name]) -> List<Name> {
+  claim every name: Name { result.has(name) == pairs.has(name) }
+
+  if pairs.is_empty() { return [] }
+  possible = possible_beams(lab, wanted)
+  pairs.sorted_by(name => {
+    steps = envelope(lab.pair(name).rating)
+    (
+      -possible.sum(((beam, count)) => if spans(steps, beam) { count } else { 0 }),
+      steps.sum(step => step.width()),
+      steps.sum(step => step.width() * step.od.units),
+    )
+  })
+}
+
+// Returns the beams of the room's lasers that could reach the bench from another one, each with the
+// number of times that it occurs.
+fn possible_beams(lab: Lab, wanted: Booking) -> List<(Band, Int)> {
+  var counts = Map<Band, Int>()
+  for laser in lab.lasers.all().values() {
+    if not laser.in_service or laser.room != wanted.room { continue }
+    for beam in laser.beams { counts.increment(beam) }
+  }
+
+  // A curtain works in both directions.
   room = lab.room(wanted.room)
-  lab.lasers.all()
-    .values()
-    .filter(laser => laser.in_service and laser.room == wanted.room)
-    .flat_map(laser => laser.beams)
-    .filter(beam => room.benches.any(bench => {
-      bench != wanted.bench and room.reaches(beam, bench, wanted.bench)
-    }))
-}
-
-// The lowest goes first. A confirmed pair never changes, so one that covers more of the beams that
-// could come later lets more neighbors in. After that, the narrowest and then the weakest leaves
-// the better ones for those who need them.
-fn rank(rating: [Band], possible: [Band]) -> (Int, Int, Int) {
-  steps = envelope(rating)
-  (
-    -possible.count(beam => covers(steps, beam)),
-    steps.sum(step => step.width()),
-    steps.sum(step => step.width() * step.od.units),
-  )
+  counts.filter_map((beam, count) => {
+    if room.benches_reached(beam, wanted.bench).any(bench => bench != wanted.bench) {
+      (beam, count)
+    } else {
+      none
+    }
+  })
 }

@@ -43,7 +43,7 @@ pub fn refit(lab: Lab, was: Booking, wanted: Booking, others: [Booking]) -> Book
   claim hands_out_all_it_can(lab, wanted, others, result.people)
 
   kept = with_kept_pairs(lab, was, wanted, others)
-  people = with_spare_pairs(kept, suitable_pairs(lab, wanted, others))
+  people = with_spare_pairs(kept, best_first(lab, wanted, suitable_pairs(lab, wanted, others)))
   Booking { ..wanted, people: Attendees(people) }
 }
 
@@ -55,7 +55,7 @@ fn with_kept_pairs(lab: Lab, was: Booking, wanted: Booking, others: [Booking]) -
         == (asked.goggles else pair_to_keep(lab, was, wanted, others, asked.name))
   }
 
-  (beams, taken) = (beams_faced(lab, wanted, others), pairs_taken(wanted, others))
+  (steps, taken) = (envelope(beams_faced(lab, wanted, others)), pairs_taken(wanted, others))
   wanted.people.map(attendee => {
     if attendee.goggles is not none { return attendee }
     name = was.pair_of(attendee.name) else return attendee
@@ -63,7 +63,7 @@ fn with_kept_pairs(lab: Lab, was: Booking, wanted: Booking, others: [Booking]) -
     can_keep = pair.in_service
       and not taken.has(name)
       and not has_pair(wanted.people, name)
-      and beams.all(beam => covers(pair.rating, beam))
+      and covers_all(pair.rating, steps)
     if can_keep { Attendee { ..attendee, goggles: name } } else { attendee }
   })
 }

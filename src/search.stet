@@ -3,7 +3,7 @@ import ./booking { Booking, Period }
 import ./calendar { Calendar }
 import ./lab { Lab }
 import ./safety { can_coexist, is_safe }
-import ./planner { can_be_safe, differs_only_in_goggles, plan }
+import ./planner { can_be_safe, differs_only_in_goggles, is_possible, plan }
 
 // Returns the booking as it would be confirmed at the first time that works, from the time that's
 // wanted up to `latest_start`. It keeps its length.
@@ -33,7 +33,10 @@ pub fn first_opening(
 
     moved = Booking { ..wanted, period: Period { start, end: start + length } }
     others = calendar.others(moved.period)
-    if plan(lab, moved, others) is :ready(booking) { return booking }
+    if is_possible(lab, moved, others) and plan(lab, moved, others) is :ready(booking) {
+      return booking
+    }
+
     chance = next_chance(lab, moved, others)
     prove every option: Booking {
       if is_opening(lab, calendar, option, wanted, latest_start) {
@@ -88,7 +91,7 @@ fn next_chance(lab: Lab, refused: Booking, others: [Booking]) -> Moment? {
 
     middle = (blocked + clear) / 2
     remaining = others.filter(other => ends[middle] <= other.period.end)
-    if plan(lab, refused, remaining) is :blocked(_) { blocked = middle } else { clear = middle }
+    if is_possible(lab, refused, remaining) { clear = middle } else { blocked = middle }
   }
 
   ends[blocked]
