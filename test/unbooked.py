@@ -23,7 +23,8 @@ def search_a_year(officer):
 
 
 def book_one_person(officer):
-    promptly("a booking beside 32 teams", lambda: officer.book("hall", "b0", 0, 1, ["green"], ["ann"]))
+    booking = promptly("a booking beside 32 teams", lambda: officer.book("hall", "b0", 0, 1, ["green"], ["ann"]))
+    promptly("adding a person to it", lambda: officer.change(booking, {"people": ["ann", "bo"]}))
 
 
 def main():

@@ -6,7 +6,8 @@ from service import PASSWORD, Client, add_people, band, largest_records, promptl
 def book_daily(client, teams, days):
     for day in range(days):
         for bench, team in enumerate(teams):
-            client.book("hall", f"b{bench}", 24 * day + 8, 8, *team)
+            last = client.book("hall", f"b{bench}", 24 * day + 8, 8, *team)
+    return last
 
 
 def main():
@@ -26,7 +27,7 @@ def main():
         rita = Client("rita")
         his = rita.book("optics", "west", 10, 2, ["yag"], ["bo"])
         assert his["people"] == [{"name": "bo", "goggles": "ir-1"}]
-        timed("1,200 of the largest bookings", lambda: book_daily(rita, teams, 300))
+        last = timed("1,200 of the largest bookings", lambda: book_daily(rita, teams, 300))
 
         officer = Client("olga")
         withdrawn = {"rating": infrared, "in_service": False}
@@ -35,6 +36,15 @@ def main():
             promptly("the suspended list", lambda: officer.call("GET", "/suspended")),
         ]:
             assert [booking["id"] for booking in reply["suspended"]] == [his["id"]]
+
+        officer.call("PUT", "/people/visitor", {"training": []})
+        refusal = promptly("a search past them", lambda: officer.book("hall", "b4", 0, 24, [], ["visitor"], 409))
+        assert refusal["alternative"]["start"] == last["end"]
+
+        # Of all the lasers in a booking's check, this is the last to be looked at.
+        laser = {**officer.call("GET", "/lasers")["l3-15"], "courses": ["new"]}
+        change = promptly("suspending them all", lambda: officer.call("PUT", "/lasers/l3-15", laser))
+        assert len(change["suspended"]) == 1_201
     finally:
         server.kill()
 
