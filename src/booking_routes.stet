@@ -11,7 +11,7 @@ import server/verbs { Verbs }
 import ./booking { Attendee, Attendees, Booking, LaserNames, Period, longest_booking }
 import ./calendar { Calendar }
 import ./names { Name, all_differ }
-import ./planner { plan }
+import ./planner { why_refused }
 import ./reasons { Reason, explain }
 import ./search { first_opening, is_opening, nothing_works_sooner }
 import ./sign { door_sign }
@@ -152,7 +152,7 @@ fn refuse(state: State, wanted: Booking, now: Moment, local: Zone) -> Refusal {
 
   // What would stop it even in an empty laboratory is the reason that matters, and waiting won't
   // help.
-  if plan(state.lab, wanted, []) is :blocked(obstacle) {
+  if why_refused(state.lab, wanted, []) is some(obstacle) {
     prove every booking: Booking {
       if is_opening(state.lab, state.calendar, booking, wanted, now + furthest_ahead) { false }
     } by {
@@ -163,9 +163,9 @@ fn refuse(state: State, wanted: Booking, now: Moment, local: Zone) -> Refusal {
     return Refusal { error: reason.code, message: reason.message, alternative: none }
   }
 
-  reason = match plan(state.lab, wanted, state.calendar.others(wanted.period)) {
-    :blocked(obstacle) => explain(obstacle)
-    :ready(_) => Reason { code: "try_again", message: "that time has only just become free" }
+  reason = match why_refused(state.lab, wanted, state.calendar.others(wanted.period)) {
+    some(obstacle) => explain(obstacle)
+    none => Reason { code: "try_again", message: "that time has only just become free" }
   }
 
   opening = first_opening(state.lab, state.calendar, wanted, now + furthest_ahead)

@@ -13,7 +13,7 @@ import ./booking_routes {
 }
 import ./lab { Lab }
 import ./names { Name }
-import ./planner { is_possible, refit, replan }
+import ./planner { refit, replan, why_refused }
 import ./reasons { Reason, explain }
 import ./safety { Obstacle }
 import ./search { first_opening }
@@ -298,7 +298,7 @@ fn another_time(state: State, id: Str, changes: Changes, now: Moment, local: Zon
   was = error.found(state.calendar.entries.get(id)).booking
   if was.period.start <= now or not changes.goggles.is_empty() { return none }
   wanted = changes.wanted(was, now)
-  if not is_possible(state.lab, wanted, []) { return none }
+  if why_refused(state.lab, wanted, []) is not none { return none }
 
   // The old form isn't in the way, isn't on the sign and suspends nobody there.
   without = (copy state).without_booking(id)

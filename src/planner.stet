@@ -4,7 +4,7 @@ part planner_proofs, replanner, replanner_proofs
 import ./booking { Attendee, Attendees, Booking, has_pair }
 import ./lab { Lab }
 import ./names { Name }
-import ./optics { Band, covers_all, envelope, meets, spans }
+import ./optics { Band, Rating, covers_all, envelope, meets, spans }
 import ./safety { Obstacle, is_safe, may_replace, obstacle, obstacle_to_change, unavailable }
 
 pub type Plan = ready(Booking) | blocked(Obstacle)
@@ -22,12 +22,16 @@ pub fn plan(lab: Lab, wanted: Booking, others: [Booking]) -> Plan {
   plan_with(lab, wanted, others, best_first(lab, wanted, suitable_pairs(lab, wanted, others)))
 }
 
-// Whether `plan` would accept it. Ranking the pairs doesn't change that, and can take far longer.
-pub fn is_possible(lab: Lab, wanted: Booking, others: [Booking]) -> Bool {
-  claim result == can_be_safe(lab, wanted, others)
+// Returns why `plan` would refuse it. Ranking the pairs doesn't change that, and can take far
+// longer.
+pub fn why_refused(lab: Lab, wanted: Booking, others: [Booking]) -> Obstacle? {
+  claim (result is none) == can_be_safe(lab, wanted, others)
 
-  unavailable(lab, wanted) is none
-    and plan_with(lab, wanted, others, suitable_pairs(lab, wanted, others)) is :ready(_)
+  if unavailable(lab, wanted) is some(found) { return found }
+  match plan_with(lab, wanted, others, suitable_pairs(lab, wanted, others)) {
+    :blocked(found) => found
+    :ready(_) => none
+  }
 }
 
 // Everyone at a bench faces the same beams, so any of these pairs suits any of them.
@@ -143,22 +147,32 @@ fn beams_reaching(lab: Lab, target: Booking, source: Booking) -> List<Band> {
 
 // ## Which pair is best
 
-// A confirmed pair never changes, so one that covers more of the beams that could come later lets
-// more neighbors in. After that, the narrowest and then the weakest leaves the better ones for
-// those who need them. Pairs that tie stay in order.
+// The lowest rank goes first, and pairs that tie stay in order.
 fn best_first(lab: Lab, wanted: Booking, pairs: [Name]) -> List<Name> {
   claim every name: Name { result.has(name) == pairs.has(name) }
 
   if pairs.is_empty() { return [] }
   possible = possible_beams(lab, wanted)
+  var ranks = Map<Rating, Rank>()  // A large stock has many pairs that are alike.
   pairs.sorted_by(name => {
-    steps = envelope(lab.pair(name).rating)
-    (
-      -possible.sum(((beam, count)) => if spans(steps, beam) { count } else { 0 }),
-      steps.sum(step => step.width()),
-      steps.sum(step => step.width() * step.od.units),
-    )
+    rating = lab.pair(name).rating
+    ranks.get_or_insert_by(rating, () => rank(rating, possible))
   })
+}
+
+// A confirmed pair never changes, so one that covers more of the beams that could come later lets
+// more neighbors in. After that, the narrowest and then the weakest leaves the better ones for
+// those who need them.
+data Rank { beams_missed: Int, width: Int, strength: Int }
+Rank is Ordered
+
+fn rank(rating: [Band], possible: [(Band, Int)]) -> Rank {
+  steps = envelope(rating)
+  Rank {
+    beams_missed: possible.sum(((beam, count)) => if spans(steps, beam) { 0 } else { count }),
+    width: steps.sum(step => step.width()),
+    strength: steps.sum(step => step.width() * step.od.units),
+  }
 }
 
 // Returns the beams of the room's lasers that could reach the bench from another one, each with the

@@ -3,7 +3,7 @@ import ./booking { Booking, Period }
 import ./calendar { Calendar }
 import ./lab { Lab }
 import ./safety { can_coexist, is_safe }
-import ./planner { can_be_safe, differs_only_in_goggles, is_possible, plan }
+import ./planner { can_be_safe, differs_only_in_goggles, plan, why_refused }
 
 // Returns the booking as it would be confirmed at the first time that works, from the time that's
 // wanted up to `latest_start`. It keeps its length.
@@ -33,7 +33,7 @@ pub fn first_opening(
 
     moved = Booking { ..wanted, period: Period { start, end: start + length } }
     others = calendar.others(moved.period)
-    if is_possible(lab, moved, others) and plan(lab, moved, others) is :ready(booking) {
+    if why_refused(lab, moved, others) is none and plan(lab, moved, others) is :ready(booking) {
       return booking
     }
 
@@ -91,7 +91,7 @@ fn next_chance(lab: Lab, refused: Booking, others: [Booking]) -> Moment? {
 
     middle = (blocked + clear) / 2
     remaining = others.filter(other => ends[middle] <= other.period.end)
-    if is_possible(lab, refused, remaining) { clear = middle } else { blocked = middle }
+    if why_refused(lab, refused, remaining) is none { clear = middle } else { blocked = middle }
   }
 
   ends[blocked]

@@ -246,8 +246,12 @@ test "choosing among pairs of 32 bands takes at most 32 times the work of one ba
   lab.rooms.put("hall", Room { benches: ["b0", "b1"], curtains: [] })
   wanted = ordinary_request(edit lab)
   var plain = copy lab
-  for name in names("p0-", 50) + names("p1-", 50) {
-    plain.goggles.put(name, Goggles { rating: [band(400, 720, 7)], in_service: true })
+  for i, name in names("p0-", 50) + names("p1-", 50) {
+    // They differ, as the large ones do, since pairs that are alike are only ranked once.
+    plain.goggles.put(name, Goggles {
+      rating: [band(400, Nanometers(720 + i), 7)],
+      in_service: true,
+    })
   }
 
   limit = time_for(() => _ = plan(plain, wanted, []))
