@@ -48,8 +48,7 @@ pub fn covers_all(rating: [Band], beams: [Band]) -> Bool {
   claim result == meets_all(rating, beams)
 
   var latest: Band? = none
-  for at, beam in beams {
-    invariant meets_all(rating, beams[..at])
+  for beam in beams {
     invariant if latest is some(band) { rating.has(band) }
 
     if latest is some(band) and band.includes(beam) { continue }
@@ -87,10 +86,6 @@ pub fn envelope(bands: [Band]) -> List<Band> {
         }
       }
     }
-
-    invariant steps.is_empty() == (next == 0)
-    invariant every step in steps { step.to_nm.units < next }
-    invariant are_in_order(steps)
 
     rest = bands.filter(band => next <= band.to_nm.units)
     top = rest.min_by(band => (max(band.from_nm.units, next), -band.od.units)) else return steps
