@@ -120,8 +120,31 @@ The numbers are those of the rules in NOTES.md.
 - Which pair is chosen (17): against the same model, and with random ratings that are compared a wavelength at a time.
 - Against the same model, the rest of the sign: its order and times, its laser and training lines, that each line and STOP stands under the right booking, and that it has no line too many, such as a STOP without cause or a second line that names a withdrawn pair. For a bench's sign, that includes leaving out other benches' people, giving a STOP the same reason as on the room's sign, and which benches get 404. That reason may name a person from another bench.
 - By examples and races (8): that closing an officer's account takes its role away, that neither a restart nor reopening gives it back, and that one officer's account stays open.
-- By counting the work: that the suspended list, the sign, judging a change and the search for another time grow with the number of bookings, and not with its square.
+- By counting the work: that the suspended list, the sign, judging a change and the search for another time grow with the number of bookings, and not with its square. With random records of the largest size, that checking a booking doesn't grow with its people times its lasers, that choosing a pair doesn't grow with the square of its bands, and that unbooked lasers don't slow each step of a search.
 - By reading them back: how the sign writes a beam's wavelengths and density.
 - By examples, generated requests and simulations: which reason a refusal or a suspension gives, which lasers a refusal lists, time zones, paging, refusing a malformed request, accounts and signing in, simultaneous requests, that no request panics, and surviving crashes and disk faults, with a change saved whole or not at all.
 
-test/largest.py runs the built service with 11,000 bookings in a year and the largest records, and test/crowded.py with 10,000 in a week. There a typical booking takes about a millisecond, and a change to a record up to about a second, since it rechecks every unfinished booking. Only four of those bookings use the largest records, and with several hundred that do, it times out ([REVIEWS.md](REVIEWS.md)). Changing a booking costs about as much as making it.
+## Sizes and times
+
+These were measured on the built service, on a four-core virtual machine whose speed varied by about half between runs.
+
+test/largest.py makes 11,000 ordinary bookings in a year, and test/crowded.py 10,000 in a week. There a typical booking takes a few milliseconds, and a change to a record up to about a second, since it rechecks every unfinished booking. Changing a booking costs about as much as making it.
+
+The table is for the largest records. A team has 16 lasers of 16 beams and 16 courses, 50 people with 200 certificates each, and 50 pairs of 32 bands, in a room of 100 benches and 100 curtains. Teams' records are alike unless it says otherwise. test/whom_to_warn.py and test/unbooked.py run the rows in bold, and allow 10 seconds for each.
+
+| Call | Beside | Time |
+|-|-|-|
+| A change to a record, or `GET /suspended` | **1,200 bookings of 4 teams, 4 at a time** | 1.2 to 2.3 s |
+| | 2,000 such bookings | 2.4 to 3.2 s |
+| | 2,000 such bookings, whose lasers all differ | 4.1 to 4.8 s |
+| | 32 teams that are booked at once | 0.5 s |
+| Booking a whole team | 31 teams that are booked then | 0.6 s |
+| Booking one person and an ordinary laser | **32 teams in stock** | 0.01 s |
+| | 128 teams, whose lasers all differ | 0.1 s |
+| | 32 teams, whose lasers and pairs all differ | 0.9 s |
+| | 64 such teams | 3.9 s, which is near the limit |
+| A refusal that searches past 365 bookings | **4 teams in stock** | 0.05 s |
+| | 32 teams | 0.3 s |
+| | 32 teams, whose lasers and pairs all differ | 2.3 s |
+
+**Some size will always be too much.** The suspended list grows with the unfinished bookings times the number that each overlaps, and fails after 30 seconds. Choosing a pair grows with the different ratings in stock times the different beams in the room, and gets 422 `over_cpu` after 5 seconds.

@@ -3,7 +3,7 @@
 part hazards, safe_changes
 
 import ./booking { Attendee, Booking, Clash, has_pair }
-import ./lab { Certificate, Lab, Laser, Person }
+import ./lab { Certificate, Lab, Laser }
 import ./names { Name }
 import ./optics { Band, covers_all, envelope, meets }
 import ./rooms { Barrier }
