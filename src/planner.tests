@@ -3,10 +3,13 @@ import ./lab { Goggles }
 import ./optics { Nanometers, OpticalDensity }
 import ./sample_lab { at, band, booking_at, sample_lab, trained }
 
-// Returns the pairs that the booking gets, with "-" for a person who needs none.
-fn pairs_for(wanted: Booking, others: [Booking]) -> Text {
-  :ready(booking) = plan(sample_lab(), wanted, others) else return "blocked"
+// Returns the booking's pairs, with "-" for a person who has none.
+fn pairs_of(booking: Booking) -> Text {
   booking.people.map(attendee => "{attendee.goggles else "-"}").join(" ")
+}
+
+fn pairs_for(wanted: Booking, others: [Booking]) -> Text {
+  if plan(sample_lab(), wanted, others) is :ready(booking) { pairs_of(booking) } else { "blocked" }
 }
 
 test "pairs that would let a neighbor in go first" {
@@ -15,7 +18,7 @@ test "pairs that would let a neighbor in go first" {
 }
 
 test "where no other beam can come, the narrowest pair goes first" {
-  wanted = Booking { ..booking_at("table", 10, 12, ["annex-green"], [("ann", "")]), room: "annex" }
+  wanted = booking_at("table", 10, 12, ["annex-green"], [("ann", "")], room: "annex")
   expect pairs_for(wanted, []) == "green-1"
 }
 
@@ -36,10 +39,7 @@ test "one pair covers two neighbors who come at different times" {
 }
 
 test "a pair that's in another room is taken until that booking ends" {
-  annex = Booking {
-    ..booking_at("table", 10, 12, ["annex-green"], [("ann", "dual-1")]),
-    room: "annex",
-  }
+  annex = booking_at("table", 10, 12, ["annex-green"], [("ann", "dual-1")], room: "annex")
 
   expect pairs_for(booking_at("west", 11, 13, ["yag"], [("bo", "")]), [annex]) == "dual-2"
   expect pairs_for(booking_at("west", 12, 13, ["yag"], [("bo", "")]), [annex]) == "dual-1"
@@ -80,7 +80,7 @@ test "the narrowest and then the weakest pair goes first, and never one that doe
   people = suitable.map(pair => Attendee { name: Name(pair), goggles: none })
   for person in people { lab.people.put(person.name, trained(["visible"], at(12))) }
 
-  annex = Booking { ..booking_at("table", 10, 12, ["annex-green"], []), room: "annex" }
+  annex = booking_at("table", 10, 12, ["annex-green"], [], room: "annex")
   wanted = Booking { ..annex, people: Attendees(people) }
   :ready(booking) = plan(lab, wanted, []) else panic("there's a pair for everyone")
   expect refit(lab, annex, wanted, []) == booking
@@ -98,38 +98,34 @@ test "the narrowest and then the weakest pair goes first, and never one that doe
 
 // ## Changing a booking
 
-fn pairs_after(lab: Lab, was: Booking, wanted: Booking, others: [Booking]) -> Text {
-  refit(lab, was, wanted, others).people.map(attendee => "{attendee.goggles else "-"}").join(" ")
-}
-
 test "whoever stays keeps their pair, even if a newcomer is listed first or no beam is left" {
   was = booking_at("west", 10, 12, ["yag"], [("ann", "dual-1"), ("bo", "ir-1")])
   joined = booking_at("west", 11, 13, ["yag"], [("cy", ""), ("bo", ""), ("ann", "")])
-  expect pairs_after(sample_lab(), was, joined, []) == "dual-2 ir-1 dual-1"
-  expect pairs_after(sample_lab(), was, Booking { ..joined, lasers: [] }, []) == "- ir-1 dual-1"
+  expect pairs_of(refit(sample_lab(), was, joined, [])) == "dual-2 ir-1 dual-1"
+  expect pairs_of(refit(sample_lab(), was, Booking { ..joined, lasers: [] }, [])) == "- ir-1 dual-1"
 
   replaced = booking_at("west", 10, 12, ["yag"], [("cy", ""), ("bo", "")])
-  expect pairs_after(sample_lab(), was, replaced, []) == "dual-1 ir-1"
+  expect pairs_of(refit(sample_lab(), was, replaced, [])) == "dual-1 ir-1"
 }
 
 test "a pair is replaced if it's out of service, taken at the new time or doesn't cover a beam" {
   was = booking_at("west", 10, 12, ["yag"], [("ann", "ir-1")])
   later = booking_at("west", 12, 14, ["yag"], [("ann", "")])
   var lab = sample_lab()
-  expect pairs_after(lab, was, later, [booking_at("east", 13, 14, [], [("bo", "ir-1")])])
+  expect pairs_of(refit(lab, was, later, [booking_at("east", 13, 14, [], [("bo", "ir-1")])]))
     == "dual-1"
-  expect pairs_after(lab, was, Booking { ..later, lasers: ["green"] }, []) == "dual-1"
+  expect pairs_of(refit(lab, was, Booking { ..later, lasers: ["green"] }, [])) == "dual-1"
 
   _ = lab.goggles.update("ir-1", pair => pair.in_service = false)
-  expect pairs_after(lab, was, later, []) == "dual-1"
-  expect pairs_after(lab, was, Booking { ..later, lasers: [] }, []) == "-"
+  expect pairs_of(refit(lab, was, later, [])) == "dual-1"
+  expect pairs_of(refit(lab, was, Booking { ..later, lasers: [] }, [])) == "-"
 }
 
 test "a named pair is given even without a beam, or if a colleague has it" {
   was = booking_at("west", 10, 12, ["yag"], [("ann", "dual-1"), ("bo", "ir-1")])
   wanted = booking_at("west", 10, 12, ["yag"], [("ann", ""), ("bo", "dual-1")])
-  expect pairs_after(sample_lab(), was, wanted, []) == "dual-2 dual-1"
-  expect pairs_after(sample_lab(), was, Booking { ..wanted, lasers: [] }, []) == "- dual-1"
+  expect pairs_of(refit(sample_lab(), was, wanted, [])) == "dual-2 dual-1"
+  expect pairs_of(refit(sample_lab(), was, Booking { ..wanted, lasers: [] }, [])) == "- dual-1"
 }
 
 fn obstacle_to(lab: Lab, was: Booking, wanted: Booking, others: [Booking]) -> Obstacle? {
@@ -141,7 +137,7 @@ test "a named pair has to be in service and free, even without a beam, and has t
   _ = lab.goggles.update("dual-2", pair => pair.in_service = false)
   (to, lasers) = (each(12, 13), each(List<Name>(), ["yag"]))
   was = booking_at("west", 10, 12, lasers, [("ann", "dual-1")])
-  annex = Booking { ..booking_at("table", 11, 12, [], [("bo", "green-1")]), room: "annex" }
+  annex = booking_at("table", 11, 12, [], [("bo", "green-1")], room: "annex")
   naming = ["dual-2", "ir-9", "green-1", "ir-1"].map(pair => {
     obstacle_to(lab, was, booking_at("west", 10, to, lasers, [("ann", pair)]), [annex])
   })

@@ -10,20 +10,13 @@ import ./model {
 import ./names { Name }
 import ./optics { Band, Nanometers, OpticalDensity }
 import ./rooms { Curtain, Room }
-import ./sample_lab { at, band }
+import ./sample_lab { at, band, drawn_from }
 
 // ## Drawing
 
 fn is_rare(edit rng: Rng) -> Bool { rng.below(20) == 0 }
 
-fn some_of(edit rng: Rng, numbers: [Int], count: Int) -> List<Int> {
-  var chosen = copy numbers
-  rng.shuffle(edit chosen)
-  chosen.truncate(count)
-  chosen
-}
-
-fn random_rating(edit rng: Rng) -> Densities {
+fn random_densities(edit rng: Rng) -> Densities {
   [min(rng.below(6), 2), min(rng.below(6), 2), min(rng.below(6), 2)]
 }
 
@@ -34,7 +27,7 @@ fn random_room(edit rng: Rng, size: Int) -> Hall {
   if is_rare(edit rng) { _ = benches.remove(rng.below(size)) }
   screens = List.filled_by(rng.below(4), _ => {
     count = 1 + rng.below(benches.size)
-    Screen { encloses: some_of(edit rng, benches, count), rating: random_rating(edit rng) }
+    Screen { encloses: drawn_from(edit rng, benches, count), rating: random_densities(edit rng) }
   })
 
   Hall { benches, screens }
@@ -54,7 +47,7 @@ fn random_laser(edit rng: Rng, usual_room: Int) -> Source {
   Source {
     room: if is_rare(edit rng) { 1 - usual_room } else { usual_room },
     rays: List.filled_by(1 + rng.below(2), _ => random_ray(edit rng)),
-    courses: some_of(edit rng, [0, 1, 2], course_count),
+    courses: drawn_from(edit rng, [0, 1, 2], course_count),
     in_service: not is_rare(edit rng),
   }
 }
@@ -62,7 +55,7 @@ fn random_laser(edit rng: Rng, usual_room: Int) -> Source {
 // A course may be missing, or be there twice with different dates.
 fn random_training(edit rng: Rng) -> List<Pass> {
   count = 3 + rng.below(4)
-  courses = some_of(edit rng, [0, 0, 1, 1, 2, 2], count)
+  courses = drawn_from(edit rng, [0, 0, 1, 1, 2, 2], count)
   courses.map(course => Pass { course, until: 2 + rng.below(40) })
 }
 
@@ -72,7 +65,7 @@ pub fn random_world(edit rng: Rng) -> World {
     rooms: [random_room(edit rng, 4), random_room(edit rng, 2)],
     lasers: List.filled_by(5, n => random_laser(edit rng, n / 3)),
     pairs: List.filled_by(5, _ => Pair {
-      rating: random_rating(edit rng),
+      rating: random_densities(edit rng),
       in_service: not is_rare(edit rng),
     }),
     training: List.filled_by(10, _ => random_training(edit rng)),
@@ -83,7 +76,7 @@ fn random_visit(edit rng: Rng, now: Int) -> Visit {
   (room, bench) = if rng.below(4) == 0 { (1, rng.below(2)) } else { (0, rng.below(4)) }
   (from, people_count) = (now + rng.below(4), 1 + rng.below(2))
   lasers = [0, 1, 2, 3, 4].filter(laser => laser / 3 == room and rng.below(3) == 0)
-  people = some_of(edit rng, List.filled_by(10, n => Int(n)), people_count)
+  people = drawn_from(edit rng, List.filled_by(10, n => Int(n)), people_count)
   Visit { room, bench, from, to: from + 1 + rng.below(3), lasers, people, pairs: [] }
 }
 
@@ -115,8 +108,8 @@ fn sometimes<T>(edit rng: Rng, take value: T) -> T? {
 // Lasers and people may come in another order, and pair 5 isn't on record.
 fn random_wish(edit rng: Rng, was: Visit, now: Int) -> Wish {
   fresh = random_visit(edit rng, now)
-  lasers = some_of(edit rng, if rng.below(2) == 0 { was.lasers } else { fresh.lasers }, 2)
-  people = some_of(edit rng, Set.of(was.people + fresh.people).keys(), 1 + rng.below(3))
+  lasers = drawn_from(edit rng, if rng.below(2) == 0 { was.lasers } else { fresh.lasers }, 2)
+  people = drawn_from(edit rng, Set.of(was.people + fresh.people).keys(), 1 + rng.below(3))
   var named = Map<Int, Int>()
   for person in was.people {
     if rng.below(6) == 0 { named[person] = rng.below(6) }

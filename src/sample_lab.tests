@@ -1,4 +1,5 @@
 // A small laboratory that the tests share.
+import random { Rng }
 import time
 import server/members { Members }
 import server/saved_state
@@ -67,20 +68,28 @@ pub fn id_of_ann(accounts: Members) -> Text {
   (accounts.by_name("ann") else panic("she has an account")).id
 }
 
-// A booking in the optics room. Each person comes with their pair, or with "" if they have none.
+// Each person comes with their pair, or with "" if they have none.
 pub fn booking_at(
   bench: Name,
   from: Int,
   to: Int,
   lasers: [Name],
   people: [(Str, Str)],
+  room: Name = "optics",
 ) -> Booking {
   attendees = people.map(((name, pair)) => Attendee { name: Name(name), goggles: Name.of(pair) })
   Booking {
-    room: "optics",
+    room,
     bench,
     period: Period { start: at(from), end: at(to) },
     lasers: LaserNames(copy lasers),
     people: Attendees(attendees),
   }
+}
+
+pub fn drawn_from<T: Copy>(edit rng: Rng, items: [T], count: Size) -> List<T> {
+  var drawn = copy items
+  rng.shuffle(edit drawn)
+  drawn.truncate(count)
+  drawn
 }

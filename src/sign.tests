@@ -40,7 +40,7 @@ test "the sign names each beam, where it reaches, and each person's pair" {
 test "the sign leaves out other rooms and other times" {
   sign = sign_for(sample_lab(), [
     booking_at("west", 12, 13, ["yag"], [("ann", "ir-1")]),
-    Booking { ..booking_at("table", 10, 12, ["annex-green"], [("bo", "dual-1")]), room: "annex" },
+    booking_at("table", 10, 12, ["annex-green"], [("bo", "dual-1")], room: "annex"),
   ])
 
   expect sign.starts_with("NO LASERS BOOKED\n") and not sign.contains("Bench")

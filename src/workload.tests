@@ -12,7 +12,9 @@ import ./lab { Goggles, Lab, Laser }
 import ./names { Name }
 import ./optics { Band, Nanometers, OpticalDensity }
 import ./rooms { Curtain, Room }
-import ./sample_lab { at, band, booking_at, id_of_ann, sample_accounts, sample_lab, trained }
+import ./sample_lab {
+  at, band, booking_at, drawn_from, id_of_ann, sample_accounts, sample_lab, trained,
+}
 import ./planner { plan, replan }
 import ./search { first_opening }
 import ./sign { door_sign }
@@ -29,10 +31,10 @@ fn random_series(edit rng: Rng, first: Booking) -> Series {
 
 // A team with a laser, a neighbor whom it reaches, and a team in another room. Some are left out.
 fn random_crowd(edit rng: Rng) -> List<Series> {
-  annex = booking_at("table", 10, 11, ["annex-green"], [("eve", "green-1")])
+  annex = booking_at("table", 10, 11, ["annex-green"], [("eve", "green-1")], room: "annex")
   var teams: List<Booking> = [booking_at("west", 10, 11, ["yag"], [("ann", "dual-1")])]
   if rng.below(2) == 0 { teams.push(booking_at("east", 10, 11, [], [("bo", "ir-1")])) }
-  if rng.below(2) == 0 { teams.push(Booking { ..annex, room: "annex" }) }
+  if rng.below(2) == 0 { teams.push(annex) }
   teams.map(team => random_series(edit rng, team))
 }
 
@@ -137,15 +139,8 @@ test "judging a change grows steadily with the bookings" (seed: u64) {
 
 fn names(prefix: Str, count: Size) -> List<Name> { List.filled_by(count, i => Name("{prefix}{i}")) }
 
-fn drawn_from<T: Copy>(edit rng: Rng, items: [T], count: Size) -> List<T> {
-  var drawn = copy items
-  rng.shuffle(edit drawn)
-  drawn.truncate(count)
-  drawn
-}
-
 // All 32 bands together cover every beam.
-fn random_rating(edit rng: Rng, band_count: Size) -> List<Band> {
+fn some_bands(edit rng: Rng, band_count: Size) -> List<Band> {
   bands = List.filled_by(32, i => {
     band(Nanometers(400 + 10 * i), Nanometers(410 + 10 * i), OpticalDensity(6 + rng.below(2)))
   })
@@ -165,7 +160,7 @@ fn random_beam(edit rng: Rng, widest: Int) -> Band {
 fn random_hall(edit rng: Rng, team_count: Size) -> Lab {
   var lab = sample_lab()
   benches = names("b", 100)
-  curtains = benches.map(bench => Curtain { encloses: [bench], rating: random_rating(edit rng, 7) })
+  curtains = benches.map(bench => Curtain { encloses: [bench], rating: some_bands(edit rng, 7) })
   lab.rooms.put("hall", Room { benches, curtains })
 
   courses = names("c", 200)
@@ -180,7 +175,7 @@ fn random_hall(edit rng: Rng, team_count: Size) -> Lab {
 
     for name in names("p{team}-", 50) {
       lab.people.put(name, trained(drawn_from(edit rng, courses, 200), at(100_000)))
-      lab.goggles.put(name, Goggles { rating: random_rating(edit rng, 32), in_service: true })
+      lab.goggles.put(name, Goggles { rating: some_bands(edit rng, 32), in_service: true })
     }
   }
 
@@ -236,7 +231,7 @@ test "with the largest records, 16 lasers take at most 8 times the checking of o
 // Ann asks for an ordinary laser in the hall, whose large ones nobody has booked.
 fn ordinary_request(edit lab: Lab) -> Booking {
   lab.lasers.put("green", Laser { ..lab.laser("green"), room: "hall" })
-  Booking { ..booking_at("b0", 10, 34, ["green"], [("ann", "")]), room: "hall" }
+  booking_at("b0", 10, 34, ["green"], [("ann", "")], room: "hall")
 }
 
 // Searching a rating again for each band that a beam crosses would take far more.
@@ -264,13 +259,9 @@ fn days_in_the_way(edit rng: Rng, days: Int) -> Calendar {
   (bench, person) = [(Name("b0"), "bo"), (Name("b1"), "dee"), (Name("b1"), "bo")][rng.below(3)]
   var calendar = Calendar {}
   for day in 0..days {
-    blocker = booking_at(bench, 24 * day + 12, 24 * day + 20, [], [(person, "")])
+    blocker = booking_at(bench, 24 * day + 12, 24 * day + 20, [], [(person, "")], room: "hall")
     harmless = booking_at("west", 24 * day + 12, 24 * day + 22, [], [("cy", "")])
-    calendar.entries.insert("{day}", Entry {
-      booked_by: "",
-      booking: Booking { ..blocker, room: "hall" },
-    })
-
+    calendar.entries.insert("{day}", Entry { booked_by: "", booking: blocker })
     calendar.entries.insert("{day} west", Entry { booked_by: "", booking: harmless })
   }
 
