@@ -1,5 +1,3 @@
-// These tests run the real server on a simulated network, disk and clock. It starts on Monday
-// 2027-03-01, just after 09:00 UTC.
 import json
 import random
 import tasks
@@ -16,41 +14,12 @@ import ./random_lab {
 }
 import ./rooms { Room }
 import ./sample_lab { at, band, sample_lab, trained }
+import ./scene {
+  add_researcher, ask, ending, enter_records, every_booking, final_refusal, first_officer, log_in,
+  path_of, set_up_lab, times, wanted, wanted_from, wearers, with_server,
+}
 
 with scenarios
-
-const first_officer: List<Text> = ["OFFICER_NAME=olga", "OFFICER_PASSWORD=olga password"]
-
-fn with_server(scene: fn()) { scenarios.run(main, settings: first_officer, scene) }
-
-fn log_in(name: Str) -> TestClient {
-  as_user(name)
-    .with_login(anonymous().post("/login", "name={name}&password={name}+password", :form))
-}
-
-fn add_researcher(officer: TestClient, name: Str) -> TestClient {
-  password = json.object().put("password", "{name} password").finish()
-  expect officer.put("/accounts/{name}", password).status() == 204
-  log_in(name)
-}
-
-// Returns the reply to the last record.
-fn enter_records(officer: TestClient, lab: Lab) -> Reply {
-  records = lab.rooms.all().map(row => ("/rooms/{row.key()}", json.encode(row.value())))
-    + lab.lasers.all().map(row => ("/lasers/{row.key()}", json.encode(row.value())))
-    + lab.goggles.all().map(row => ("/goggles/{row.key()}", json.encode(row.value())))
-    + lab.people.all().map(row => ("/people/{row.key()}", json.encode(row.value())))
-  replies = records.map(((path, record)) => officer.put(path, record))
-  expect replies.all(reply => reply.status() == 200)
-  replies[replies.size - 1]
-}
-
-// Enters the sample laboratory, and returns the officer.
-fn set_up_lab() -> TestClient {
-  officer = log_in("olga")
-  _ = enter_records(officer, sample_lab())
-  officer
-}
 
 // ## Accounts
 
@@ -231,25 +200,6 @@ test "a researcher reads the records after a crash, and which areas share a lase
 
 // ## Booking
 
-fn wanted_from(start: Moment, length: Duration, bench: Str, lasers: [Str], people: [Str]) -> Text {
-  json.object()
-    .put("room", if bench == "table" { "annex" } else { "optics" })
-    .put("bench", bench)
-    .put("start", start)
-    .put("end", start + length)
-    .put("lasers", lasers)
-    .put("people", people)
-    .finish()
-}
-
-fn wanted(bench: Str, from: Int, to: Int, lasers: [Str], people: [Str]) -> Text {
-  wanted_from(at(from), at(to) - at(from), bench, lasers, people)
-}
-
-fn ask(client: TestClient, bench: Str, from: Int, to: Int, lasers: [Str], people: [Str]) -> Reply {
-  client.post("/bookings", wanted(bench, from, to, lasers, people))
-}
-
 test "a confirmation names each person's pair, and outlasts a crash" {
   with_server(() => {
     ann = add_researcher(set_up_lab(), "ann")
@@ -259,7 +209,7 @@ test "a confirmation names each person's pair, and outlasts a crash" {
 
     kill()
     start([])
-    expect ann.get("/bookings/{confirmation.text_at("id")}").json_at("people") == pairs
+    expect ann.get(path_of(confirmation)).json_at("people") == pairs
     expect ask(ann, "west", 11, 13, [], ["cy"]).text_at("error") == "bench_taken"
   })
 }
@@ -318,7 +268,7 @@ test "when two rooms want the last pair at once, only one gets it" {
     expect log_in("olga").put("/lasers/spare", spare).status() == 200
     expect ask(ann, "east", 10, 12, ["spare"], ["ann", "eve"]).status() == 201
     bodies = [
-      wanted("table", 10, 12, ["annex-green"], ["bo"]),
+      wanted("table", 10, 12, ["annex-green"], ["bo"], room: "annex"),
       wanted("west", 10, 12, ["green"], ["cy"]),
     ]
 
@@ -391,7 +341,7 @@ test "each reply that shows a booking names its maker, even once that account is
     expect ask(officer, "east", 10, 13, [], ["bo"]).text_at("booked_by") == "olga"
     if each(false, true) { expect officer.delete("/accounts/maker").status() == 204 }
 
-    expect officer.get("/bookings/{confirmation.text_at("id")}").text_at("booked_by") == "Maker"
+    expect officer.get(path_of(confirmation)).text_at("booked_by") == "Maker"
     for (reply, field) in [
       (officer.get("/bookings"), "bookings"),
       (officer.put("/people/bo", `{"training":[]}`), "suspended"),
@@ -410,7 +360,7 @@ test "its owner or the officer cancels a booking, which frees its bench and gogg
       confirmation = ask(ann, "west", 10, 12, ["yag"], ["ann"])
       expect confirmation.text_at("people.0.goggles") == "dual-1"
 
-      path = "/bookings/{confirmation.text_at("id")}"
+      path = path_of(confirmation)
       expect bo.delete(path).status() == 403
       expect canceler.delete(path).status() == 204
       expect ann.get(path).status() == 404
@@ -421,7 +371,7 @@ test "its owner or the officer cancels a booking, which frees its bench and gogg
 test "a booking that's canceled while it runs ends with that minute" {
   with_server(() => {
     ann = add_researcher(set_up_lab(), "ann")
-    path = "/bookings/{ask(ann, "west", 9, 12, ["yag"], ["ann"]).text_at("id")}"
+    path = path_of(ask(ann, "west", 9, 12, ["yag"], ["ann"]))
     wait(30m)
     expect ann.delete(path).status() == 204
     expect ann.get(path).text_at("end") == "2027-03-01T09:31:00.000Z"
@@ -436,7 +386,7 @@ test "the officer has to say that a running booking's lasers are off, even if it
   with_server(() => {
     officer = set_up_lab()
     ann = add_researcher(officer, "ann")
-    path = "/bookings/{ask(ann, "west", 9, 12, ["yag"], ["ann"]).text_at("id")}"
+    path = path_of(ask(ann, "west", 9, 12, ["yag"], ["ann"]))
     if each(false, true) {
       expect officer.put("/people/ann", `{"training":[]}`).int_at("suspended.size") == 1
     }
@@ -460,7 +410,7 @@ test "lasers_off is true or false, and nothing else" {
   with_server(() => {
     officer = set_up_lab()
     ann = add_researcher(officer, "ann")
-    path = "/bookings/{ask(ann, "west", 9, 12, ["yag"], ["ann"]).text_at("id")}"
+    path = path_of(ask(ann, "west", 9, 12, ["yag"], ["ann"]))
     values = ["=maybe", "=", "", "=1", "=0", "=on", "=yes", "=TRUE", "=false&lasers_off=true"]
     for client in [officer, ann] {
       expect values.filter(value => client.delete("{path}?lasers_off{value}").status() != 400) == []
@@ -474,16 +424,6 @@ test "lasers_off is true or false, and nothing else" {
 }
 
 // ## Changing a booking
-
-fn times(start: Moment, end: Moment) -> Text {
-  json.object().put("start", start).put("end", end).finish()
-}
-
-// Returns the code of a 409 that offers no other time.
-fn final_refusal(reply: Reply) -> Text {
-  expect reply.status() == 409 and reply.json_at("alternative") == "null"
-  reply.text_at("error")
-}
 
 test "its owner or the officer changes a booking, and what's left out stays" {
   with_server(() => {
@@ -565,7 +505,7 @@ test "a booking with no spare pair is refused for that, and offered the time whe
   with_server(() => {
     officer = set_up_lab()
     path = path_of(ask(officer, "west", 10, 12, ["green", "yag"], ["ann"]))
-    annex = path_of(ask(officer, "table", 10, 11, [], ["bo"]))
+    annex = path_of(ask(officer, "table", 10, 11, [], ["bo"], room: "annex"))
     expect officer.patch(annex, `{"goggles":{"bo":"dual-2"}}`).status() == 200
     expect officer.put("/goggles/dual-1", `{"rating":[],"in_service":false}`).status() == 200
 
@@ -595,10 +535,6 @@ test "a repeated change is made once, and still says whose goggles changed" {
 }
 
 // ## Changing a booking that has begun
-
-fn ending(end: Moment) -> Text { json.object().put("end", end).finish() }
-
-fn every_booking(client: TestClient) -> Reply { client.get("/bookings?ending_after={at(0)}") }
 
 test "a running booking can't move, and has to end in the future and within a week of its start" {
   with_server(() => {
@@ -719,7 +655,7 @@ test "an officer needs no assurance for her own booking, one with no laser or on
     for confirmation in [
       ask(officer, "east", 9, 12, ["green"], ["ann"]),
       ask(ann, "west", 9, 12, [], ["dee"]),
-      ask(ann, "table", 10, 12, ["annex-green"], ["bo"]),
+      ask(ann, "table", 10, 12, ["annex-green"], ["bo"], room: "annex"),
     ] {
       cut = json.object().put("end", at(11)).put("lasers", List<Text>()).finish()
       expect officer.patch(path_of(confirmation), cut).status() == 200
@@ -760,8 +696,8 @@ const room_without_curtains = `{"benches":["east","middle","west"],"curtains":[]
 test "taking a curtain down suspends both sides, until one is canceled or has ended" {
   with_server(() => {
     officer = set_up_lab()
-    visitor = "/bookings/{ask(officer, "east", 10, 14, [], ["dee"]).text_at("id")}"
-    green = "/bookings/{ask(officer, "west", 10, 12, ["green"], ["ann"]).text_at("id")}"
+    visitor = path_of(ask(officer, "east", 10, 14, [], ["dee"]))
+    green = path_of(ask(officer, "west", 10, 12, ["green"], ["ann"]))
     expect officer.put("/rooms/optics", room_without_curtains).int_at("suspended.size") == 2
 
     if each(true, false) {
@@ -819,8 +755,8 @@ test "the sign gives local times" {
 test "the sign doesn't tell anyone to wear a pair that's been withdrawn" {
   with_server(() => {
     officer = set_up_lab()
-    beam = "/bookings/{ask(officer, "west", 10, 12, ["yag"], ["ann"]).text_at("id")}"
-    neighbor = "/bookings/{ask(officer, "east", 10, 12, [], ["bo"]).text_at("id")}"
+    beam = path_of(ask(officer, "west", 10, 12, ["yag"], ["ann"]))
+    neighbor = path_of(ask(officer, "east", 10, 12, [], ["bo"]))
     expect officer.delete(beam).status() == 204
 
     pair = officer.get("/goggles").json_at("ir-1")
@@ -863,11 +799,6 @@ fn enter_owners_lab(officer: TestClient) {
 
 fn ten_in_march_2030(day: Int) -> Moment {
   time.parse("2030-03-{day.zero_pad(2)}T10:00:00Z") else panic("that's a time")
-}
-
-fn path_of(confirmation: Reply) -> Text {
-  expect confirmation.status() == 201
-  "/bookings/{confirmation.text_at("id")}"
 }
 
 fn a_pair_is_withdrawn(olga: TestClient, ann: TestClient, bo: TestClient) {
@@ -967,17 +898,6 @@ fn enter_lab_with_spares(olga: TestClient) {
 }
 
 fn march_4(hour: Int) -> Moment { ten_in_march_2030(4) + 1h * (hour - 10) }
-
-// Returns a booking's people and pairs, as in "cy ir-2, ann ir-1".
-fn wearers(reply: Reply, path: Str = "") -> Text {
-  expect reply.status() is 200 | 201
-  List
-    .filled_by(reply.int_at("{path}people.size"), i => {
-      pair = reply.json_at("{path}people.{i}.goggles").trim_chars(`"`)
-      "{reply.text_at("{path}people.{i}.name")} {pair}"
-    })
-    .join(", ")
-}
 
 // Case 1 and case 2. Returns the paths of Ann's booking and Bo's.
 fn ann_moves_her_booking(ann: TestClient, bo: TestClient) -> (Text, Text) {
@@ -1326,8 +1246,7 @@ fn pairs_in_two_rooms(stock: [(Str, List<Band>)], his_beam: Band) -> Text {
   _ = enter_records(olga, lab)
   teams
     .map(((room, laser, _, person)) => {
-      body = wanted("west", 10, 12, [laser], [person]).replace("optics", room)
-      wearers(olga.post("/bookings", body))
+      wearers(ask(olga, "west", 10, 12, [laser], [person], room))
     })
     .join(", ")
 }
@@ -1414,7 +1333,7 @@ fn book_in_both(client: TestClient, edit diary: Diary, visit: Visit) {
     // Its sign is the one that booking it gives. It hasn't begun, so canceling removes it.
     trial = client.post("/bookings", request_for(later))
     expect trial.text_at("door_sign") == reply.text_at("alternative.door_sign")
-    expect client.delete("/bookings/{trial.text_at("id")}").status() == 204
+    expect client.delete(path_of(trial)).status() == 204
   } else {
     expect reply.json_at("alternative") == "null"
   }

@@ -1,0 +1,118 @@
+// What the scenes share. A scene runs the real server on a simulated network, disk and clock, which
+// starts on Monday 2027-03-01, just after 09:00 UTC.
+import json
+import server/scenarios { Reply, TestClient, anonymous, as_user }
+import ./lab { Lab }
+import ./main
+import ./sample_lab { at, sample_lab }
+
+// ## Setting up
+
+pub const first_officer: List<Text> = ["OFFICER_NAME=olga", "OFFICER_PASSWORD=olga password"]
+
+pub fn with_server(scene: fn()) { scenarios.run(main.main, settings: first_officer, scene) }
+
+pub fn log_in(name: Str) -> TestClient {
+  as_user(name)
+    .with_login(anonymous().post("/login", "name={name}&password={name}+password", :form))
+}
+
+pub fn add_researcher(officer: TestClient, name: Str) -> TestClient {
+  password = json.object().put("password", "{name} password").finish()
+  expect officer.put("/accounts/{name}", password).status() == 204
+  log_in(name)
+}
+
+// Returns the reply to the last record.
+pub fn enter_records(officer: TestClient, lab: Lab) -> Reply {
+  records = lab.rooms.all().map(row => ("/rooms/{row.key()}", json.encode(row.value())))
+    + lab.lasers.all().map(row => ("/lasers/{row.key()}", json.encode(row.value())))
+    + lab.goggles.all().map(row => ("/goggles/{row.key()}", json.encode(row.value())))
+    + lab.people.all().map(row => ("/people/{row.key()}", json.encode(row.value())))
+  replies = records.map(((path, record)) => officer.put(path, record))
+  expect replies.all(reply => reply.status() == 200)
+  replies[replies.size - 1]
+}
+
+// Enters the sample laboratory, and returns the officer.
+pub fn set_up_lab() -> TestClient {
+  officer = log_in("olga")
+  _ = enter_records(officer, sample_lab())
+  officer
+}
+
+// ## Requests
+
+pub fn wanted_from(
+  start: Moment,
+  length: Duration,
+  bench: Str,
+  lasers: [Str],
+  people: [Str],
+  room: Str = "optics",
+) -> Text {
+  json.object()
+    .put("room", room)
+    .put("bench", bench)
+    .put("start", start)
+    .put("end", start + length)
+    .put("lasers", lasers)
+    .put("people", people)
+    .finish()
+}
+
+// `from` and `to` are hours, as for `at`.
+pub fn wanted(
+  bench: Str,
+  from: Int,
+  to: Int,
+  lasers: [Str],
+  people: [Str],
+  room: Str = "optics",
+) -> Text {
+  wanted_from(at(from), at(to) - at(from), bench, lasers, people, room)
+}
+
+pub fn ask(
+  client: TestClient,
+  bench: Str,
+  from: Int,
+  to: Int,
+  lasers: [Str],
+  people: [Str],
+  room: Str = "optics",
+) -> Reply {
+  client.post("/bookings", wanted(bench, from, to, lasers, people, room))
+}
+
+pub fn times(start: Moment, end: Moment) -> Text {
+  json.object().put("start", start).put("end", end).finish()
+}
+
+pub fn ending(end: Moment) -> Text { json.object().put("end", end).finish() }
+
+pub fn every_booking(client: TestClient) -> Reply { client.get("/bookings?ending_after={at(0)}") }
+
+// ## Replies
+
+pub fn path_of(confirmation: Reply) -> Text {
+  expect confirmation.status() == 201
+  "/bookings/{confirmation.text_at("id")}"
+}
+
+// Returns the code of a 409 that offers no other time.
+pub fn final_refusal(reply: Reply) -> Text {
+  expect reply.status() == 409 and reply.json_at("alternative") == "null"
+  reply.text_at("error")
+}
+
+// Returns a booking's people and pairs, as in "cy ir-2, ann ir-1".
+pub fn wearers(reply: Reply, path: Str = "") -> Text {
+  expect reply.status() is 200 | 201
+  List
+    .filled_by(reply.int_at("{path}people.size"), i => {
+      pair = reply.json_at("{path}people.{i}.goggles").trim_chars(`"`)
+      "{reply.text_at("{path}people.{i}.name")} {pair}"
+    })
+    .join(", ")
+}
