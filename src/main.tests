@@ -1,7 +1,6 @@
 import json
 import random
 import tasks
-import time
 import server/access_test { Customer }
 import server/request_search
 import server/scenarios { Reply, TestClient, anonymous, as_user, kill, start, wait }
@@ -13,10 +12,10 @@ import ./random_lab {
   body_for, booking_for, lab_for, minute, random_patch, random_step, random_world,
 }
 import ./rooms { Room }
-import ./sample_lab { at, band, sample_lab, trained }
+import ./sample_lab { at, band, infrared_lab, laser_in, pair_for, trained }
 import ./scene {
   add_researcher, ask, ending, enter_records, every_booking, final_refusal, first_officer, log_in,
-  path_of, set_up_lab, times, wanted, wanted_from, wearers, with_server,
+  path_of, set_in_service, set_up_lab, times, wanted, wanted_from, wearers, with_server,
 }
 
 with scenarios
@@ -759,9 +758,7 @@ test "the sign doesn't tell anyone to wear a pair that's been withdrawn" {
     neighbor = path_of(ask(officer, "east", 10, 12, [], ["bo"]))
     expect officer.delete(beam).status() == 204
 
-    pair = officer.get("/goggles").json_at("ir-1")
-    withdrawal = officer.put("/goggles/ir-1", pair.replace("true", "false"))
-    expect withdrawal.int_at("suspended.size") == 0
+    expect set_in_service(officer, "goggles", "ir-1", false).int_at("suspended.size") == 0
     expect officer.get(neighbor).text_at("status") == "confirmed"
     expect officer.get(neighbor).text_at("people.0.goggles") == "ir-1"
 
@@ -774,234 +771,203 @@ test "the sign doesn't tell anyone to wear a pair that's been withdrawn" {
       expect sign.contains(line) and not sign.contains("bo wears")
     }
 
-    expect officer.put("/goggles/ir-1", pair).status() == 200
+    _ = set_in_service(officer, "goggles", "ir-1", true)
     expect officer.get("/rooms/optics/sign").body.contains("\n  bo wears ir-1\n")
   })
 }
 
-// ## The owner's cases, which run in order on one server
+// ## The owner's cases
 
-fn enter_owners_lab(officer: TestClient) {
-  trained_until_2035 = `{"training":[{"course":"class-4","valid_until":"2035-01-01T00:00:00Z"}]}`
-  yag = `{"room":"optics","beams":[{"from_nm":1064,"to_nm":1064,"od":5}],"courses":["class-4"],"in_service":true}`
-  for (path, record) in [
-    ("/rooms/optics", `{"benches":["east","west"],"curtains":[]}`),
-    ("/lasers/yag", yag),
-    ("/goggles/ir-1", infrared_pair),
-    ("/goggles/ir-2", infrared_pair),
-    ("/people/ann", trained_until_2035),
-    ("/people/bo", trained_until_2035),
-    ("/people/dee", `{"training":[]}`),
-  ] {
-    expect officer.put(path, record).status() == 200
-  }
-}
-
-fn ten_in_march_2030(day: Int) -> Moment {
-  time.parse("2030-03-{day.zero_pad(2)}T10:00:00Z") else panic("that's a time")
-}
-
-fn a_pair_is_withdrawn(olga: TestClient, ann: TestClient, bo: TestClient) {
-  hers = ann.post("/bookings", wanted_from(ten_in_march_2030(4), 2h, "west", ["yag"], ["ann"]))
-  his = bo.post("/bookings", wanted_from(ten_in_march_2030(4), 2h, "east", [], ["bo"]))
-  expect hers.text_at("people.0.goggles") == "ir-1" and hers.text_at("booked_by") == "Ann"
-  expect his.text_at("people.0.goggles") == "ir-2" and his.text_at("booked_by") == "bo"
-
-  expect ann.delete(path_of(hers)).status() == 204
-  withdrawal = olga.put("/goggles/ir-2", infrared_pair.replace("true", "false"))
-  expect withdrawal.int_at("suspended.size") == 0
-  saved = bo.get(path_of(his))
-  expect saved.text_at("status") == "confirmed" and saved.text_at("people.0.goggles") == "ir-2"
-
-  sign_path = "/rooms/optics/sign?from=2030-03-04T00:00:00Z"
-  sign = bo.get(sign_path).body
-  expect sign.lines().has("  bo needs no goggles while at this bench (ir-2 is out of service)")
-  expect not sign.contains("bo wears")
-  expect olga.put("/goggles/ir-2", infrared_pair).status() == 200
-  expect bo.get(sign_path).body.lines().has("  bo wears ir-2")
-}
-
-fn the_officer_cancels(olga: TestClient, ann: TestClient, bo: TestClient) {
-  now = Clock.now().round_down(1m)
-  running = path_of(ann.post("/bookings", wanted_from(now, 2h, "west", ["yag"], ["ann"])))
-  for refusal in [olga.delete(running), olga.delete("{running}?lasers_off=false")] {
-    expect refusal.status() == 409 and refusal.text_at("error") == "lasers_may_be_on"
-  }
-
-  expect olga.delete("{running}?lasers_off=maybe").status() == 400
-  expect bo.delete("{running}?lasers_off=true").status() == 403
-  expect ann.get(running).json_at("end") == json.encode(now + 2h)
-  for_dee = wanted_from(now + 10m, 30m, "east", [], ["dee"])
-  untrained = bo.post("/bookings", for_dee)
-  expect untrained.status() == 409 and untrained.text_at("error") == "no_training"
-
-  expect olga.delete("{running}?lasers_off=true").status() == 204
-  expect ann.get(running).json_at("end") == json.encode(now + 1m)
-  expect bo.post("/bookings", for_dee).status() == 201
-
-  no_laser = bo.post("/bookings", wanted_from(now, 5m, "east", [], ["bo"]))
-  expect olga.delete(path_of(no_laser)).status() == 204
-  not_begun = ann.post("/bookings", wanted_from(ten_in_march_2030(5), 2h, "west", ["yag"], ["ann"]))
-  expect olga.delete(path_of(not_begun)).status() == 204
-}
-
-fn the_officer_is_replaced(olga: TestClient) {
-  hers = path_of(olga.post("/bookings", wanted_from(ten_in_march_2030(6), 2h, "west", [], ["dee"])))
-  restart_with_officer("omar")
-  omar = log_in("omar")
-  new_password = `{"password":"a new password"}`
-  expect omar.put("/accounts/olga", new_password).status() == 403
-  expect omar.delete("/accounts/omar").status() == 403
-  expect omar.delete("/accounts/olga").status() == 204
-  expect olga.get("/bookings").status() == 401
-  saved = omar.get(hers)
-  expect saved.text_at("status") == "confirmed" and saved.text_at("booked_by") == "olga"
-
-  restart_with_officer("olga")
-  expect login_status("olga") == 403
-  expect omar.put("/accounts/olga", new_password).status() == 204
-  reopened = as_user("olga")
-    .with_login(anonymous().post("/login", "name=olga&password=a+new+password", :form))
-  expect reopened.get("/bookings").status() == 200
-  expect change_a_record(reopened) == 403 and reopened.delete("/accounts/omar").status() == 403
-}
-
-test "a pair is withdrawn, the officer cancels bookings, and then she is replaced" {
+test "a pair that's withdrawn once no beam reaches its wearer suspends nobody" {
   with_server(() => {
-    olga = log_in("olga")
-    enter_owners_lab(olga)
+    olga = set_up_lab(infrared_lab())
     expect olga.put("/accounts/Ann", `{"password":"ann password"}`).status() == 204
     (ann, bo) = (log_in("ann"), add_researcher(olga, "bo"))
-    a_pair_is_withdrawn(olga, ann, bo)
-    the_officer_cancels(olga, ann, bo)
-    the_officer_is_replaced(olga)
+    (hers, his) = (ask(ann, "west", 10, 12, ["yag"], ["ann"]), ask(bo, "east", 10, 12, [], ["bo"]))
+    expect wearers(hers) == "ann ir-1" and hers.text_at("booked_by") == "Ann"
+    expect wearers(his) == "bo ir-2" and his.text_at("booked_by") == "bo"
+
+    expect ann.delete(path_of(hers)).status() == 204
+    expect set_in_service(olga, "goggles", "ir-2", false).int_at("suspended.size") == 0
+    saved = bo.get(path_of(his))
+    expect saved.text_at("status") == "confirmed" and wearers(saved) == "bo ir-2"
+
+    sign_path = "/rooms/optics/sign?from={at(0)}"
+    sign = bo.get(sign_path).body
+    expect sign.lines().has("  bo needs no goggles while at this bench (ir-2 is out of service)")
+    expect not sign.contains("bo wears")
+    _ = set_in_service(olga, "goggles", "ir-2", true)
+    expect bo.get(sign_path).body.lines().has("  bo wears ir-2")
   })
 }
 
-// ## The owner's cases for changing a booking, which also run in order
-
-fn put_pair(olga: TestClient, name: Str, from_nm: Int, to_nm: Int, in_service: Bool = true) {
-  pair = Goggles { rating: [band(Nanometers(from_nm), Nanometers(to_nm), 6)], in_service }
-  expect olga.put("/goggles/{name}", json.encode(pair)).status() == 200
-}
-
-fn put_infrared_pairs(olga: TestClient, numbers: [Int], in_service: Bool) {
-  for n in numbers { put_pair(olga, "ir-{n}", 1000, 1100 + n, in_service) }
-}
-
-fn enter_lab_with_spares(olga: TestClient) {
-  enter_owners_lab(olga)
-  expect olga.put("/lasers/fiber", olga.get("/lasers").json_at("yag")).status() == 200
-  expect olga.put("/people/cy", olga.get("/people").json_at("ann")).status() == 200
-  put_infrared_pairs(olga, [1, 2, 3, 4, 5], in_service: true)
-  put_pair(olga, "vis", 400, 700)
-}
-
-fn march_4(hour: Int) -> Moment { ten_in_march_2030(4) + 1h * (hour - 10) }
-
-// Case 1 and case 2. Returns the paths of Ann's booking and Bo's.
-fn ann_moves_her_booking(ann: TestClient, bo: TestClient) -> (Text, Text) {
-  his = bo.post("/bookings", wanted_from(march_4(8), 2h, "east", [], ["bo"]))
-  booked = ann.post("/bookings", wanted_from(march_4(10), 2h, "west", ["yag"], ["ann"]))
-  expect wearers(his) == "bo null" and wearers(booked) == "ann ir-1"
-  hers = path_of(booked)
-  later = `{"start":"2030-03-04T11:00:00Z","end":"2030-03-04T13:00:00Z","people":["cy","ann"]}`
-  moved = ann.patch(hers, later)
-  expect moved.status() == 200 and moved.text_at("id") == booked.text_at("id")
-  expect wearers(moved) == "cy ir-2, ann ir-1" and moved.json_at("goggles_changed") == "[]"
-  expect bo.patch(hers, later).status() == 403
-
-  before = ann.get(hers).body
-  earlier = ann.patch(hers, times(march_4(9), march_4(11)))
-  expect earlier.status() == 409 and earlier.text_at("error") == "no_eyewear"
-  expect earlier.json_at("alternative.start") == json.encode(march_4(10))
-  expect earlier.json_at("alternative.end") == json.encode(march_4(12))
-  expect final_refusal(ann.patch(hers, `{"people":["ann","dee"]}`)) == "no_training"
-  expect ann.get(hers).body == before
-  (hers, path_of(his))
-}
-
-// Case 3.
-fn bo_lets_her_laser_in(ann: TestClient, hers: Str, bo: TestClient, his: Str) {
-  named = bo.patch(his, `{"goggles":{"bo":"ir-3"}}`)
-  expect wearers(named) == "bo ir-3" and named.json_at("goggles_changed") == `["bo"]`
-  expect wearers(ann.patch(hers, times(march_4(9), march_4(11)))) == "cy ir-2, ann ir-1"
-  expect final_refusal(bo.patch(his, `{"goggles":{"bo":"ir-1"}}`)) == "goggles_taken"
-  expect final_refusal(bo.patch(his, `{"goggles":{"bo":"vis"}}`)) == "no_eyewear"
-  expect final_refusal(bo.patch(his, `{"goggles":{"bo":"ir-9"}}`)) == "goggles_unavailable"
-  expect bo.patch(his, `{"goggles":{"dee":"ir-4"}}`).status() == 400
-  expect wearers(bo.get(his)) == "bo ir-3"
-}
-
-// Case 4.
-fn both_replace_a_pair(olga: TestClient, ann: TestClient, hers: Str, bo: TestClient, his: Str) {
-  expect wearers(bo.patch(his, `{"lasers":["fiber"]}`)) == "bo ir-3"
-  put_infrared_pairs(olga, [1, 3], in_service: false)
-  expect olga.get("/suspended").int_at("suspended.size") == 2
-
-  first = ann.patch(hers, `{}`)
-  expect wearers(first) == "cy ir-2, ann ir-4" and first.json_at("goggles_changed") == `["ann"]`
-  expect first.text_at("status") == "suspended"
-  second = bo.patch(his, `{}`)
-  expect wearers(second) == "bo ir-5" and second.text_at("status") == "confirmed"
-  expect olga.get("/suspended").int_at("suspended.size") == 0
-  put_infrared_pairs(olga, [1, 3], in_service: true)
-}
-
-// Case 5 and case 6. Returns the booking's path and its end.
-fn an_experiment_overruns(ann: TestClient) -> (Text, Moment) {
-  began = Clock.now().round_down(1m)
-  booked = ann.post("/bookings", wanted_from(began, 1h, "west", ["yag"], ["ann"]))
-  expect wearers(booked) == "ann ir-1"
-  running = path_of(booked)
-  wait(1m)
-  longer = ann.patch(running, ending(began + 2h))
-  expect wearers(longer) == "ann ir-1" and longer.json_at("start") == json.encode(began)
-  expect every_booking(ann).int_at("bookings.size") == 3
-  expect final_refusal(ann.patch(running, `{"bench":"east"}`)) == "has_begun"
-
-  joined = ann.patch(running, `{"people":["ann","cy"]}`)
-  expect wearers(joined) == "ann ir-1, cy ir-2" and joined.text_at("id") == booked.text_at("id")
-  expect joined.json_at("start") == json.encode(began + 1m)
-  all = every_booking(ann)
-  expect all.int_at("bookings.size") == 4 and all.text_at("bookings.0.status") == "ended"
-  expect all.json_at("bookings.0.start") == json.encode(began)
-  expect all.json_at("bookings.0.end") == json.encode(began + 1m)
-  expect all.json_at("bookings.0.lasers") == `["yag"]` and wearers(all, "bookings.0.") == "ann ir-1"
-  expect all.text_at("bookings.0.booked_by") == "ann"
-  expect final_refusal(ann.patch("/bookings/{all.text_at("bookings.0.id")}", `{}`)) == "ended"
-  (running, began + 2h)
-}
-
-// Case 7 and case 8.
-fn the_lasers_have_to_be_off(olga: TestClient, ann: TestClient, running: Str, end: Moment) {
-  put_infrared_pairs(olga, [1], in_service: false)
-  expect final_refusal(ann.patch(running, `{}`)) == "lasers_may_be_on"
-  saved = ann.get(running)
-  expect saved.text_at("status") == "suspended" and wearers(saved) == "ann ir-1, cy ir-2"
-  mended = ann.patch("{running}?lasers_off=true", `{}`)
-  expect wearers(mended) == "ann ir-3, cy ir-2" and mended.json_at("goggles_changed") == `["ann"]`
-  expect mended.text_at("status") == "confirmed"
-
-  expect olga.patch(running, ending(end + 10m)).status() == 200
-  for body in [ending(end), `{"lasers":[]}`] {
-    expect final_refusal(olga.patch(running, body)) == "lasers_may_be_on"
-  }
-
-  dark = olga.patch("{running}?lasers_off=true", `{"lasers":[]}`)
-  expect dark.text_at("booked_by") == "ann" and wearers(dark) == "ann ir-3, cy ir-2"
-}
-
-test "bookings are moved, given other pairs, and changed as they run" {
+test "nobody untrained comes beside a running laser until the officer says that it's off" {
   with_server(() => {
-    olga = log_in("olga")
-    enter_lab_with_spares(olga)
+    olga = set_up_lab(infrared_lab())
     (ann, bo) = (add_researcher(olga, "ann"), add_researcher(olga, "bo"))
-    (hers, his) = ann_moves_her_booking(ann, bo)
-    bo_lets_her_laser_in(ann, hers, bo, his)
-    both_replace_a_pair(olga, ann, hers, bo, his)
-    (running, end) = an_experiment_overruns(ann)
-    the_lasers_have_to_be_off(olga, ann, running, end)
+    running = path_of(ask(ann, "west", 9, 11, ["yag"], ["ann"]))
+    for refusal in [olga.delete(running), olga.delete("{running}?lasers_off=false")] {
+      expect refusal.status() == 409 and refusal.text_at("error") == "lasers_may_be_on"
+    }
+
+    expect olga.delete("{running}?lasers_off=maybe").status() == 400
+    expect bo.delete("{running}?lasers_off=true").status() == 403
+    expect ann.get(running).json_at("end") == json.encode(at(11))
+    for_dee = wanted_from(at(9) + 10m, 30m, "east", [], ["dee"])
+    untrained = bo.post("/bookings", for_dee)
+    expect untrained.status() == 409 and untrained.text_at("error") == "no_training"
+
+    expect olga.delete("{running}?lasers_off=true").status() == 204
+    expect ann.get(running).json_at("end") == json.encode(at(9) + 1m)
+    expect bo.post("/bookings", for_dee).status() == 201
+
+    no_laser = bo.post("/bookings", wanted_from(at(9), 5m, "east", [], ["bo"]))
+    expect olga.delete(path_of(no_laser)).status() == 204
+    not_begun = ask(ann, "west", 34, 36, ["yag"], ["ann"])
+    expect olga.delete(path_of(not_begun)).status() == 204
+  })
+}
+
+test "an officer is replaced by a restart, and her bookings stand" {
+  with_server(() => {
+    olga = set_up_lab()
+    hers = path_of(ask(olga, "west", 10, 12, [], ["dee"]))
+    restart_with_officer("omar")
+    omar = log_in("omar")
+    new_password = `{"password":"a new password"}`
+    expect omar.put("/accounts/olga", new_password).status() == 403
+    expect omar.delete("/accounts/omar").status() == 403
+    expect omar.delete("/accounts/olga").status() == 204
+    expect olga.get("/bookings").status() == 401
+    saved = omar.get(hers)
+    expect saved.text_at("status") == "confirmed" and saved.text_at("booked_by") == "olga"
+
+    restart_with_officer("olga")
+    expect login_status("olga") == 403
+    expect omar.put("/accounts/olga", new_password).status() == 204
+    reopened = as_user("olga")
+      .with_login(anonymous().post("/login", "name=olga&password=a+new+password", :form))
+    expect reopened.get("/bookings").status() == 200
+    expect change_a_record(reopened) == 403 and reopened.delete("/accounts/omar").status() == 403
+  })
+}
+
+test "a booking moves, but only beside a neighbor once he has asked for a pair" {
+  with_server(() => {
+    olga = set_up_lab(infrared_lab())
+    (ann, bo) = (add_researcher(olga, "ann"), add_researcher(olga, "bo"))
+    neighbor = ask(bo, "east", 10, 12, [], ["bo"])
+    booked = ask(ann, "west", 12, 14, ["yag"], ["ann"])
+    expect wearers(neighbor) == "bo null" and wearers(booked) == "ann ir-1"
+    (hers, his) = (path_of(booked), path_of(neighbor))
+    later =
+      json.object().put("start", at(13)).put("end", at(15)).put("people", ["cy", "ann"]).finish()
+    moved = ann.patch(hers, later)
+    expect moved.status() == 200 and moved.text_at("id") == booked.text_at("id")
+    expect wearers(moved) == "cy ir-2, ann ir-1" and moved.json_at("goggles_changed") == "[]"
+    expect bo.patch(hers, later).status() == 403
+
+    before = ann.get(hers).body
+    earlier = ann.patch(hers, times(at(11), at(13)))
+    expect earlier.status() == 409 and earlier.text_at("error") == "no_eyewear"
+    expect earlier.json_at("alternative.start") == json.encode(at(12))
+    expect earlier.json_at("alternative.end") == json.encode(at(14))
+    expect final_refusal(ann.patch(hers, `{"people":["ann","dee"]}`)) == "no_training"
+    expect ann.get(hers).body == before
+
+    named = bo.patch(his, `{"goggles":{"bo":"ir-3"}}`)
+    expect wearers(named) == "bo ir-3" and named.json_at("goggles_changed") == `["bo"]`
+    expect wearers(ann.patch(hers, times(at(11), at(13)))) == "cy ir-2, ann ir-1"
+  })
+}
+
+test "a named pair is refused if it's taken, unknown or doesn't cover a neighbor's beam" {
+  with_server(() => {
+    bo = add_researcher(set_up_lab(), "bo")
+    expect wearers(ask(bo, "west", 10, 12, ["yag"], ["ann"])) == "ann dual-1"
+    his = path_of(ask(bo, "east", 11, 13, [], ["bo"]))
+    expect final_refusal(bo.patch(his, `{"goggles":{"bo":"dual-1"}}`)) == "goggles_taken"
+    expect final_refusal(bo.patch(his, `{"goggles":{"bo":"green-1"}}`)) == "no_eyewear"
+    expect final_refusal(bo.patch(his, `{"goggles":{"bo":"ir-9"}}`)) == "goggles_unavailable"
+    expect bo.patch(his, `{"goggles":{"dee":"ir-2"}}`).status() == 400
+    expect wearers(bo.get(his)) == "bo ir-1"
+  })
+}
+
+test "two bookings that suspend each other replace their pairs one at a time" {
+  with_server(() => {
+    olga = set_up_lab()
+    expect olga.put("/lasers/fiber", olga.get("/lasers").json_at("yag")).status() == 200
+    (ann, bo) = (add_researcher(olga, "ann"), add_researcher(olga, "bo"))
+    hers = path_of(ask(ann, "west", 11, 13, ["yag"], ["cy", "ann"]))
+    his = path_of(ask(bo, "east", 10, 12, [], ["bo"]))
+    expect wearers(bo.patch(his, `{"lasers":["fiber"]}`)) == "bo ir-1"
+    for pair in ["dual-2", "ir-1"] { _ = set_in_service(olga, "goggles", pair, false) }
+    expect olga.get("/suspended").int_at("suspended.size") == 2
+
+    first = ann.patch(hers, `{}`)
+    expect wearers(first) == "cy dual-1, ann ir-2" and first.json_at("goggles_changed") == `["ann"]`
+    expect first.text_at("status") == "suspended"
+    second = bo.patch(his, `{}`)
+    expect wearers(second) == "bo ir-3" and second.text_at("status") == "confirmed"
+    expect olga.get("/suspended").int_at("suspended.size") == 0
+  })
+}
+
+test "an experiment that overruns is extended in one piece, and split when someone joins" {
+  with_server(() => {
+    ann = add_researcher(set_up_lab(infrared_lab()), "ann")
+    booked = ask(ann, "west", 9, 10, ["yag"], ["ann"])
+    expect wearers(booked) == "ann ir-1"
+    running = path_of(booked)
+    wait(1m)
+    longer = ann.patch(running, ending(at(11)))
+    expect wearers(longer) == "ann ir-1" and longer.json_at("start") == json.encode(at(9))
+    expect every_booking(ann).int_at("bookings.size") == 1
+    expect final_refusal(ann.patch(running, `{"bench":"east"}`)) == "has_begun"
+
+    joined = ann.patch(running, `{"people":["ann","cy"]}`)
+    expect wearers(joined) == "ann ir-1, cy ir-2" and joined.text_at("id") == booked.text_at("id")
+    expect joined.json_at("start") == json.encode(at(9) + 1m)
+    all = every_booking(ann)
+    expect all.int_at("bookings.size") == 2 and all.text_at("bookings.0.status") == "ended"
+    expect all.json_at("bookings.0.start") == json.encode(at(9))
+    expect all.json_at("bookings.0.end") == json.encode(at(9) + 1m)
+    expect all.json_at("bookings.0.lasers") == `["yag"]`
+    expect wearers(all, "bookings.0.") == "ann ir-1"
+      and all.text_at("bookings.0.booked_by") == "ann"
+    expect final_refusal(ann.patch("/bookings/{all.text_at("bookings.0.id")}", `{}`)) == "ended"
+  })
+}
+
+test "a running booking's broken pair is only replaced once the lasers are off" {
+  with_server(() => {
+    (olga, rita, running) = start_an_experiment()
+    wait(1m)
+    expect wearers(rita.patch(running, `{"people":["ann","cy"]}`)) == "ann ir-1, cy ir-2"
+    _ = set_in_service(olga, "goggles", "ir-1", false)
+    expect final_refusal(rita.patch(running, `{}`)) == "lasers_may_be_on"
+    saved = rita.get(running)
+    expect saved.text_at("status") == "suspended" and wearers(saved) == "ann ir-1, cy ir-2"
+
+    mended = rita.patch("{running}?lasers_off=true", `{}`)
+    expect wearers(mended) == "ann ir-3, cy ir-2" and mended.json_at("goggles_changed") == `["ann"]`
+    expect mended.text_at("status") == "confirmed"
+  })
+}
+
+test "an officer extends a running booking freely, but can't take that back or drop its laser" {
+  with_server(() => {
+    (olga, rita, running) = start_an_experiment()
+    expect wearers(rita.patch(running, `{"people":["ann","cy"]}`)) == "ann ir-1, cy ir-2"
+    wait(1m)
+    expect olga.patch(running, ending(at(11) + 10m)).status() == 200
+    for body in [ending(at(11)), `{"lasers":[]}`] {
+      expect final_refusal(olga.patch(running, body)) == "lasers_may_be_on"
+    }
+
+    dark = olga.patch("{running}?lasers_off=true", `{"lasers":[]}`)
+    expect dark.text_at("booked_by") == "rita" and wearers(dark) == "ann ir-1, cy ir-2"
   })
 }
 
@@ -1009,19 +975,14 @@ test "bookings are moved, given other pairs, and changed as they run" {
 
 // Returns the officer.
 fn book_a_busy_day() -> TestClient {
-  olga = log_in("olga")
-  enter_owners_lab(olga)
-  three_benches = `{"benches":["east","west","north"],"curtains":[]}`
-  expect olga.put("/rooms/optics", three_benches).status() == 200
-  expect olga.put("/people/cy", olga.get("/people").json_at("ann")).status() == 200
-  put_infrared_pairs(olga, [1, 2], in_service: true)
-  for body in [
-    wanted_from(march_4(10), 2h, "west", ["yag"], ["ann"]),
-    wanted_from(march_4(11), 2h, "east", [], ["bo"]),
-    wanted_from(march_4(14), 1h, "west", [], ["cy"]),
-    wanted_from(march_4(14), 2h, "east", [], ["bo"]),
+  olga = set_up_lab()
+  for confirmation in [
+    ask(olga, "west", 10, 12, ["yag"], ["ann"]),
+    ask(olga, "east", 11, 13, [], ["bo"]),
+    ask(olga, "west", 14, 15, [], ["cy"]),
+    ask(olga, "east", 14, 16, [], ["bo"]),
   ] {
-    expect olga.post("/bookings", body).status() == 201
+    expect confirmation.status() == 201
   }
 
   olga
@@ -1035,8 +996,8 @@ fn paragraphs(client: TestClient, query: Str) -> List<Text> {
   reply.body.trim_suffix(ending).split_text("\n\n").map(paragraph => Text(paragraph))
 }
 
-const working_day = "from=2030-03-04T09:00:00Z&hours=8"
-const afternoon = "from=2030-03-04T14:00:00Z&hours=2"
+const working_day = "from=2027-03-01T09:00:00Z&hours=8"
+const afternoon = "from=2027-03-01T14:00:00Z&hours=2"
 
 test "a bench's sign lists its own bookings, with the room's lines for them" {
   with_server(() => {
@@ -1044,82 +1005,81 @@ test "a bench's sign lists its own bookings, with the room's lines for them" {
     west = paragraphs(olga, "bench=west&{working_day}")
     expect west.join("\n\n") == """
       DANGER: LASER RADIATION
-      Room optics, bench west, 2030-03-04 09:00 UTC to 2030-03-04 17:00 UTC
+      Room optics, bench west, 2027-03-01 09:00 UTC to 2027-03-01 17:00 UTC
       Enter only if you are named below, and wear the goggles listed.
 
-      Bench west, 2030-03-04 10:00 UTC to 2030-03-04 12:00 UTC
+      Bench west, 2027-03-01 10:00 UTC to 2027-03-01 12:00 UTC
         Laser yag (training: class-4)
-          1064 nm, OD 5 or more, reaches east, west, north
-        ann wears ir-1
+          1064 nm, OD 5 or more, reaches east, middle, west
+        ann wears dual-1
 
-      Bench west, 2030-03-04 14:00 UTC to 2030-03-04 15:00 UTC
+      Bench west, 2027-03-01 14:00 UTC to 2027-03-01 15:00 UTC
         cy needs no goggles while at this bench
       """
 
     expect paragraphs(olga, "bench=east&{afternoon}").join("\n\n") == """
       NO LASERS BOOKED
-      Room optics, bench east, 2030-03-04 14:00 UTC to 2030-03-04 16:00 UTC
+      Room optics, bench east, 2027-03-01 14:00 UTC to 2027-03-01 16:00 UTC
 
-      Bench east, 2030-03-04 14:00 UTC to 2030-03-04 16:00 UTC
+      Bench east, 2027-03-01 14:00 UTC to 2027-03-01 16:00 UTC
         bo needs no goggles while at this bench
       """
 
-    expect paragraphs(olga, "bench=north&{afternoon}").join("\n\n") == """
+    expect paragraphs(olga, "bench=middle&{afternoon}").join("\n\n") == """
       NO LASERS BOOKED
-      Room optics, bench north, 2030-03-04 14:00 UTC to 2030-03-04 16:00 UTC
+      Room optics, bench middle, 2027-03-01 14:00 UTC to 2027-03-01 16:00 UTC
       """
 
     room = paragraphs(olga, working_day)
     expect room.count(paragraph => paragraph.starts_with("Bench ")) == 4
-    expect room[0].lines()[1] == "Room optics, 2030-03-04 09:00 UTC to 2030-03-04 17:00 UTC"
+    expect room[0].lines()[1] == "Room optics, 2027-03-01 09:00 UTC to 2027-03-01 17:00 UTC"
 
     expect olga.get("/rooms/optics/sign?bench=south").status() == 404
     expect olga.get("/rooms/optics/sign?bench=").status() == 404
     expect olga.get("/rooms/optics/sign?bench=west&hours=0").status() == 400
     expect anonymous().get("/rooms/optics/sign?bench=west").status() == 401
 
-    put_infrared_pairs(olga, [1], in_service: false)
+    _ = set_in_service(olga, "goggles", "dual-1", false)
     stopped = paragraphs(olga, "bench=west&{working_day}")
     expect stopped == [west[0], paragraphs(olga, working_day)[1], west[2]]
     expect stopped[1] == """
-      Bench west, 2030-03-04 10:00 UTC to 2030-03-04 12:00 UTC
+      Bench west, 2027-03-01 10:00 UTC to 2027-03-01 12:00 UTC
         STOP. This booking is suspended: laser yag can reach ann, who has no pair that covers it and their other beams.
         Laser yag (training: class-4)
-          1064 nm, OD 5 or more, reaches east, west, north
+          1064 nm, OD 5 or more, reaches east, middle, west
         ann must stay out
       """
   })
 }
 
-// The owner has no case for this. It's rule 7 in NOTES.md.
 test "a bench's sign warns of another bench's beam, and doesn't name its people" {
   with_server(() => {
     olga = book_a_busy_day()
     east = paragraphs(olga, "bench=east&{working_day}")
     expect east.join("\n\n") == """
       DANGER: LASER RADIATION
-      Room optics, bench east, 2030-03-04 09:00 UTC to 2030-03-04 17:00 UTC
+      Room optics, bench east, 2027-03-01 09:00 UTC to 2027-03-01 17:00 UTC
       Enter only if you are named below, and wear the goggles listed.
 
-      Bench east, 2030-03-04 11:00 UTC to 2030-03-04 13:00 UTC
-        bo wears ir-2
+      Bench east, 2027-03-01 11:00 UTC to 2027-03-01 13:00 UTC
+        bo wears ir-1
 
-      Bench east, 2030-03-04 14:00 UTC to 2030-03-04 16:00 UTC
+      Bench east, 2027-03-01 14:00 UTC to 2027-03-01 16:00 UTC
         bo needs no goggles while at this bench
 
-      Beams from bench west, 2030-03-04 10:00 UTC to 2030-03-04 12:00 UTC
+      Beams from bench west, 2027-03-01 10:00 UTC to 2027-03-01 12:00 UTC
         Laser yag (training: class-4)
-          1064 nm, OD 5 or more, reaches east, west, north
+          1064 nm, OD 5 or more, reaches east, middle, west
       """
 
     // The beam stays if its booking is suspended, or its bench is removed.
-    north = [east[0].replace("east", "north"), east[3]]
-    expect paragraphs(olga, "bench=north&{working_day}") == north
-    put_infrared_pairs(olga, [1], in_service: false)
-    expect paragraphs(olga, "bench=north&{working_day}") == north
-    expect olga.put("/rooms/optics", `{"benches":["east","north"],"curtains":[]}`).status() == 200
-    expect paragraphs(olga, "bench=north&{working_day}")
-      == north.map(paragraph => paragraph.replace("east, west, north", "east, north"))
+    middle = [east[0].replace("east", "middle"), east[3]]
+    expect paragraphs(olga, "bench=middle&{working_day}") == middle
+    _ = set_in_service(olga, "goggles", "dual-1", false)
+    expect paragraphs(olga, "bench=middle&{working_day}") == middle
+    expect olga.put("/rooms/optics", `{"benches":["east","middle"],"curtains":[]}`).status() == 200
+    expect paragraphs(olga, "bench=middle&{working_day}")
+      == middle.map(paragraph => paragraph.replace("east, middle, west", "east, middle"))
     expect olga.get("/rooms/optics/sign?bench=west&{working_day}").status() == 404
   })
 }
@@ -1149,10 +1109,7 @@ test "only one of the room's own benches has a sign, and asking for one changes 
 // Rita has booked `west` from the current minute, and Ann has `ir-1` there. Returns the officer,
 // Rita and the booking's path.
 fn start_an_experiment() -> (TestClient, TestClient, Text) {
-  olga = log_in("olga")
-  enter_owners_lab(olga)
-  expect olga.put("/people/cy", olga.get("/people").json_at("ann")).status() == 200
-  expect olga.put("/goggles/ir-3", infrared_pair).status() == 200
+  olga = set_up_lab(infrared_lab())
   rita = add_researcher(olga, "rita")
   booked = ask(rita, "west", 9, 11, ["yag"], ["ann"])
   expect wearers(booked) == "ann ir-1"
@@ -1206,11 +1163,9 @@ test "the day's sign says what was worn before a broken pair was replaced" {
   with_server(() => {
     (olga, rita, path) = start_an_experiment()
     wait(1m)
-    expect olga.put("/goggles/ir-1", infrared_pair.replace("true", "false")).status() == 200
+    _ = set_in_service(olga, "goggles", "ir-1", false)
     expect wearers(rita.patch("{path}?lasers_off=true", `{}`)) == "ann ir-2"
-    if each(false, true) {
-      expect olga.put("/goggles/ir-1", infrared_pair).status() == 200
-    }
+    if each(false, true) { _ = set_in_service(olga, "goggles", "ir-1", true) }
 
     sign = rita.get("/rooms/optics/sign?from={at(8)}{each("", "&bench=west")}").body
     expect not sign.contains("wears ir-1") and sign.contains("""
@@ -1236,14 +1191,13 @@ fn pairs_in_two_rooms(stock: [(Str, List<Band>)], his_beam: Band) -> Text {
   teams = [(Name("a"), "yag", band(1064, 1064, 5), "ann"), (Name("b"), "diode", his_beam, "bo")]
   for (room, laser, beam, person) in teams {
     lab.rooms.put(room, Room { benches: ["west"], curtains: [] })
-    lab.lasers.put(laser, Laser { room, beams: [beam], courses: ["class-4"], in_service: true })
+    lab.lasers.put(laser, laser_in(room, beam))
     lab.people.put(person, trained(["class-4"], at(24)))
   }
 
-  for (name, rating) in stock { lab.goggles.put(name, Goggles { rating, in_service: true }) }
+  for (name, rating) in stock { lab.goggles.put(name, pair_for(rating)) }
 
-  olga = log_in("olga")
-  _ = enter_records(olga, lab)
+  olga = set_up_lab(lab)
   teams
     .map(((room, laser, _, person)) => {
       wearers(ask(olga, "west", 10, 12, [laser], [person], room))
@@ -1400,9 +1354,8 @@ test "the server's replies agree with the model" (seed: u64) {
   with_server(() => {
     var rng = random.new(seed)
     var diary = Diary { world: random_world(edit rng) }
-    officer = log_in("olga")
+    officer = set_up_lab(lab_for(diary.world))
     ann = add_researcher(officer, "ann")
-    _ = enter_records(officer, lab_for(diary.world))
     wait(minute(0) + 10s - Clock.now())
     for _ in 0..20 {
       match random_step(edit rng, diary) {

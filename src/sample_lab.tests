@@ -1,4 +1,4 @@
-// A small laboratory that the tests share.
+// The records that the tests share. A laser, a pair or a person is the same wherever it's used.
 import random { Rng }
 import time
 import server/members { Members }
@@ -15,6 +15,8 @@ pub fn at(hour: Int) -> Moment {
   (time.parse("2027-03-01T00:00:00Z") else panic("that's a time")) + 1h * hour
 }
 
+const far_off = at(13 * 365 * 24)
+
 pub fn band(from_nm: Nanometers, to_nm: Nanometers, od: OpticalDensity) -> Band {
   Band { from_nm, to_nm, od }
 }
@@ -23,37 +25,43 @@ pub fn trained(courses: [Name], valid_until: Moment) -> Person {
   Person { training: courses.map(course => Certificate { course, valid_until }) }
 }
 
-// The curtain around "east" stops green, but not infrared. Dee has no training, and Eve has only
-// what the green lasers need.
-pub fn sample_lab() -> Lab {
+pub fn pair_for(take rating: List<Band>) -> Goggles { Goggles { rating, in_service: true } }
+
+pub fn laser_in(room: Name, beam: Band, course: Name = "class-4") -> Laser {
+  Laser { room, beams: [beam], courses: [course], in_service: true }
+}
+
+// Ratings for the two colors of laser.
+pub const green = band(500, 550, 6)
+pub const infrared = band(900, 1100, 6)
+
+// The part of the sample laboratory that has one room, one laser and one kind of pair. Dee has no
+// training.
+pub fn infrared_lab() -> Lab {
   var lab = Lab {}
+  lab.rooms.put("optics", Room { benches: ["east", "west"], curtains: [] })
+  lab.lasers.put("yag", laser_in("optics", band(1064, 1064, 5)))
+  for name in ["ir-1", "ir-2", "ir-3"] { lab.goggles.put(name, pair_for([infrared])) }
+  for name in ["ann", "bo", "cy"] {
+    lab.people.put(name, trained(["visible", "class-4"], far_off))
+  }
+
+  lab.people.put("dee", trained([], far_off))
+  lab
+}
+
+// This adds a bench, a second room and all that's green. The curtain around "east" stops green, but
+// not infrared. Eve has only the training that the green lasers need.
+pub fn sample_lab() -> Lab {
+  var lab = infrared_lab()
   curtain = Curtain { encloses: ["east"], rating: [band(400, 700, 6)] }
   lab.rooms.put("optics", Room { benches: ["east", "middle", "west"], curtains: [curtain] })
   lab.rooms.put("annex", Room { benches: ["table"], curtains: [] })
-
-  (green, infrared) = (band(532, 532, 4), band(1064, 1064, 5))
-  for (name, room, beam, course) in [
-    ("green", Name("optics"), green, Name("visible")),
-    ("yag", Name("optics"), infrared, Name("class-4")),
-    ("annex-green", Name("annex"), green, Name("visible")),
-  ] {
-    lab.lasers.put(name, Laser { room, beams: [beam], courses: [course], in_service: true })
-  }
-
-  lab.goggles.put("green-1", Goggles { rating: [band(190, 540, 5)], in_service: true })
-  lab.goggles.put("ir-1", Goggles { rating: [band(900, 1100, 6)], in_service: true })
-  for name in ["dual-1", "dual-2"] {
-    rating: List<Band> = [band(190, 540, 5), band(900, 1100, 6)]
-    lab.goggles.put(name, Goggles { rating, in_service: true })
-  }
-
-  next_year = at(365 * 24)
-  for name in ["ann", "bo", "cy"] {
-    lab.people.put(name, trained(["visible", "class-4"], next_year))
-  }
-
-  lab.people.put("dee", trained([], next_year))
-  lab.people.put("eve", trained(["visible"], next_year))
+  lab.lasers.put("green", laser_in("optics", band(532, 532, 4), "visible"))
+  lab.lasers.put("annex-green", laser_in("annex", band(532, 532, 4), "visible"))
+  lab.goggles.put("green-1", pair_for([green]))
+  for name in ["dual-1", "dual-2"] { lab.goggles.put(name, pair_for([green, infrared])) }
+  lab.people.put("eve", trained(["visible"], far_off))
   lab
 }
 

@@ -34,11 +34,19 @@ pub fn enter_records(officer: TestClient, lab: Lab) -> Reply {
   replies[replies.size - 1]
 }
 
-// Enters the sample laboratory, and returns the officer.
-pub fn set_up_lab() -> TestClient {
+// Enters the records, and returns the officer.
+pub fn set_up_lab(lab: Lab = sample_lab()) -> TestClient {
   officer = log_in("olga")
-  _ = enter_records(officer, sample_lab())
+  _ = enter_records(officer, lab)
   officer
+}
+
+// Changes one field of a record in "lasers" or "goggles".
+pub fn set_in_service(officer: TestClient, table: Str, name: Str, in_service: Bool) -> Reply {
+  record = officer.get("/{table}").json_at(name).replace("{not in_service}", "{in_service}")
+  reply = officer.put("/{table}/{name}", record)
+  expect reply.status() == 200
+  reply
 }
 
 // ## Requests
