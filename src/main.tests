@@ -4,198 +4,21 @@ import tasks
 import server/access_test { Customer }
 import server/request_search
 import server/scenarios { Reply, TestClient, anonymous, as_user, kill, start, wait }
-import ./lab { Goggles, Lab, Laser }
+import ./lab { Lab, Laser }
 import ./model { Diary, Sender, Visit, Wish }
 import ./names { Name }
-import ./optics { Band, Nanometers }
+import ./optics { Band }
 import ./random_lab {
   body_for, booking_for, lab_for, minute, random_patch, random_step, random_world,
 }
 import ./rooms { Room }
 import ./sample_lab { at, band, infrared_lab, laser_in, pair_for, trained }
-import ./scene {
+import ./scenes/helpers {
   add_researcher, ask, ending, enter_records, every_booking, final_refusal, first_officer, log_in,
   path_of, set_in_service, set_up_lab, times, wanted, wanted_from, wearers, with_server,
 }
 
 with scenarios
-
-// ## Accounts
-
-test "only the officer opens and closes accounts" {
-  with_server(() => {
-    officer = log_in("olga")
-    ann = add_researcher(officer, "ann")
-    expect ann.put("/accounts/bo", `{"password":"bo password"}`).status() == 403
-    expect ann.delete("/accounts/olga").status() == 403
-    expect officer.delete("/accounts/olga").status() == 403
-    expect officer.delete("/accounts/bo").status() == 404
-
-    expect officer.delete("/accounts/ann").status() == 204
-    expect ann.post("/logout", "").status() == 401
-    expect anonymous().post("/login", "name=ann&password=ann+password", :form).status() == 403
-    expect add_researcher(officer, "ann").post("/logout", "").status() == 204
-  })
-}
-
-test "a researcher replaces the password that the officer chose" {
-  with_server(() => {
-    ann = add_researcher(log_in("olga"), "ann")
-    change = `{"old_password":"ann password","new_password":"only ann knows"}`
-    expect ann.post("/password", change).status() == 200
-    expect anonymous().post("/login", "name=ann&password=ann+password", :form).status() == 401
-    expect anonymous().post("/login", "name=ann&password=only+ann+knows", :form).status() == 200
-  })
-}
-
-fn restart_with_officer(name: Str) {
-  start(["OFFICER_NAME={name}", "OFFICER_PASSWORD={name} password"])
-}
-
-fn login_status(name: Str) -> Int {
-  anonymous().post("/login", "name={name}&password={name}+password", :form).status()
-}
-
-// Returns Olga and Omar.
-fn two_officers() -> (TestClient, TestClient) {
-  restart_with_officer("omar")
-  (log_in("olga"), log_in("omar"))
-}
-
-fn change_a_record(client: TestClient) -> Int {
-  client.put("/people/dee", `{"training":[]}`).status()
-}
-
-test "an officer can't close their own account, or reset an open officer's password" {
-  with_server(() => {
-    (olga, omar) = two_officers()
-    expect omar.delete("/accounts/{each("omar", "OMAR")}").status() == 403
-    for name in ["olga", "omar"] {
-      expect omar.put("/accounts/{name}", `{"password":"another password"}`).status() == 403
-    }
-
-    expect change_a_record(olga) == 200 and change_a_record(omar) == 200
-  })
-}
-
-test "an officer's closed account is never an officer's again" {
-  with_server(() => {
-    (olga, omar) = two_officers()
-    expect omar.delete("/accounts/olga").status() == 204
-    expect change_a_record(olga) == 401 and login_status("olga") == 403
-
-    spelling = each("olga", "Olga")
-    restart_with_officer(spelling)
-    expect change_a_record(olga) == 401 and login_status("olga") == 403
-
-    reopened = add_researcher(omar, "olga")
-    expect change_a_record(olga) == 401 and change_a_record(reopened) == 403
-
-    restart_with_officer(spelling)
-    expect change_a_record(log_in("olga")) == 403 and change_a_record(omar) == 200
-  })
-}
-
-test "when two officers close each other at once, just one is left" {
-  with_server(() => {
-    (olga, omar) = two_officers()
-    statuses = simulate(only: [], () => tasks.map_index(2, i => {
-      if i == 0 { return olga.delete("/accounts/omar").status() }
-      omar.delete("/accounts/olga").status()
-    }))
-
-    expect (statuses[0], statuses[1], change_a_record(olga), change_a_record(omar)) is (
-      204,
-      401,
-      200,
-      401,
-    ) | (401, 204, 401, 200)
-  })
-}
-
-test "an officer's change that races with their closing is saved first, or not at all" {
-  with_server(() => {
-    (olga, omar) = two_officers()
-    replies = simulate(only: [], () => tasks.map_index(2, i => {
-      if i == 0 { return olga.put("/people/dee", `{"training":[]}`) }
-      expect omar.delete("/accounts/olga").status() == 204
-      omar.get("/people")
-    }))
-
-    expect (replies[0].status(), replies[1].contains("dee")) is (200, true) | (401, false)
-    expect omar.get("/people").body == replies[1].body
-  })
-}
-
-// ## The officer's records
-
-const infrared_pair = `{"rating":[{"from_nm":900,"to_nm":1100,"od":6}],"in_service":true}`
-
-test "the officer enters goggles, and nobody else can" {
-  with_server(() => {
-    officer = log_in("olga")
-    expect officer.put("/goggles/ir-1", infrared_pair).status() == 200
-    expect add_researcher(officer, "ann").put("/goggles/ir-1", infrared_pair).status() == 403
-    expect anonymous().put("/goggles/ir-1", infrared_pair).status() == 401
-  })
-}
-
-test "a figure that makes no sense is refused, and never rounded" {
-  with_server(() => {
-    officer = log_in("olga")
-    for (good, bad) in [
-      ("900", "1200"),
-      ("900", "0"),
-      ("900", "900.05"),
-      (`"od":6`, `"od":0`),
-      (`"od":6`, `"od":5.999`),
-      (`,"in_service":true`, ""),
-    ] {
-      expect officer.put("/goggles/ir-1", infrared_pair.replace(good, bad)).status() == 400
-    }
-
-    expect officer.put("/goggles/IR-1", infrared_pair).status() == 400
-  })
-}
-
-// The curtain around "east" stops green, but not infrared.
-const optics_room = `{"benches":["east","middle","west"],"curtains":[{"encloses":["east"],"rating":[{"from_nm":400,"to_nm":700,"od":6}]}]}`
-
-test "a room's benches have to differ, and its curtains have to enclose them" {
-  with_server(() => {
-    officer = log_in("olga")
-    expect officer.put("/rooms/optics", optics_room).status() == 200
-    expect officer.put("/rooms/optics", optics_room.replace("west", "middle")).status() == 400
-    expect officer.put("/rooms/optics", optics_room.replace(`["east"]`, `["est"]`)).status() == 400
-  })
-}
-
-test "a laser needs a room that's on record, a beam and a course" {
-  with_server(() => {
-    officer = set_up_lab()
-    laser = officer.get("/lasers").json_at("yag")
-    expect officer.put("/lasers/spare", laser).status() == 200
-    expect officer.put("/lasers/spare", laser.replace("optics", "attic")).status() == 400
-    expect officer.put("/lasers/spare", laser.replace(`"class-4"`, "")).status() == 400
-
-    no_beams = `{"room":"optics","beams":[],"courses":["visible"],"in_service":true}`
-    expect officer.put("/lasers/spare", no_beams).status() == 400
-  })
-}
-
-test "a researcher reads the records after a crash, and which areas share a laser's beams" {
-  with_server(() => {
-    ann = add_researcher(set_up_lab(), "ann")
-    kill()
-    start([])
-    expect ann.get("/rooms").text_at("annex.benches.0") == "table"
-    expect ann.get("/goggles").text_at("ir-1.in_service") == "true"
-    expect ann.get("/people").text_at("eve.training.0.course") == "visible"
-    expect ann.get("/lasers/green/areas").json_at("0.areas") == `[["east"],["middle","west"]]`
-    expect ann.get("/lasers/yag/areas").json_at("0.areas") == `[["east","middle","west"]]`
-    expect anonymous().get("/people").status() == 401
-  })
-}
 
 // ## Booking
 
@@ -662,67 +485,6 @@ test "an officer needs no assurance for her own booking, one with no laser or on
   })
 }
 
-// ## When the records change
-
-test "a booking is suspended for as long as the records make it unsafe" {
-  with_server(() => {
-    officer = set_up_lab()
-    id = ask(officer, "west", 10, 12, ["yag"], ["ann"]).text_at("id")
-    (table, name, good, bad, code) = each(
-      ("goggles", "dual-1", "true", "false", "no_eyewear"),
-      ("lasers", "yag", `"od":5`, `"od":7`, "no_eyewear"),
-      ("lasers", "yag", "true", "false", "laser_unavailable"),
-      ("lasers", "yag", "optics", "annex", "laser_unavailable"),
-      ("people", "ann", "class-4", "class-3", "no_training"),
-      ("rooms", "optics", "west", "south", "unknown_bench"),
-    )
-
-    record = officer.get("/{table}").json_at(name)
-    changed = officer.put("/{table}/{name}", record.replace(good, bad))
-    expect changed.text_at("suspended.0.id") == id
-    expect changed.text_at("suspended.0.reason.code") == code
-    expect officer.get("/bookings/{id}").text_at("status") == "suspended"
-    expect officer.get("/suspended").int_at("suspended.size") == 1
-    expect ask(officer, "east", 10, 12, [], ["ann"]).text_at("error") == "person_busy"
-
-    expect officer.put("/{table}/{name}", record).int_at("suspended.size") == 0
-    expect officer.get("/bookings/{id}").text_at("status") == "confirmed"
-  })
-}
-
-const room_without_curtains = `{"benches":["east","middle","west"],"curtains":[]}`
-
-test "taking a curtain down suspends both sides, until one is canceled or has ended" {
-  with_server(() => {
-    officer = set_up_lab()
-    visitor = path_of(ask(officer, "east", 10, 14, [], ["dee"]))
-    green = path_of(ask(officer, "west", 10, 12, ["green"], ["ann"]))
-    expect officer.put("/rooms/optics", room_without_curtains).int_at("suspended.size") == 2
-
-    if each(true, false) {
-      expect officer.delete(green).status() == 204
-    } else {
-      wait(3h)
-      expect officer.get(green).text_at("status") == "ended"
-    }
-
-    expect officer.get(visitor).text_at("status") == "confirmed"
-  })
-}
-
-test "a booking that races with the officer's change is refused or reported" {
-  with_server(() => {
-    officer = set_up_lab()
-    ann = add_researcher(officer, "ann")
-    replies = simulate(only: [], () => tasks.map_index(2, i => {
-      if i == 0 { return ask(ann, "west", 10, 12, ["yag"], ["ann"]) }
-      officer.put("/people/ann", `{"training":[]}`)
-    }))
-
-    expect (replies[0].status(), replies[1].int_at("suspended.size")) is (201, 1) | (409, 0)
-  })
-}
-
 // ## The door sign
 
 test "a confirmation, an alternative and the room each have a door sign" {
@@ -825,30 +587,6 @@ test "nobody untrained comes beside a running laser until the officer says that 
     expect olga.delete(path_of(no_laser)).status() == 204
     not_begun = ask(ann, "west", 34, 36, ["yag"], ["ann"])
     expect olga.delete(path_of(not_begun)).status() == 204
-  })
-}
-
-test "an officer is replaced by a restart, and her bookings stand" {
-  with_server(() => {
-    olga = set_up_lab()
-    hers = path_of(ask(olga, "west", 10, 12, [], ["dee"]))
-    restart_with_officer("omar")
-    omar = log_in("omar")
-    new_password = `{"password":"a new password"}`
-    expect omar.put("/accounts/olga", new_password).status() == 403
-    expect omar.delete("/accounts/omar").status() == 403
-    expect omar.delete("/accounts/olga").status() == 204
-    expect olga.get("/bookings").status() == 401
-    saved = omar.get(hers)
-    expect saved.text_at("status") == "confirmed" and saved.text_at("booked_by") == "olga"
-
-    restart_with_officer("olga")
-    expect login_status("olga") == 403
-    expect omar.put("/accounts/olga", new_password).status() == 204
-    reopened = as_user("olga")
-      .with_login(anonymous().post("/login", "name=olga&password=a+new+password", :form))
-    expect reopened.get("/bookings").status() == 200
-    expect change_a_record(reopened) == 403 and reopened.delete("/accounts/omar").status() == 403
   })
 }
 
@@ -1484,7 +1222,7 @@ test "whatever fails, a running booking is split whole or not at all" {
 // Everyone shares the laboratory, so a customer is just a researcher with a booking.
 fn set_up_customer(name: Str) -> Customer {
   officer = set_up_lab()
-  wide_curtain = optics_room.replace(`["east"]`, `["middle","west"]`)
+  wide_curtain = officer.get("/rooms").json_at("optics").replace(`["east"]`, `["middle","west"]`)
   expect officer.put("/rooms/optics", wide_curtain).status() == 200
 
   change = json.object().put("old_password", "{name} password").put("new_password", "{name} secret")

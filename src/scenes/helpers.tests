@@ -2,9 +2,9 @@
 // starts on Monday 2027-03-01, just after 09:00 UTC.
 import json
 import server/scenarios { Reply, TestClient, anonymous, as_user }
-import ./lab { Lab }
-import ./main
-import ./sample_lab { at, sample_lab }
+import ../lab { Lab }
+import ../main
+import ../sample_lab { at, sample_lab }
 
 // ## Setting up
 
