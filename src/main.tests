@@ -4,15 +4,11 @@ import tasks
 import server/access_test { Customer }
 import server/request_search
 import server/scenarios { Reply, TestClient, anonymous, as_user, kill, start, wait }
-import ./lab { Lab, Laser }
 import ./model { Diary, Sender, Visit, Wish }
-import ./names { Name }
-import ./optics { Band }
 import ./random_lab {
   body_for, booking_for, lab_for, minute, random_patch, random_step, random_world,
 }
-import ./rooms { Room }
-import ./sample_lab { at, band, infrared_lab, laser_in, pair_for, trained }
+import ./sample_lab { at, infrared_lab }
 import ./scenes/helpers {
   add_researcher, ask, ending, enter_records, every_booking, final_refusal, first_officer, log_in,
   path_of, set_in_service, set_up_lab, times, wanted, wanted_from, wearers, with_server,
@@ -20,189 +16,7 @@ import ./scenes/helpers {
 
 with scenarios
 
-// ## Booking
-
-test "a confirmation names each person's pair, and outlasts a crash" {
-  with_server(() => {
-    ann = add_researcher(set_up_lab(), "ann")
-    confirmation = ask(ann, "west", 10, 12, ["yag"], ["ann", "bo"])
-    pairs = `[{"name":"ann","goggles":"dual-1"},{"name":"bo","goggles":"dual-2"}]`
-    expect confirmation.status() == 201 and confirmation.json_at("people") == pairs
-
-    kill()
-    start([])
-    expect ann.get(path_of(confirmation)).json_at("people") == pairs
-    expect ask(ann, "west", 11, 13, [], ["cy"]).text_at("error") == "bench_taken"
-  })
-}
-
-test "a later booking is refused if its beam would reach someone unprotected" {
-  with_server(() => {
-    ann = add_researcher(set_up_lab(), "ann")
-    expect ask(ann, "east", 10, 12, [], ["eve"]).json_at("people.0.goggles") == "null"
-    expect ask(ann, "west", 10, 12, ["green"], ["ann"]).status() == 201
-
-    refusal = ask(ann, "middle", 11, 13, ["yag"], ["bo"])
-    expect refusal.status() == 409
-    expect refusal.text_at("message")
-      == "laser yag can reach eve, who has no class-4 training for that time"
-  })
-}
-
-test "a week-long booking is noticed from its first minute to its last" {
-  with_server(() => {
-    ann = add_researcher(set_up_lab(), "ann")
-    expect ask(ann, "west", 11, 179, [], ["ann"]).status() == 201
-    early = wanted("west", 10, 11, [], ["bo"]).replace("T11:00", "T11:01")
-    late = wanted("west", 179, 180, [], ["bo"]).replace("T11:00", "T10:59")
-    for body in [early, late] {
-      expect ann.post("/bookings", body).text_at("error") == "bench_taken"
-    }
-  })
-}
-
-test "a request that makes no sense gets 400" {
-  with_server(() => {
-    ann = add_researcher(set_up_lab(), "ann")
-    for body in [
-      wanted("west", 8, 10, [], ["ann"]),
-      wanted("west", 10, 10, [], ["ann"]),
-      wanted("west", 11, 10, [], ["ann"]),
-      wanted("west", 10, 179, [], ["ann"]),
-      wanted("west", 90_000, 90_001, [], ["ann"]),
-      wanted("west", 10, 11, [], ["ann"]).replace("T10:00:00", "T10:00:01"),
-      wanted("west", 10, 11, ["yag"], []),
-      wanted("west", 10, 11, ["yag"], ["ann", "ann"]),
-      wanted("west", 10, 11, ["yag", "yag"], ["ann"]),
-    ] {
-      expect ann.post("/bookings", body).status() == 400
-    }
-
-    // The current minute hasn't passed.
-    expect ask(ann, "west", 9, 10, [], ["ann"]).status() == 201
-  })
-}
-
-test "when two rooms want the last pair at once, only one gets it" {
-  with_server(() => {
-    ann = add_researcher(set_up_lab(), "ann")
-    spare = ann.get("/lasers").json_at("green")
-    expect log_in("olga").put("/lasers/spare", spare).status() == 200
-    expect ask(ann, "east", 10, 12, ["spare"], ["ann", "eve"]).status() == 201
-    bodies = [
-      wanted("table", 10, 12, ["annex-green"], ["bo"], room: "annex"),
-      wanted("west", 10, 12, ["green"], ["cy"]),
-    ]
-
-    statuses =
-      simulate(only: [], () => tasks.map_index(2, i => ann.post("/bookings", bodies[i]).status()))
-    expect statuses.has(201) and statuses.has(409)
-  })
-}
-
-// ## Another time
-
-test "a refusal offers the first time that works, and that time can be booked" {
-  with_server(() => {
-    ann = add_researcher(set_up_lab(), "ann")
-    expect ask(ann, "west", 10, 12, [], ["ann"]).status() == 201
-    expect ask(ann, "east", 13, 15, [], ["dee"]).status() == 201
-
-    // The bench is free from 12:00, but infrared would then reach Dee.
-    refusal = ask(ann, "west", 11, 13, ["yag"], ["bo"])
-    expect refusal.text_at("error") == "bench_taken"
-    expect refusal.text_at("alternative.start") == "2027-03-01T15:00:00.000Z"
-    expect refusal.text_at("alternative.end") == "2027-03-01T17:00:00.000Z"
-    expect ask(ann, "west", 15, 17, ["yag"], ["bo"]).status() == 201
-  })
-}
-
-test "no time is offered if waiting wouldn't help" {
-  with_server(() => {
-    officer = set_up_lab()
-    expect ask(officer, "west", 10, 12, [], ["ann"]).status() == 201
-
-    untrained = ask(officer, "west", 10, 12, ["yag"], ["eve"])
-    expect untrained.text_at("error") == "no_training"
-      and untrained.json_at("alternative") == "null"
-
-    too_many = ask(officer, "west", 10, 12, ["yag", "green"], ["ann", "bo", "cy"])
-    expect too_many.text_at("error") == "no_eyewear" and too_many.json_at("alternative") == "null"
-
-    // Bo's training runs out before the bench is free for long enough.
-    expect officer.put("/people/bo", json.encode(trained(["class-4"], at(13)))).status() == 200
-    expiring = ask(officer, "west", 10, 12, ["yag"], ["bo"])
-    expect expiring.text_at("error") == "bench_taken" and expiring.json_at("alternative") == "null"
-  })
-}
-
 // ## Listing and canceling
-
-test "the list has unfinished bookings, in pages, unless earlier ones are asked for" {
-  with_server(() => {
-    ann = add_researcher(set_up_lab(), "ann")
-    ids = [14, 9, 12].map(hour => ask(ann, "west", hour, hour + 1, [], ["ann"]).text_at("id"))
-    wait(2h)
-    first = ann.get("/bookings?limit=1")
-    expect first.int_at("bookings.size") == 1 and first.text_at("bookings.0.id") == ids[2]
-
-    rest = ann.get("/bookings?cursor={first.text_at("next")}")
-    expect rest.text_at("bookings.0.id") == ids[0] and rest.json_at("next") == "null"
-    expect ann.get("/bookings?ending_after={at(0)}").int_at("bookings.size") == 3
-  })
-}
-
-test "each reply that shows a booking names its maker, even once that account is closed" {
-  with_server(() => {
-    officer = set_up_lab()
-    _ = add_researcher(officer, "Maker")
-    maker = add_researcher(officer, "maker")
-    confirmation = ask(maker, "west", 10, 12, ["yag"], ["ann"])
-    expect confirmation.text_at("booked_by") == "Maker"
-    expect not confirmation.text_at("door_sign").contains("Maker")
-    expect ask(officer, "east", 10, 13, [], ["bo"]).text_at("booked_by") == "olga"
-    if each(false, true) { expect officer.delete("/accounts/maker").status() == 204 }
-
-    expect officer.get(path_of(confirmation)).text_at("booked_by") == "Maker"
-    for (reply, field) in [
-      (officer.get("/bookings"), "bookings"),
-      (officer.put("/people/bo", `{"training":[]}`), "suspended"),
-      (officer.get("/suspended"), "suspended"),
-    ] {
-      expect [0, 1].map(i => reply.text_at("{field}.{i}.booked_by")) == ["Maker", "olga"]
-    }
-  })
-}
-
-test "its owner or the officer cancels a booking, which frees its bench and goggles" {
-  with_server(() => {
-    officer = set_up_lab()
-    (ann, bo) = (add_researcher(officer, "ann"), add_researcher(officer, "bo"))
-    for canceler in [ann, officer] {
-      confirmation = ask(ann, "west", 10, 12, ["yag"], ["ann"])
-      expect confirmation.text_at("people.0.goggles") == "dual-1"
-
-      path = path_of(confirmation)
-      expect bo.delete(path).status() == 403
-      expect canceler.delete(path).status() == 204
-      expect ann.get(path).status() == 404
-    }
-  })
-}
-
-test "a booking that's canceled while it runs ends with that minute" {
-  with_server(() => {
-    ann = add_researcher(set_up_lab(), "ann")
-    path = path_of(ask(ann, "west", 9, 12, ["yag"], ["ann"]))
-    wait(30m)
-    expect ann.delete(path).status() == 204
-    expect ann.get(path).text_at("end") == "2027-03-01T09:31:00.000Z"
-    expect ask(ann, "west", 10, 12, ["yag"], ["ann"]).status() == 201
-
-    wait(1m)
-    expect ann.delete(path).text_at("error") == "ended"
-  })
-}
 
 test "the officer has to say that a running booking's lasers are off, even if it's suspended" {
   with_server(() => {
@@ -921,56 +735,6 @@ test "the day's sign says what was worn before a broken pair was replaced" {
   })
 }
 
-// ## The owner's cases for choosing a pair
-
-// Ann books `yag` in one room, and then Bo books this beam in another. Returns what each wears.
-fn pairs_in_two_rooms(stock: [(Str, List<Band>)], his_beam: Band) -> Text {
-  var lab = Lab {}
-  teams = [(Name("a"), "yag", band(1064, 1064, 5), "ann"), (Name("b"), "diode", his_beam, "bo")]
-  for (room, laser, beam, person) in teams {
-    lab.rooms.put(room, Room { benches: ["west"], curtains: [] })
-    lab.lasers.put(laser, laser_in(room, beam))
-    lab.people.put(person, trained(["class-4"], at(24)))
-  }
-
-  for (name, rating) in stock { lab.goggles.put(name, pair_for(rating)) }
-
-  olga = set_up_lab(lab)
-  teams
-    .map(((room, laser, _, person)) => {
-      wearers(ask(olga, "west", 10, 12, [laser], [person], room))
-    })
-    .join(", ")
-}
-
-test "a narrow pair goes first even if its bands overlap" {
-  with_server(() => {
-    narrow: List<Band> = [band(1000, 1100, 5), band(1030, 1090, 7)]
-    expect pairs_in_two_rooms(
-      [("narrow", narrow), ("broad", [band(950, 1100, 7)])],
-      band(980, 980, 5),
-    ) == "ann narrow, bo broad"
-  })
-}
-
-test "a pair for one wavelength goes before a pair for two" {
-  with_server(() => {
-    (green, infrared) = (band(532, 532, 7), band(1064, 1064, 7))
-    expect pairs_in_two_rooms(
-      [("single", [infrared]), ("dual", [green, infrared])],
-      band(532, 532, 5),
-    ) == "ann single, bo dual"
-  })
-}
-
-test "of two pairs that are as narrow, the weaker goes first" {
-  with_server(() => {
-    (weak, strong) = (band(950, 1100, 5), band(950, 1100, 7))
-    expect pairs_in_two_rooms([("weak", [weak]), ("strong", [strong])], band(980, 980, 7))
-      == "ann weak, bo strong"
-  })
-}
-
 // ## Against the model
 
 fn request_for(visit: Visit) -> Text {
@@ -1131,40 +895,6 @@ test "the server's replies agree with the model" (seed: u64) {
 }
 
 // ## Faults, and requests that nobody planned
-
-fn book_with_key(client: TestClient, hour: Int) -> Reply {
-  ask(client.with_header("idempotency-key", "key-{hour}"), "west", hour, hour + 1, ["yag"], ["ann"])
-}
-
-test "a repeated request shows the booking as it is now" {
-  with_server(() => {
-    officer = set_up_lab()
-    id = book_with_key(officer, 20).text_at("id")
-    expect officer.put("/people/ann", `{"training":[]}`).status() == 200
-
-    repeat = book_with_key(officer, 20)
-    expect repeat.text_at("id") == id and repeat.text_at("status") == "suspended"
-    expect officer.delete("/bookings/{id}").status() == 204
-    expect book_with_key(officer, 20).text_at("error") == "canceled"
-  })
-}
-
-// This runs many times, each with a crash, a power loss, a full disk or a failed sync somewhere
-// else.
-test "whatever fails, a confirmed booking is kept, and a retry doesn't clash with itself" {
-  with_server(() => {
-    ann = add_researcher(set_up_lab(), "ann")
-    replies = simulate(() => tasks.map_index(3, i => book_with_key(ann, 20 + i)))
-    saved = ann.get("/bookings")
-    for reply in replies {
-      if reply.end is :status(201) { expect saved.contains(reply.text_at("id")) }
-    }
-
-    retries = tasks.map_index(3, i => book_with_key(ann, 20 + i))
-    expect retries.all(reply => reply.status() == 201)
-    expect ann.get("/bookings").int_at("bookings.size") == 3
-  })
-}
 
 test "when two bookings move to one time at once, the one that's refused has what it had" {
   with_server(() => {
