@@ -8,9 +8,13 @@ import ../sample_lab { at, sample_lab }
 
 // ## Setting up
 
-pub const first_officer: List<Text> = ["OFFICER_NAME=olga", "OFFICER_PASSWORD=olga password"]
+const first_officer: List<Text> = ["OFFICER_NAME=olga", "OFFICER_PASSWORD=olga password"]
 
 pub fn with_server(scene: fn()) { scenarios.run(main.main, settings: first_officer, scene) }
+
+pub fn with_server_in(time_zone: Str, scene: fn()) {
+  scenarios.run(main.main, settings: first_officer + ["TIME_ZONE={time_zone}"], scene)
+}
 
 pub fn log_in(name: Str) -> TestClient {
   as_user(name)
