@@ -148,6 +148,25 @@ test "a named pair is refused if it's taken, unknown or doesn't cover a neighbor
   })
 }
 
+test "named pairs are refused for the first laser that one of them doesn't cover" {
+  with_server(() => {
+    rita = add_researcher(set_up_lab(), "rita")
+    path = path_of(ask(rita, "west", 10, 12, ["yag", "green"], ["ann", "bo"]))
+    naming = `{"goggles":{"ann":"ir-1","bo":"green-1"}}`
+    reordering = `{"goggles":{"ann":"ir-1","bo":"green-1"},"lasers":["green","yag"]}`
+    for (body, reason) in [
+      (naming, "laser yag can reach bo"),
+      (reordering, "laser green can reach ann"),
+    ] {
+      refusal = rita.patch(path, body)
+      expect final_refusal(refusal) == "no_eyewear"
+      expect refusal.text_at("message").starts_with(reason)
+    }
+
+    expect wearers(rita.get(path)) == "ann dual-1, bo dual-2"
+  })
+}
+
 test "a booking with no spare pair is refused for that, and offered the time when one is free" {
   with_server(() => {
     officer = set_up_lab()

@@ -4,6 +4,8 @@ import json
 import server/scenarios { Reply, TestClient, anonymous, as_user }
 import ../lab { Lab }
 import ../main
+import ../optics { Band }
+import ../rooms { Curtain, Room }
 import ../sample_lab { at, sample_lab }
 
 // ## Setting up
@@ -43,6 +45,14 @@ pub fn set_up_lab(lab: Lab = sample_lab()) -> TestClient {
   officer = log_in("olga")
   _ = enter_records(officer, lab)
   officer
+}
+
+// Hangs a curtain around "east" for each rating, in place of any that the infrared laboratory had.
+pub fn curtain_off_east(officer: TestClient, ratings: [List<Band>]) -> Reply {
+  curtains = ratings.map(rating => Curtain { encloses: ["east"], rating })
+  reply = officer.put("/rooms/optics", json.encode(Room { benches: ["east", "west"], curtains }))
+  expect reply.status() == 200
+  reply
 }
 
 // Changes one field of a record in "lasers" or "goggles".

@@ -1,10 +1,10 @@
 // When canceling or changing a running booking needs `?lasers_off=true`.
 import json
 import server/scenarios { Reply, TestClient, wait }
-import ../sample_lab { at, infrared_lab }
+import ../sample_lab { at, infrared, infrared_lab }
 import ./helpers {
-  add_researcher, ask, ending, every_booking, final_refusal, path_of, set_in_service, set_up_lab,
-  wanted_from, wearers, with_server,
+  add_researcher, ask, curtain_off_east, ending, every_booking, final_refusal, path_of,
+  set_in_service, set_up_lab, wanted_from, wearers, with_server,
 }
 
 with scenarios
@@ -41,6 +41,30 @@ test "lasers_off is true or false, and nothing else" {
     }
 
     expect ann.get(path).json_at("end") == json.encode(at(12))
+  })
+}
+
+test "canceling and changing are refused in the same words, and only a change has an alternative" {
+  with_server(() => {
+    (olga, _, path) = start_an_experiment()
+    (bo, cut) = (add_researcher(olga, "bo"), `{"lasers":[]}`)
+    only_they = "only whoever made a booking, or the safety officer, can"
+    expect bo.delete(path).text_at("message") == "{only_they} cancel it"
+    expect bo.patch(path, cut).text_at("message") == "{only_they} change it"
+
+    see_to = "this booking has begun, so see that its lasers are off"
+    repeat = "and then repeat the request with ?lasers_off=true"
+    expect olga.delete(path).body
+      == json.object()
+        .put("error", "lasers_may_be_on")
+        .put("message", "{see_to}, {repeat}")
+        .finish()
+    expect olga.patch(path, cut).text_at("message") == "{see_to} (yag), {repeat}"
+
+    wait(2h)
+    expect olga.delete(path).body == `{"error":"ended","message":"it has ended"}`
+    expect olga.patch(path, cut).body
+      == `{"error":"ended","message":"it has ended","alternative":null}`
   })
 }
 
@@ -94,6 +118,17 @@ test "nobody untrained comes beside a running laser until the officer says that 
     expect olga.delete(path_of(no_laser)).status() == 204
     not_begun = ask(ann, "west", 34, 36, ["yag"], ["ann"])
     expect olga.delete(path_of(not_begun)).status() == 204
+  })
+}
+
+test "its maker can extend a booking in the minute that's left after an officer cancels it" {
+  with_server(() => {
+    (olga, rita, path) = start_an_experiment()
+    expect olga.delete("{path}?lasers_off=true").status() == 204
+    extended = rita.patch(path, ending(at(10)))
+    expect extended.text_at("status") == "confirmed" and wearers(extended) == "ann ir-1"
+    expect extended.json_at("start") == json.encode(at(9))
+    expect every_booking(rita).int_at("bookings.size") == 1
   })
 }
 
@@ -219,8 +254,7 @@ test "people are added at any time, and dropped if they have no pair or haven't 
     expect wearers(rita.patch(tomorrow, with_bo)) == "ann ir-1, bo ir-2"
     expect wearers(rita.patch(tomorrow, without_bo)) == "ann ir-1"
 
-    curtained = `{"benches":["east","west"],"curtains":[{"encloses":["east"],"rating":[{"from_nm":900,"to_nm":1100,"od":6}]}]}`
-    expect olga.put("/rooms/optics", curtained).status() == 200
+    _ = curtain_off_east(olga, [[infrared]])
     shielded = ask(rita, "east", 9, 11, [], ["dee", "cy"])
     expect wearers(shielded) == "dee null, cy null"
     expect wearers(rita.patch(path_of(shielded), `{"people":["dee"]}`)) == "dee null"

@@ -4,8 +4,8 @@ import ../lab { Lab }
 import ../names { Name }
 import ../optics { Band }
 import ../rooms { Room }
-import ../sample_lab { at, band, laser_in, pair_for, trained }
-import ./helpers { ask, set_up_lab, wearers, with_server }
+import ../sample_lab { at, band, green, infrared, infrared_lab, laser_in, pair_for, trained }
+import ./helpers { add_researcher, ask, set_in_service, set_up_lab, wearers, with_server }
 
 with scenarios
 
@@ -41,9 +41,9 @@ test "a narrow pair goes first even if its bands overlap" {
 
 test "a pair for one wavelength goes before a pair for two" {
   with_server(() => {
-    (green, infrared) = (band(532, 532, 7), band(1064, 1064, 7))
+    (at_532, at_1064) = (band(532, 532, 7), band(1064, 1064, 7))
     expect pairs_in_two_rooms(
-      [("single", [infrared]), ("dual", [green, infrared])],
+      [("single", [at_1064]), ("dual", [at_532, at_1064])],
       band(532, 532, 5),
     ) == "ann single, bo dual"
   })
@@ -54,5 +54,26 @@ test "of two pairs that are as narrow, the weaker goes first" {
     (weak, strong) = (band(950, 1100, 5), band(950, 1100, 7))
     expect pairs_in_two_rooms([("weak", [weak]), ("strong", [strong])], band(980, 980, 7))
       == "ann weak, bo strong"
+  })
+}
+
+test "each laser in service counts toward a pair's rank, even if another has the same beam" {
+  with_server(() => {
+    var lab = infrared_lab()
+    for name in ["verdi-1", "verdi-2"] {
+      lab.lasers.put(name, laser_in("optics", band(532, 532, 5)))
+    }
+
+    lab.lasers.put("uv", laser_in("optics", band(355, 355, 5)))
+    lab.goggles.put("with-green", pair_for([infrared, green]))
+    lab.goggles.put("with-uv", pair_for([infrared, band(350, 360, 6)]))
+    olga = set_up_lab(lab)
+    rita = add_researcher(olga, "rita")
+    expect wearers(ask(rita, "west", 10, 12, ["yag"], ["ann", "bo", "cy"]))
+      == "ann with-green, bo with-uv, cy ir-1"
+
+    _ = set_in_service(olga, "lasers", "verdi-2", false)
+    expect wearers(ask(rita, "west", 34, 36, ["yag"], ["ann", "bo", "cy"]))
+      == "ann with-uv, bo with-green, cy ir-1"
   })
 }

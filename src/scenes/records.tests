@@ -1,7 +1,12 @@
 // The officer's records, and the bookings that a change to them suspends.
+import json
 import tasks
 import server/scenarios { anonymous, kill, start, wait }
-import ./helpers { add_researcher, ask, log_in, path_of, set_up_lab, with_server }
+import ../sample_lab { at, band, infrared, infrared_lab, laser_in }
+import ./helpers {
+  add_researcher, ask, curtain_off_east, log_in, path_of, set_in_service, set_up_lab, wanted_from,
+  wearers, with_server,
+}
 
 with scenarios
 
@@ -75,6 +80,26 @@ test "a researcher reads the records after a crash, and which areas share a lase
   })
 }
 
+test "a tunable beam passes two curtains that each stop half of it, but not one that stops it all" {
+  with_server(() => {
+    olga = set_up_lab(infrared_lab())
+    rita = add_researcher(olga, "rita")
+    tunable = json.encode(laser_in("optics", band(950, 1050, 5)))
+    expect olga.put("/lasers/tunable", tunable).status() == 200
+    _ = curtain_off_east(olga, [[band(900, 1000, 6)], [band(1000, 1100, 6)]])
+    expect ask(rita, "west", 10, 12, ["tunable"], ["ann"]).status() == 201
+
+    refusal = ask(rita, "east", 10, 12, [], ["dee"])
+    expect refusal.status() == 409 and refusal.text_at("error") == "no_training"
+    expect refusal.json_at("alternative.start") == json.encode(at(12))
+    expect rita.get("/lasers/tunable/areas").json_at("0.areas") == `[["east","west"]]`
+
+    _ = curtain_off_east(olga, [[band(900, 1000, 6), band(1000.1, 1100, 6)]])
+    expect wearers(ask(rita, "east", 10, 12, [], ["dee"])) == "dee null"
+    expect rita.get("/lasers/tunable/areas").json_at("0.areas") == `[["east"],["west"]]`
+  })
+}
+
 // ## Suspensions
 
 test "a booking is suspended for as long as the records make it unsafe" {
@@ -133,5 +158,23 @@ test "a booking that races with the officer's change is refused or reported" {
     }))
 
     expect (replies[0].status(), replies[1].int_at("suspended.size")) is (201, 1) | (409, 0)
+  })
+}
+
+test "a running laser's beam counts while it's out of service, and a new curtain stops it at once" {
+  with_server(() => {
+    olga = set_up_lab(infrared_lab())
+    rita = add_researcher(olga, "rita")
+    running = path_of(ask(rita, "west", 9, 11, ["yag"], ["ann"]))
+    expect set_in_service(olga, "lasers", "yag", false).int_at("suspended.size") == 1
+    for_dee = wanted_from(at(9), 30m, "east", [], ["dee"])
+    refusal = rita.post("/bookings", for_dee)
+    expect refusal.status() == 409 and refusal.text_at("error") == "no_training"
+
+    expect set_in_service(olga, "lasers", "yag", true).int_at("suspended.size") == 0
+    expect curtain_off_east(olga, [[infrared]]).int_at("suspended.size") == 0
+    expect wearers(rita.post("/bookings", for_dee)) == "dee null"
+    saved = rita.get(running)
+    expect saved.text_at("status") == "confirmed" and wearers(saved) == "ann ir-1"
   })
 }

@@ -1,11 +1,10 @@
 // The door signs that the routes send.
+import time
 import server/scenarios { TestClient, anonymous, wait }
-import ../lab { Laser }
-import ../rooms { Room }
-import ../sample_lab { at, infrared_lab }
+import ../sample_lab { at, infrared, infrared_lab }
 import ./helpers {
-  add_researcher, ask, log_in, path_of, set_in_service, set_up_lab, wearers, with_server,
-  with_server_in,
+  add_researcher, ask, curtain_off_east, log_in, path_of, set_in_service, set_up_lab, wanted_from,
+  wearers, with_server, with_server_in,
 }
 
 with scenarios
@@ -33,6 +32,16 @@ test "the sign gives local times" {
   with_server_in("Europe/Berlin", () => {
     sign = ask(set_up_lab(), "west", 10, 12, ["yag"], ["ann"]).text_at("door_sign")
     expect sign.contains("Bench west, 2027-03-01 11:00 CET to 2027-03-01 13:00 CET")
+  })
+}
+
+test "the sign tells apart the two times that are alike when the clocks go back" {
+  with_server_in("Europe/Berlin", () => {
+    start = time.parse("2030-10-27T00:30:00Z") else panic("that's a time")
+    booked = set_up_lab().post("/bookings", wanted_from(start, 1h, "west", ["yag"], ["ann"]))
+    expect booked.text_at("door_sign")
+      .lines()
+      .has("Bench west, 2030-10-27 02:30 CEST to 2030-10-27 02:30 CET")
   })
 }
 
@@ -222,6 +231,31 @@ test "a bench's sign warns of another bench's beam, and doesn't name its people"
     expect paragraphs(olga, "bench=middle&{working_day}")
       == middle.map(paragraph => paragraph.replace("east, middle, west", "east, middle"))
     expect olga.get("/rooms/optics/sign?bench=west&{working_day}").status() == 404
+  })
+}
+
+test "a bench's STOP may name another bench's person, whom only their own sign tells to stay out" {
+  with_server(() => {
+    olga = set_up_lab(infrared_lab())
+    _ = curtain_off_east(olga, [[infrared]])
+    expect ask(olga, "west", 10, 12, ["yag"], ["ann"]).status() == 201
+    expect ask(olga, "east", 10, 12, [], ["dee"]).status() == 201
+    expect curtain_off_east(olga, []).int_at("suspended.size") == 2
+
+    west = olga.get("/rooms/optics/sign?bench=west").body
+    expect west.contains(
+      "STOP. This booking is suspended: laser yag can reach dee, who has no class-4 training for that time."
+    )
+    expect west.contains("ann must stay out") and not west.contains("dee must stay out")
+    expect olga.get("/rooms/optics/sign?bench=east").body.contains("dee must stay out")
+  })
+}
+
+test "a malformed request for a bench's sign gets 400, even if there's no such bench" {
+  with_server(() => {
+    olga = set_up_lab()
+    queries = ["bench=south", "bench=south&hours=0", "bench=west&bench=east"]
+    expect queries.map(query => olga.get("/rooms/optics/sign?{query}").status()) == [404, 400, 400]
   })
 }
 
