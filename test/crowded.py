@@ -2,34 +2,35 @@
 """Runs the built server with a week that is crowded with one-minute bookings."""
 from datetime import timedelta
 
-from service import PASSWORD, TOMORROW, Client, add_people, band, start_server, timed, times
+from service import (
+    TOMORROW, Client, add_goggles, add_lasers, add_people, add_researcher, add_room, band, running_server, timed, times,
+)
 
 
 def crowded_week(officer):
     """A class of 50 has one bench for 10,000 minutes in a row, and each is a booking of its own."""
     students = [f"student-{i}" for i in range(50)]
-    officer.call("PUT", "/rooms/class", {"benches": ["front", "back"], "curtains": []})
-    add_people(officer, students, ["basic"], [band(500, 550, 6)])
-    laser = {"room": "class", "beams": [band(532, 532, 5)], "courses": ["basic"], "in_service": True}
-    officer.call("PUT", "/lasers/demo", laser)
+    add_room(officer, "class", ["front", "back"])
+    add_people(officer, students, ["basic"])
+    add_goggles(officer, students, [band(500, 550, 6)])
+    add_lasers(officer, ["demo"], "class", [band(532, 532, 5)], ["basic"])
     for n in range(5):
-        officer.call("PUT", f"/accounts/teacher-{n}", {"password": PASSWORD}, 204)
-        teacher = Client(f"teacher-{n}")
+        teacher = add_researcher(officer, f"teacher-{n}")
         for minute in range(2000 * n, 2000 * (n + 1)):
             teacher.book("class", "front", minute / 60, 1 / 60, ["demo"], students)
 
 
 def main():
-    server = start_server()
-    try:
+    with running_server():
         timed("10,000 bookings in a week", lambda: crowded_week(Client("olga")))
 
         officer = Client("olga")
-        officer.call("PUT", "/people/visitor", {"training": []})
+        add_people(officer, ["visitor"], courses=[])
         refusal = timed("a search past them", lambda: officer.book("class", "back", 0, 168, [], ["visitor"], 409))
         assert refusal["alternative"]["start"].startswith(f"{TOMORROW + timedelta(minutes=10_000):%FT%T}")
 
-        add_people(officer, ["guest"], ["basic"], [band(500, 550, 6)])
+        add_people(officer, ["guest"], ["basic"])
+        add_goggles(officer, ["guest"], [band(500, 550, 6)])
         visit = officer.book("class", "back", 200, 168, [], ["visitor"])
         moved = timed("a change's search past them", lambda: officer.change(visit, times(0, 168), 409))
         assert moved["alternative"]["start"] == refusal["alternative"]["start"]
@@ -49,8 +50,6 @@ def main():
         assert front.split("\n\n")[1:-1] == sign.split("\n\n")[1:-1]
         back = timed("the next bench's sign", lambda: officer.call("GET", f"{week}&bench=back"))
         assert back.count("532 nm") == 10_000 and "student" not in back
-    finally:
-        server.kill()
 
 
 main()

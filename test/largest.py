@@ -1,16 +1,19 @@
 #!/usr/bin/env python3
 """Runs the built server with a busy year of bookings and with the largest records that it accepts,
 and checks that what it confirmed outlasts a kill."""
-from service import PASSWORD, Client, add_people, band, largest_records, start_server, timed, times
+from service import (
+    Client, add_goggles, add_lasers, add_people, add_researcher, add_room, band, largest_records, running_server,
+    timed, times,
+)
 
 
 def small_teams(officer):
     """Returns a team for each of the hall's benches, whose beam reaches all the others."""
-    laser = {"room": "hall", "beams": [band(1064, 1064, 5)], "courses": ["basic"], "in_service": True}
     teams = [([f"h{n}"], [f"h{n}-0", f"h{n}-1"]) for n in range(100)]
     for lasers, people in teams:
-        officer.call("PUT", f"/lasers/{lasers[0]}", laser)
-        add_people(officer, people, ["basic"], [band(1000, 1100, 6)])
+        add_lasers(officer, lasers, "hall", [band(1064, 1064, 5)], ["basic"])
+        add_people(officer, people, ["basic"])
+        add_goggles(officer, people, [band(1000, 1100, 6)])
     return teams
 
 
@@ -32,14 +35,12 @@ def change_the_largest(officer, booking):
 def busy_year(officer):
     """Ten benches are each booked three times a day. Returns the last confirmation."""
     benches = [f"s{i}" for i in range(10)]
-    officer.call("PUT", "/rooms/shared", {"benches": benches + ["spare"], "curtains": []})
-    add_people(officer, benches + ["guest"], ["basic"], [band(1000, 1100, 6)])
-    laser = {"room": "shared", "beams": [band(1064, 1064, 5)], "courses": ["basic"], "in_service": True}
-    for bench in benches:
-        officer.call("PUT", f"/lasers/{bench}", laser)
-        officer.call("PUT", f"/accounts/{bench}", {"password": PASSWORD}, 204)
+    add_room(officer, "shared", benches + ["spare"])
+    add_lasers(officer, benches, "shared", [band(1064, 1064, 5)], ["basic"])
+    add_people(officer, benches + ["guest"], ["basic"])
+    add_goggles(officer, benches + ["guest"], [band(1000, 1100, 6)])
 
-    clients = {bench: Client(bench) for bench in benches}
+    clients = {bench: add_researcher(officer, bench) for bench in benches}
     for hour in range(0, 365 * 24, 8):
         for bench, client in clients.items():
             last = client.book("shared", bench, hour, 8, [bench], [bench])
@@ -47,8 +48,7 @@ def busy_year(officer):
 
 
 def main():
-    server = start_server()
-    try:
+    with running_server():
         officer = Client("olga")
         largest, small = largest_records(officer), small_teams(officer)
         last = timed("10,950 bookings", lambda: busy_year(officer))
@@ -59,7 +59,7 @@ def main():
         timed("a week beside 210 others", lambda: officer.book("shared", "spare", 0, 168, [], ["guest"]))
         timed("a week's sign", lambda: officer.call("GET", "/rooms/shared/sign?hours=168"))
 
-        officer.call("PUT", "/people/visitor", {"training": []})
+        add_people(officer, ["visitor"], courses=[])
         refusal = timed("a search past each booking", lambda: officer.book("shared", "spare", 168, 168, [], ["visitor"], 409))
         assert refusal["alternative"]["start"] == last["end"]
 
@@ -80,16 +80,12 @@ def main():
         change = timed("suspending them all", lambda: officer.call("PUT", "/people/s0", {"training": []}))
         assert len(change["suspended"]) == 10_950
 
-        server.kill()
-        server.wait()
-        server = start_server()
+    with running_server() as server:
         saved = Client("olga").call("GET", f"/bookings/{last['id']}")
         assert saved["people"] == last["people"] and saved["status"] == "suspended"
 
         server.terminate()
         assert server.wait(30) == 0
-    finally:
-        server.kill()
 
 
 main()

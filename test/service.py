@@ -4,18 +4,25 @@ import json
 import os
 import subprocess
 import time
+from contextlib import contextmanager
 from datetime import datetime, timedelta, timezone
 
 TOMORROW = datetime.now(timezone.utc).replace(minute=0, second=0, microsecond=0) + timedelta(days=1)
 PASSWORD = "a long password"
 
 
-def start_server(data="data"):
+@contextmanager
+def running_server(data="data"):
+    """Starts the built server, and kills it at the end of the block unless it has stopped."""
     settings = dict(os.environ, DATA=data, OFFICER_NAME="olga", OFFICER_PASSWORD=PASSWORD)
     with open("server.log", "a") as log:
         server = subprocess.Popen([os.environ["PROGRAM"]], env=settings, stdout=subprocess.PIPE, stderr=log)
-    assert server.stdout.readline(), "the server didn't start"
-    return server
+    try:
+        assert server.stdout.readline(), "the server didn't start"
+        yield server
+    finally:
+        server.kill()
+        server.wait()
 
 
 class Client:
@@ -64,27 +71,44 @@ def band(from_nm, to_nm, od):
     return {"from_nm": from_nm, "to_nm": to_nm, "od": od}
 
 
-def add_people(officer, names, courses, rating):
+def add_researcher(officer, name):
+    officer.call("PUT", f"/accounts/{name}", {"password": PASSWORD}, 204)
+    return Client(name)
+
+
+def add_room(officer, name, benches, curtains=()):
+    officer.call("PUT", f"/rooms/{name}", {"benches": benches, "curtains": curtains})
+
+
+def add_lasers(officer, names, room, beams, courses):
+    for name in names:
+        officer.call("PUT", f"/lasers/{name}", {"room": room, "beams": beams, "courses": courses, "in_service": True})
+
+
+def add_goggles(officer, names, rating):
+    for name in names:
+        officer.call("PUT", f"/goggles/{name}", {"rating": rating, "in_service": True})
+
+
+def add_people(officer, names, courses):
     training = [{"course": course, "valid_until": "2999-01-01T00:00:00Z"} for course in courses]
     for name in names:
         officer.call("PUT", f"/people/{name}", {"training": training})
-        officer.call("PUT", f"/goggles/{name}", {"rating": rating, "in_service": True})
 
 
 def largest_records(officer, team_count=4):
     """Every list is at its limit, and each beam takes all 32 bands of a rating to cover. Returns the
-    teams, each with its lasers and its people."""
+    teams, each with its lasers and its people. There's a pair for each person, of the same name."""
     benches = [f"b{i}" for i in range(100)]
     courses = [f"c{i}" for i in range(200)]
     rating = [band(400 + 10 * i, 410 + 10 * i, 7) for i in reversed(range(32))]
     curtains = [{"encloses": [bench], "rating": rating[1:8]} for bench in benches]
-    officer.call("PUT", "/rooms/hall", {"benches": benches, "curtains": curtains})
+    add_room(officer, "hall", benches, curtains)
 
     beams = [band(400 + i, 720, 5) for i in range(16)]
-    laser = {"room": "hall", "beams": beams, "courses": courses[-16:], "in_service": True}
     teams = [([f"l{n}-{i}" for i in range(16)], [f"p{n}-{i}" for i in range(50)]) for n in range(team_count)]
     for lasers, people in teams:
-        for name in lasers:
-            officer.call("PUT", f"/lasers/{name}", laser)
-        add_people(officer, people, courses, rating)
+        add_lasers(officer, lasers, "hall", beams, courses[-16:])
+        add_people(officer, people, courses)
+        add_goggles(officer, people, rating)
     return teams

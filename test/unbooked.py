@@ -3,14 +3,13 @@
 requests beside them."""
 from datetime import timedelta
 
-from service import TOMORROW, Client, add_people, band, largest_records, promptly, start_server
+from service import TOMORROW, Client, add_lasers, add_people, band, largest_records, promptly, running_server
 
 
 def enter_hall(officer, team_count):
     largest_records(officer, team_count)
-    green = {"room": "hall", "beams": [band(532, 532, 5)], "courses": ["class-4"], "in_service": True}
-    officer.call("PUT", "/lasers/green", green)
-    add_people(officer, ["ann", "bo"], ["class-4"], [])
+    add_lasers(officer, ["green"], "hall", [band(532, 532, 5)], ["class-4"])
+    add_people(officer, ["ann", "bo"], ["class-4"])
 
 
 def search_a_year(officer):
@@ -29,14 +28,10 @@ def book_one_person(officer):
 
 def main():
     for team_count, case in [(4, search_a_year), (32, book_one_person)]:
-        server = start_server(data=case.__name__)
-        try:
+        with running_server(data=case.__name__):
             officer = Client("olga")
             enter_hall(officer, team_count)
             case(officer)
-        finally:
-            server.kill()
-            server.wait()
 
 
 main()

@@ -1,6 +1,9 @@
 #!/usr/bin/env python3
 """Runs the built server with 1,200 bookings of the largest records, and asks it which are suspended."""
-from service import PASSWORD, Client, add_people, band, largest_records, promptly, start_server, timed
+from service import (
+    Client, add_goggles, add_lasers, add_people, add_researcher, add_room, band, largest_records, promptly,
+    running_server, timed,
+)
 
 
 def book_daily(client, teams, days):
@@ -11,20 +14,16 @@ def book_daily(client, teams, days):
 
 
 def main():
-    server = start_server()
-    try:
+    with running_server():
         officer = Client("olga")
         teams = largest_records(officer)
-        officer.call("PUT", "/rooms/optics", {"benches": ["east", "west"], "curtains": []})
-        yag = {"room": "optics", "beams": [band(1064, 1064, 5)], "courses": ["class-4"], "in_service": True}
-        officer.call("PUT", "/lasers/yag", yag)
         infrared = [band(900, 1100, 6)]
-        add_people(officer, ["bo"], ["class-4"], [])
-        for pair in ["ir-1", "ir-2", "ir-3"]:
-            officer.call("PUT", f"/goggles/{pair}", {"rating": infrared, "in_service": True})
+        add_room(officer, "optics", ["east", "west"])
+        add_lasers(officer, ["yag"], "optics", [band(1064, 1064, 5)], ["class-4"])
+        add_people(officer, ["bo"], ["class-4"])
+        add_goggles(officer, ["ir-1", "ir-2", "ir-3"], infrared)
 
-        officer.call("PUT", "/accounts/rita", {"password": PASSWORD}, 204)
-        rita = Client("rita")
+        rita = add_researcher(officer, "rita")
         his = rita.book("optics", "west", 10, 2, ["yag"], ["bo"])
         assert his["people"] == [{"name": "bo", "goggles": "ir-1"}]
         last = timed("1,200 of the largest bookings", lambda: book_daily(rita, teams, 300))
@@ -37,7 +36,7 @@ def main():
         ]:
             assert [booking["id"] for booking in reply["suspended"]] == [his["id"]]
 
-        officer.call("PUT", "/people/visitor", {"training": []})
+        add_people(officer, ["visitor"], courses=[])
         refusal = promptly("a search past them", lambda: officer.book("hall", "b4", 0, 24, [], ["visitor"], 409))
         assert refusal["alternative"]["start"] == last["end"]
 
@@ -45,8 +44,6 @@ def main():
         laser = {**officer.call("GET", "/lasers")["l3-15"], "courses": ["new"]}
         change = promptly("suspending them all", lambda: officer.call("PUT", "/lasers/l3-15", laser))
         assert len(change["suspended"]) == 1_201
-    finally:
-        server.kill()
 
 
 main()
