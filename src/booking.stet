@@ -3,6 +3,7 @@ import json { Json }
 import ./names { Name, all_differ }
 
 pub const longest_booking = 168h
+pub const furthest_ahead = 24h * 3_650
 
 // It includes its start but not its end, so one booking can start as another ends.
 pub data Period { start: Moment, end: Moment } where start < end <= start + longest_booking

@@ -8,17 +8,15 @@ import server/http { Request, Response, SignedIn }
 import server/members { Members }
 import server/saved_state { Tx }
 import server/verbs { Verbs }
-import ./booking { Attendee, Attendees, Booking, LaserNames, Period, longest_booking }
+import ./booking { Booking, Period, furthest_ahead }
 import ./calendar { Calendar }
-import ./names { Name, all_differ }
+import ./new_booking { NewBooking }
 import ./planner { why_refused }
 import ./reasons { Reason, explain }
 import ./search { first_opening, is_opening, nothing_works_sooner }
 import ./sign { door_sign }
 import ./state { State, database, officer_role, read_with_accounts }
 import ./views { BookingView, Suspensions, suspensions, view }
-
-pub const furthest_ahead = 24h * 3_650
 
 pub fn add_routes(edit router: http.Router<Text>) {
   // Checking one of the largest bookings against several others could pass the usual limit.
@@ -27,62 +25,6 @@ pub fn add_routes(edit router: http.Router<Text>) {
   router.read("GET /bookings", list)
   router.read("GET /suspended", list_suspended)
   router.write("DELETE /bookings/:id", cancel)
-  router.read("GET /rooms/:name/sign", show_sign)
-}
-
-pub type PeopleNames = List<Name>
-  where 1 <= it.size <= 50 and all_differ(it), "must be 1 to 50 different names"
-
-pub data NewBooking is Json {
-  room: Name,
-  bench: Name,
-  start: Moment,
-  end: Moment,
-  lasers: LaserNames,
-  people: PeopleNames,
-}
-
-// The booking has this bench and time, and these lasers and people and no others.
-spec fn NewBooking.asks_for(self, booking: Booking) -> Bool {
-  booking.room == @room
-    and booking.bench == @bench
-    and booking.period.start == @start
-    and booking.period.end == @end
-    and booking.lasers == @lasers
-    and booking.people.size == @people.size
-    and every i in 0..@people.size { booking.people[i].name == @people[i] }
-}
-
-spec fn is_whole_minute(moment: Moment) -> Bool { moment.micros() % 60_000_000 == 0 }
-
-// Returns the booking that's wanted, in which nobody has goggles yet.
-pub fn NewBooking.wanted(self, now: Moment) -> Booking {
-  claim if succeeds { @asks_for(result) and result.has_no_goggles() }
-
-  // Only the times can be wrong. The limits are those in NOTES.md. Rounding stops at the earliest
-  // Moment, which is why the clock has to be past 1970.
-  claim if now >= Moment.epoch() {
-    succeeds
-      == (is_whole_minute(@start)
-        and is_whole_minute(@end)
-        and -1m < @start - now <= 24h * 3_650
-        and 0s < @end - @start <= 24h * 7)
-  }
-
-  error.check(
-    @start == @start.round_down(1m) and @end == @end.round_down(1m),
-    "start and end must be whole minutes",
-  )
-  error.check(@start >= now.round_down(1m), "start is in the past")
-  error.check(@start <= now + furthest_ahead, "start is more than ten years away")
-  error.check(@start < @end <= @start + longest_booking, "end must be within a week after start")
-  Booking {
-    room: @room,
-    bench: @bench,
-    period: Period { start: @start, end: @end },
-    lasers: @lasers,
-    people: Attendees(@people.map(name => Attendee { name, goggles: none })),
-  }
 }
 
 // The change only saves the booking, and the reply is worked out afterward. That way a long search
@@ -253,26 +195,4 @@ fn cancel_if_allowed(edit calendar: Calendar, tx: Tx, id: Str, lasers_off: Bool)
   }
 
   calendar.cancel(id, entry, tx.now)
-}
-
-type Hours = Int where 1 <= it <= 168
-
-// An empty `bench` is `some(none)`, so that it isn't taken for a request for the room's sign.
-data SignQuery is http.Query { from: Moment?, hours: Hours = 24, bench: Text?? }
-
-fn show_sign(_: SignedIn<Text>, request: Request, name: Name, query: SignQuery) -> Response {
-  (now, local) = (Clock.now(), settings.Given<Zone>.get())
-  start = (query.from else now).round_down(1m)
-  error.check(
-    now - furthest_ahead <= start <= now + furthest_ahead,
-    "from is more than ten years away",
-  )
-  period = Period { start, end: start + 1h * query.hours }
-  sign = database.read(request, state => {
-    room = error.found(state.lab.rooms.get(name))
-    bench = query.bench.map(asked => error.found(room.benches.first_where(it => asked == it)))
-    door_sign(state, name, period, now, local, bench: bench)
-  })
-
-  http.text(200, sign)
 }

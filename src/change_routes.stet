@@ -7,12 +7,13 @@ import zone { Zone }
 import server/http { Request, Response, SignedIn }
 import server/saved_state { Tx }
 import server/verbs { Verbs }
-import ./booking { Attendee, Attendees, Booking, LaserNames, Period, has_all, longest_booking }
-import ./booking_routes {
-  Alternative, Assurance, Confirmation, NewBooking, PeopleNames, Refusal, confirm, furthest_ahead,
+import ./booking {
+  Attendee, Attendees, Booking, LaserNames, furthest_ahead, has_all, longest_booking,
 }
+import ./booking_routes { Alternative, Assurance, Confirmation, Refusal, confirm }
 import ./lab { Lab }
 import ./names { Name }
+import ./new_booking { NewBooking, PeopleNames }
 import ./planner { refit, replan, why_refused }
 import ./reasons { Reason, explain }
 import ./safety { Obstacle }

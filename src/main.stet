@@ -16,6 +16,7 @@ import ./booking_routes
 import ./calendar
 import ./change_routes
 import ./record_routes
+import ./sign_routes
 import ./state { database, officer_role }
 
 // That's where the rules about lasers that may be on are kept.
@@ -27,6 +28,7 @@ fn add_routes(edit router: http.Router<Text>) {
   booking_routes.add_routes(edit router)
   change_routes.add_routes(edit router)
   record_routes.add_routes(edit router)
+  sign_routes.add_routes(edit router)
   router.health("/healthz", () => true)
 }
 
