@@ -11,6 +11,7 @@ import server/verbs { Verbs }
 import ./booking { Booking, Period, furthest_ahead }
 import ./calendar { Calendar }
 import ./new_booking { NewBooking }
+import ./permission { Assurance, ended_error, entry_to, lasers_error }
 import ./planner { why_refused }
 import ./reasons { Reason, explain }
 import ./search { first_opening, is_opening, nothing_works_sooner }
@@ -147,13 +148,9 @@ fn list_suspended(_: SignedIn<Text>, request: Request) -> Suspensions {
   read_with_accounts(request, (state, accounts) => suspensions(state, accounts, now))
 }
 
-// A query's Bool would also take 1, yes and on.
-pub type TrueOrFalse = Text where it == "true" or it == "false", "must be true or false"
-pub data Assurance is http.Query { lasers_off: TrueOrFalse = "false" }
-
 fn cancel(caller: SignedIn<Text>, request: Request, id: Str, said: Assurance) -> Response {
   database.write(request, caller, (state, tx) => {
-    cancel_if_allowed(edit state.calendar, tx, id, lasers_off: said.lasers_off == "true")
+    cancel_if_allowed(edit state.calendar, tx, id, lasers_off: said.is_given())
     http.empty(204)
   })
 }
@@ -179,20 +176,11 @@ fn cancel_if_allowed(edit calendar: Calendar, tx: Tx, id: Str, lasers_off: Bool)
     }
   }
 
-  entry = error.found(calendar.entries.get(id))
-  is_own = entry.booked_by == tx.user_id
-  if not is_own and tx.role < officer_role {
-    fail error.forbidden("only whoever made a booking, or the safety officer, can cancel it")
-  }
-
+  entry = entry_to(:cancel, calendar, id, tx.user_id, tx.role)
   Booking { period, lasers, .. } = entry.booking
-  if period.end <= tx.now { fail error.conflict("it has ended", code: "ended") }
-  if not is_own and period.start <= tx.now and not lasers.is_empty() and not lasers_off {
-    fail error.conflict(
-      "this booking has begun, so see that its lasers are off, and then repeat the request with ?lasers_off=true",
-      code: "lasers_may_be_on",
-    )
-  }
+  if period.end <= tx.now { fail ended_error() }
 
+  cuts_beams_short = period.start <= tx.now and not lasers.is_empty()
+  if cuts_beams_short and entry.booked_by != tx.user_id and not lasers_off { fail lasers_error() }
   calendar.cancel(id, entry, tx.now)
 }

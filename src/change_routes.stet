@@ -10,10 +10,11 @@ import server/verbs { Verbs }
 import ./booking {
   Attendee, Attendees, Booking, LaserNames, furthest_ahead, has_all, longest_booking,
 }
-import ./booking_routes { Alternative, Assurance, Confirmation, Refusal, confirm }
+import ./booking_routes { Alternative, Confirmation, Refusal, confirm }
 import ./lab { Lab }
 import ./names { Name }
 import ./new_booking { NewBooking, PeopleNames }
+import ./permission { Assurance, ended_reason, entry_to, lasers_reason }
 import ./planner { refit, replan, why_refused }
 import ./reasons { Reason, explain }
 import ./safety { Obstacle }
@@ -138,12 +139,7 @@ fn decide(state: State, id: Str, changes: Changes, by: Asker, now: Moment) -> De
         or is_harmless(entry.booking, booking, entry.booked_by == by.account_id))
   }
 
-  entry = error.found(state.calendar.entries.get(id))
-  is_own = entry.booked_by == by.account_id
-  if not is_own and by.role < officer_role {
-    fail error.forbidden("only whoever made a booking, or the safety officer, can change it")
-  }
-
+  entry = entry_to(:change, state.calendar, id, by.account_id, by.role)
   if entry.booking.period.end <= now { return :refused(:ended) }
   has_begun = entry.booking.period.start <= now
   if has_begun and changes.moves(entry.booking) { return :refused(:has_begun) }
@@ -160,7 +156,7 @@ fn decide(state: State, id: Str, changes: Changes, by: Asker, now: Moment) -> De
       return :refused(:moves_goggles(lasers_at_start(state.lab, booking, others + [was, booking])))
     }
 
-    if not is_own and cuts_beams_short(was, booking) {
+    if entry.booked_by != by.account_id and cuts_beams_short(was, booking) {
       return :refused(:cuts_beams_short(was.lasers))
     }
   }
@@ -264,7 +260,7 @@ fn change(
   said: Assurance,
   changes: Changes,
 ) -> Response {
-  (lasers_off, local) = (said.lasers_off == "true", settings.Given<Zone>.get())
+  (lasers_off, local) = (said.is_given(), settings.Given<Zone>.get())
   saved = database.write(request, caller, (state, tx) => {
     names = change_if_allowed(edit state, edit tx, id, changes, lasers_off)
       else fail error.conflict(code: "refused")
@@ -316,21 +312,13 @@ fn another_time(state: State, id: Str, changes: Changes, now: Moment, local: Zon
 
 fn Objection.reason(self) -> Reason {
   match self {
-    :ended => Reason { code: "ended", message: "it has ended" }
+    :ended => ended_reason()
     :has_begun => Reason {
       code: "has_begun",
       message: "it has begun, so its room, bench and start can't change",
     }
     :blocked(obstacle) => explain(obstacle)
-    :moves_goggles(lasers) => may_be_on("all the lasers that reach its bench", lasers)
-    :cuts_beams_short(lasers) => may_be_on("its lasers", lasers)
-  }
-}
-
-fn may_be_on(which: Str, lasers: [Name]) -> Reason {
-  names = if lasers.is_empty() { "none is booked" } else { lasers.join(", ") }
-  Reason {
-    code: "lasers_may_be_on",
-    message: "this booking has begun, so see that {which} are off ({names}), and then repeat the request with ?lasers_off=true",
+    :moves_goggles(lasers) => lasers_reason("all the lasers that reach its bench", lasers)
+    :cuts_beams_short(lasers) => lasers_reason("its lasers", lasers)
   }
 }
