@@ -1,11 +1,8 @@
 // The routes for bookings. Anyone who is signed in may read them all, since they share the rooms.
 import error
-import format
 import json { Json }
-import settings
 import zone { Zone }
 import server/http { Request, Response, SignedIn }
-import server/members { Members }
 import server/saved_state { Tx }
 import server/verbs { Verbs }
 import ./booking { Booking, Period, furthest_ahead }
@@ -14,7 +11,8 @@ import ./new_booking { NewBooking }
 import ./permission { Assurance, ended_error, entry_to, lasers_error }
 import ./planner { why_refused }
 import ./reasons { Reason, explain }
-import ./search { first_opening, is_opening, nothing_works_sooner }
+import ./replies { Refusal, another_time, read_confirmation, refuse, try_to_save }
+import ./search { is_opening, nothing_works_sooner }
 import ./sign { door_sign }
 import ./state { State, database, officer_role, read_with_accounts }
 import ./views { BookingView, Suspensions, suspensions, view }
@@ -28,54 +26,25 @@ pub fn add_routes(edit router: http.Router<Text>) {
   router.write("DELETE /bookings/:id", cancel)
 }
 
-// The change only saves the booking, and the reply is worked out afterward. That way a long search
-// holds up no other writer, and a repeated request is never told "confirmed" if that's out of date.
+// replies.stet says why this saves first, and works out its reply afterward.
 fn book(caller: SignedIn<Text>, request: Request, new: NewBooking) -> Response {
   claim before Calendar.book(_, _, _, _, wanted) { new.asks_for(wanted) }
-  claim before refuse(_, wanted, _, _) { new.asks_for(wanted) }
+  claim before why_not_booked(_, wanted, _, _) { new.asks_for(wanted) }
 
-  local = settings.Given<Zone>.get()
-  saved = database.write(request, caller, (state, tx) => {
+  receipt = try_to_save(request, caller, (state, tx) => {
     id = tx.new_id()
     planned = state.calendar.book(state.lab, id, tx.user_id, new.wanted(tx.now))
-    if planned is :blocked(_) { fail error.conflict(code: "blocked") }
-    http.text(201, id)
-  }) catch e {
-    if e.client_code() != "blocked" { fail e }
-    now = Clock.now()
-    refusal = database.read(request, state => refuse(state, new.wanted(now), now, local))
-    return http.json(409, json.encode(refusal))
-  }
+    if planned is :ready(_) { id } else { none }
+  })
 
-  id = saved.bytes()?.utf8() else panic("the change replies with an id")
-  now = Clock.now()
-  confirmation =
-    read_with_accounts(request, (state, accounts) => confirm(state, accounts, id, now, local))
-  http.json_of(201, confirmation)
-}
-
-pub data Confirmation is Json { booking: format.Flat<BookingView>, door_sign: Text }
-
-pub fn confirm(state: State, accounts: Members, id: Str, now: Moment, local: Zone) -> Confirmation {
-  claim if succeeds {
-    result.booking.value.id == id and result.booking.value.is_true(state, accounts, now)
-  }
-
-  shown = view(state, accounts, id, now)
-    else fail error.conflict("that booking has since been canceled", code: "canceled")
-  period = Period { start: shown.start, end: shown.end }
-  Confirmation {
-    booking: format.Flat(shown),
-    door_sign: door_sign(state, shown.room, period, now, local),
+  match receipt {
+    some(id) => http.json_of(201, read_confirmation(request, id))
+    none =>
+      refuse(request, (state, now, local) => why_not_booked(state, new.wanted(now), now, local))
   }
 }
 
-// Nothing is held for it. The sign is what the door would say if it were booked.
-pub data Alternative { start: Moment, end: Moment, door_sign: Text }
-pub data Refusal { error: Text, message: Text, alternative: Alternative? }
-pub Refusal is Json { writes_null = true }
-
-fn refuse(state: State, wanted: Booking, now: Moment, local: Zone) -> Refusal {
+fn why_not_booked(state: State, wanted: Booking, now: Moment, local: Zone) -> Refusal {
   proved require wanted.has_no_goggles()
 
   // The time that's offered works, no earlier one does, and none is offered only if none works.
@@ -102,8 +71,7 @@ fn refuse(state: State, wanted: Booking, now: Moment, local: Zone) -> Refusal {
       nothing_works_sooner(state.lab, wanted, [], booking)
     }
 
-    reason = explain(obstacle)
-    return Refusal { error: reason.code, message: reason.message, alternative: none }
+    return Refusal(explain(obstacle), none)
   }
 
   reason = match why_refused(state.lab, wanted, state.calendar.others(wanted.period)) {
@@ -111,14 +79,7 @@ fn refuse(state: State, wanted: Booking, now: Moment, local: Zone) -> Refusal {
     none => Reason { code: "try_again", message: "that time has only just become free" }
   }
 
-  opening = first_opening(state.lab, state.calendar, wanted, now + furthest_ahead)
-  alternative = opening.map(booking => Alternative {
-    start: booking.period.start,
-    end: booking.period.end,
-    door_sign: door_sign(state, booking.room, booking.period, now, local, proposed: booking),
-  })
-
-  Refusal { error: reason.code, message: reason.message, alternative }
+  Refusal(reason, another_time(state, wanted, now, local))
 }
 
 fn show(_: SignedIn<Text>, request: Request, id: Str) -> BookingView {

@@ -2,7 +2,6 @@
 import error
 import format
 import json { Json }
-import settings
 import zone { Zone }
 import server/http { Request, Response, SignedIn }
 import server/saved_state { Tx }
@@ -10,13 +9,15 @@ import server/verbs { Verbs }
 import ./booking {
   Attendee, Attendees, Booking, LaserNames, furthest_ahead, has_all, longest_booking,
 }
-import ./booking_routes { Alternative, Confirmation, Refusal, confirm }
 import ./lab { Lab }
 import ./names { Name }
 import ./new_booking { NewBooking, PeopleNames }
 import ./permission { Assurance, ended_reason, entry_to, lasers_reason }
 import ./planner { refit, replan, why_refused }
 import ./reasons { Reason, explain }
+import ./replies {
+  Alternative, Confirmation, Refusal, another_time, read_confirmation, refuse, try_to_save,
+}
 import ./safety { Obstacle }
 import ./search { first_opening }
 import ./sign { door_sign }
@@ -252,7 +253,7 @@ fn change_if_allowed(
 
 data Changed is Json { confirmation: format.Flat<Confirmation>, goggles_changed: List<Name> }
 
-// As for a new booking, the reply is worked out after the write.
+// replies.stet says why this saves first, and works out its reply afterward.
 fn change(
   caller: SignedIn<Text>,
   request: Request,
@@ -260,54 +261,45 @@ fn change(
   said: Assurance,
   changes: Changes,
 ) -> Response {
-  (lasers_off, local) = (said.is_given(), settings.Given<Zone>.get())
-  saved = database.write(request, caller, (state, tx) => {
-    names = change_if_allowed(edit state, edit tx, id, changes, lasers_off)
-      else fail error.conflict(code: "refused")
-    http.json_of(200, names)
-  }) catch e {
-    if e.client_code() != "refused" { fail e }
+  lasers_off = said.is_given()
+  receipt = try_to_save(request, caller, (state, tx) => {
+    change_if_allowed(edit state, edit tx, id, changes, lasers_off).map(names => json.encode(names))
+  }) else {
     by = Asker { account_id: caller.id, role: caller.role, says_lasers_are_off: lasers_off }
-    now = Clock.now()
-    refusal = database.read(request, state => refuse(state, id, changes, by, now, local))
-    return http.json(409, json.encode(refusal))
+    return refuse(
+      request,
+      (state, now, local) => why_not_changed(state, id, changes, by, now, local),
+    )
   }
 
-  reply = saved.bytes()?.utf8() else panic("the write replies with JSON")
-  goggles_changed = json.try_decode<List<Name>>(reply) else panic("the write replies with names")
-  now = Clock.now()
-  confirmation =
-    read_with_accounts(request, (state, accounts) => confirm(state, accounts, id, now, local))
-  http.json_of(200, Changed { confirmation: format.Flat(confirmation), goggles_changed })
+  goggles_changed = json.try_decode<List<Name>>(receipt) else panic("the receipt lists names")
+  confirmation = format.Flat(read_confirmation(request, id))
+  http.json_of(200, Changed { confirmation, goggles_changed })
 }
 
-fn refuse(state: State, id: Str, changes: Changes, by: Asker, now: Moment, local: Zone) -> Refusal {
+fn why_not_changed(
+  state: State,
+  id: Str,
+  changes: Changes,
+  by: Asker,
+  now: Moment,
+  local: Zone,
+) -> Refusal {
   reason = match decide(state, id, changes, by, now) {
     :refused(objection) => objection.reason()
     :accepted(_) => Reason { code: "try_again", message: "that has only just become possible" }
   }
 
-  alternative = another_time(state, id, changes, now, local)
-  Refusal { error: reason.code, message: reason.message, alternative }
-}
-
-fn another_time(state: State, id: Str, changes: Changes, now: Moment, local: Zone) -> Alternative? {
   was = error.found(state.calendar.entries.get(id)).booking
-  if was.period.start <= now or not changes.goggles.is_empty() { return none }
+  if was.period.start <= now or not changes.goggles.is_empty() { return Refusal(reason, none) }
+
+  // Waiting won't help if it would be refused even in an empty laboratory.
   wanted = changes.wanted(was, now)
-  if why_refused(state.lab, wanted, []) is not none { return none }
+  if why_refused(state.lab, wanted, []) is not none { return Refusal(reason, none) }
 
   // The old form isn't in the way, isn't on the sign and suspends nobody there.
   without = (copy state).without_booking(id)
-
-  // A pair is only kept if it suits, so the times that work are those of a new booking.
-  period = (try first_opening(state.lab, without.calendar, wanted, now + furthest_ahead)).period
-  booking = refit(state.lab, was, Booking { ..wanted, period }, without.calendar.others(period))
-  Alternative {
-    start: period.start,
-    end: period.end,
-    door_sign: door_sign(without, booking.room, period, now, local, proposed: booking),
-  }
+  Refusal(reason, another_time(without, wanted, now, local, was))
 }
 
 fn Objection.reason(self) -> Reason {

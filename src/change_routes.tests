@@ -39,7 +39,7 @@ fn change_in_both(
   }
 
   asker = Asker { account_id: tx.user_id, role: tx.role, says_lasers_are_off: by.lasers_off }
-  refusal = refuse(state, id, changes, asker, tx.now, Zone.new_utc())
+  refusal = why_not_changed(state, id, changes, asker, tx.now, Zone.new_utc())
   if verdict is :blocked(offer) {
     expect refusal.alternative?.start == offer.map(visit => minute(visit.from))
     expect refusal.error is not "ended" | "has_begun" | "lasers_may_be_on" | "try_again"

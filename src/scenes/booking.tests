@@ -142,6 +142,22 @@ test "a repeated request shows the booking as it is now" {
   })
 }
 
+test "a refusal leaves its key unused, and a confirmation keeps it through a crash" {
+  with_server(() => {
+    officer = set_up_lab()
+    in_the_way = path_of(ask(officer, "west", 20, 21, [], ["bo"]))
+    expect book_with_key(officer, 20).text_at("error") == "bench_taken"
+    expect officer.delete(in_the_way).status() == 204
+    path = path_of(book_with_key(officer, 20))
+
+    kill()
+    start([])
+    expect path_of(book_with_key(officer, 20)) == path
+    another = ask(officer.with_header("idempotency-key", "key-20"), "east", 10, 11, [], ["bo"])
+    expect another.status() == 409 and another.text_at("error") == "key_reused"
+  })
+}
+
 // This runs many times, each with a crash, a power loss, a full disk or a failed sync somewhere
 // else.
 test "whatever fails, a confirmed booking is kept, and a retry doesn't clash with itself" {
