@@ -18,7 +18,7 @@ import ./reasons { Reason, explain }
 import ./replies {
   Alternative, Confirmation, Refusal, another_time, read_confirmation, refuse, try_to_save,
 }
-import ./safety { Obstacle }
+import ./safety { Obstacle, hazards_to }
 import ./search { first_opening }
 import ./sign { door_sign }
 import ./state { State, database, keeps_confirmations, officer_role, read_with_accounts }
@@ -192,12 +192,9 @@ fn cuts_beams_short(was: Booking, booking: Booking) -> Bool {
 
 // Returns the sources' lasers that reach the target's bench as it starts.
 fn lasers_at_start(lab: Lab, target: Booking, sources: [Booking]) -> List<Name> {
-  room = lab.room(target.room)
   names = sources
-    .filter(source => source.room == target.room and source.period.start <= target.period.start)
-    .flat_map(source => source.lasers.filter(name => {
-      lab.laser(name).beams.any(beam => room.reaches(beam, source.bench, target.bench))
-    }))
+    .filter(source => source.period.start <= target.period.start)
+    .flat_map(source => hazards_to(lab, target, source).map(hazard => hazard.laser))
 
   Set.of(names).keys().sorted()
 }

@@ -3,10 +3,10 @@
 part of safety
 
 // A laser, with the envelope of its beams that reach some bench.
-data Hazard { laser: Name, beams: List<Band>, courses: List<Name> }
+pub data Hazard { laser: Name, beams: List<Band>, courses: List<Name> }
 
-// Returns the source's lasers that reach the target.
-fn hazards_to(lab: Lab, target: Booking, source: Booking) -> List<Hazard> {
+// Returns the source's lasers that reach the target's bench while both are booked.
+pub fn hazards_to(lab: Lab, target: Booking, source: Booking) -> List<Hazard> {
   claim has_eyewear_for(lab, target, source) == have_eyewear(lab, target.people, result)
   claim is_protected(lab, target, source)
     == (have_eyewear(lab, target.people, result)
@@ -15,6 +15,11 @@ fn hazards_to(lab: Lab, target: Booking, source: Booking) -> List<Hazard> {
   if source.room != target.room or not source.period.overlaps(target.period) { return [] }
   barrier = lab.barrier(source.room, source.bench, target.bench)
   source.lasers.filter_map(name => hazard_past(lab, name, barrier))
+}
+
+// Returns one envelope for all of their beams. A pair that covers it covers each of them.
+pub fn beams_of(hazards: [Hazard]) -> List<Band> {
+  envelope(hazards.flat_map(hazard => hazard.beams))
 }
 
 fn hazard_past(lab: Lab, name: Name, barrier: Barrier) -> Hazard? {
@@ -41,7 +46,7 @@ fn first_lack(lab: Lab, people: [Attendee], hazards: [Hazard], until: Moment) ->
 
   if hazards.is_empty() { return none }
   courses = Set.of(hazards.flat_map(hazard => hazard.courses))
-  beams = envelope(hazards.flat_map(hazard => hazard.beams))
+  beams = beams_of(hazards)
   shortfalls = people.filter_map(attendee => shortfall(lab, attendee, courses, beams, until))
   for hazard in hazards {
     for lack in shortfalls {

@@ -5,7 +5,9 @@ import ./booking { Attendee, Attendees, Booking, has_pair }
 import ./lab { Lab }
 import ./names { Name }
 import ./optics { Band, Rating, covers_all, envelope, meets, spans }
-import ./safety { Obstacle, is_safe, may_replace, obstacle, obstacle_to_change, unavailable }
+import ./safety {
+  Obstacle, beams_of, hazards_to, is_safe, may_replace, obstacle, obstacle_to_change, unavailable,
+}
 
 pub type Plan = ready(Booking) | blocked(Obstacle)
 
@@ -93,13 +95,11 @@ fn suitable_pairs(lab: Lab, wanted: Booking, others: [Booking]) -> List<Name> {
 
   beams = beams_faced(lab, wanted, others)
   if beams.is_empty() { return [] }
-  prove faces(lab, wanted, others, beams[0])
-  (steps, taken) = (envelope(beams), pairs_taken(wanted, others))
+  taken = pairs_taken(wanted, others)
   suitable = lab.goggles.all().to_list().filter(((name, pair)) => {
-    pair.in_service and not taken.has(Name(name)) and covers_all(pair.rating, steps)
+    pair.in_service and not taken.has(Name(name)) and covers_all(pair.rating, beams)
   })
 
-  prove every beam in beams { faces(lab, wanted, others, beam) }
   prove every name: Name {
     if suits(lab, wanted, others, name) {
       any row in suitable { row.0 == name }
@@ -123,26 +123,12 @@ fn pairs_taken(wanted: Booking, others: [Booking]) -> Set<Name> {
   taken
 }
 
+// Returns the envelope of the beams that reach the bench, at any time in the booking.
 fn beams_faced(lab: Lab, wanted: Booking, others: [Booking]) -> List<Band> {
-  claim every beam: Band { result.has(beam) == faces(lab, wanted, others, beam) }
-
-  var beams = beams_reaching(lab, wanted, source: wanted)
-  for at, other in others {
-    invariant every beam: Band { beams.has(beam) == faces(lab, wanted, others[..at], beam) }
-
-    if not other.period.overlaps(wanted.period) { continue }
-    beams.append(beams_reaching(lab, wanted, source: other))
-  }
-
-  beams
-}
-
-fn beams_reaching(lab: Lab, target: Booking, source: Booking) -> List<Band> {
-  claim every beam: Band { result.has(beam) == shines_on(lab, target, source, beam) }
-
-  if source.room != target.room { return [] }
-  barrier = lab.barrier(source.room, source.bench, target.bench)
-  source.lasers.flat_map(name => lab.laser(name).beams).filter(beam => barrier.lets_through(beam))
+  beams_of(
+    hazards_to(lab, wanted, source: wanted)
+      + others.flat_map(other => hazards_to(lab, wanted, source: other))
+  )
 }
 
 // ## Which pair is best

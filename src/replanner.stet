@@ -55,7 +55,7 @@ fn with_kept_pairs(lab: Lab, was: Booking, wanted: Booking, others: [Booking]) -
         == (asked.goggles else pair_to_keep(lab, was, wanted, others, asked.name))
   }
 
-  (steps, taken) = (envelope(beams_faced(lab, wanted, others)), pairs_taken(wanted, others))
+  (steps, taken) = (beams_faced(lab, wanted, others), pairs_taken(wanted, others))
   wanted.people.map(attendee => {
     if attendee.goggles is not none { return attendee }
     name = was.pair_of(attendee.name) else return attendee

@@ -1,4 +1,8 @@
-// Rooms, and which of their benches a beam can reach.
+// Rooms, and which of their benches a beam can reach. A curtain stops a beam between two benches if
+// it `separates` them and its rating `covers` the beam. Either test may be slow, so make the one
+// that doesn't vary first:
+// - For many beams between two benches, as in checking a booking, use `Room.barrier`.
+// - For one beam and all the benches, use `Room.benches_reached` or `Room.areas`.
 import json { Json }
 import ./names { Name, all_differ }
 import ./optics { Band, Rating, covers, meets }
@@ -14,6 +18,11 @@ pub type Curtains = List<Curtain> where it.size <= 100, "can have up to 100 curt
 
 pub data Room is Json { benches: Benches, curtains: Curtains }
 
+// Such a bench is likely to be a typing mistake, which would put the real one on the wrong side.
+pub fn Room.encloses_unknown_bench(self) -> Bool {
+  @curtains.any(curtain => curtain.encloses.any(bench => not @benches.has(bench)))
+}
+
 // A curtain that's rated for the beam hangs between the two benches. A bench that the room no
 // longer has could be anywhere in it.
 pub spec fn Room.is_shielded(self, beam: Band, source: Name, target: Name) -> Bool {
@@ -22,20 +31,13 @@ pub spec fn Room.is_shielded(self, beam: Band, source: Name, target: Name) -> Bo
   }
 }
 
-pub fn Room.reaches(self, beam: Band, source: Name, target: Name) -> Bool {
-  claim result == not @is_shielded(beam, source, target)
-
-  // A beam always reaches the people at its own bench.
-  claim if source == target { result }
-
-  if not (@benches.has(source) and @benches.has(target)) { return true }
-  not @curtains.any(curtain => {
-    curtain.encloses.has(source) != curtain.encloses.has(target) and covers(curtain.rating, beam)
-  })
+fn Curtain.separates(self, one: Name, other: Name) -> Bool {
+  @encloses.has(one) != @encloses.has(other)
 }
 
-// The ratings of the curtains that hang between two benches. Finding them takes longer than trying
-// a beam against them, so `reaches` is only for a few beams.
+// ## Many beams between two benches
+
+// The ratings of the curtains that hang between them.
 pub data Barrier { ratings: List<Rating> }
 
 pub spec fn Barrier.stops(self, beam: Band) -> Bool {
@@ -51,12 +53,27 @@ pub fn Barrier.lets_through(self, beam: Band) -> Bool {
 pub fn Room.barrier(self, source: Name, target: Name) -> Barrier {
   claim every beam: Band { result.stops(beam) == @is_shielded(beam, source, target) }
 
+  // A beam always reaches the people at its own bench.
+  claim every beam: Band {
+    if source == target { not result.stops(beam) }
+  }
+
   if not (@benches.has(source) and @benches.has(target)) { return Barrier { ratings: [] } }
   ratings: List<Rating> = @curtains.filter_map(curtain => {
-    if curtain.encloses.has(source) != curtain.encloses.has(target) { curtain.rating } else { none }
+    if curtain.separates(source, target) { curtain.rating } else { none }
   })
 
   Barrier { ratings }
+}
+
+// ## One beam and all the benches
+
+fn Room.curtains_rated_for(self, beam: Band) -> List<Curtain> {
+  @curtains.filter(curtain => covers(curtain.rating, beam))
+}
+
+fn none_separates(curtains: [Curtain], one: Name, other: Name) -> Bool {
+  not curtains.any(curtain => curtain.separates(one, other))
 }
 
 pub fn Room.benches_reached(self, beam: Band, source: Name) -> List<Name> {
@@ -65,10 +82,8 @@ pub fn Room.benches_reached(self, beam: Band, source: Name) -> List<Name> {
   }
 
   if not @benches.has(source) { return copy @benches }
-  stopping = @curtains.filter(curtain => covers(curtain.rating, beam))
-  @benches.filter(bench => {
-    stopping.all(curtain => curtain.encloses.has(source) == curtain.encloses.has(bench))
-  })
+  curtains = @curtains_rated_for(beam)
+  @benches.filter(bench => none_separates(curtains, source, bench))
 }
 
 // Returns the groups of benches that share exposure to this beam.
@@ -80,11 +95,12 @@ pub fn Room.areas(self, beam: Band) -> List<List<Name>> {
   // The beam passes between two benches exactly when they're listed together.
   claim @are_areas(beam, result)
 
+  curtains = @curtains_rated_for(beam)
   var areas = List<List<Name>>()
   for bench in @benches {
     invariant @are_areas(beam, areas)
 
-    match areas.find_where(area => @reaches(beam, area[0], bench)) {
+    match areas.find_where(area => none_separates(curtains, area[0], bench)) {
       some(at) => areas[at].push(bench)
       none => areas.push([bench])
     }
@@ -104,9 +120,4 @@ spec fn Room.are_areas(self, beam: Band, areas: [List<Name>]) -> Bool {
         }
       }
     }
-}
-
-// Such a bench is likely to be a typing mistake, which would put the real one on the wrong side.
-pub fn Room.encloses_unknown_bench(self) -> Bool {
-  @curtains.any(curtain => curtain.encloses.any(bench => not @benches.has(bench)))
 }

@@ -12,6 +12,17 @@ fn row_of_benches() -> Room {
   }
 }
 
+// The two ways of asking have to agree.
+fn reaches(beam: Band, source: Name, target: Name) -> Bool {
+  room = row_of_benches()
+  passes = room.barrier(source, target).lets_through(beam)
+  if room.benches.has(target) {
+    expect room.benches_reached(beam, source).has(target) == passes
+  }
+
+  passes
+}
+
 test "the areas depend on the beam" {
   room = row_of_benches()
   expect json.encode(room.areas(green)) == `[["a"],["b"],["c"]]`
@@ -20,11 +31,11 @@ test "the areas depend on the beam" {
 }
 
 test "a curtain works in both directions" {
-  expect not row_of_benches().reaches(infrared, "a", "c")
-  expect not row_of_benches().reaches(infrared, "c", "a")
+  expect not reaches(infrared, "a", "c")
+  expect not reaches(infrared, "c", "a")
 }
 
 test "no curtain shields a bench that the room doesn't have" {
-  expect row_of_benches().reaches(green, "a", "gone")
-  expect row_of_benches().reaches(green, "gone", "a")
+  expect reaches(green, "a", "gone")
+  expect reaches(green, "gone", "a")
 }
