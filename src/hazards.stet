@@ -39,13 +39,20 @@ fn hazard_past(lab: Lab, name: Name, barrier: Barrier) -> Hazard? {
 }
 
 // Goes through each person's records once, for all the lasers together. It only takes the lasers
-// one at a time to say which of them someone isn't ready for.
-fn first_lack(lab: Lab, people: [Attendee], hazards: [Hazard], until: Moment) -> Obstacle? {
+// one at a time to say which of them someone isn't ready for. Training has to last `until` that
+// time, and if there's none, only eyewear is checked.
+fn first_lack(lab: Lab, people: [Attendee], hazards: [Hazard], until: Moment?) -> Obstacle? {
   claim (result is none)
-    == (have_eyewear(lab, people, hazards) and have_training(lab, people, hazards, until))
+    == (have_eyewear(lab, people, hazards)
+      and if until is some(end) { have_training(lab, people, hazards, end) })
 
   if hazards.is_empty() { return none }
-  courses = Set.of(hazards.flat_map(hazard => hazard.courses))
+  courses = if until is none {
+    Set<Name>()
+  } else {
+    Set.of(hazards.flat_map(hazard => hazard.courses))
+  }
+
   beams = beams_of(hazards)
   shortfalls = people.filter_map(attendee => shortfall(lab, attendee, courses, beams, until))
   for hazard in hazards {
@@ -71,24 +78,28 @@ fn shortfall(
   attendee: Attendee,
   courses: Set<Name>,
   beams: [Band],
-  until: Moment,
+  until: Moment?,
 ) -> Shortfall? {
-  claim lab.people.row(attendee.name) is some(person) and match result {
+  claim if until is not none { lab.people.row(attendee.name) is not none }
+  claim match result {
     some(lack) => lack.attendee == attendee
       and lack.eyewear != has_eyewear_for_all(lab, attendee, beams)
       and every course: Name {
-        lack.courses.has(course)
-          == (courses.has(course) and not holds(person.training, course, until))
+        lack.courses.has(course) == (courses.has(course) and lacks(lab, attendee, course, until))
       }
     none => has_eyewear_for_all(lab, attendee, beams) and every course: Name {
-      if courses.has(course) { holds(person.training, course, until) }
+      if courses.has(course) { not lacks(lab, attendee, course, until) }
     }
   }
 
-  missing = lab.people.read(
-    attendee.name,
-    person => missing_courses(person.training, courses, until),
-  ) else panic("the person is on record")
+  missing = match until {
+    some(end) => lab.people.read(
+      attendee.name,
+      person => missing_courses(person.training, courses, end),
+    ) else panic("the person is on record")
+    none => Set<Name>()
+  }
+
   eyewear = not wears_enough(lab, attendee, beams)
   if missing.is_empty() and not eyewear { return none }
   Shortfall { attendee, courses: missing, eyewear }
@@ -140,6 +151,12 @@ spec fn has_eyewear_for_all(lab: Lab, attendee: Attendee, beams: [Band]) -> Bool
 
 spec fn holds(training: [Certificate], course: Name, until: Moment) -> Bool {
   any held in training { held.course == course and held.valid_until >= until }
+}
+
+spec fn lacks(lab: Lab, attendee: Attendee, course: Name, until: Moment?) -> Bool {
+  until is some(end)
+    and lab.people.row(attendee.name) is some(person)
+    and not holds(person.training, course, end)
 }
 
 spec fn have_eyewear(lab: Lab, people: [Attendee], hazards: [Hazard]) -> Bool {

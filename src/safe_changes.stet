@@ -77,18 +77,7 @@ fn unusable_pair(lab: Lab, booking: Booking, others: [Booking]) -> Obstacle? {
 fn missing_eyewear(lab: Lab, target: Booking, source: Booking) -> Obstacle? {
   claim (result is none) == has_eyewear_for(lab, target, source)
 
-  hazards = hazards_to(lab, target, source)
-  for at, hazard in hazards {
-    invariant have_eyewear(lab, target.people, hazards[..at])
-
-    for attendee in target.people {
-      if not wears_enough(lab, attendee, hazard.beams) {
-        return :no_eyewear(attendee.name, hazard.laser)
-      }
-    }
-  }
-
-  none
+  first_lack(lab, target.people, hazards_to(lab, target, source), until: none)
 }
 
 // ## The harm that the rules prevent

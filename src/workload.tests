@@ -16,6 +16,7 @@ import ./sample_lab {
   at, band, booking_at, drawn_from, id_of_ann, sample_accounts, sample_lab, trained,
 }
 import ./planner { plan, replan }
+import ./safety { obstacle_to_change }
 import ./search { first_opening }
 import ./sign { door_sign }
 import ./state { State }
@@ -226,6 +227,17 @@ test "with the largest records, 16 lasers take at most 8 times the checking of o
   expect is_done_within(limit * 8, () => {
     expect suspensions(many, accounts, at(9)).suspended.size == if is_spoiled { 4 } else { 0 }
   })
+}
+
+// The lasers are alike, since each wavelength that differs does have to be tried against each pair.
+test "checking new pairs for 16 lasers takes at most 8 times the work of one" (seed: u64) {
+  set_time_limit(120s)
+  var rng = random.new(seed), lab = random_hall(edit rng, 1)
+  for name in names("l0-", 16) { lab.lasers.put(name, lab.laser("l0-15")) }
+
+  (few, many) = (team_booking(0, 1), team_booking(0, 16))
+  limit = time_for(() => _ = obstacle_to_change(lab, few, few, []))
+  expect is_done_within(limit * 8, () => expect obstacle_to_change(lab, many, many, []) is none)
 }
 
 // Ann asks for an ordinary laser in the hall, whose large ones nobody has booked.
