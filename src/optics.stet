@@ -1,4 +1,10 @@
-// Wavelengths and optical densities.
+// Wavelengths and optical densities. `meets` says when a rating is enough for a beam, and three
+// functions work that out:
+// - `covers` takes any rating and one beam. Use it unless one of the others fits.
+// - `covers_all` is quicker for one rating and many beams, such as a pair and all that reaches a
+//   bench. It's right for any beams, and quickest if they're an `envelope`.
+// - `envelope_covers` is quicker if one rating is asked about many beams separately, as in ranking
+//   pairs. The rating has to be made into an `envelope` first.
 import json { Json }
 
 pub type Nanometers = Decimal(1) where 1 <= it <= 1_000_000
@@ -113,8 +119,8 @@ pub spec fn are_in_order(steps: [Band]) -> Bool {
   }
 }
 
-// Like `covers`, but for an envelope, which it only has to go through once.
-pub fn spans(steps: [Band], beam: Band) -> Bool {
+// The steps are in order, so this goes through them once, where `covers` may start again for each.
+pub fn envelope_covers(steps: [Band], beam: Band) -> Bool {
   proved require are_in_order(steps)
   claim result == meets(steps, beam)
 

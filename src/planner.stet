@@ -4,7 +4,7 @@ part planner_proofs, replanner, replanner_proofs
 import ./booking { Attendee, Attendees, Booking, has_pair }
 import ./lab { Lab }
 import ./names { Name }
-import ./optics { Band, Rating, covers_all, envelope, meets, spans }
+import ./optics { Band, Rating, covers_all, envelope, envelope_covers, meets }
 import ./safety {
   Obstacle, beams_of, hazards_to, is_safe, may_replace, obstacle, obstacle_to_change, unavailable,
 }
@@ -155,7 +155,11 @@ Rank is Ordered
 fn rank(rating: [Band], possible: [(Band, Int)]) -> Rank {
   steps = envelope(rating)
   Rank {
-    beams_missed: possible.sum(((beam, count)) => if spans(steps, beam) { 0 } else { count }),
+    beams_missed: possible.sum(((beam, count)) => if envelope_covers(steps, beam) {
+      0
+    } else {
+      count
+    }),
     width: steps.sum(step => step.width()),
     strength: steps.sum(step => step.width() * step.od.units),
   }
