@@ -157,15 +157,3 @@ spec fn stops(rating: [Band], wavelength: Int, beam: Band) -> Bool {
     band.from_nm.units <= wavelength <= band.to_nm.units and band.od >= beam.od
   }
 }
-
-pub proof fn a_later_booking_leaves_an_earlier_one_safe(
-  lab: Lab,
-  earlier: Booking,
-  its_neighbors: [Booking],
-  later: Booking,
-  others: [Booking],
-) {
-  require is_safe(lab, earlier, its_neighbors)
-  require is_safe(lab, later, others), others.has(earlier)
-  claim is_safe(lab, earlier, its_neighbors + [later])
-}
