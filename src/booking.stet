@@ -64,7 +64,18 @@ pub fn Booking.goggles_changed(self, was: Booking) -> List<Name> {
     .map(attendee => attendee.name)
 }
 
-// The order of its lasers and people doesn't count.
+// It's what was asked for, with any goggles. Its lasers and people are in the order of the request.
+pub spec fn Booking.is_as_wanted(self, wanted: Booking) -> Bool {
+  @room == wanted.room
+    and @bench == wanted.bench
+    and @period == wanted.period
+    and @lasers == wanted.lasers
+    and @people.size == wanted.people.size
+    and every i in 0..wanted.people.size { @people[i].name == wanted.people[i].name }
+}
+
+// A change from one to the other is a change of nothing but pairs. Unlike in `is_as_wanted`, the
+// order of the lasers and people doesn't count.
 pub spec fn Booking.is_same_but_for_pairs(self, other: Booking) -> Bool {
   @room == other.room
     and @bench == other.bench

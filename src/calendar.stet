@@ -4,7 +4,7 @@ part calendar_proofs
 import server/store
 import ./booking { Booking, Period, longest_booking }
 import ./lab { Lab }
-import ./planner { Plan, differs_only_in_goggles, plan }
+import ./planner { Plan, plan }
 import ./safety {
   a_change_leaves_a_neighbor_safe, a_change_leaves_the_booking_safe, can_coexist, is_safe,
   is_saved_as, may_replace,
@@ -171,7 +171,7 @@ pub proof fn no_pair_is_on_two_people(calendar: Calendar, id: Str, other_id: Str
 pub fn Calendar.book(edit self, lab: Lab, id: Str, booked_by: Str, wanted: Booking) -> Plan {
   claim match result {
     :ready(booking) => @entries.row(id) == Entry { booked_by, booking }
-      and differs_only_in_goggles(booking, wanted)
+      and booking.is_as_wanted(wanted)
       and @is_safe(lab, id, booking)
     :blocked(_) => identical(self, old self)
   }
@@ -180,9 +180,7 @@ pub fn Calendar.book(edit self, lab: Lab, id: Str, booked_by: Str, wanted: Booki
 
   // It refuses only if no way of handing out goggles would be safe.
   claim every booking: Booking {
-    if differs_only_in_goggles(booking, wanted) and (old self).is_safe(lab, id, booking) {
-      result is :ready(_)
-    }
+    if booking.is_as_wanted(wanted) and (old self).is_safe(lab, id, booking) { result is :ready(_) }
   }
 
   // It never replaces a saved booking, or costs one its confirmation.

@@ -15,7 +15,7 @@ pub type Plan = ready(Booking) | blocked(Obstacle)
 // Gives goggles to the people in `wanted`, and leaves those of the other bookings as they are.
 pub fn plan(lab: Lab, wanted: Booking, others: [Booking]) -> Plan {
   claim if result is :ready(booking) {
-    is_safe(lab, booking, others) and differs_only_in_goggles(booking, wanted)
+    is_safe(lab, booking, others) and booking.is_as_wanted(wanted)
   }
 
   // It refuses only if no way of handing out goggles would be safe.
@@ -41,7 +41,7 @@ pub fn why_refused(lab: Lab, wanted: Booking, others: [Booking]) -> Obstacle? {
 fn plan_with(lab: Lab, wanted: Booking, others: [Booking], pairs: [Name]) -> Plan {
   proved require are_suitable_pairs(lab, wanted, others, pairs)
   claim if result is :ready(booking) {
-    is_safe(lab, booking, others) and differs_only_in_goggles(booking, wanted)
+    is_safe(lab, booking, others) and booking.is_as_wanted(wanted)
   }
 
   claim if result is :blocked(_) { not can_be_safe(lab, wanted, others) }
@@ -52,7 +52,7 @@ fn plan_with(lab: Lab, wanted: Booking, others: [Booking], pairs: [Name]) -> Pla
 
   booking = Booking { ..wanted, people: Attendees(people) }
   prove every safe_way: Booking {
-    if differs_only_in_goggles(safe_way, wanted) and is_safe(lab, safe_way, others) {
+    if safe_way.is_as_wanted(wanted) and is_safe(lab, safe_way, others) {
       is_safe(lab, booking, others)
     }
   } by {
@@ -65,17 +65,8 @@ fn plan_with(lab: Lab, wanted: Booking, others: [Booking], pairs: [Name]) -> Pla
 
 pub spec fn can_be_safe(lab: Lab, wanted: Booking, others: [Booking]) -> Bool {
   any booking: Booking {
-    differs_only_in_goggles(booking, wanted) and is_safe(lab, booking, others)
+    booking.is_as_wanted(wanted) and is_safe(lab, booking, others)
   }
-}
-
-pub spec fn differs_only_in_goggles(booking: Booking, wanted: Booking) -> Bool {
-  booking.room == wanted.room
-    and booking.bench == wanted.bench
-    and booking.period == wanted.period
-    and booking.lasers == wanted.lasers
-    and booking.people.size == wanted.people.size
-    and every i in 0..wanted.people.size { booking.people[i].name == wanted.people[i].name }
 }
 
 // These are the free pairs that cover every beam that reaches the bench. If no beam does, nobody

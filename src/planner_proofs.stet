@@ -45,7 +45,7 @@ proof fn there_are_enough_pairs(
   safe_way: Booking,
   pairs: [Name],
 ) {
-  require differs_only_in_goggles(safe_way, wanted), is_safe(lab, safe_way, others)
+  require safe_way.is_as_wanted(wanted), is_safe(lab, safe_way, others)
   require if is_exposed(lab, wanted, others) {
     every name: Name {
       if suits(lab, wanted, others, name) { pairs.has(name) }
@@ -71,8 +71,8 @@ proof fn any_suitable_pairs_will_do(
   safe_way: Booking,
   booking: Booking,
 ) {
-  require differs_only_in_goggles(safe_way, wanted), is_safe(lab, safe_way, others)
-  require differs_only_in_goggles(booking, wanted)
+  require safe_way.is_as_wanted(wanted), is_safe(lab, safe_way, others)
+  require booking.is_as_wanted(wanted)
   require every attendee in booking.people {
     match attendee.goggles {
       some(name) => suits(lab, wanted, others, name)

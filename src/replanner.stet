@@ -112,7 +112,7 @@ spec fn pair_to_keep(
 }
 
 spec fn has_named_pairs(booking: Booking, wanted: Booking) -> Bool {
-  differs_only_in_goggles(booking, wanted) and every i, asked in wanted.people {
+  booking.is_as_wanted(wanted) and every i, asked in wanted.people {
     if asked.goggles is not none { booking.people[i].goggles == asked.goggles }
   }
 }

@@ -70,7 +70,7 @@ proof fn accepted_pairs_suit(
   others: [Booking],
   option: Booking,
 ) {
-  require differs_only_in_goggles(option, wanted), may_replace(lab, was, option, others)
+  require option.is_as_wanted(wanted), may_replace(lab, was, option, others)
   claim all_suit(lab, wanted, others, option.people)
 }
 
@@ -82,8 +82,8 @@ proof fn suitable_pairs_are_accepted(
   option: Booking,
   booking: Booking,
 ) {
-  require differs_only_in_goggles(option, wanted), may_replace(lab, was, option, others)
-  require differs_only_in_goggles(booking, wanted), all_suit(lab, wanted, others, booking.people)
+  require option.is_as_wanted(wanted), may_replace(lab, was, option, others)
+  require booking.is_as_wanted(wanted), all_suit(lab, wanted, others, booking.people)
   claim may_replace(lab, was, booking, others)
 
   if not option.is_same_but_for_pairs(was) {

@@ -3,7 +3,7 @@ import ./booking { Booking, Period }
 import ./calendar { Calendar }
 import ./lab { Lab }
 import ./safety { can_coexist, is_safe }
-import ./planner { can_be_safe, differs_only_in_goggles, plan, why_refused }
+import ./planner { can_be_safe, plan, why_refused }
 
 // Returns the booking as it would be confirmed at the first time that works, from the time that's
 // wanted up to `latest_start`. It keeps its length.
@@ -60,7 +60,7 @@ pub spec fn is_opening(
   wanted: Booking,
   latest_start: Moment,
 ) -> Bool {
-  differs_only_in_goggles(booking, Booking { ..wanted, period: booking.period })
+  booking.is_as_wanted(Booking { ..wanted, period: booking.period })
     and wanted.period.start <= booking.period.start <= latest_start
     and booking.period.end == booking.period.start + (wanted.period.end - wanted.period.start)
     and calendar.is_safe(lab, none, booking)
@@ -100,7 +100,7 @@ fn next_chance(lab: Lab, refused: Booking, others: [Booking]) -> Moment? {
 // However the goggles are handed out, it's unsafe by itself, or beside one that lasts until then.
 spec fn stays_blocked(lab: Lab, refused: Booking, others: [Booking], until: Moment) -> Bool {
   every booking: Booking {
-    if differs_only_in_goggles(booking, refused) and is_safe(lab, booking, []) {
+    if booking.is_as_wanted(refused) and is_safe(lab, booking, []) {
       any other in others {
         until <= other.period.end and not can_coexist(lab, booking, other)
       }
@@ -112,7 +112,7 @@ spec fn stays_blocked(lab: Lab, refused: Booking, others: [Booking], until: Mome
 pub proof fn nothing_works_sooner(lab: Lab, refused: Booking, others: [Booking], later: Booking) {
   require not can_be_safe(lab, refused, others)
   require every other in others { other.period.overlaps(refused.period) }
-  require differs_only_in_goggles(later, Booking { ..refused, period: later.period })
+  require later.is_as_wanted(Booking { ..refused, period: later.period })
   require refused.period.start <= later.period.start, refused.period.end <= later.period.end
   require is_safe(lab, later, others)
   claim any other in others { other.period.end <= later.period.start }
@@ -121,7 +121,7 @@ pub proof fn nothing_works_sooner(lab: Lab, refused: Booking, others: [Booking],
   }
 
   sooner = Booking { ..later, period: refused.period }
-  prove differs_only_in_goggles(sooner, refused) and is_safe(lab, sooner, [])
+  prove sooner.is_as_wanted(refused) and is_safe(lab, sooner, [])
   prove every other in others {
     if later.period.start < other.period.end { can_coexist(lab, sooner, other) }
   }
