@@ -5,7 +5,7 @@ import zone { Zone }
 import server/http { Request, Response, SignedIn }
 import server/saved_state { Tx }
 import server/verbs { Verbs }
-import ./booking { Booking, Period, furthest_ahead }
+import ./booking { Booking, furthest_ahead }
 import ./calendar { Calendar }
 import ./new_booking { NewBooking }
 import ./permission { Assurance, ended_error, entry_to, lasers_error }
@@ -13,7 +13,6 @@ import ./planner { why_refused }
 import ./reasons { Reason, explain }
 import ./replies { Refusal, another_time, read_confirmation, refuse, try_to_save }
 import ./search { is_opening, nothing_works_sooner }
-import ./sign { door_sign }
 import ./state { State, database, officer_role, read_with_accounts }
 import ./views { BookingView, Suspensions, suspensions, view }
 

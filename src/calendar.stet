@@ -169,6 +169,7 @@ pub proof fn no_pair_is_on_two_people(calendar: Calendar, id: Str, other_id: Str
 
 // Saves the booking under a new id, if it's safe.
 pub fn Calendar.book(edit self, lab: Lab, id: Str, booked_by: Str, wanted: Booking) -> Plan {
+  proved require wanted.has_no_goggles()
   claim match result {
     :ready(booking) => @entries.row(id) == Entry { booked_by, booking }
       and booking.is_as_wanted(wanted)

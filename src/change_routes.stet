@@ -6,22 +6,16 @@ import zone { Zone }
 import server/http { Request, Response, SignedIn }
 import server/saved_state { Tx }
 import server/verbs { Verbs }
-import ./booking {
-  Attendee, Attendees, Booking, LaserNames, furthest_ahead, has_all, longest_booking,
-}
+import ./booking { Attendee, Attendees, Booking, LaserNames, has_all, longest_booking }
 import ./lab { Lab }
 import ./names { Name }
 import ./new_booking { NewBooking, PeopleNames }
 import ./permission { Assurance, ended_reason, entry_to, lasers_reason }
-import ./planner { refit, replan, why_refused }
+import ./planner { replan, why_refused }
 import ./reasons { Reason, explain }
-import ./replies {
-  Alternative, Confirmation, Refusal, another_time, read_confirmation, refuse, try_to_save,
-}
+import ./replies { Confirmation, Refusal, another_time, read_confirmation, refuse, try_to_save }
 import ./safety { Obstacle, hazards_to }
-import ./search { first_opening }
-import ./sign { door_sign }
-import ./state { State, database, keeps_confirmations, officer_role, read_with_accounts }
+import ./state { State, keeps_confirmations, officer_role }
 
 pub fn add_routes(edit router: http.Router<Text>) {
   // It has as much to check as a new booking does.

@@ -145,6 +145,16 @@ fn wears_enough(lab: Lab, attendee: Attendee, beams: [Band]) -> Bool {
 
 // ## What they're proved to find
 
+// This is one of the source's beams, and nothing stops it on the way to the target's bench.
+pub spec fn shines_on(lab: Lab, target: Booking, source: Booking, beam: Band) -> Bool {
+  source.room == target.room
+    and lab.rooms.row(source.room) is some(room)
+    and not room.is_shielded(beam, source.bench, target.bench)
+    and any name in source.lasers {
+      lab.lasers.row(name) is some(laser) and laser.beams.has(beam)
+    }
+}
+
 spec fn has_eyewear_for_all(lab: Lab, attendee: Attendee, beams: [Band]) -> Bool {
   every beam in beams { has_eyewear(lab, attendee, beam) }
 }

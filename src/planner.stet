@@ -1,19 +1,19 @@
-// Chooses goggles for a booking. This only proposes, and safety.stet decides.
-part planner_proofs, replanner, replanner_proofs
+// Decides on a new booking or a change. fitting.stet proposes the goggles, and safety.stet judges.
+part planner_proofs
 
-import ./booking { Attendee, Attendees, Booking, has_pair }
-import ./lab { Lab }
-import ./names { Name }
-import ./optics { Band, covers_all, meets }
-import ./ranking { best_first }
-import ./safety {
-  Obstacle, beams_of, hazards_to, is_safe, may_replace, obstacle, obstacle_to_change, unavailable,
+import ./booking { Booking }
+import ./fitting {
+  Choice, all_suit, fit, has_named_pairs, is_exposed, is_fitted, no_pair_is_left_over,
 }
+import ./lab { Lab }
+import ./safety { Obstacle, is_safe, may_replace, obstacle, obstacle_to_change, unavailable }
 
 pub type Plan = ready(Booking) | blocked(Obstacle)
 
-// Gives goggles to the people in `wanted`, and leaves those of the other bookings as they are.
-pub fn plan(lab: Lab, wanted: Booking, others: [Booking]) -> Plan {
+// ## A new booking
+
+pub fn plan(lab: Lab, wanted: Booking, others: [Booking], choice: Choice = :best) -> Plan {
+  proved require wanted.has_no_goggles()
   claim if result is :ready(booking) {
     is_safe(lab, booking, others) and booking.is_as_wanted(wanted)
   }
@@ -22,45 +22,28 @@ pub fn plan(lab: Lab, wanted: Booking, others: [Booking]) -> Plan {
   claim if result is :blocked(_) { not can_be_safe(lab, wanted, others) }
 
   if unavailable(lab, wanted) is some(found) { return :blocked(found) }
-  plan_with(lab, wanted, others, best_first(lab, wanted, suitable_pairs(lab, wanted, others)))
-}
-
-// Returns why `plan` would refuse it. Ranking the pairs doesn't change that, and can take far
-// longer.
-pub fn why_refused(lab: Lab, wanted: Booking, others: [Booking]) -> Obstacle? {
-  claim (result is none) == can_be_safe(lab, wanted, others)
-
-  if unavailable(lab, wanted) is some(found) { return found }
-  match plan_with(lab, wanted, others, suitable_pairs(lab, wanted, others)) {
-    :blocked(found) => found
-    :ready(_) => none
-  }
-}
-
-// Everyone at a bench faces the same beams, so any of these pairs suits any of them.
-fn plan_with(lab: Lab, wanted: Booking, others: [Booking], pairs: [Name]) -> Plan {
-  proved require are_suitable_pairs(lab, wanted, others, pairs)
-  claim if result is :ready(booking) {
-    is_safe(lab, booking, others) and booking.is_as_wanted(wanted)
-  }
-
-  claim if result is :blocked(_) { not can_be_safe(lab, wanted, others) }
-
-  people = List.filled_by(wanted.people.size, i => {
-    Attendee { name: wanted.people[i].name, goggles: pairs.get(i) }
-  })
-
-  booking = Booking { ..wanted, people: Attendees(people) }
+  booking = fit(lab, wanted, others, choice: choice)
   prove every safe_way: Booking {
     if safe_way.is_as_wanted(wanted) and is_safe(lab, safe_way, others) {
       is_safe(lab, booking, others)
     }
   } by {
-    there_are_enough_pairs(lab, wanted, others, safe_way, pairs)
+    if is_exposed(lab, wanted, others) {
+      no_pair_is_left_over(lab, wanted, others, safe_way, booking.people)
+    }
+
     any_suitable_pairs_will_do(lab, wanted, others, safe_way, booking)
   }
 
   if obstacle(lab, booking, others) is some(found) { :blocked(found) } else { :ready(booking) }
+}
+
+// Returns why `plan` would refuse it, without the work of ranking the pairs.
+pub fn why_refused(lab: Lab, wanted: Booking, others: [Booking]) -> Obstacle? {
+  proved require wanted.has_no_goggles()
+  claim (result is none) == can_be_safe(lab, wanted, others)
+
+  if plan(lab, wanted, others, :any_that_suit) is :blocked(found) { found } else { none }
 }
 
 pub spec fn can_be_safe(lab: Lab, wanted: Booking, others: [Booking]) -> Bool {
@@ -69,56 +52,41 @@ pub spec fn can_be_safe(lab: Lab, wanted: Booking, others: [Booking]) -> Bool {
   }
 }
 
-// These are the free pairs that cover every beam that reaches the bench. If no beam does, nobody
-// needs a pair.
-spec fn are_suitable_pairs(lab: Lab, wanted: Booking, others: [Booking], pairs: [Name]) -> Bool {
-  (every name in pairs { suits(lab, wanted, others, name) })
-    and if is_exposed(lab, wanted, others) {
-      every name: Name {
-        if suits(lab, wanted, others, name) { pairs.has(name) }
-      }
-    } else {
-      pairs.size == 0
-    }
-}
+// ## A change
 
-fn suitable_pairs(lab: Lab, wanted: Booking, others: [Booking]) -> List<Name> {
-  claim are_suitable_pairs(lab, wanted, others, result)
+// `was` is the booking's old form, which isn't among the others. In `wanted`, the only people who
+// have a pair are those for whom one was named.
+pub fn replan(lab: Lab, was: Booking, wanted: Booking, others: [Booking]) -> Plan {
+  claim if result is :ready(booking) {
+    may_replace(lab, was, booking, others) and is_fitted(lab, was, wanted, others, booking)
+  }
 
-  beams = beams_faced(lab, wanted, others)
-  if beams.is_empty() { return [] }
-  taken = pairs_taken(wanted, others)
-  suitable = lab.goggles.all().to_list().filter(((name, pair)) => {
-    pair.in_service and not taken.has(Name(name)) and covers_all(pair.rating, beams)
-  })
-
-  prove every name: Name {
-    if suits(lab, wanted, others, name) {
-      any row in suitable { row.0 == name }
+  // It refuses only if no way of handing out the other pairs would do.
+  claim every option: Booking {
+    if has_named_pairs(option, wanted) and may_replace(lab, was, option, others) {
+      result is :ready(_)
     }
   }
 
-  suitable.map(((name, _)) => Name(name))
-}
-
-fn pairs_taken(wanted: Booking, others: [Booking]) -> Set<Name> {
-  claim every name: Name { result.has(name) == is_taken(wanted, others, name) }
-
-  var taken = Set<Name>()
-  for at, other in others {
-    invariant every name: Name { taken.has(name) == is_taken(wanted, others[..at], name) }
-
-    if not other.period.overlaps(wanted.period) { continue }
-    taken.extend(other.people.filter_map(attendee => attendee.goggles))
+  if not wanted.differs_only_in_pairs(was) and unavailable(lab, wanted) is some(found) {
+    return :blocked(found)
   }
 
-  taken
-}
+  booking = fit(lab, wanted, others, was)
+  prove every option: Booking {
+    if has_named_pairs(option, wanted) and may_replace(lab, was, option, others) {
+      may_replace(lab, was, booking, others)
+    }
+  } by {
+    accepted_pairs_suit(lab, was, wanted, others, option)
+    no_pair_is_left_over(lab, wanted, others, option, booking.people)
+    suitable_pairs_are_accepted(lab, was, wanted, others, option, booking)
+  }
 
-// Returns the envelope of the beams that reach the bench, at any time in the booking.
-fn beams_faced(lab: Lab, wanted: Booking, others: [Booking]) -> List<Band> {
-  beams_of(
-    hazards_to(lab, wanted, source: wanted)
-      + others.flat_map(other => hazards_to(lab, wanted, source: other))
-  )
+  found = obstacle_to_change(lab, was, booking, others) else return :ready(booking)
+
+  // Unless a named pair is taken, the reason that matters is what would stop it even in an empty
+  // laboratory, as for a new booking.
+  if found is :clash(:goggles_taken(_)) { return :blocked(found) }
+  :blocked(obstacle_to_change(lab, was, fit(lab, wanted, [], was), []) else found)
 }

@@ -1,6 +1,8 @@
 import random { Rng }
+import ./booking { Attendee, Attendees }
 import ./lab { Goggles }
-import ./optics { Nanometers, OpticalDensity }
+import ./names { Name }
+import ./optics { Band, Nanometers, OpticalDensity }
 import ./sample_lab { at, band, booking_at, sample_lab, trained }
 
 // Returns the booking's pairs, with "-" for a person who has none.
@@ -83,7 +85,7 @@ test "the narrowest and then the weakest pair goes first, and never one that doe
   annex = booking_at("table", 10, 12, ["annex-green"], [], room: "annex")
   wanted = Booking { ..annex, people: Attendees(people) }
   :ready(booking) = plan(lab, wanted, []) else panic("there's a pair for everyone")
-  expect refit(lab, annex, wanted, []) == booking
+  expect fit(lab, wanted, [], annex) == booking
 
   given = booking.people.filter_map(person => person.goggles.map(pair => Text(pair)))
   for i, pair in given {
@@ -101,31 +103,31 @@ test "the narrowest and then the weakest pair goes first, and never one that doe
 test "whoever stays keeps their pair, even if a newcomer is listed first or no beam is left" {
   was = booking_at("west", 10, 12, ["yag"], [("ann", "dual-1"), ("bo", "ir-1")])
   joined = booking_at("west", 11, 13, ["yag"], [("cy", ""), ("bo", ""), ("ann", "")])
-  expect pairs_of(refit(sample_lab(), was, joined, [])) == "dual-2 ir-1 dual-1"
-  expect pairs_of(refit(sample_lab(), was, Booking { ..joined, lasers: [] }, [])) == "- ir-1 dual-1"
+  expect pairs_of(fit(sample_lab(), joined, [], was)) == "dual-2 ir-1 dual-1"
+  expect pairs_of(fit(sample_lab(), Booking { ..joined, lasers: [] }, [], was)) == "- ir-1 dual-1"
 
   replaced = booking_at("west", 10, 12, ["yag"], [("cy", ""), ("bo", "")])
-  expect pairs_of(refit(sample_lab(), was, replaced, [])) == "dual-1 ir-1"
+  expect pairs_of(fit(sample_lab(), replaced, [], was)) == "dual-1 ir-1"
 }
 
 test "a pair is replaced if it's out of service, taken at the new time or doesn't cover a beam" {
   was = booking_at("west", 10, 12, ["yag"], [("ann", "ir-1")])
   later = booking_at("west", 12, 14, ["yag"], [("ann", "")])
   var lab = sample_lab()
-  expect pairs_of(refit(lab, was, later, [booking_at("east", 13, 14, [], [("bo", "ir-1")])]))
+  expect pairs_of(fit(lab, later, [booking_at("east", 13, 14, [], [("bo", "ir-1")])], was))
     == "dual-1"
-  expect pairs_of(refit(lab, was, Booking { ..later, lasers: ["green"] }, [])) == "dual-1"
+  expect pairs_of(fit(lab, Booking { ..later, lasers: ["green"] }, [], was)) == "dual-1"
 
   _ = lab.goggles.update("ir-1", pair => pair.in_service = false)
-  expect pairs_of(refit(lab, was, later, [])) == "dual-1"
-  expect pairs_of(refit(lab, was, Booking { ..later, lasers: [] }, [])) == "-"
+  expect pairs_of(fit(lab, later, [], was)) == "dual-1"
+  expect pairs_of(fit(lab, Booking { ..later, lasers: [] }, [], was)) == "-"
 }
 
 test "a named pair is given even without a beam, or if a colleague has it" {
   was = booking_at("west", 10, 12, ["yag"], [("ann", "dual-1"), ("bo", "ir-1")])
   wanted = booking_at("west", 10, 12, ["yag"], [("ann", ""), ("bo", "dual-1")])
-  expect pairs_of(refit(sample_lab(), was, wanted, [])) == "dual-2 dual-1"
-  expect pairs_of(refit(sample_lab(), was, Booking { ..wanted, lasers: [] }, [])) == "- dual-1"
+  expect pairs_of(fit(sample_lab(), wanted, [], was)) == "dual-2 dual-1"
+  expect pairs_of(fit(sample_lab(), Booking { ..wanted, lasers: [] }, [], was)) == "- dual-1"
 }
 
 fn obstacle_to(lab: Lab, was: Booking, wanted: Booking, others: [Booking]) -> Obstacle? {

@@ -11,9 +11,9 @@ import settings
 import zone { Zone }
 import server/http { Request, Response, SignedIn }
 import server/members { Members }
-import server/saved_state { Tx }
+import server/saved_state
 import ./booking { Booking, Period, furthest_ahead }
-import ./planner { refit }
+import ./fitting { fit }
 import ./reasons { Reason }
 import ./search { first_opening, is_opening }
 import ./sign { door_sign }
@@ -113,9 +113,8 @@ pub fn another_time(
   // A pair is only kept if it suits, so the times that work for a change are a new booking's.
   var booking = try first_opening(state.lab, state.calendar, wanted, now + furthest_ahead)
   period = booking.period
-  if was is some(old_form) {
-    booking =
-      refit(state.lab, old_form, Booking { ..wanted, period }, state.calendar.others(period))
+  if was is not none {
+    booking = fit(state.lab, Booking { ..wanted, period }, state.calendar.others(period), was)
   }
 
   Alternative {
