@@ -254,7 +254,8 @@ fn change(
 ) -> Response {
   lasers_off = said.is_given()
   receipt = try_to_save(request, caller, (state, tx) => {
-    change_if_allowed(edit state, edit tx, id, changes, lasers_off).map(names => json.encode(names))
+    names = try change_if_allowed(edit state, edit tx, id, changes, lasers_off)
+    json.encode(names)
   }) else {
     by = Asker { account_id: caller.id, role: caller.role, says_lasers_are_off: lasers_off }
     return refuse(

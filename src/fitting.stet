@@ -5,9 +5,9 @@ part fitting_proofs
 import ./booking { Attendee, Attendees, Booking, has_pair }
 import ./lab { Goggles, Lab }
 import ./names { Name }
-import ./optics { Band, covers_all, meets }
+import ./optics { Band, Rating, covers_all, meets, meets_all }
 import ./ranking { best_first }
-import ./safety { beams_of, hazards_to, shines_on }
+import ./safety { beams_of, hazards_to, meets_each, shines_on }
 
 // Ranking can take far longer than the rest, and doesn't change whether there are enough pairs.
 pub type Choice = best | any_that_suit
@@ -29,6 +29,7 @@ pub fn fit(
   if beams.is_empty() and was is none { return wanted }  // There's no pair to give or to keep.
 
   needs = Needs { beams, taken: pairs_taken(wanted, others) }
+  prove every name: Name { needs.allow(lab, name) == suits(lab, wanted, others, name) }
   kept = with_kept_pairs(lab, wanted, was, needs)
   var spare = spare_pairs(lab, kept, needs)
   if choice is :best { spare = best_first(lab, wanted, spare) }
@@ -41,13 +42,29 @@ pub fn fit(
 data Needs { beams: List<Band>, taken: Set<Name> }
 
 fn Needs.are_met_by(self, name: Name, pair: Goggles) -> Bool {
+  claim result == (pair.in_service and not @taken.has(name) and meets_all(pair.rating, @beams))
+
   pair.in_service and not @taken.has(name) and covers_all(pair.rating, @beams)
 }
 
 // Returns the envelope of the beams that reach the bench, at any time in the booking.
 fn beams_faced(lab: Lab, wanted: Booking, others: [Booking]) -> List<Band> {
+  claim result.is_empty() != is_exposed(lab, wanted, others)
+  claim every rating: Rating {
+    meets_all(rating, result) == protects(lab, wanted, others, rating)
+  }
+
   var hazards = hazards_to(lab, wanted, source: wanted)
-  for other in others { hazards.append(hazards_to(lab, wanted, source: other)) }
+  for at, other in others {
+    invariant hazards.is_empty() != is_exposed(lab, wanted, others[..at])
+    invariant every hazard in hazards { hazard.beams.size > 0 }
+    invariant every rating: Rating {
+      meets_each(rating, hazards) == protects(lab, wanted, others[..at], rating)
+    }
+
+    hazards.append(hazards_to(lab, wanted, source: other))
+  }
+
   beams_of(hazards)
 }
 
@@ -68,6 +85,20 @@ fn pairs_taken(wanted: Booking, others: [Booking]) -> Set<Name> {
 // ## Who gets which
 
 fn with_kept_pairs(lab: Lab, wanted: Booking, was: Booking?, needs: Needs) -> List<Attendee> {
+  claim result.size == wanted.people.size
+  claim every i, asked in wanted.people {
+    result[i].name == asked.name
+      and result[i].goggles
+        == if asked.goggles is none
+            and was?.pair_of(asked.name) is some(pair)
+            and needs.allow(lab, pair)
+            and not has_pair(wanted.people, pair) {
+              some(pair)
+            } else {
+              asked.goggles
+            }
+  }
+
   wanted.people.map(attendee => {
     if attendee.goggles is not none { return attendee }
     name = was?.pair_of(attendee.name) else return attendee
@@ -79,12 +110,26 @@ fn with_kept_pairs(lab: Lab, wanted: Booking, was: Booking?, needs: Needs) -> Li
 // Returns the pairs that suit and that none of the people has. If no beam reaches them, they need
 // none.
 fn spare_pairs(lab: Lab, people: [Attendee], needs: Needs) -> List<Name> {
+  claim every name: Name {
+    result.has(name)
+      == (needs.beams.size > 0 and needs.allow(lab, name) and not has_pair(people, name))
+  }
+
   if needs.beams.is_empty() { return [] }
   held = people.filter_map(attendee => attendee.goggles)
-  lab.goggles.all()
-    .to_list()
-    .filter(((name, pair)) => needs.are_met_by(Name(name), pair) and not held.has(Name(name)))
-    .map(((name, _)) => Name(name))
+  prove every name: Name { held.has(name) == has_pair(people, name) }
+  spare = lab.goggles.all().to_list().filter(((key, pair)) => {
+    name = Name(key)
+    needs.are_met_by(name, pair) and not held.has(name)
+  })
+
+  prove every name: Name {
+    if needs.allow(lab, name) and not held.has(name) {
+      any row in spare { row.0 == name }
+    }
+  }
+
+  spare.map(((name, _)) => Name(name))
 }
 
 // Gives the next spare pair to each person who has none.
@@ -94,6 +139,21 @@ fn with_spare_pairs(take people: List<Attendee>, spare: [Name]) -> List<Attendee
 
   var next = 0
   for i in 0..people.size {
+    invariant people.size == (old people).size and 0 <= next <= spare.size
+    invariant every j in i..people.size { people[j] == (old people)[j] }
+    invariant every k in 0..next {
+      any j in 0..i { people[j].goggles == spare[k] }
+    }
+
+    invariant every j in 0..i {
+      people[j].name == (old people)[j].name
+        and match ((old people)[j].goggles, people[j].goggles) {
+          (some(had), _) => people[j].goggles == had
+          (none, some(pair)) => spare.has(pair)
+          (none, none) => next == spare.size
+        }
+    }
+
     if people[i].goggles is none and next < spare.size {
       people[i].goggles = spare[next]
       next += 1

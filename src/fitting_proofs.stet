@@ -24,9 +24,20 @@ spec fn suits(lab: Lab, wanted: Booking, others: [Booking], name: Name) -> Bool 
   lab.goggles.row(name) is some(pair)
     and pair.in_service
     and not is_taken(wanted, others, name)
-    and every beam: Band {
-      if faces(lab, wanted, others, beam) { meets(pair.rating, beam) }
-    }
+    and protects(lab, wanted, others, pair.rating)
+}
+
+spec fn protects(lab: Lab, wanted: Booking, others: [Booking], rating: [Band]) -> Bool {
+  every beam: Band {
+    if faces(lab, wanted, others, beam) { meets(rating, beam) }
+  }
+}
+
+spec fn Needs.allow(self, lab: Lab, name: Name) -> Bool {
+  lab.goggles.row(name) is some(pair)
+    and pair.in_service
+    and not @taken.has(name)
+    and meets_all(pair.rating, @beams)
 }
 
 pub spec fn all_suit(lab: Lab, wanted: Booking, others: [Booking], people: [Attendee]) -> Bool {

@@ -12,13 +12,35 @@ pub fn hazards_to(lab: Lab, target: Booking, source: Booking) -> List<Hazard> {
     == (have_eyewear(lab, target.people, result)
       and have_training(lab, target.people, result, min(source.period.end, target.period.end)))
 
+  // They stand for just the beams that get there, so a rating that covers them covers those.
+  claim every hazard in result { hazard.beams.size > 0 }
+  claim (result.size > 0)
+    == (source.period.overlaps(target.period)
+      and any beam: Band { shines_on(lab, target, source, beam) })
+  claim every rating: Rating {
+    meets_each(rating, result) == every beam: Band {
+      if source.period.overlaps(target.period) and shines_on(lab, target, source, beam) {
+        meets(rating, beam)
+      }
+    }
+  }
+
   if source.room != target.room or not source.period.overlaps(target.period) { return [] }
   barrier = lab.barrier(source.room, source.bench, target.bench)
+  prove every name in source.lasers {
+    if lab.lasers.row(name) is some(laser) {
+      every beam in laser.beams { barrier.stops(beam) != shines_on(lab, target, source, beam) }
+    }
+  }
+
   source.lasers.filter_map(name => hazard_past(lab, name, barrier))
 }
 
 // Returns one envelope for all of their beams. A pair that covers it covers each of them.
 pub fn beams_of(hazards: [Hazard]) -> List<Band> {
+  claim every rating: Rating { meets_all(rating, result) == meets_each(rating, hazards) }
+  claim result.is_empty() == every hazard in hazards { hazard.beams.is_empty() }
+
   envelope(hazards.flat_map(hazard => hazard.beams))
 }
 
@@ -29,6 +51,13 @@ fn hazard_past(lab: Lab, name: Name, barrier: Barrier) -> Hazard? {
     hazard.courses == laser.courses and every attendee: Attendee {
       has_eyewear_for_all(lab, attendee, hazard.beams)
         == every beam in laser.beams { barrier.stops(beam) or has_eyewear(lab, attendee, beam) }
+    }
+  }
+
+  claim if result is some(hazard) and lab.lasers.row(name) is some(laser) {
+    hazard.beams.size > 0 and every rating: Rating {
+      meets_all(rating, hazard.beams)
+        == every beam in laser.beams { barrier.stops(beam) or meets(rating, beam) }
     }
   }
 
@@ -153,6 +182,10 @@ pub spec fn shines_on(lab: Lab, target: Booking, source: Booking, beam: Band) ->
     and any name in source.lasers {
       lab.lasers.row(name) is some(laser) and laser.beams.has(beam)
     }
+}
+
+pub spec fn meets_each(rating: [Band], hazards: [Hazard]) -> Bool {
+  every hazard in hazards { meets_all(rating, hazard.beams) }
 }
 
 spec fn has_eyewear_for_all(lab: Lab, attendee: Attendee, beams: [Band]) -> Bool {

@@ -77,8 +77,12 @@ pub fn envelope(bands: [Band]) -> List<Band> {
   claim are_in_order(result)
 
   if bands.size <= 1 { return copy bands }
-  var steps = List<Band>(), next = 0
+  var steps = List<Band>(), rest = copy bands, next = 0
   loop {
+    invariant every band: Band {
+      rest.has(band) == (bands.has(band) and next <= band.to_nm.units)
+    }
+
     invariant every step in steps {
       any band in bands { band.includes(step) }
     }
@@ -93,7 +97,6 @@ pub fn envelope(bands: [Band]) -> List<Band> {
       }
     }
 
-    rest = bands.filter(band => next <= band.to_nm.units)
     top = rest.min_by(band => (max(band.from_nm.units, next), -band.od.units)) else return steps
 
     // It's the highest until it ends, or a higher one begins.
@@ -110,6 +113,7 @@ pub fn envelope(bands: [Band]) -> List<Band> {
 
     steps.push(Band { from_nm: Nanometers.units(from), to_nm: Nanometers.units(to), od: top.od })
     next = to + 1
+    rest.retain(band => next <= band.to_nm.units)
   }
 }
 

@@ -5,7 +5,7 @@ part hazards, safe_changes
 import ./booking { Attendee, Booking, Clash, has_pair }
 import ./lab { Certificate, Lab, Laser }
 import ./names { Name }
-import ./optics { Band, covers_all, envelope, meets }
+import ./optics { Band, Rating, covers_all, envelope, meets, meets_all }
 import ./rooms { Barrier }
 
 // ## The rules
