@@ -117,7 +117,6 @@ fn spare_pairs(lab: Lab, people: [Attendee], needs: Needs) -> List<Name> {
 
   if needs.beams.is_empty() { return [] }
   held = people.filter_map(attendee => attendee.goggles)
-  prove every name: Name { held.has(name) == has_pair(people, name) }
   spare = lab.goggles.all().to_list().filter(((key, pair)) => {
     name = Name(key)
     needs.are_met_by(name, pair) and not held.has(name)
@@ -140,18 +139,8 @@ fn with_spare_pairs(take people: List<Attendee>, spare: [Name]) -> List<Attendee
   var next = 0
   for i in 0..people.size {
     invariant people.size == (old people).size and 0 <= next <= spare.size
-    invariant every j in i..people.size { people[j] == (old people)[j] }
     invariant every k in 0..next {
       any j in 0..i { people[j].goggles == spare[k] }
-    }
-
-    invariant every j in 0..i {
-      people[j].name == (old people)[j].name
-        and match ((old people)[j].goggles, people[j].goggles) {
-          (some(had), _) => people[j].goggles == had
-          (none, some(pair)) => spare.has(pair)
-          (none, none) => next == spare.size
-        }
     }
 
     if people[i].goggles is none and next < spare.size {

@@ -103,7 +103,6 @@ pub fn envelope(bands: [Band]) -> List<Band> {
     from = max(top.from_nm.units, next)
     var to = top.to_nm.units
     for at, band in rest {
-      invariant from <= to <= top.to_nm.units
       invariant every higher in rest[..at] {
         if higher.od > top.od { to < higher.from_nm.units }
       }

@@ -25,19 +25,21 @@ import ./views { BookingView, view }
 // `save` returns none to refuse, or else a receipt, which is whatever the reply needs and can't
 // read from the state. This returns the same. A repeated request doesn't run `save` and gets the
 // first receipt, even from an earlier release, so a receipt's format mustn't change.
-pub inline fn try_to_save(
+pub fn try_to_save(
   request: Request,
   caller: SignedIn<Text>,
   save: saved_state.Edit<State, Text?>,
 ) -> Text? {
-  // A write can only return a response, which is never sent here. A 4xx saves nothing, and leaves
-  // the idempotency key unused.
-  response = database.write(request, caller, (state, tx) => match save(edit state, edit tx) {
-    some(receipt) => http.text(200, receipt)
-    none => http.empty(409)
-  })
+  // A write can only return a response, so the receipt travels in one that's never sent. To refuse,
+  // it fails with a code of its own, since a write that fails saves nothing, and leaves the
+  // idempotency key unused.
+  response = database.write(request, caller, (state, tx) => {
+    http.text(200, save(edit state, edit tx) else fail error.conflict(code: "refused"))
+  }) catch e {
+    if e.client_code() == "refused" { return none }
+    fail e
+  }
 
-  if response.status == 409 { return none }
   receipt = response.bytes()?.utf8() else panic("a receipt is text")
   Text(receipt)
 }
