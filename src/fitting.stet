@@ -87,16 +87,10 @@ fn pairs_taken(wanted: Booking, others: [Booking]) -> Set<Name> {
 fn with_kept_pairs(lab: Lab, wanted: Booking, was: Booking?, needs: Needs) -> List<Attendee> {
   claim result.size == wanted.people.size
   claim every i, asked in wanted.people {
+    had = was?.pair_of(asked.name)
+    keeps = had is some(pair) and needs.allow(lab, pair) and not has_pair(wanted.people, pair)
     result[i].name == asked.name
-      and result[i].goggles
-        == if asked.goggles is none
-            and was?.pair_of(asked.name) is some(pair)
-            and needs.allow(lab, pair)
-            and not has_pair(wanted.people, pair) {
-              some(pair)
-            } else {
-              asked.goggles
-            }
+      and result[i].goggles == if asked.goggles is none and keeps { had } else { asked.goggles }
   }
 
   wanted.people.map(attendee => {
