@@ -1,67 +1,197 @@
 # Sharing a laser laboratory
 
-An HTTP service that books experiments in shared laser rooms only when everyone present has training and eyewear for every beam that could reach them. It assigns actual pairs of goggles, checks the effect on those already booked, and answers with a confirmation or another time, and the text for the door. [NOTES.md](NOTES.md) has what it assumes about a laboratory, which the safety officer should read.
+This is an HTTP service for research groups who share laser rooms. The safety officer enters the rooms and their curtains, the lasers, the goggles in stock and everyone's training. A researcher then asks for a bench, lasers and people at some time.
 
-## Running it
+The service confirms a booking only if everyone present has training and eyewear for every beam that could reach them, including those who are already booked at other benches. It assigns actual pairs of goggles, and writes the sign for the door. If it has to refuse, it says why and offers the first time that works.
 
-    stet build
-    OFFICER_NAME=olga OFFICER_PASSWORD='a long password' TIME_ZONE=Europe/Berlin tmp/main
+A safety officer should also read [How we know it's right](#how-we-know-its-right), and [NOTES.md](NOTES.md), which has what the service assumes about a laboratory.
 
-The first two settings create a safety officer's account, once for each name. `TIME_ZONE` is for door signs, and is UTC if it isn't set. The service listens on `HOST` and `PORT` (127.0.0.1:8080), and keeps its data in the folder `DATA` (data).
+## Making a first booking
 
-Log in, enter the records, and book:
+Run the examples on this page in order, in one shell, from the project's folder. They need curl 7.82 or later, and start with no data. Your ids and the time after `Correct at` will differ.
 
-    token=$(curl -s 127.0.0.1:8080/login --json '{"name": "olga", "password": "a long password"}' |
-      sed 's/.*"token":"\([^"]*\)".*/\1/')
-    call() { curl -s -X "$1" "127.0.0.1:8080$2" -H "Authorization: Bearer $token" ${3:+--json "$3"}; echo; }
+**Build the service and start it.**
 
-    call PUT /rooms/optics '{"benches": ["east", "west"],
-      "curtains": [{"encloses": ["east"], "rating": [{"from_nm": 400, "to_nm": 700, "od": 6}]}]}'
-    call PUT /lasers/yag '{"room": "optics", "beams": [{"from_nm": 1064, "to_nm": 1064, "od": 5}],
-      "courses": ["class-4"], "in_service": true}'
-    call PUT /goggles/ir-1 '{"rating": [{"from_nm": 900, "to_nm": 1100, "od": 6}], "in_service": true}'
-    call PUT /people/ann '{"training": [{"course": "class-4", "valid_until": "2031-01-01T00:00:00Z"}]}'
-    call PUT /people/dee '{"training": []}'
+```sh
+stet build
+export OFFICER_NAME=olga OFFICER_PASSWORD='a long password' TIME_ZONE=Europe/Berlin
+tmp/main >> server.log 2>&1 & server=$!
+curl -s -o /dev/null --retry 5 --retry-connrefused 127.0.0.1:8080/healthz
+```
 
-    call POST /bookings '{"room": "optics", "bench": "west", "lasers": ["yag"], "people": ["ann"],
-      "start": "2030-03-01T10:00:00+01:00", "end": "2030-03-01T12:00:00+01:00"}'
-    call POST /bookings '{"room": "optics", "bench": "east", "lasers": [], "people": ["dee"],
-      "start": "2030-03-01T11:00:00+01:00", "end": "2030-03-01T12:00:00+01:00"}'
-    call GET '/rooms/optics/sign?from=2030-03-01T00:00:00Z'
+The first two settings create a safety officer's account, once for each name. `TIME_ZONE` is for door signs, and is UTC if it isn't set. The service listens on `HOST` and `PORT`, which are 127.0.0.1 and 8080 unless you set them, and keeps its data in the folder `data`, unless `DATA` names another.
 
-The first booking gets 201, and Ann gets `ir-1`. The curtain doesn't stop infrared and Dee has no training, so the second gets 409, with an `alternative` that starts as Ann finishes.
+**Log in as the officer, and enter the records.** Logging in returns a token, which `call` sends with each request.
 
-## A sign for a bench's own door
+```sh
+field() { sed "s/.*\"$1\":\"\([^\"]*\)\".*/\1/"; }
+log_in() { curl -s 127.0.0.1:8080/login --json "{\"name\": \"$1\", \"password\": \"$2\"}" | field token; }
+call() { curl -s -X "$2" "127.0.0.1:8080$3" -H "Authorization: Bearer $1" --json "$4"; echo; }
 
-    call GET '/rooms/optics/sign?bench=west&from=2030-03-01T00:00:00Z'
+olga=$(log_in olga 'a long password')
+call $olga PUT /rooms/optics '{"benches": ["east", "west"],
+  "curtains": [{"encloses": ["east"], "rating": [{"from_nm": 400, "to_nm": 700, "od": 6}]}]}'
+call $olga PUT /lasers/yag '{"room": "optics", "beams": [{"from_nm": 1064, "to_nm": 1064, "od": 5}],
+  "courses": ["class-4"], "in_service": true}'
+call $olga PUT /goggles/ir-1 '{"rating": [{"from_nm": 900, "to_nm": 1100, "od": 6}], "in_service": true}'
+call $olga PUT /people/ann '{"training": [{"course": "class-4", "valid_until": "2040-01-01T00:00:00Z"}]}'
+call $olga PUT /people/dee '{"training": []}'
+```
 
-With `bench`, the sign lists that bench's bookings, with the same lines as on the room's sign. It leaves out the other benches' bookings, **except for their beams,** since every sign names every beam in the room. Those come last, under `Beams from bench …`, without their people. So a bench with no laser of its own still says DANGER if another bench has one.
+Each of these answers `{"suspended":[]}`, which means that no booking is unsafe. A beam or a rating is made of bands, and a band is an optical density (`od`) from one wavelength to another. For a beam it's the protection that's required, and for goggles and curtains it's the protection that's given. A curtain closes off the benches that it `encloses` from the rest of the room.
 
-## Changing a booking
+**Give a researcher an account.** Nobody can sign up by themselves. The officer opens the account and tells the researcher its password, which they can replace with `POST /password`. An account is for making bookings, so Ann and Dee don't need one to be booked.
 
-`PATCH /bookings/:id` changes a booking without giving it up. Send any of `room`, `bench`, `start`, `end`, `lasers`, `people` and `goggles`, and the rest stays. If it's refused, you have exactly what you had.
+```sh
+call $olga PUT /accounts/rita '{"password": "another long password"}'
+rita=$(log_in rita 'another long password')
+```
 
-**To replace a broken pair,** have the officer take it out of service, and then send an empty change. Here `$id` is the `id` of Ann's booking:
+**Book a bench.** Rita books Ann with the laser, and keeps the booking's id for later.
 
-    call PUT /goggles/ir-2 '{"rating": [{"from_nm": 900, "to_nm": 1100, "od": 6}], "in_service": true}'
-    call PUT /goggles/ir-1 '{"rating": [{"from_nm": 900, "to_nm": 1100, "od": 6}], "in_service": false}'
-    call PATCH /bookings/$id '{}'
+```sh
+reply=$(call $rita POST /bookings '{"room": "optics", "bench": "west", "lasers": ["yag"], "people": ["ann"],
+  "start": "2030-03-01T10:00:00+01:00", "end": "2030-03-01T12:00:00+01:00"}')
+id=$(echo "$reply" | field id)
+echo "$reply"
+```
 
-Ann gets the spare, `ir-2`, and the reply has `"goggles_changed": ["ann"]` and the new `door_sign`. To choose the pair yourself, send `{"goggles": {"ann": "ir-2"}}`. That also works where no beam reaches you yet, so that a neighbor can book a laser. Read the reply's `status`, since a booking with new pairs may still be suspended for another cause.
+The confirmation has status 201, and gives Ann the pair `ir-1`:
 
-**Once the booking has begun,** new goggles get 409 `lasers_may_be_on`, and so does dropping someone who has a pair. See that all the lasers that reach the bench are off, and then repeat the request with `?lasers_off=true`. If its lasers, people or pairs change, the minutes that have passed become an ended booking of their own, which `GET /bookings?ending_after=` lists.
+```text
+{"id":"0664a62db8d2e013805bea15986baa10","status":"confirmed","booked_by":"rita","room":"optics","bench":"west","start":"2030-03-01T09:00:00.000Z","end":"2030-03-01T11:00:00.000Z","lasers":["yag"],"people":[{"name":"ann","goggles":"ir-1"}],"door_sign":"DANGER: LASER RADIATION\nRoom optics, 2030-03-01 10:00 CET to 2030-03-01 12:00 CET\nEnter only if you are named below, and wear the goggles listed.\n\nBench west, 2030-03-01 10:00 CET to 2030-03-01 12:00 CET\n  Laser yag (training: class-4)\n    1064 nm, OD 5 or more, reaches east, west\n  ann wears ir-1\n\nCorrect at 2027-01-09 18:12 CET. Later bookings can change this sign.\n"}
+```
+
+**Ask for something unsafe.** The curtain doesn't stop infrared, and Dee has no training, so she can't be at the next bench meanwhile.
+
+```sh
+call $rita POST /bookings '{"room": "optics", "bench": "east", "lasers": [], "people": ["dee"],
+  "start": "2030-03-01T11:00:00+01:00", "end": "2030-03-01T12:00:00+01:00"}'
+```
+
+The refusal has status 409, and its `alternative` starts as Ann finishes. That time isn't held, so Rita has to ask for it.
+
+```text
+{"error":"no_training","message":"laser yag can reach dee, who has no class-4 training for that time","alternative":{"start":"2030-03-01T11:00:00.000Z","end":"2030-03-01T12:00:00.000Z","door_sign":"NO LASERS BOOKED\nRoom optics, 2030-03-01 12:00 CET to 2030-03-01 13:00 CET\n\nBench east, 2030-03-01 12:00 CET to 2030-03-01 13:00 CET\n  dee needs no goggles while at this bench\n\nCorrect at 2027-01-09 18:12 CET. Later bookings can change this sign.\n"}}
+```
+
+**Print the sign for the door.** A later booking can add a beam, so fetch the sign each time that you post it.
+
+```sh
+call $rita GET '/rooms/optics/sign?from=2030-03-01T00:00:00%2B01:00'
+```
+
+```text
+DANGER: LASER RADIATION
+Room optics, 2030-03-01 00:00 CET to 2030-03-02 00:00 CET
+Enter only if you are named below, and wear the goggles listed.
+
+Bench west, 2030-03-01 10:00 CET to 2030-03-01 12:00 CET
+  Laser yag (training: class-4)
+    1064 nm, OD 5 or more, reaches east, west
+  ann wears ir-1
+
+Correct at 2027-01-09 18:12 CET. Later bookings can change this sign.
+```
+
+A bench that has its own door can have its own sign:
+
+```sh
+call $rita GET '/rooms/optics/sign?from=2030-03-01T00:00:00%2B01:00&bench=east'
+```
+
+```text
+DANGER: LASER RADIATION
+Room optics, bench east, 2030-03-01 00:00 CET to 2030-03-02 00:00 CET
+Enter only if you are named below, and wear the goggles listed.
+
+Beams from bench west, 2030-03-01 10:00 CET to 2030-03-01 12:00 CET
+  Laser yag (training: class-4)
+    1064 nm, OD 5 or more, reaches east, west
+
+Correct at 2027-01-09 18:12 CET. Later bookings can change this sign.
+```
+
+It lists that bench's bookings first. Every sign names every beam in the room, so the other benches' beams follow, without their people, and a bench with no laser of its own can still say DANGER.
+
+## Changing or canceling a booking
+
+Its maker or an officer can change a booking without giving it up, by `PATCH /bookings/:id`. Send any of `room`, `bench`, `start`, `end`, `lasers`, `people` and `goggles`, and the rest stays. If it's refused, you have exactly what you had. `DELETE /bookings/:id` cancels it.
+
+**To replace a broken pair,** have the officer take it out of service, which suspends the bookings that rely on it.
+
+```sh
+call $olga PUT /goggles/ir-2 '{"rating": [{"from_nm": 900, "to_nm": 1100, "od": 6}], "in_service": true}'
+call $olga PUT /goggles/ir-1 '{"rating": [{"from_nm": 900, "to_nm": 1100, "od": 6}], "in_service": false}'
+```
+
+Then send an empty change, and Ann gets the spare:
+
+```sh
+call $rita PATCH /bookings/$id '{}'
+```
+
+```text
+{"id":"0664a62db8d2e013805bea15986baa10","status":"confirmed","booked_by":"rita","room":"optics","bench":"west","start":"2030-03-01T09:00:00.000Z","end":"2030-03-01T11:00:00.000Z","lasers":["yag"],"people":[{"name":"ann","goggles":"ir-2"}],"door_sign":"DANGER: LASER RADIATION\nRoom optics, 2030-03-01 10:00 CET to 2030-03-01 12:00 CET\nEnter only if you are named below, and wear the goggles listed.\n\nBench west, 2030-03-01 10:00 CET to 2030-03-01 12:00 CET\n  Laser yag (training: class-4)\n    1064 nm, OD 5 or more, reaches east, west\n  ann wears ir-2\n\nCorrect at 2027-01-09 18:12 CET. Later bookings can change this sign.\n","goggles_changed":["ann"]}
+```
+
+Read the reply's `status`, since a booking with new pairs may still be suspended for another cause. To choose the pair yourself, send `{"goggles": {"ann": "ir-2"}}`. That also works where no beam reaches you yet, so that a neighbor can book a laser.
+
+**Once a booking has begun,** some requests get 409 `lasers_may_be_on`. See that the lasers are off, and then repeat the request with `?lasers_off=true`. That's needed:
+- when anyone changes a person's goggles, or drops someone who has a pair. Switch off all the lasers that reach the bench. It's asked even if none is booked.
+- when an officer cancels or shortens another account's booking that has a laser, or drops a laser from it, even if it's suspended. Switch off that booking's lasers, since their beams stop counting within a minute, and someone untrained can then be booked beside them.
+
+If a running booking's lasers, people or pairs change, the minutes that have passed become an ended booking of their own, which `GET /bookings?ending_after=` lists.
+
+**Two limits could hurt someone:**
+- **A maker can cancel a running booking without `lasers_off`, even if they aren't in it, and nobody tells its people.** If Rita cancels while Ann's laser is on, Dee can be booked at the next bench from the next minute. So talk to a booking's people before you cancel it.
+- **Dropping a person or shortening is refused if the booking would still be unsafe,** even with `lasers_off`, and even though it would lower the risk. The booking stays suspended until every cause is mended, and it can still be canceled.
 
 ## For the safety officer
+
+**When you change a record, you have to warn people yourself.** The change is saved even if it makes bookings unsafe, and the reply lists those as `suspended`. The service sends nobody a message. The change may have been saved even if its reply fails, so read `GET /suspended` then.
 
 **To replace an officer who has left or lost their password:**
 1. Restart the service with a new `OFFICER_NAME` and `OFFICER_PASSWORD`. It has to be a name that no account has had, since a restart never resets a password or makes an existing account an officer's. Skip this if there's another officer already.
 2. Log in as that officer, and close the old account with `DELETE /accounts/:name`. Until then it's still an officer's.
 
-The old account's tokens and logins are refused at once, and its bookings stand. It's never an officer's again: `PUT /accounts/:name` reopens it as a researcher's. Someone who has left still knows the passwords that they chose for researchers, so reset any that haven't been changed.
+A closed account's tokens and logins are refused at once, and its bookings stand. `PUT /accounts/:name` reopens it, but only as a researcher's. Someone who has left still knows the passwords that they chose for researchers, so reset any that haven't been changed.
 
-**Before you cancel someone's running booking, shorten it or drop a laser from it,** see that its lasers are off, and then send `?lasers_off=true`. Its beams stop counting within a minute, and someone untrained can then be booked beside it.
+## Backing up and restoring
 
-**A change to a record may have been saved even if its reply fails.** Read `GET /suspended` then, to see whom to warn.
+**To back up,** stop the service cleanly, by a plain `kill` (SIGTERM) or Ctrl-C, and wait until it has exited. Then copy the whole data folder, and start it again. Such a copy opens exactly as it was. It has everyone's records and password hashes, so keep it private, and on another machine.
+
+```sh
+kill $server; wait $server
+tar -czf ../lab-backup.tgz data
+tmp/main >> server.log 2>&1 & server=$!
+curl -s -o /dev/null --retry 5 --retry-connrefused 127.0.0.1:8080/healthz
+```
+
+**Don't copy the folder while the service runs, or after a crash or `kill -9`.** Only a clean stop records where the data ends, in the file `state.end`, and with that the service refuses to start on a data file that was cut short. After a kill, such a file starts as an earlier state, with only a line in the log to show it. Bookings are then missing, and **a withdrawn pair can be back in service.** A kill alone loses nothing that was confirmed, so start the service on the original folder, stop it cleanly, and copy it then.
+
+**To restore,** stop the service, set the present folder aside, and put the whole copy in its place. Never mix files from the two.
+
+```sh
+kill $server; wait $server
+mv data ../lab-data-before-restoring
+tar -xzf ../lab-backup.tgz
+tmp/main >> server.log 2>&1 & server=$!
+curl -s -o /dev/null --retry 5 --retry-connrefused 127.0.0.1:8080/healthz
+call $olga GET /goggles
+```
+
+```text
+{"ir-1":{"rating":[{"from_nm":900.0,"to_nm":1100.0,"od":6.00}],"in_service":false},"ir-2":{"rating":[{"from_nm":900.0,"to_nm":1100.0,"od":6.00}],"in_service":true}}
+```
+
+A restore undoes all that happened after the backup. Before anyone relies on it, enter again each pair or laser that was withdrawn, each other change to the records and each account that was closed, and have the researchers check their bookings.
+
+To finish these examples, stop the service:
+
+```sh
+kill $server; wait $server
+```
 
 ## Routes
 
@@ -82,8 +212,6 @@ The old account's tokens and logins are refused at once, and its bookings stand.
 | `DELETE /bookings/:id?lasers_off=` | its maker, or officer | Cancels it. An officer gets 409 `lasers_may_be_on` for another account's running booking with a laser, unless `lasers_off` is `true` |
 | `GET /rooms/:name/sign?from=&hours=&bench=` | signed in | The door sign as plain text, for the next 24 hours unless you say otherwise. With `bench` it's for that bench's door, and one that the room doesn't have gets 404 |
 | `GET /healthz` | anyone | Whether the service is up |
-
-A band is an optical density (`od`) from one wavelength to another. For a beam it's the protection that's required, and for goggles and curtains it's the protection that's given. A curtain closes off the benches that it `encloses` from the rest of the room.
 
 ## How we know it's right
 
