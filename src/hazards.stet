@@ -61,10 +61,11 @@ fn hazard_past(lab: Lab, name: Name, barrier: Barrier) -> Hazard? {
     }
   }
 
-  Laser { beams, courses, .. } = take lab.laser(name)
-  passing = beams.filter(beam => barrier.lets_through(beam))
-  if passing.is_empty() { return none }
-  Hazard { laser: name, beams: envelope(passing), courses }
+  lab.lasers.read(name, laser => {
+    passing = laser.beams.filter(beam => barrier.lets_through(beam))
+    if passing.is_empty() { return none }
+    some(Hazard { laser: name, beams: envelope(passing), courses: laser.courses })
+  }) else panic("the laser is on record")
 }
 
 // Goes through each person's records once, for all the lasers together. It only takes the lasers
