@@ -215,42 +215,62 @@ kill $server; wait $server
 
 ## How we know it's right
 
-The numbers are those of the rules in NOTES.md.
+Something is *proved* if a checking program has shown that it holds for every possible laboratory and request. It's *only tested* if it has been tried on many examples, which could miss a rare mistake.
 
-**Proved,** by the officer's records, for calls that return, and given that the store's tables work as documented:
+**These are proved,** going by the records that the officer has entered:
+- A booking is only confirmed while everyone whom a booked beam can reach at their bench has the training for it, and one pair of goggles that meets the officer's figures for all those beams.
+- No pair, bench, laser or person is booked twice at once.
+- Making, changing or canceling one booking never costs another its confirmation.
+- Only an officer changes the records, and only an officer or a booking's maker changes or cancels it.
+- A room's sign names every beam and person that's booked there, and tells a suspended booking's people to stay out.
+
+**These are only tested:** that the service knows who is calling, reads each request correctly and sends the answer that it worked out. So are which of the suitable pairs it picks, which reason it gives, the times on a sign, and that nothing is lost in a crash.
+
+**Nothing checks the laboratory itself.** The service can't tell whether the records are true, the curtains are closed, people wear their goggles and stay at their bench, or the lasers are off when someone says so.
+
+The rest of this section has the details. Its numbers are those of the rules in NOTES.md.
+
+### What's proved
+
+These hold by the officer's records, for calls that return, and given that the store's tables work as documented.
 - **Protection (1, 2).** While a booking is confirmed, no booked beam can reach its people unprotected or untrained. The safety check misses no saved booking. A booking passes it exactly when its bench, lasers, people and pairs are available, and everyone is protected, both its own people and the neighbors whom its beams reach. Protected means trained, and given one pair that meets the figure at every wavelength that can reach them.
 - **Booking.** What's checked and saved has the bench, time, lasers and people of the request. Its times are accepted exactly when they're within NOTES.md's limits. It's refused as unsafe only if no way of handing out goggles would be safe. The pairs that are chosen are also put through the safety check on every call.
-- **Changing (11).** An accepted change saves what was sent, with each named pair, and keeps the maker and the rest of the bench, time, lasers and people. From the current minute on, every pair is in service and free, and the booking passes the safety check. If only its pairs change, they just have to cover their wearers' beams. A refused one changes nothing, and a booking that has ended is refused. `goggles_changed` has just those who stay and whose pair differs.
+- **Changing (10).** An accepted change saves what was sent, with each named pair, and keeps the maker and the rest of the bench, time, lasers and people. From the current minute on, every pair is in service and free, and the booking passes the safety check. If only its pairs change, they just have to cover their wearers' beams. A refused one changes nothing, and a booking that has ended is refused. `goggles_changed` has just those who stay and whose pair differs.
 - **A change's goggles.** The code that chooses pairs lets everyone keep theirs if it still suits, unless the request names it or names another for them. If there's a safe way to hand out the pairs that weren't named, it finds one. That a change follows its choice is only tested.
 - **Another time.** A new booking's alternative is the first time, from the one that was asked for, that's safe for the same bench, lasers, people and length, and there's none only if no such start within ten years is.
 - **No sharing (3).** Starting from an empty laboratory, no route can leave two saved bookings that overlap with the same bench, laser, person or pair.
-- **Other bookings (4, 12).** A request alters at most one saved booking, and one that makes a new booking alters none. When someone books, changes or cancels, whatever is left of each confirmed booking stays confirmed.
+- **Other bookings (4).** A request alters at most one saved booking, and one that makes a new booking alters none. When someone books, changes or cancels, whatever is left of each confirmed booking stays confirmed.
 - **Canceling.** A request to cancel is allowed exactly when the booking is unfinished and the caller made it or is an officer. If it's another account's, has begun and has a laser, the officer also has to say that its lasers are off. A refusal changes nothing. Canceling removes a booking that's a minute or more away, and ends one that has begun within a minute.
-- **The past (13).** No route adds, removes or rewrites a minute that has passed. Each stays on record with its maker, bench, lasers, people and pairs, perhaps under a new id. The current minute can still be rewritten.
+- **The past (11).** No route adds, removes or rewrites a minute that has passed. Each stays on record with its maker, bench, lasers, people and pairs, perhaps under a new id. The current minute can still be rewritten.
 - **Status (5).** A booking is shown with its saved bench, time, lasers and pairs, and the name of its maker's account. It's `confirmed` exactly when it's unfinished and the rest of it passes the check by today's records. The suspended list has just the unfinished bookings that don't, and leaves none out.
 - **Who may (6).** No route changes a record for anyone but the officer, or cancels or changes a booking for anyone but its maker or the officer. None removes a record.
-- **Live lasers (9, 16).** Once a booking has begun, no change moves it to another bench. Unless the lasers are said to be off, only its maker can drop a laser, or cancel or shorten it while it has one, and no change swaps anyone's goggles or drops someone who has a pair. **But `lasers_off` isn't needed** to change the record of a laser or a curtain, which can stop a live beam counting.
+- **Live lasers (9).** Once a booking has begun, no change moves it to another bench. Unless the lasers are said to be off, only its maker can drop a laser, or cancel or shorten it while it has one, and no change swaps anyone's goggles or drops someone who has a pair. **But `lasers_off` isn't needed** to change the record of a laser or a curtain, which can stop a live beam counting.
 - **Beams on the door sign (7).** A room's sign and a bench's both have a line for each beam that's booked in the room in the sign's time, with just the benches that it reaches. The first line is the DANGER warning exactly when there is such a beam.
-- **People on the door sign (10, 14).** A room's sign has a line for each person booked in that time, with their saved pair. If their booking is suspended, the line tells them to stay out instead, and the sign has a STOP. If it's confirmed and their pair is out of service, the line says so, and doesn't tell them to wear it. If it has ended, the line says what they `wore`, or that they `needed no goggles`. A bench's sign does all this for its own bookings only.
+- **People on the door sign (7).** A room's sign has a line for each person booked in that time, with their saved pair. If their booking is suspended, the line tells them to stay out instead, and the sign has a STOP. If it's confirmed and their pair is out of service, the line says so, and doesn't tell them to wear it. If it has ended, the line says what they `wore`, or that they `needed no goggles`. A bench's sign does all this for its own bookings only.
 - **Areas.** Each bench is in one of a beam's areas, and two are in the same one exactly when the beam passes between them.
 
-**Where the proofs stop.** They cover the decisions, and mostly not the routes' code around them. So it's only tested that a route:
+### Where the proofs stop
+
+The proofs cover the decisions, and mostly not the routes' code around them. So it's only tested that a route:
 - knows who is calling, and reads and passes on what they sent, such as `lasers_off` or a sign's `from`, `hours` and `bench`
 - refuses no booking or change without cause, and carries out a cancellation that it has allowed
 - sends the booking, alternative, list or sign that was worked out, or the right error
 
-**Checked on every change,** whichever route makes it: an account has at most 2,000 unfinished bookings, two people in one booking never have the same pair, no request makes anyone an officer, and only another officer takes that role away. These are checked as well as proved: a new booking is safe, a booking is only canceled or safely changed, the past stays as it was, and all of "Who may".
+### What's checked or only tested
 
-**Checked by the compiler (15):** the sign's route saves nothing.
+**Some rules are checked on every change,** whichever route makes it. An account has at most 2,000 unfinished bookings, two people in one booking never have the same pair, no request makes anyone an officer, and only another officer takes that role away. These are checked as well as proved: a new booking is safe, a booking is only canceled or safely changed, the past stays as it was, and all of "Who may".
 
-**Only tested:**
-- Against a slow model of random laboratories, both directly and over HTTP: each route's reply and its JSON, which changes are refused, a change's alternative, and that a pair which wasn't named or kept goes only to someone whom a beam reaches. The model shares no code with the proofs' rules, so it checks those too.
-- Which pair is chosen (17): against the same model, and with random ratings that are compared a wavelength at a time.
-- Against the same model, the rest of the sign: its order and times, its laser and training lines, that each line and STOP stands under the right booking, and that it has no line too many, such as a STOP without cause or a second line that names a withdrawn pair. For a bench's sign, that includes leaving out other benches' people, giving a STOP the same reason as on the room's sign, and which benches get 404. That reason may name a person from another bench.
-- By examples and races (8): that closing an officer's account takes its role away, that neither a restart nor reopening gives it back, and that one officer's account stays open.
-- By counting the work: that the suspended list, the sign, judging a change and the search for another time grow with the number of bookings, and not with its square. With random records of the largest size, that checking a booking doesn't grow with its people times its lasers, that choosing a pair doesn't grow with the square of its bands, and that unbooked lasers don't slow each step of a search.
-- By reading them back: how the sign writes a beam's wavelengths and density.
-- By examples, generated requests and simulations: which reason a refusal or a suspension gives, which lasers a refusal lists, time zones, paging, refusing a malformed request, accounts and signing in, simultaneous requests, that no request panics, and surviving crashes and disk faults, with a change saved whole or not at all.
+**The compiler checks** that the sign's route saves nothing (7).
+
+**The rest is only tested:**
+- The service is compared with a slow model on random laboratories, both directly and over HTTP. That covers each route's reply and its JSON, which changes are refused, a change's alternative, and that a pair which wasn't named or kept goes only to someone whom a beam reaches. The model shares no code with the proofs' rules, so it checks those too.
+- Which pair is chosen (12) is compared with the same model, and tried with random ratings that are compared a wavelength at a time.
+- The model also checks the rest of the sign: its order and times, its laser and training lines, that each line and STOP stands under the right booking, and that it has no line too many, such as a STOP without cause or a second line that names a withdrawn pair. For a bench's sign, that includes leaving out other benches' people, giving a STOP the same reason as on the room's sign, and which benches get 404.
+- Examples and races show that closing an officer's account takes its role away, that neither a restart nor reopening gives it back, and that one officer's account stays open (8).
+- Counting the work shows that the suspended list, the sign, judging a change and the search for another time grow with the number of bookings, and not with its square. With random records of the largest size, it shows that checking a booking doesn't grow with its people times its lasers, nor does checking new pairs if the lasers are alike, that choosing a pair doesn't grow with the square of its bands, and that unbooked lasers don't slow each step of a search.
+- A beam's wavelengths and density are read back from the sign.
+- Examples, generated requests and simulations cover which reason a refusal or a suspension gives, which lasers a refusal lists, time zones, paging, refusing a malformed request, accounts and signing in, simultaneous requests, that no request panics, and surviving crashes and disk faults, with a change saved whole or not at all.
+- This page's examples, including the backup and the restore, are run against the built service.
 
 ## Sizes and times
 
