@@ -9,7 +9,7 @@
 6. Only a safety officer changes the records, and only an officer or I can cancel or change my booking.
 7. Every door sign names every beam that's booked in the room for the time that it covers, and none, for any time, tells anyone to wear a pair that's out of service. My bench's sign has each of its bookings in that time, with the same lines as on the room's sign, including any STOP. Asking for a sign changes nothing.
 8. An officer whose account was closed can never change a record from it again. One officer's account always stays open, even if two close each other at once.
-9. Until someone says that the lasers are off, no change to my running booking takes a pair from its wearer before the booking's end, and its beams stop counting early only if I cancel or change it. The exception is a change to a record, which counts at once, without `lasers_off`, even if it removes a running laser's beam or adds a curtain.
+9. No change to a running booking takes my pair from me before the booking's end, unless someone says that the lasers are off. The beams of my running booking stop counting early only if I cancel or change it, or an officer says that they're off. The exception is a change to a record, which counts at once, without `lasers_off`, even if it removes a running laser's beam or adds a curtain.
 10. A change to my booking happens whole or not at all. If it's refused, I have exactly what I had, and nobody could take it meanwhile.
 11. No change rewrites who had which pair and lasers in a minute that has passed.
 12. When a pair is chosen for me, I never get one that protects against all that a free, suitable pair does and more, unless it covers more of the beams that could come from other benches.

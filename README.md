@@ -215,14 +215,14 @@ kill $server; wait $server
 
 ## How we know it's right
 
-Something is *proved* if a checking program has shown that it holds for every possible laboratory and request. It's *only tested* if it has been tried on many examples, which could miss a rare mistake.
+Something is *proved* if a checking program has shown that it holds for every possible laboratory and request, within the limits that are given below. It's *only tested* if it has been tried on many examples, which could miss a rare mistake.
 
 **These are proved,** going by the records that the officer has entered:
 - A booking is only confirmed while everyone whom a booked beam can reach at their bench has the training for it, and one pair of goggles that meets the officer's figures for all those beams.
 - No pair, bench, laser or person is booked twice at once.
 - Making, changing or canceling one booking never costs another its confirmation.
 - Only an officer changes the records, and only an officer or a booking's maker changes or cancels it.
-- A room's sign names every beam and person that's booked there, and tells a suspended booking's people to stay out.
+- A room's sign names every beam and person that's booked there for the time that it covers, and tells a suspended booking's people to stay out.
 
 **These are only tested:** that the service knows who is calling, reads each request correctly and sends the answer that it worked out. So are which of the suitable pairs it picks, which reason it gives, the times on a sign, and that nothing is lost in a crash.
 
