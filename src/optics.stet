@@ -71,12 +71,12 @@ fn Band.includes(self, other: Band) -> Bool {
 
 // Returns the highest density at each of the bands' wavelengths, as steps that don't overlap, from
 // the shortest wavelength up.
-pub fn envelope(bands: [Band]) -> List<Band> {
+pub fn envelope(take bands: List<Band>) -> List<Band> {
   claim every rating: Rating { meets_all(rating, result) == meets_all(rating, bands) }
   claim result.is_empty() == bands.is_empty()
   claim are_in_order(result)
 
-  if bands.size <= 1 { return copy bands }
+  if bands.size <= 1 { return bands }
   var steps = List<Band>(), rest = copy bands, next = 0
   loop {
     invariant every band: Band {
